@@ -1,0 +1,100 @@
+// Reads what Linux says about a process in /proc. A process may end at any point in these calls.
+import error
+import io
+import system
+import ./meter { ProcessId, Usage }
+
+// `has_ended` is true of a zombie, whose counts are final and can be read until it's reaped.
+pub data Status { usage: Usage, parent: Int, has_ended: Bool }
+
+// Parses /proc/PID/stat, whose fields are numbered as in proc(5).
+fn parse_status(pid: Int, line: [u8]) -> Status? {
+  // The second field is the program's name in parentheses, and may hold any bytes.
+  (_, after_name) = line.cut_last(')')
+  fields = (try after_name).words().list()
+  threads = try field(fields, 20)
+  Status {
+    usage: Usage {
+      id: ProcessId { pid, started: try field(fields, 22) },
+      own: (try field(fields, 14)) + (try field(fields, 15)),
+      reaped: (try field(fields, 16)) + (try field(fields, 17)),
+    },
+    parent: try field(fields, 4),
+    // A process whose first thread has exited also looks like a zombie.
+    has_ended: fields[0][0] is 'Z' | 'X' and threads <= 1,
+  }
+}
+
+fn field(from_third: [[u8]], number: Int) -> Int? { (try from_third.get(number - 3)).to_int() }
+
+// Finds the number on a line such as "VmRSS:  1200 kB".
+fn labeled_number(contents: [u8], label: Str) -> Size? {
+  for line in contents.split('\n') {
+    if line.strip_prefix(label) is some(rest) {
+      return Size.of(try (try rest.words().first()).to_int())
+    }
+  }
+
+  none
+}
+
+// A read that's under way when a process is reaped fails with ESRCH, which has no reason of its
+// own.
+fn means_gone(failure: io.Error, pid: Int) -> Bool {
+  failure.reason is :missing or not io.exists("/proc/{pid}")
+}
+
+pub fn all_pids() -> List<Int> { io.list_names("/proc").filter_map(name => name.to_int()) }
+
+// Returns none if there's no such process.
+pub fn status(pid: Int) -> Status? {
+  line = io.read("/proc/{pid}/stat") catch e {
+    if means_gone(e, pid) { return none } else { fail e }
+  }
+
+  parse_status(pid, line) else fail error.other("/proc/{pid}/stat isn't in the expected form")
+}
+
+// A process that has ended has no memory.
+pub fn resident_bytes(pid: Int) -> Size {
+  contents = io.read("/proc/{pid}/status") catch e {
+    if means_gone(e, pid) { return 0 } else { fail e }
+  }
+
+  (labeled_number(contents, "VmRSS:") else 0) * 1024
+}
+
+// The process's descriptors that are open on `file`, each with its offset. Returns none if they're
+// hidden from this user.
+pub fn offsets_in(file: io.Stat, pid: Int) -> List<(Int, Size)>? {
+  names = io.list_names("/proc/{pid}/fd") catch e {
+    if e.reason is :denied { return none }
+    if means_gone(e, pid) { return [] } else { fail e }
+  }
+
+  var found = List<(Int, Size)>()
+  for number in names.filter_map(name => name.to_int()) {
+    if not is_open_on(file, pid, number) { continue }
+    info = io.read("/proc/{pid}/fdinfo/{number}") catch e {
+      if e.reason is :denied { return none }
+      if means_gone(e, pid) { continue } else { fail e }
+    }
+
+    // The number may have been closed and used for another file meanwhile. And an offset that's too
+    // large for a Size is nowhere in any input.
+    if is_open_on(file, pid, number) and labeled_number(info, "pos:") is some(offset) {
+      found.push((number, offset))
+    }
+  }
+
+  found
+}
+
+// Compares identities and not names, so it doesn't matter by what path the program opened the file.
+fn is_open_on(file: io.Stat, pid: Int, number: Int) -> Bool {
+  link: Path = "/proc/{pid}/fd/{number}"
+
+  // The input can be examined, so a file that can't, such as one on a stale mount, is another.
+  target = io.stat(link.any_links()) catch _ { return false }
+  target is some(stat) and stat.is_same_file(file)
+}

@@ -1,0 +1,20 @@
+fn stat_line(name: Str, state: Str, threads: Int) -> Text {
+  "42 ({name}) {state} 7 42 7 0 -1 4227084 64 77 1 1 100 20 3 4 20 0 {threads} 0 29143 0 0\n"
+}
+
+test "a program's name can't be mistaken for the fields after it" {
+  usage = Usage { id: ProcessId { pid: 42, started: 29143 }, own: 120, reaped: 7 }
+  expect parse_status(42, stat_line(each("sh", "a) Z 1 (b", "two\nlines", ""), "R", 1))
+    == Status { usage, parent: 7, has_ended: false }
+}
+
+test "a zombie has ended only once all its threads have" {
+  expect parse_status(42, stat_line("sh", "Z", 1))?.has_ended == true
+  expect parse_status(42, stat_line("sh", "Z", 3))?.has_ended == false
+}
+
+expect parse_status(42, "42 (sh) R 7") is none
+expect parse_status(42, "") is none
+expect labeled_number("pos:\t8192\nflags:\t0100000\n", "pos:") == 8192
+expect labeled_number("VmHWM:\t 9 kB\nVmRSS:\t    1200 kB\n", "VmRSS:") == 1200
+expect labeled_number("State:\tZ (zombie)\n", "VmRSS:") is none
