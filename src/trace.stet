@@ -14,3 +14,33 @@ pub type Position = closed | unclear | at(Size)
 pub data Sample { elapsed_ms: Size, ticks: Ticks, position: Position, memory: Size }
 
 pub type Samples = List<Sample> where every i in 1..it.size { it[i - 1].ticks <= it[i].ticks }
+
+// `gone` is the end of a process that was attached to, whose exit status only its parent learns.
+pub type Ending = exited(Int) | killed(Int) | gone | interrupted
+
+pub fn Ending.is_success(self) -> Bool { self is :exited(0) | :gone }
+
+pub data Trace { was_attached: Bool, ending: Ending, samples: Samples }
+
+// While the position stays the same, only the first and the latest sample are kept, so that a
+// program that's stuck all night doesn't fill the memory.
+pub fn add_sample(edit samples: List<Sample>, sample: Sample) {
+  claim samples.last() is some(last) and last.ticks == sample.ticks
+  claim samples.last() is some(last) and last.position == sample.position
+
+  if samples.size >= 2 and samples.last_items(2).all(kept => kept.position == sample.position) {
+    edit last = samples[samples.size - 1]
+    last = Sample { ..sample, memory: max(last.memory, sample.memory) }
+  } else {
+    samples.push(sample)
+  }
+}
+
+test "a stall keeps its start, its end and its peak memory" {
+  var samples = List<Sample>()
+  for ticks, (offset, memory) in [(8, 1), (8, 2), (8, 9), (8, 3), (16, 4)] {
+    add_sample(edit samples, Sample { elapsed_ms: 0, ticks, position: :at(offset), memory })
+  }
+
+  expect samples.map(sample => (sample.ticks, sample.memory)) == [(0, 1), (3, 9), (4, 4)]
+}

@@ -1,0 +1,113 @@
+// Samples a running program until it ends, or until this one is told to stop.
+import error
+import exec
+import io
+import sockets
+import system
+import tasks
+import unix
+import ./family { Family }
+import ./follower { Descriptor, Follower, Offsets }
+import ./meter { Meter, ProcessId }
+import ./procfs
+import ./trace { Ending, Position, Sample, Samples, Trace }
+
+const stop_signals: List<unix.SignalKind> = [:int, :term, :hup]
+
+// `input` identifies the file whose offset is followed.
+pub data Settings { input: io.Stat, interval: Duration }
+
+// Starts the command and watches it. `stdin` is a file to give it as its standard input.
+pub fn run(program: Setting, arguments: [Text], stdin: Path?, settings: Settings) -> Trace {
+  options = exec.Start {
+    input: if stdin is some(path) { :file(path, :read) } else { :inherit },
+    output: :inherit,
+    error: :inherit,
+    group: :inherit,
+    passes_inherited_fds: true,
+  }
+
+  sockets.receive_signals(stop_signals, signals => {
+    child = match exec.start(exec.any_program(program, arguments), options) {
+      :started(started) => started
+      :not_runnable => fail error.other("can't start {program}: it isn't a program")
+      :failed(cause) => fail error.other("can't start {program}: {cause}")
+    }
+
+    (samples, is_interrupted) = sample_child(child, settings, signals) catch e {
+      // Dropping the child would kill it, and a fault in measuring is no reason to spoil its work.
+      Log.line("slowpart: sampling failed, so waiting for the program to end")
+      _ = tasks.race(() => exec.wait_for_end(child), () => signals.next())
+      fail e
+    }
+
+    Trace { was_attached: false, ending: finish(child, is_interrupted), samples }
+  })
+}
+
+// The child isn't reaped until afterward, so the last sample has its final counts.
+fn sample_child(
+  child: exec.Child,
+  settings: Settings,
+  signals: sockets.SignalQueue,
+) -> (Samples, Bool) {
+  root = procfs.status(Exec.pid(child)) else fail error.other("the program isn't shown in /proc")
+  sample_until_end(root.usage.id, Meter.starting_from([]), settings, signals)
+}
+
+fn finish(child: exec.Child, is_interrupted: Bool) -> Ending {
+  if is_interrupted {
+    // A Ctrl-C has reached the child too, which may be about to exit by itself.
+    if tasks.limit_waits(1s, () => exec.wait_for_end(child)) is :timed_out {
+      _ = exec.stop(child, :term, 10s)
+    }
+
+    return :interrupted
+  }
+
+  match exec.wait_for_end(child) {
+    :exited(code) => :exited(code)
+    :killed(signal) => :killed(signal)
+    :gone | :timed_out => panic("the child has ended, and nothing else waits for it")
+  }
+}
+
+// Also returns whether a signal cut the watch short.
+fn sample_until_end(
+  root: ProcessId,
+  take unused_meter: Meter,
+  settings: Settings,
+  signals: sockets.SignalQueue,
+) -> (Samples, Bool) {
+  began = Clock.monotonic()
+  var members = Family.of(root), meter = unused_meter, follower = Follower.new()
+  var samples = List<Sample>()
+  loop {
+    statuses = members.read()
+    meter.update(statuses.map(status => status.usage))
+    living = statuses.filter(status => not status.has_ended).map(status => status.usage.id)
+    var memory: Size = 0
+    for process in living { memory += procfs.resident_bytes(process.pid) }
+    position = read_position(living, settings.input, edit follower)
+    elapsed_ms = (Clock.monotonic() - began).ms()
+    trace.add_sample(edit samples, Sample { elapsed_ms, ticks: meter.total, position, memory })
+
+    if not living.has(root) { return (samples, false) }
+    if signals.next(wait: settings.interval) is not none { return (samples, true) }
+  }
+}
+
+fn read_position(processes: [ProcessId], input: io.Stat, edit follower: Follower) -> Position {
+  var offsets: Offsets = Map(), is_any_hidden = false
+  for process in processes {
+    found = procfs.offsets_in(input, process.pid) else {
+      is_any_hidden = true
+      continue
+    }
+
+    for (number, offset) in found { offsets[Descriptor { process, number }] = offset }
+  }
+
+  position = follower.update(offsets)
+  if position is :closed and is_any_hidden { :unclear } else { position }
+}

@@ -1,0 +1,55 @@
+#!/usr/bin/env python3
+"""Watches real programs, and compares the tool's accounts with the time that they really used."""
+import shlex
+import sys
+
+sys.dont_write_bytecode = True
+from helpers import python, slowpart, ticks
+
+with open("in.csv", "w") as file:
+    file.write("n\n" + "".join(f"{n}\n" for n in range(50_000)))
+
+
+def run(command, *options, code=0):
+    report = slowpart("run", "in.csv", *options, "--", *command, code=code)
+    assert ticks(report, "measured") == ticks(report, "placed in byte ranges") + ticks(report, "unplaced"), report
+    return report
+
+
+# Half a second in each of three phases.
+report = run(python("""
+burn(0.5)
+file = open('in.csv', 'rb')
+burn(0.5)
+file.readline()
+burn(0.5)
+print('used', int(time.process_time() * 100), flush=True)
+os._exit(0)
+"""))
+assert abs(ticks(report, "measured") - int(report.split()[1])) <= 3, report
+assert 35 <= ticks(report, "placed in byte ranges") <= 60, report
+assert 35 <= ticks(report, "the input was open, but its offset was still 0") <= 60, report
+assert ticks(report, "the input wasn't open") >= 40, report
+
+# Several processes at once, and others that come and go, are each counted once. The shell's `times`
+# prints its own and its children's.
+worker = shlex.join(python("burn(0.3)"))
+brief = "for n in $(seq 200); do cat /dev/null; done"
+report = run(["sh", "-c", f"{worker} & {worker} & {brief}; wait; {worker}; times"])
+used = sum(float(word[2:-1]) for word in report.split()[:4])
+assert abs(ticks(report, "measured") - used * 100) <= 5, report
+
+# The input is found as a grandchild's standard input, and under another name.
+reader = shlex.join(python("sys.stdin.readline(); burn(0.4)"))
+report = run(["sh", "-c", f"{reader}; true"], "--stdin")
+assert ticks(report, "placed in byte ranges") >= 25, report
+report = run(["sh", "-c", f"ln in.csv other.csv && {reader} < other.csv"])
+assert ticks(report, "placed in byte ranges") >= 25, report
+
+# Another file isn't mistaken for it.
+report = run(["sh", "-c", f"cp in.csv copy.csv && {reader} < copy.csv"], "--interval", "100ms")
+assert ticks(report, "placed in byte ranges") == 0, report
+
+assert "exited with code 7" in run(["sh", "-c", "exit 7"], code=1)
+assert "killed by signal 9" in run(["sh", "-c", "kill -9 $$"], code=1)
+assert "can't start no-such-program" in run(["no-such-program"], code=2)
