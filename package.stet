@@ -4,6 +4,7 @@ stet 55 sha384:26ddffcae810c9e652173bd82c143449b901fbec22662ef3d37be99e9c436ea6b
 limits src/main.stet
   // Telling which descriptor is the input means examining /proc/PID/fd/N, which may lead anywhere.
   may read anything
+  may edit $--out
   // The user names the program to watch.
   may run anything
   only src/procfs may use system.Path.any_links

@@ -1,24 +1,34 @@
 // slowpart: finds the records of an input file that are expensive for a program to handle.
 import cli
-import file_details
+import error
+import exec
 import io
+import json
 import settings
 import system
+import ./input { Input }
 import ./ledger { Ledger }
+import ./output { Output }
 import ./range { BufferSize }
 import ./report
+import ./trace { Recording, Trace }
 import ./watch
+
+// Nothing is ever replaced or removed, as `save_new` fails if its name is taken.
+claim never uses files except [files.read, io.make_folders, io.save_new, exec.start]
 
 // Plots a program's processor and memory use against its position in a file, and finds the slow
 // part.
 data Options {
   command: Command,
+  out: cli.File,                                      // a new or empty folder for the results
   buffer: ByteCount = ByteCount { bytes: 64 << 10 },  // how far the program reads ahead
 }
 
 type Command =
   // start a program and watch it (put -- before it)
   | run(input: cli.File, program: cli.Setting, arguments: List<Text>, Run)
+  | report(input: cli.File, samples: cli.File)  // report again on an earlier run's samples.json
 
 data Run {
   interval: Interval = 20ms,  // the time between samples
@@ -41,20 +51,54 @@ ByteCount is Shown, FromText {
   }
 }
 
-Options is cli.Cli { command as "COMMAND", buffer as "-b --buffer SIZE" }
+Options is cli.Cli {
+  command as "COMMAND", out as "-o --out FOLDER", buffer as "-b --buffer SIZE"
+}
+
 Run is cli.Cli
 
-fn run(options: Options) -> u8 {
-  :run(input, program, arguments, how) = options.command
-  stat = file_details.open_regular_file(input.path()).stat()
-  stdin: Path? = if how.stdin { input.path() } else { none }
-  trace = watch.run(program.setting(), arguments, stdin, watch.Settings {
-    input: stat,
-    interval: how.interval,
-  })
+// Saves the samples first, so that a slow run isn't wasted if a later step fails.
+fn keep(trace: Trace, input: Input, output: Output) {
+  output.save("samples.json", json.encode(Recording { input: input.fingerprint(), trace }))
+}
 
-  io.write_stdout(report.accounts(trace, Ledger.of(trace.samples, options.buffer.bytes, stat.size)))
-  if trace.ending.is_success() { 0 } else { 1 }
+fn load(path: Path, input: Input) -> Trace {
+  recording = json.decode_saved<Recording>(io.read(path)) catch json.Error(e) {
+    fail error.other("{path} isn't a file of samples: {e}")
+  }
+
+  if recording.input != input.fingerprint() {
+    fail error.other("{path} was measured on other contents than those of {input.name()}")
+  }
+
+  recording.trace
+}
+
+fn publish(trace: Trace, input: Input, output: Output, options: Options) {
+  text = report.accounts(trace, Ledger.of(trace.samples, options.buffer.bytes, input.size()))
+  output.save("report.txt", text)
+  io.write_stdout(text)
+}
+
+fn run(options: Options) -> u8 {
+  match options.command {
+    :run(file, program, arguments, how) => {
+      input = Input.open(file.path())
+      output = Output.prepare(options.out.path())
+      stdin: Path? = if how.stdin { file.path() } else { none }
+      sampling = watch.Settings { input: input.stat, interval: how.interval }
+      trace = watch.run(program.setting(), arguments, stdin, sampling)
+      keep(trace, input, output)
+      publish(trace, input, output, options)
+      if trace.ending.is_success() { 0 } else { 1 }
+    }
+    :report(file, samples) => {
+      input = Input.open(file.path())
+      trace = load(samples.path(), input)
+      publish(trace, input, Output.prepare(options.out.path()), options)
+      0
+    }
+  }
 }
 
 fn main() -> u8 {

@@ -1,4 +1,5 @@
 // What was measured while a program ran.
+import json { Json }
 
 // Linux reports processor time in hundredths of a second, whatever its own timer does.
 pub const nanos_per_tick = 10_000_000
@@ -21,6 +22,14 @@ pub type Ending = exited(Int) | killed(Int) | gone | interrupted
 pub fn Ending.is_success(self) -> Bool { self is :exited(0) | :gone }
 
 pub data Trace { was_attached: Bool, ending: Ending, samples: Samples }
+
+// Tells whether a file has the bytes that were read, even if it's a copy.
+pub data Fingerprint { size: Size, xxh64: Text }
+
+// What's saved, so that it can be reported on again without another slow run.
+pub data Recording { input: Fingerprint, trace: Trace }
+
+pub Recording is Json { is_saved = true }
 
 // While the position stays the same, only the first and the latest sample are kept, so that a
 // program that's stuck all night doesn't fill the memory.

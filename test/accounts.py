@@ -4,14 +4,14 @@ import shlex
 import sys
 
 sys.dont_write_bytecode = True
-from helpers import python, slowpart, ticks
+from helpers import new_folder, python, slowpart, ticks
 
 with open("in.csv", "w") as file:
     file.write("n\n" + "".join(f"{n}\n" for n in range(50_000)))
 
 
 def run(command, *options, code=0):
-    report = slowpart("run", "in.csv", *options, "--", *command, code=code)
+    report = slowpart("run", "in.csv", "-o", new_folder(), *options, "--", *command, code=code)
     assert ticks(report, "measured") == ticks(report, "placed in byte ranges") + ticks(report, "unplaced"), report
     return report
 
@@ -53,3 +53,7 @@ assert ticks(report, "placed in byte ranges") == 0, report
 assert "exited with code 7" in run(["sh", "-c", "exit 7"], code=1)
 assert "killed by signal 9" in run(["sh", "-c", "kill -9 $$"], code=1)
 assert "can't start no-such-program" in run(["no-such-program"], code=2)
+
+# The input may be moved away by the program, but not changed.
+assert "exited with code 0" in run(["sh", "-c", "mv in.csv done.csv; cp done.csv in.csv; rm done.csv"])
+assert "has changed" in run(["sh", "-c", "echo 1 >> in.csv"], code=2)

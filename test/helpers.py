@@ -3,6 +3,7 @@ import os
 import re
 import subprocess
 import sys
+import tempfile
 
 PROGRAM = os.environ["PROGRAM"]
 PYTHON = sys.executable
@@ -25,6 +26,10 @@ def slowpart(*arguments, code=0):
     done = subprocess.run([PROGRAM, *arguments], capture_output=True, text=True, timeout=600)
     assert done.returncode == code, (done.returncode, done.stdout, done.stderr)
     return done.stdout + done.stderr
+
+
+def new_folder():
+    return tempfile.mkdtemp(dir=".")
 
 
 def number(text):
