@@ -1,0 +1,81 @@
+import ./fixtures { profile_of, trace_of }
+
+const buffer = 1000
+
+// A reader of whole buffers, which spends these ticks on each, and is sampled around every read.
+fn reader(costs: [Int]) -> Trace {
+  var steps: List<(Int, Size)> = [], ticks = 0
+  for index, cost in costs {
+    steps.push((ticks, (index + 1) * buffer))
+    ticks += cost
+    steps.push((ticks, (index + 1) * buffer))
+  }
+
+  trace_of(steps)
+}
+
+fn ranges(trace: Trace, input_size: Size, factor: Factor = 3.0) -> List<(Size, Size)> {
+  found = survey(trace, profile_of(trace, buffer, input_size), buffer, factor)
+  found.suspects.map(suspect => (suspect.range.from, suspect.range.to))
+}
+
+fn steady(count: Size, cost: Int = 2) -> List<Int> { List.filled(count, cost) }
+
+test "a slow buffer is widened backward by one more" {
+  expect ranges(reader(steady(20) + [50] + steady(20)), 41_000) == [(19_000, 21_000)]
+}
+
+test "the first and the last buffer can be suspects" {
+  expect ranges(reader([50] + steady(20) + [50]), 22_000) == [(0, 1000), (20_000, 22_000)]
+}
+
+test "stretches stay apart unless widening would make them overlap" {
+  trace = reader(steady(20) + [500, 2, 500] + steady(20))
+  expect ranges(trace, 43_000) == [(19_000, 21_000), (21_000, 23_000)]
+  near = [Range { from: 0, to: 10 }, Range { from: 1009, to: 1020 }]
+  expect join_near(near, buffer) == [Range { from: 0, to: 1020 }]
+}
+
+test "the factor says how slow is slow" {
+  trace = reader(steady(20, 10) + steady(5, 25) + steady(20, 10))
+  expect ranges(trace, 45_000) == []
+  expect ranges(trace, 45_000, 2.0) == [(19_000, 25_000)]
+}
+
+test "a steady program has no suspects, even if it mostly waits" {
+  period = each(1, 3, 10)
+  costs = List.filled_by(500, index => if index % period == 0 { 1 } else { 0 })
+  expect ranges(reader(costs), 500_000) == []
+}
+
+test "a slow stretch stands out even if all the rest passed between two samples" {
+  steps: List<(Int, Size)> = List.filled_by(21, index => (index * 10, 100_000 + index * buffer))
+  expect ranges(trace_of(steps), 300_000) == [(98_000, 120_000)]
+}
+
+test "what a stopped program never read doesn't make the rest look slow" {
+  stopped = Trace { ..reader(steady(40)), ending: each(:interrupted, :exited(1), :killed(9)) }
+  expect ranges(stopped, 1_000_000) == []
+}
+
+test "a program that hung where it was first seen has a suspect there" {
+  hung = Trace {
+    ..trace_of([(0, 50_000), (900, 50_000)]),
+    ending: :interrupted,
+    was_attached: true,
+  }
+
+  expect ranges(hung, 1_000_000) == [(48_000, 50_000)]
+}
+
+test "a very slow buffer is always in a suspect, and suspects never overlap" (
+  noise: List<u8>,
+  place: u8,
+) {
+  var costs = steady(5) + noise.map(cost => Int(cost % 8))
+  slow = Int(place) % costs.size
+  costs[slow] = 100
+  found = ranges(reader(costs), costs.size * buffer)
+  expect found.any(((from, to)) => from <= slow * buffer and (slow + 1) * buffer <= to)
+  for index in 1..found.size { expect found[index - 1].1 <= found[index].0 }
+}
