@@ -1,10 +1,13 @@
 // The file that the watched program reads. It's kept open, since an importer may move or remove it.
 import codec
+import csv
 import error
 import file_details
 import io
 import system
 import xxh
+import ./range { Range }
+import ./records { Format, Record, Span, Splitter }
 import ./trace { Fingerprint }
 
 // `stat` is from when the file was opened.
@@ -31,4 +34,22 @@ pub fn Input.fingerprint(self) -> Fingerprint {
   @file.read_with(chunk => hash.add(chunk))
   @check_unchanged()
   Fingerprint { size: @size(), xxh64: codec.hex(hash.digest().be_bytes()) }
+}
+
+pub fn Input.guess_separator(self) -> u8 {
+  start = @read(Range { from: 0, to: min(@size(), 64 << 10) })
+  csv.guess_separator(start.utf8_lossy())
+}
+
+pub fn Input.read(self, range: Range) -> List<u8> {
+  @file.read_exact(range.from, range.size()) else fail @file.error(:changed)
+}
+
+// Visits the records of a span, or all of them. Returns whether a quote was left open.
+pub fn Input.each_record(self, format: Format, only: Span?, visit: fn(Record)) -> Bool {
+  range = only?.range else Range { from: 0, to: @size() }
+  var splitter = Splitter.new(format, range.from, only?.first_line else 1)
+  @file.read_with(range.from, range.size(), chunk => splitter.add(chunk, visit))
+  splitter.finish(visit)
+  splitter.is_in_quotes
 }

@@ -6,11 +6,13 @@ import io
 import json
 import settings
 import system
+import ./analysis { Analysis }
 import ./input { Input }
-import ./ledger { Ledger }
 import ./output { Output }
 import ./range { BufferSize }
+import ./records { Format }
 import ./report
+import ./suspects { Factor }
 import ./trace { Recording, Trace }
 import ./watch
 
@@ -21,8 +23,13 @@ claim never uses files except [files.read, io.make_folders, io.save_new, exec.st
 // part.
 data Options {
   command: Command,
-  out: cli.File,                                      // a new or empty folder for the results
+  out: cli.File,  // a new or empty folder for the results
   buffer: ByteCount = ByteCount { bytes: 64 << 10 },  // how far the program reads ahead
+  factor: Factor = 3.0,  // how many times the typical rate counts as costly
+  top: Top = 10,  // how many suspects to list
+  separator: Separator?,  // what's between fields, or "tab" (guessed by default)
+  no_header: Bool,  // the first line is a record like any other
+  no_quotes: Bool,  // each line is a record, whatever quotes it has
 }
 
 type Command =
@@ -36,6 +43,12 @@ data Run {
 }
 
 type Interval = Duration where it >= 1ms, "has to be at least 1ms"
+
+type Top = Int where it >= 1
+
+type Separator = Text
+  where it == "tab" or (it.size == 1 and not "\"\r\n".contains(it)),
+    "has to be \"tab\" or one ASCII character that isn't a quote or a line break"
 
 data ByteCount { bytes: BufferSize }
 
@@ -52,7 +65,10 @@ ByteCount is Shown, FromText {
 }
 
 Options is cli.Cli {
-  command as "COMMAND", out as "-o --out FOLDER", buffer as "-b --buffer SIZE"
+  command as "COMMAND",
+  out as "-o --out FOLDER",
+  buffer as "-b --buffer SIZE",
+  separator as "--separator CHAR"
 }
 
 Run is cli.Cli
@@ -74,8 +90,29 @@ fn load(path: Path, input: Input) -> Trace {
   recording.trace
 }
 
+fn analysis_settings(options: Options, input: Input) -> analysis.Settings {
+  separator = match options.separator {
+    none => input.guess_separator()
+    some("tab") => '\t'
+    some(character) => character[0]
+  }
+
+  analysis.Settings {
+    format: Format {
+      separator,
+      has_quotes: not options.no_quotes,
+      has_header: not options.no_header,
+    },
+    buffer: options.buffer.bytes,
+    factor: options.factor,
+    top: options.top,
+  }
+}
+
 fn publish(trace: Trace, input: Input, output: Output, options: Options) {
-  text = report.accounts(trace, Ledger.of(trace.samples, options.buffer.bytes, input.size()))
+  found = Analysis.of(trace, input, analysis_settings(options, input))
+  input.check_unchanged()
+  text = report.text(input.name(), found)
   output.save("report.txt", text)
   io.write_stdout(text)
 }

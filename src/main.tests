@@ -3,7 +3,8 @@ import codec
 import json
 import xxh
 import server/scenarios { CommandResult, read_file, run_command, set_disk_fault, write_file }
-import ./trace { Fingerprint, Sample }
+import ./fixtures { trace_of }
+import ./trace { Fingerprint }
 
 fn with_tool(scene: fn()) {
   scenarios.run(main, autostart: false, files: [("in.csv", "a\nb\n")], scene)
@@ -15,12 +16,8 @@ fn refusal(message: Str) -> CommandResult {
 
 // Writes in.csv, and the samples of a program that read it to each of these offsets by that tick.
 fn write_run(contents: [u8], steps: [(Int, Size)]) {
-  samples = steps.map(((ticks, offset)) => {
-    Sample { elapsed_ms: ticks * 10, ticks, position: :at(offset), memory: 1 << 20 }
-  })
-
   input = Fingerprint { size: contents.size, xxh64: codec.hex(xxh.xxh64(contents).be_bytes()) }
-  trace = Trace { was_attached: false, ending: :exited(0), samples }
+  trace = trace_of(steps)
   write_file("in.csv", contents)
   write_file("samples.json", json.encode(Recording { input, trace }))
 }
@@ -34,9 +31,12 @@ test "nothing is started for an input that's missing, or a folder that's in use"
   })
 }
 
-test "sizes and intervals are checked" with scenarios {
+test "options are checked" with scenarios {
   with_tool(() => {
-    for option in ["--buffer 0", "--buffer lots", "--buffer 99999P", "--interval 0s"] {
+    for option in [
+      "--buffer 0", "--buffer lots", "--buffer 99999P", "--interval 0s", "--factor 1", "--top 0",
+      "--separator ab",
+    ] {
       result = run_command("run in.csv -o out {option} -- importer")
       expect result.exit_code == 2
       expect result.stderr.contains("{option.cut(' ').0}")
@@ -80,5 +80,37 @@ test "a full disk is reported" with scenarios {
     result = run_command("report in.csv samples.json -o out")
     expect result.exit_code == 2
     expect result.stdout == ""
+  })
+}
+
+// A header and 999 readings, each of 20 bytes, so line N starts at offset 20 * (N - 1). Lines 301
+// to 305 and 701 to 705 are from a faulty monitor.
+fn readings() -> Text {
+  var text = "serial,monitor,dBA \n"
+  for line in 2..=1000 {
+    monitor = if (line - 1) % 400 is 300..=304 { "west" } else { ["east", "gate"][line % 2] }
+    text += "{line.zero_pad(9)},{monitor},5{line % 7}.{line % 3}\n"
+  }
+
+  text
+}
+
+// With a buffer of 100 bytes, the program stalls on those two stretches.
+fn write_slow_run() {
+  write_run(readings(), [(2, 0), (8, 6100), (58, 6100), (66, 14_100), (166, 14_100), (172, 20_000)])
+}
+
+test "suspects are listed by line, costliest first" with scenarios {
+  with_tool(() => {
+    write_slow_run()
+    report = run_command("report in.csv samples.json -o out -b 100").stdout
+    expect report.contains("""
+      Suspects, each widened backward by the 100 B buffer
+           lines    bytes          time  share  rate     memory        rise
+        1  695-705  13880-14099  1.00 s  58.3%  940x  172.0 KiB  +106.0 KiB
+        2  296-306  5900-6119    0.50 s  29.2%  471x   66.0 KiB   +58.0 KiB
+      """)
+    expect run_command("report in.csv samples.json -o top -b 100 --top 1").stdout
+      .contains("and 1 more")
   })
 }

@@ -1,9 +1,20 @@
 // Words what was found, for a person to read.
+import printf
 import unicode
+import ./analysis { Analysis, Listing }
 import ./ledger { Ledger, Reason }
+import ./records { Span }
 import ./trace { Ending, Trace, nanos_per_tick }
 
 fn seconds(nanos: Int) -> Text { "{(F64(nanos) / 1e9).to_fixed(2)} s" }
+
+fn size(bytes: Int) -> Text { printf.format_size(bytes, :binary) }
+
+fn percent(part: Int, whole: Int) -> Text { "{(100.0 * F64(part) / F64(whole)).to_fixed(1)}%" }
+
+fn lines(span: Span) -> Text {
+  "{span.first_line.with_commas()}-{span.last_line.with_commas()}"
+}
 
 fn ending_sentence(ending: Ending) -> Text {
   match ending {
@@ -18,10 +29,10 @@ fn tick_row(label: Str, ticks: Int) -> List<Text> {
   ["  {label}", ticks.with_commas(), seconds(ticks * nanos_per_tick)]
 }
 
-pub fn accounts(trace: Trace, ledger: Ledger) -> Text {
+fn accounts(trace: Trace, ledger: Ledger) -> Text {
   var rows: List<List<Text>> = [
     ["Processor time", "ticks"],
-    tick_row("measured", trace.samples.last()?.ticks else 0),
+    tick_row("measured", trace.ticks()),
     tick_row("placed in byte ranges", ledger.placed_ticks()),
     tick_row("unplaced", ledger.unplaced_ticks()),
   ]
@@ -31,7 +42,46 @@ pub fn accounts(trace: Trace, ledger: Ledger) -> Text {
     if ticks > 0 { rows.push(tick_row("  {reason.explanation}", ticks)) }
   }
 
-  elapsed = F64(trace.samples.last()?.elapsed_ms else 0) / 1000.0
+  elapsed = F64(trace.elapsed_ms()) / 1000.0
   "{ending_sentence(trace.ending)} after {elapsed.to_fixed(2)} s.\n\n"
     + unicode.format_table(rows, [:left, :right, :right])
+}
+
+fn suspect_row(rank: Int, listing: Listing, analysis: Analysis) -> List<Text> {
+  range = listing.span.range
+  rise = if listing.memory_rise is some(bytes) and bytes > 0 { "+{size(bytes)}" } else { "" }
+  [
+    "  {rank}",
+    lines(listing.span),
+    "{range.from}-{range.to - 1}",
+    seconds(listing.suspect.nanos),
+    percent(listing.suspect.nanos, analysis.trace.ticks() * nanos_per_tick),
+    "{listing.times_typical.to_fixed(0)}x",
+    listing.peak_memory.map(bytes => size(bytes)) else "",
+    rise,
+  ]
+}
+
+fn suspect_table(analysis: Analysis) -> Text {
+  found = analysis.survey.suspects.size
+  if found == 0 {
+    return "No stretch was measured to cost over {analysis.settings.factor} times the typical rate.\n"
+  }
+
+  var rows: List<List<Text>> = [["", "lines", "bytes", "time", "share", "rate", "memory", "rise"]]
+  for index, listing in analysis.listings { rows.push(suspect_row(index + 1, listing, analysis)) }
+  var text = "Suspects, each widened backward by the {size(analysis.settings.buffer)} buffer\n"
+  text += unicode.format_table(rows, [:right, :left, :left, :right, :right, :right, :right, :right])
+  unlisted = found - analysis.listings.size
+  if unlisted > 0 {
+    text += "  and {unlisted.with_commas()} more, which a larger --top lists\n"
+  }
+
+  text
+}
+
+pub fn text(input_name: Str, analysis: Analysis) -> Text {
+  heading = "{printf.replace_control_chars(input_name)}: {size(analysis.profile.input_size)}, "
+    + "{analysis.line_count.with_noun("line", "lines")}\n"
+  [heading + accounts(analysis.trace, analysis.ledger), suspect_table(analysis)].join("\n")
 }

@@ -23,6 +23,10 @@ pub fn Ending.is_success(self) -> Bool { self is :exited(0) | :gone }
 
 pub data Trace { was_attached: Bool, ending: Ending, samples: Samples }
 
+pub fn Trace.ticks(self) -> Ticks { @samples.last()?.ticks else 0 }
+
+pub fn Trace.elapsed_ms(self) -> Size { @samples.last()?.elapsed_ms else 0 }
+
 // Tells whether a file has the bytes that were read, even if it's a copy.
 pub data Fingerprint { size: Size, xxh64: Text }
 

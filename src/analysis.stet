@@ -1,0 +1,57 @@
+// Puts the measurements together with the input's contents.
+import ./index { Index }
+import ./input { Input }
+import ./ledger { Ledger }
+import ./profile { Profile }
+import ./range { BufferSize, Range }
+import ./records { Format, Span }
+import ./suspects { Factor, Survey, Suspect }
+import ./trace { Trace }
+
+pub data Settings { format: Format, buffer: BufferSize, factor: Factor, top: Int }
+
+// A suspect as it's reported. `memory_rise` is how far its peak is above the level just before it.
+pub data Listing {
+  suspect: Suspect,
+  span: Span,
+  times_typical: F64,
+  peak_memory: Size?,
+  memory_rise: Int?,
+}
+
+// `listings` has the costliest suspects, costliest first.
+pub data Analysis {
+  settings: Settings,
+  trace: Trace,
+  ledger: Ledger,
+  profile: Profile,
+  survey: Survey,
+  line_count: Size,
+  listings: List<Listing>,
+}
+
+pub fn Analysis.of(trace: Trace, input: Input, settings: Settings) -> Analysis {
+  ledger = Ledger.of(trace.samples, settings.buffer, input.size())
+  profile = Profile.of(trace, ledger, settings.buffer, input.size())
+  survey = suspects.survey(trace, profile, settings.buffer, settings.factor)
+  var listed = survey.suspects.sorted_by(suspect => -suspect.nanos)
+  listed.truncate(settings.top)
+
+  index = Index.of(input, settings.format, listed.map(suspect => suspect.range))
+  listings = listed.map(suspect => listing(suspect, index, profile, survey))
+  Analysis { settings, trace, ledger, profile, survey, line_count: index.line_count, listings }
+}
+
+fn listing(suspect: Suspect, index: Index, profile: Profile, survey: Survey) -> Listing {
+  bins = profile.bins_of(suspect.costly)
+  peak_memory = profile.peak_memory_in(bins)
+  lead_in = Range { from: profile.bins_of(suspect.range).from, to: bins.from }
+  before = profile.memory[lead_in.from..lead_in.to].filter_map(peak => peak).min()
+  Listing {
+    suspect,
+    span: index.span_of(suspect.range),
+    times_typical: F64(suspect.nanos) / F64(bins.size()) / survey.typical_nanos,
+    peak_memory,
+    memory_rise: if peak_memory is some(peak) and before is some(low) { peak - low } else { none },
+  }
+}
