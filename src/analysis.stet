@@ -1,4 +1,5 @@
 // Puts the measurements together with the input's contents.
+import ./extracts
 import ./index { Index }
 import ./input { Input }
 import ./ledger { Ledger }
@@ -8,12 +9,19 @@ import ./records { Format, Span }
 import ./suspects { Factor, Survey, Suspect }
 import ./trace { Trace }
 
-pub data Settings { format: Format, buffer: BufferSize, factor: Factor, top: Int }
+pub data Settings {
+  format: Format,
+  buffer: BufferSize,
+  factor: Factor,
+  top: Int,
+  extract_size: Int,
+}
 
 // A suspect as it's reported. `memory_rise` is how far its peak is above the level just before it.
 pub data Listing {
   suspect: Suspect,
   span: Span,
+  extract: Span,
   times_typical: F64,
   peak_memory: Size?,
   memory_rise: Int?,
@@ -26,6 +34,7 @@ pub data Analysis {
   ledger: Ledger,
   profile: Profile,
   survey: Survey,
+  header: Span?,
   line_count: Size,
   listings: List<Listing>,
 }
@@ -37,12 +46,31 @@ pub fn Analysis.of(trace: Trace, input: Input, settings: Settings) -> Analysis {
   var listed = survey.suspects.sorted_by(suspect => -suspect.nanos)
   listed.truncate(settings.top)
 
-  index = Index.of(input, settings.format, listed.map(suspect => suspect.range))
-  listings = listed.map(suspect => listing(suspect, index, profile, survey))
-  Analysis { settings, trace, ledger, profile, survey, line_count: index.line_count, listings }
+  parts =
+    listed.map(suspect => extracts.costliest_part(profile, suspect.range, settings.extract_size))
+
+  index = Index.of(input, settings.format, listed.map(suspect => suspect.range) + parts)
+  listings =
+    List.filled_by(listed.size, rank => listing(listed[rank], parts[rank], index, profile, survey))
+  Analysis {
+    settings,
+    trace,
+    ledger,
+    profile,
+    survey,
+    header: index.header,
+    line_count: index.line_count,
+    listings,
+  }
 }
 
-fn listing(suspect: Suspect, index: Index, profile: Profile, survey: Survey) -> Listing {
+fn listing(
+  suspect: Suspect,
+  extract: Range,
+  index: Index,
+  profile: Profile,
+  survey: Survey,
+) -> Listing {
   bins = profile.bins_of(suspect.costly)
   peak_memory = profile.peak_memory_in(bins)
   lead_in = Range { from: profile.bins_of(suspect.range).from, to: bins.from }
@@ -50,6 +78,7 @@ fn listing(suspect: Suspect, index: Index, profile: Profile, survey: Survey) -> 
   Listing {
     suspect,
     span: index.span_of(suspect.range),
+    extract: index.span_of(extract),
     times_typical: F64(suspect.nanos) / F64(bins.size()) / survey.typical_nanos,
     peak_memory,
     memory_rise: if peak_memory is some(peak) and before is some(low) { peak - low } else { none },

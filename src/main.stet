@@ -7,6 +7,7 @@ import json
 import settings
 import system
 import ./analysis { Analysis }
+import ./extracts
 import ./input { Input }
 import ./output { Output }
 import ./range { BufferSize }
@@ -27,6 +28,7 @@ data Options {
   buffer: ByteCount = ByteCount { bytes: 64 << 10 },  // how far the program reads ahead
   factor: Factor = 3.0,  // how many times the typical rate counts as costly
   top: Top = 10,  // how many suspects to list
+  extract_size: ByteCount?,  // about how large an extract may be (1M by default, or two buffers)
   separator: Separator?,  // what's between fields, or "tab" (guessed by default)
   no_header: Bool,  // the first line is a record like any other
   no_quotes: Bool,  // each line is a record, whatever quotes it has
@@ -68,6 +70,7 @@ Options is cli.Cli {
   command as "COMMAND",
   out as "-o --out FOLDER",
   buffer as "-b --buffer SIZE",
+  extract_size as "--extract-size SIZE",
   separator as "--separator CHAR"
 }
 
@@ -106,12 +109,20 @@ fn analysis_settings(options: Options, input: Input) -> analysis.Settings {
     buffer: options.buffer.bytes,
     factor: options.factor,
     top: options.top,
+    // One slow record could be anywhere in a buffer, so a smaller extract might miss it.
+    extract_size: options.extract_size?.bytes else max(1 << 20, 2 * options.buffer.bytes),
   }
 }
 
 fn publish(trace: Trace, input: Input, output: Output, options: Options) {
   found = Analysis.of(trace, input, analysis_settings(options, input))
-  input.check_unchanged()
+  for index, listing in found.listings {
+    contents = extracts.contents(input, found.header, listing.extract)
+    input.check_unchanged()
+    output.save(extracts.file_name(index + 1, input.name()), contents)
+  }
+
+  // This comes last, so that a folder with a report is complete.
   text = report.text(input.name(), found)
   output.save("report.txt", text)
   io.write_stdout(text)

@@ -2,7 +2,9 @@
 import codec
 import json
 import xxh
-import server/scenarios { CommandResult, read_file, run_command, set_disk_fault, write_file }
+import server/scenarios {
+  CommandResult, read_file, read_file_bytes, run_command, set_disk_fault, write_file,
+}
 import ./fixtures { trace_of }
 import ./trace { Fingerprint }
 
@@ -112,5 +114,66 @@ test "suspects are listed by line, costliest first" with scenarios {
       """)
     expect run_command("report in.csv samples.json -o top -b 100 --top 1").stdout
       .contains("and 1 more")
+  })
+}
+
+fn reading_lines(first: Int, last: Int) -> Text { readings()[20 * (first - 1)..20 * last] }
+
+test "an extract is the header and the suspect's lines, or the costliest of them" with scenarios {
+  with_tool(() => {
+    write_slow_run()
+    header = reading_lines(1, 1)
+    _ = run_command("report in.csv samples.json -o out -b 100")
+    expect read_file("out/extract-1.csv") == header + reading_lines(695, 705)
+    expect read_file("out/extract-2.csv") == header + reading_lines(296, 306)
+    expect read_file("out/extract-3.csv") is none
+
+    small = run_command("report in.csv samples.json -o small -b 100 --extract-size 108")
+    expect small.stdout.contains("extract-1.csv  lines 700-705  120 B  (its costliest part)")
+    expect read_file("small/extract-1.csv") == header + reading_lines(700, 705)
+
+    _ = run_command("report in.csv samples.json -o bare -b 100 --no-header")
+    expect read_file("bare/extract-1.csv") == reading_lines(695, 705)
+  })
+}
+
+// Whole records that are awkward to find or to copy.
+type Row = plain | blank | crlf | two_lines | stray_quote | not_utf8
+
+fn Row.bytes(self) -> List<u8> {
+  match self {
+    :plain => concat(["1,2\n"])
+    :blank => concat(["\n"])
+    :crlf => concat(["3,4\r\n"])
+    :two_lines => concat(["5,\"a\"\"\nb,\r\n\"\n"])
+    :stray_quote => concat(["6\" disk,7\n"])
+    :not_utf8 => [0xff, 0, ',', 0xe9, '\n']
+  }
+}
+
+test "an extract is the header and every record within two buffers of a stall" (
+  rows: List<Row>,
+  has_last_line: Bool,
+  stall: u8,
+  buffer_choice: u8,
+) with scenarios {
+  header = concat(["\u{feff}\"two\nlines\",b\r\n"])
+  var records = rows.map(row => row.bytes())
+  if has_last_line { records.push(concat(["no,ending"])) }
+  contents = records.flat_map(record => record)
+  size = header.size + contents.size
+
+  buffer = Int(buffer_choice % 7) + 1
+  offset = Int(stall) % size + 1
+  var expected = copy header, start = header.size
+  for record in records {
+    if start < offset and start + record.size > offset - 2 * buffer { expected.extend(record) }
+    start += record.size
+  }
+
+  with_tool(() => {
+    write_run(header + contents, [(0, offset), (100, offset)])
+    expect run_command("report in.csv samples.json -o out -b {buffer} --separator ,").exit_code == 0
+    expect read_file_bytes("out/extract-1.csv") == expected
   })
 }

@@ -2,6 +2,7 @@
 import printf
 import unicode
 import ./analysis { Analysis, Listing }
+import ./extracts
 import ./ledger { Ledger, Reason }
 import ./records { Span }
 import ./trace { Ending, Trace, nanos_per_tick }
@@ -80,8 +81,30 @@ fn suspect_table(analysis: Analysis) -> Text {
   text
 }
 
+fn extract_table(input_name: Str, analysis: Analysis) -> Text {
+  if analysis.listings.is_empty() { return "" }
+  var rows = List<List<Text>>()
+  for index, listing in analysis.listings {
+    rows.push([
+      "  {extracts.file_name(index + 1, input_name)}",
+      "lines {lines(listing.extract)}",
+      size(listing.extract.range.size()),
+      if listing.extract == listing.span { "" } else { "(its costliest part)" },
+    ])
+  }
+
+  title = if analysis.header is none { "Extracts" } else { "Extracts, each with the header" }
+  "{title}\n" + unicode.format_table(rows, [:left, :left, :right])
+}
+
 pub fn text(input_name: Str, analysis: Analysis) -> Text {
   heading = "{printf.replace_control_chars(input_name)}: {size(analysis.profile.input_size)}, "
     + "{analysis.line_count.with_noun("line", "lines")}\n"
-  [heading + accounts(analysis.trace, analysis.ledger), suspect_table(analysis)].join("\n")
+  sections = [
+    heading + accounts(analysis.trace, analysis.ledger),
+    suspect_table(analysis),
+    extract_table(input_name, analysis),
+  ]
+
+  sections.filter(section => not section.is_empty()).join("\n")
 }

@@ -1,0 +1,59 @@
+// Small files for reproducing a slowdown: the header, and whole records from one suspect.
+import ./input { Input }
+import ./profile { Profile }
+import ./range { Range }
+import ./records { Span }
+
+// The whole range if it's small enough, and otherwise about `limit` bytes where it cost the most.
+pub fn costliest_part(profile: Profile, range: Range, limit: Int) -> Range {
+  require range.from < range.to <= profile.input_size
+  claim range.from <= result.from < result.to <= range.to
+  claim if range.size() <= limit { result == range }
+
+  if range.size() <= limit { return range }
+  bins = profile.bins_of(range)
+  width = max(limit / profile.bin_size, 1)
+
+  // A tie goes to the earlier part, which keeps what leads up to the cost.
+  var nanos = profile.nanos_in(Range { from: bins.from, to: bins.from + width })
+  var best_nanos = nanos, best_start = bins.from
+  for start in bins.from + 1..bins.to - width + 1 {
+    nanos += profile.nanos[start + width - 1] - profile.nanos[start - 1]
+    if nanos > best_nanos {
+      best_nanos = nanos
+      best_start = start
+    }
+  }
+
+  best = profile.bytes_of(Range { from: best_start, to: best_start + width })
+  Range { from: max(best.from, range.from), to: min(best.to, range.to) }
+}
+
+// The ranges of the input that make up an extract, in order.
+fn pieces(header: Range, records: Range) -> (Range, Range) {
+  require header.from == 0
+  claim result.0 == header
+
+  // Each byte of the records is there exactly once, even if they begin with the header.
+  claim every offset in 0..max(header.to, records.to) {
+    result.1.has(offset) == (records.has(offset) and not header.has(offset))
+  }
+
+  (header, Range { from: max(records.from, header.to), to: max(records.to, header.to) })
+}
+
+pub fn contents(input: Input, header: Span?, records: Span) -> List<u8> {
+  (top, body) = pieces(header?.range else Range { from: 0, to: 0 }, records.range)
+  input.read(top) + input.read(body)
+}
+
+// An extract keeps the input's extension, since importers often go by it.
+pub fn file_name(rank: Int, input_name: Str) -> Text {
+  (folders, name) = input_name.cut_last('/')
+  (_, extension) = (name else folders).cut_last('.')
+  if extension is some(letters) and letters.bytes.all(byte => byte.is_letter() or byte.is_digit()) {
+    "extract-{rank}.{letters}"
+  } else {
+    "extract-{rank}"
+  }
+}

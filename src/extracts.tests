@@ -1,0 +1,24 @@
+fn part(costs: List<Size>, from: Size, to: Size, limit: Size) -> Range {
+  memory: List<Size?> = List.filled(costs.size, none)
+  profile = Profile { input_size: costs.size * 10, bin_size: 10, nanos: costs, memory }
+  costliest_part(profile, Range { from, to }, limit)
+}
+
+expect part([0, 1, 1, 9, 9, 1], 5, 60, 55) == Range { from: 5, to: 60 }
+expect part([0, 1, 1, 9, 9, 1], 5, 60, 25) == Range { from: 30, to: 50 }
+expect part([0, 0, 0, 9, 0, 0], 0, 60, 30) == Range { from: 10, to: 40 }
+expect part([9, 1, 1], 5, 30, 1) == Range { from: 5, to: 10 }
+
+test "no part of that size costs more" (costs: List<u8>, limit: u8) {
+  nanos: List<Size> = [0, 0, 0] + costs.map(cost => Size(cost))
+  width = Int(limit % 3) + 1
+  chosen = part(nanos, 0, nanos.size * 10, width * 10)
+  expect chosen.size() == width * 10
+  for start in 0..=nanos.size - width {
+    expect nanos[start..start + width].sum() <= nanos[chosen.from / 10..chosen.to / 10].sum()
+  }
+}
+
+expect file_name(1, "data/2026.readings.csv") == "extract-1.csv"
+expect file_name(2, "data.d/readings") == "extract-2"
+expect file_name(3, "readings.a b") == "extract-3"
