@@ -1,4 +1,6 @@
 // Puts the measurements together with the input's contents.
+import ./comparison { Comparison }
+import ./contents
 import ./extracts
 import ./index { Index }
 import ./input { Input }
@@ -37,6 +39,8 @@ pub data Analysis {
   header: Span?,
   line_count: Size,
   listings: List<Listing>,
+  column_names: List<Text>,
+  comparison: Comparison,
 }
 
 pub fn Analysis.of(trace: Trace, input: Input, settings: Settings) -> Analysis {
@@ -49,7 +53,11 @@ pub fn Analysis.of(trace: Trace, input: Input, settings: Settings) -> Analysis {
   parts =
     listed.map(suspect => extracts.costliest_part(profile, suspect.range, settings.extract_size))
 
-  index = Index.of(input, settings.format, listed.map(suspect => suspect.range) + parts)
+  ranges = listed.map(suspect => suspect.range) + survey.suspects.map(suspect => suspect.costly)
+  index = Index.of(input, settings.format, ranges + parts)
+  column_names = contents.column_names(input, settings.format, index)
+  comparison = contents.compare(input, settings.format, index, survey)
+  input.check_unchanged()
   listings =
     List.filled_by(listed.size, rank => listing(listed[rank], parts[rank], index, profile, survey))
   Analysis {
@@ -61,6 +69,8 @@ pub fn Analysis.of(trace: Trace, input: Input, settings: Settings) -> Analysis {
     header: index.header,
     line_count: index.line_count,
     listings,
+    column_names,
+    comparison,
   }
 }
 

@@ -117,6 +117,30 @@ test "suspects are listed by line, costliest first" with scenarios {
   })
 }
 
+test "the faulty monitor is named, and the margins count on neither side" with scenarios {
+  with_tool(() => {
+    write_slow_run()
+    expect run_command("report in.csv samples.json -o out -b 100").stdout.contains("""
+      Fields of 12 records in costly stretches, against 977 elsewhere
+                                         costly        elsewhere        stretches
+        monitor is "west"                 83.3%  (10)       0.0%  (0)   2 of 2
+        serial is from 300 to under 400   50.0%  (6)        9.5%  (93)  1 of 2
+        serial is from 700 to under 800   50.0%  (6)        9.6%  (94)  1 of 2
+      """)
+    unnamed = run_command("report in.csv samples.json -o bare -b 100 --no-header")
+    expect unnamed.stdout.contains(`field 2 is "west"`)
+  })
+}
+
+test "the separator is guessed, and a field can't act on the terminal" with scenarios {
+  with_tool(() => {
+    contents = readings().replace(",", each(";", "\t")).replace("west", "\u{1b}[2J")
+    write_run(contents, [(0, 0), (6, 6100), (56, 6100), (70, 20_000)])
+    report = run_command("report in.csv samples.json -o out -b 100").stdout
+    expect report.contains("monitor is \"\u{fffd}[2J\"")
+  })
+}
+
 fn reading_lines(first: Int, last: Int) -> Text { readings()[20 * (first - 1)..20 * last] }
 
 test "an extract is the header and the suspect's lines, or the costliest of them" with scenarios {

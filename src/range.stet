@@ -5,6 +5,8 @@ pub fn Range.size(self) -> Size { @to - @from }
 
 pub fn Range.has(self, offset: Int) -> Bool { @from <= offset < @to }
 
+pub fn Range.overlaps(self, other: Range) -> Bool { max(@from, other.from) < min(@to, other.to) }
+
 // How many bytes the watched program may have read but not yet handled.
 pub type BufferSize = Size where it >= 1
 

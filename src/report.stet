@@ -2,10 +2,13 @@
 import printf
 import unicode
 import ./analysis { Analysis, Listing }
+import ./comparison { Clue }
 import ./extracts
 import ./ledger { Ledger, Reason }
 import ./records { Span }
 import ./trace { Ending, Trace, nanos_per_tick }
+
+const max_clues = 10
 
 fn seconds(nanos: Int) -> Text { "{(F64(nanos) / 1e9).to_fixed(2)} s" }
 
@@ -81,6 +84,36 @@ fn suspect_table(analysis: Analysis) -> Text {
   text
 }
 
+fn clue_row(clue: Clue, analysis: Analysis) -> List<Text> {
+  totals = analysis.comparison
+  subject: Text = match clue.question.column() {
+    none => "the record"
+    some(column) if analysis.column_names.get(column) is some(name) and name != "" => name
+    some(column) => "field {column + 1}"
+  }
+
+  [
+    "  {subject} {clue.description}",
+    percent(clue.costly, totals.costly),
+    "({clue.costly.with_commas()})",
+    percent(clue.elsewhere, totals.elsewhere),
+    "({clue.elsewhere.with_commas()})",
+    "{clue.stretches} of {totals.stretches}",
+  ]
+}
+
+fn clue_table(analysis: Analysis) -> Text {
+  totals = analysis.comparison
+  if analysis.listings.is_empty() { return "" }
+  title = "Fields of {totals.costly.with_noun("record", "records")} in costly stretches, "
+    + "against {totals.elsewhere.with_commas()} elsewhere\n"
+  if totals.clues.is_empty() { return title + "  Nothing stands out.\n" }
+
+  var rows: List<List<Text>> = [["", "costly", "", "elsewhere", "", "stretches"]]
+  for clue in totals.clues.first_items(max_clues) { rows.push(clue_row(clue, analysis)) }
+  title + unicode.format_table(rows, [:left, :right, :left, :right, :left, :left])
+}
+
 fn extract_table(input_name: Str, analysis: Analysis) -> Text {
   if analysis.listings.is_empty() { return "" }
   var rows = List<List<Text>>()
@@ -103,6 +136,7 @@ pub fn text(input_name: Str, analysis: Analysis) -> Text {
   sections = [
     heading + accounts(analysis.trace, analysis.ledger),
     suspect_table(analysis),
+    clue_table(analysis),
     extract_table(input_name, analysis),
   ]
 

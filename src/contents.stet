@@ -1,0 +1,46 @@
+// Reads the input to find out what sets the costly stretches apart.
+import ./comparison { Comparison, Counts, Nominees }
+import ./features
+import ./index { Index }
+import ./input { Input }
+import ./records { Format, Record }
+import ./suspects { Survey }
+
+// `index` has to cover each suspect's costly range. A record is left out if it may be on either
+// side: if it's in the margin that a suspect was widened by, or if the program may not have read
+// it.
+pub fn compare(input: Input, format: Format, index: Index, survey: Survey) -> Comparison {
+  suspects = survey.suspects
+  var nominees = Nominees.new(format)
+  if suspects.is_empty() { return Counts.of(nominees).compare() }
+  for suspect in suspects {
+    _ = input.each_record(format, index.span_of(suspect.costly), record => {
+      if record.span != index.header { nominees.add(record) }
+    })
+  }
+
+  var counts = Counts.of(nominees), next = 0
+  _ = input.each_record(format, none, record => {
+    if record.span == index.header { return }
+    range = record.span.range
+    while next < suspects.size and suspects[next].range.to <= range.from { next += 1 }
+    if suspects.get(next) is some(suspect) and suspect.range.overlaps(range) {
+      if suspect.costly.overlaps(range) { counts.add(record, :stretch(next)) }
+    } else if survey.covered.overlaps(range) {
+      counts.add(record, :elsewhere)
+    }
+  })
+
+  counts.compare()
+}
+
+pub fn column_names(input: Input, format: Format, index: Index) -> List<Text> {
+  var names = List<Text>()
+  span = index.header else return names
+  bytes = input.read(span.range)
+  Record { span, bytes }.each_field(
+    format,
+    (_, name) => names.push(features.shortened(name.trim())),
+  )
+  names
+}
