@@ -5,6 +5,7 @@ import ./extracts
 import ./index { Index }
 import ./input { Input }
 import ./ledger { Ledger }
+import ./plot { Chart, Mark }
 import ./profile { Profile }
 import ./range { BufferSize, Range }
 import ./records { Format, Span }
@@ -41,6 +42,7 @@ pub data Analysis {
   listings: List<Listing>,
   column_names: List<Text>,
   comparison: Comparison,
+  marks: List<Mark>,
 }
 
 pub fn Analysis.of(trace: Trace, input: Input, settings: Settings) -> Analysis {
@@ -54,7 +56,9 @@ pub fn Analysis.of(trace: Trace, input: Input, settings: Settings) -> Analysis {
     listed.map(suspect => extracts.costliest_part(profile, suspect.range, settings.extract_size))
 
   ranges = listed.map(suspect => suspect.range) + survey.suspects.map(suspect => suspect.costly)
-  index = Index.of(input, settings.format, ranges + parts)
+  marked = plot.mark_offsets(input.size()).map(offset => Range { from: offset, to: offset + 1 })
+  index = Index.of(input, settings.format, ranges + parts + marked)
+  marks = marked.map(byte => Mark { offset: byte.from, line: index.span_of(byte).first_line })
   column_names = contents.column_names(input, settings.format, index)
   comparison = contents.compare(input, settings.format, index, survey)
   input.check_unchanged()
@@ -71,7 +75,12 @@ pub fn Analysis.of(trace: Trace, input: Input, settings: Settings) -> Analysis {
     listings,
     column_names,
     comparison,
+    marks,
   }
+}
+
+pub fn Analysis.chart(self) -> Chart {
+  Chart { profile: @profile, marks: @marks, suspects: @listings.map(each => each.suspect.range) }
 }
 
 fn listing(

@@ -5,14 +5,11 @@ import ./analysis { Analysis, Listing }
 import ./comparison { Clue }
 import ./extracts
 import ./ledger { Ledger, Reason }
+import ./plot { seconds, size }
 import ./records { Span }
 import ./trace { Ending, Trace, nanos_per_tick }
 
 const max_clues = 10
-
-fn seconds(nanos: Int) -> Text { "{(F64(nanos) / 1e9).to_fixed(2)} s" }
-
-fn size(bytes: Int) -> Text { printf.format_size(bytes, :binary) }
 
 fn percent(part: Int, whole: Int) -> Text { "{(100.0 * F64(part) / F64(whole)).to_fixed(1)}%" }
 
@@ -135,6 +132,7 @@ pub fn text(input_name: Str, analysis: Analysis) -> Text {
     + "{analysis.line_count.with_noun("line", "lines")}\n"
   sections = [
     heading + accounts(analysis.trace, analysis.ledger),
+    if analysis.ledger.charges.is_empty() { "" } else { analysis.chart().text() },
     suspect_table(analysis),
     clue_table(analysis),
     extract_table(input_name, analysis),

@@ -1,0 +1,43 @@
+import ./fixtures { profile_of, trace_of }
+
+test "the columns hold all the time and all the bytes" (costs: List<u8>, count: u8) {
+  nanos: List<Size> = costs.map(cost => Size(cost))
+  memory: List<Size?> = List.filled(costs.size, none)
+  all = columns(
+    Profile { input_size: costs.size * 3, bin_size: 3, nanos, memory },
+    Int(count % 9) + 1,
+  )
+  expect all.size <= Int(count % 9) + 1
+  expect all.sum(column => column.nanos) == nanos.sum()
+  expect all.sum(column => column.bytes.size()) == costs.size * 3
+}
+
+test "a spike is drawn above its suspect" {
+  profile = profile_of(trace_of([(0, 0), (12, 12), (44, 12), (54, 20)]), 2, 24)
+  marks = [
+    Mark { offset: 0, line: 1 },
+    Mark { offset: 1, line: 1 },
+    Mark { offset: 23, line: 1200 },
+  ]
+  expect Chart { profile, marks, suspects: [Range { from: 8, to: 12 }] }.text() == """
+    Processor time for each 1 B of input
+        0.18 s ┤          ██
+               │          ██
+               │          ██
+               │          ██
+               │          ██
+               │          ██
+               │          ██
+             0 ┤▄▄▄▄▄▄▄▄▄▄██▄▄▄▄▄▄▄▄
+       suspect └────────1111────────────
+    Resident memory
+      54.0 KiB ┤          ██████████
+               │          ██████████
+               │          ██████████
+             0 ┤████████████████████
+           line 1                    1,200
+
+    """
+}
+
+expect Chart { profile: profile_of(trace_of([]), 8, 0), marks: [], suspects: [] }.text() == ""
