@@ -79,7 +79,9 @@ pub fn Analysis.of(trace: Trace, input: Input, settings: Settings) -> Analysis {
   }
 }
 
-pub fn Analysis.chart(self) -> Chart {
+// There's nothing to draw unless some time was placed.
+pub fn Analysis.chart(self) -> Chart? {
+  if @ledger.charges.is_empty() { return none }
   Chart { profile: @profile, marks: @marks, suspects: @listings.map(each => each.suspect.range) }
 }
 

@@ -4,6 +4,7 @@ import csv
 import error
 import file_details
 import io
+import printf
 import system
 import xxh
 import ./range { Range }
@@ -18,7 +19,8 @@ pub fn Input.open(path: Path) -> Input {
   Input { stat: file.stat(), file }
 }
 
-pub fn Input.name(self) -> Str { @file.name.trim_prefix("./") }
+// The name as it's safe to show.
+pub fn Input.name(self) -> Text { printf.replace_control_chars(@file.name.trim_prefix("./")) }
 
 pub fn Input.size(self) -> Size { @stat.size }
 

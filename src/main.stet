@@ -14,6 +14,7 @@ import ./range { BufferSize }
 import ./records { Format }
 import ./report
 import ./suspects { Factor }
+import ./svg
 import ./trace { Recording, Trace }
 import ./watch
 
@@ -121,6 +122,8 @@ fn publish(trace: Trace, input: Input, output: Output, options: Options) {
     input.check_unchanged()
     output.save(extracts.file_name(index + 1, input.name()), contents)
   }
+
+  if found.chart() is some(chart) { output.save("plot.svg", svg.draw(chart, input.name())) }
 
   // This comes last, so that a folder with a report is complete.
   text = report.text(input.name(), found)

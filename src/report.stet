@@ -1,5 +1,4 @@
 // Words what was found, for a person to read.
-import printf
 import unicode
 import ./analysis { Analysis, Listing }
 import ./comparison { Clue }
@@ -128,11 +127,11 @@ fn extract_table(input_name: Str, analysis: Analysis) -> Text {
 }
 
 pub fn text(input_name: Str, analysis: Analysis) -> Text {
-  heading = "{printf.replace_control_chars(input_name)}: {size(analysis.profile.input_size)}, "
+  heading = "{input_name}: {size(analysis.profile.input_size)}, "
     + "{analysis.line_count.with_noun("line", "lines")}\n"
   sections = [
     heading + accounts(analysis.trace, analysis.ledger),
-    if analysis.ledger.charges.is_empty() { "" } else { analysis.chart().text() },
+    analysis.chart().map(chart => chart.text()) else "",
     suspect_table(analysis),
     clue_table(analysis),
     extract_table(input_name, analysis),
