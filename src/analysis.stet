@@ -38,6 +38,7 @@ pub data Analysis {
   profile: Profile,
   survey: Survey,
   header: Span?,
+  unclosed: Span?,
   line_count: Size,
   listings: List<Listing>,
   column_names: List<Text>,
@@ -71,6 +72,7 @@ pub fn Analysis.of(trace: Trace, input: Input, settings: Settings) -> Analysis {
     profile,
     survey,
     header: index.header,
+    unclosed: index.unclosed,
     line_count: index.line_count,
     listings,
     column_names,

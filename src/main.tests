@@ -201,3 +201,35 @@ test "an extract is the header and every record within two buffers of a stall" (
     expect read_file_bytes("out/extract-1.csv") == expected
   })
 }
+
+// The notes at the end of a report, each on one line.
+fn notes(contents: Str, steps: [(Int, Size)], options: Str = "-b 100") -> List<Text> {
+  write_run(contents, steps)
+  result = run_command("report in.csv samples.json -o out {options}")
+  expect result.exit_code == 0
+  result.stdout.replace("\n      ", " ")
+    .lines()
+    .filter_map(line => line.strip_prefix("Note: "))
+    .map(note => copy note)
+}
+
+type Situation = ordinary | empty | unread | tiny | stalled_at_end | long_reads | open_quote
+
+test "a note says when the report might mislead" with scenarios {
+  steady: List<(Int, Size)> = List.filled_by(20, index => (index, index * 1000))
+  with_tool(() => {
+    (found, expected) = match each(Situation.all) {
+      :ordinary => (notes(readings(), steady, "-b 1000"), "")
+      :empty => (notes("", [(0, 0), (9, 0)]), "No time could be placed")
+      :unread => (notes(readings(), []), "No time could be placed")
+      :tiny => (notes("a\nb\n", [(0, 4), (90, 4)]), "under two buffers long")
+      :stalled_at_end =>
+        (notes(readings(), [(0, 20_000), (90, 20_000)]), "Suspect 1 reaches the end")
+      :long_reads => (notes(readings(), steady), "with --buffer 1000.")
+      :open_quote => (notes("{readings()}\"a\nb\n", steady, "-b 1000"), "from line 1,001 on")
+    }
+
+    expect found.size == if expected == "" { 0 } else { 1 }
+    expect found.all(note => note.contains(expected))
+  })
+}

@@ -1,6 +1,8 @@
 // Words what was found, for a person to read.
 import unicode
+import unicode/wrapping
 import ./analysis { Analysis, Listing }
+import ./cautions
 import ./comparison { Clue }
 import ./extracts
 import ./ledger { Ledger, Reason }
@@ -126,6 +128,11 @@ fn extract_table(input_name: Str, analysis: Analysis) -> Text {
   "{title}\n" + unicode.format_table(rows, [:left, :left, :right])
 }
 
+fn note(caution: Str) -> Text {
+  wrapped = wrapping.at_spaces(caution, 74.0, words => F64(words.size))
+  "Note: {wrapped.join("\n      ")}\n"
+}
+
 pub fn text(input_name: Str, analysis: Analysis) -> Text {
   heading = "{input_name}: {size(analysis.profile.input_size)}, "
     + "{analysis.line_count.with_noun("line", "lines")}\n"
@@ -135,6 +142,7 @@ pub fn text(input_name: Str, analysis: Analysis) -> Text {
     suspect_table(analysis),
     clue_table(analysis),
     extract_table(input_name, analysis),
+    cautions.list(analysis).map(caution => note(caution)).join(""),
   ]
 
   sections.filter(section => not section.is_empty()).join("\n")

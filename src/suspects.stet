@@ -40,10 +40,7 @@ pub fn survey(trace: Trace, profile: Profile, buffer: BufferSize, factor: Factor
 // A fast program may read much of a file before the first sample or after the last, and that part
 // is what shows the rest to be slow. But one that failed or was stopped never read its last part.
 fn covered_range(trace: Trace, buffer: BufferSize, input_size: Size) -> Range {
-  offsets = trace.samples.filter_map(sample => {
-    if sample.position is :at(offset) and offset <= input_size { offset } else { none }
-  })
-
+  offsets = trace.offsets().filter(offset => offset <= input_size)
   first = offsets.min() else return Range { from: 0, to: 0 }
   last = offsets.max() else panic("there's an offset")
   from = if trace.was_attached { max(first - buffer, 0) } else { 0 }

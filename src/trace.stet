@@ -27,6 +27,10 @@ pub fn Trace.ticks(self) -> Ticks { @samples.last()?.ticks else 0 }
 
 pub fn Trace.elapsed_ms(self) -> Size { @samples.last()?.elapsed_ms else 0 }
 
+pub fn Trace.offsets(self) -> List<Size> {
+  @samples.filter_map(sample => if sample.position is :at(offset) { offset } else { none })
+}
+
 // Tells whether a file has the bytes that were read, even if it's a copy.
 pub data Fingerprint { size: Size, xxh64: Text }
 
