@@ -38,6 +38,8 @@ data Options {
 type Command =
   // start a program and watch it (put -- before it)
   | run(input: cli.File, program: cli.Setting, arguments: List<Text>, Run)
+  // watch a program that's already running
+  | attach(input: cli.File, pid: Pid, Attach)
   | report(input: cli.File, samples: cli.File)  // report again on an earlier run's samples.json
 
 data Run {
@@ -45,6 +47,11 @@ data Run {
   stdin: Bool,                // give the program INPUT as its standard input
 }
 
+data Attach {
+  interval: Interval = 20ms,  // the time between samples
+}
+
+type Pid = Int where it >= 1
 type Interval = Duration where it >= 1ms, "has to be at least 1ms"
 
 type Top = Int where it >= 1
@@ -76,6 +83,7 @@ Options is cli.Cli {
 }
 
 Run is cli.Cli
+Attach is cli.Cli
 
 // Saves the samples first, so that a slow run isn't wasted if a later step fails.
 fn keep(trace: Trace, input: Input, output: Output) {
@@ -142,6 +150,14 @@ fn run(options: Options) -> u8 {
       keep(trace, input, output)
       publish(trace, input, output, options)
       if trace.ending.is_success() { 0 } else { 1 }
+    }
+    :attach(file, pid, how) => {
+      input = Input.open(file.path())
+      output = Output.prepare(options.out.path())
+      trace = watch.attach(pid, watch.Settings { input: input.stat, interval: how.interval })
+      keep(trace, input, output)
+      publish(trace, input, output, options)
+      0
     }
     :report(file, samples) => {
       input = Input.open(file.path())

@@ -45,6 +45,27 @@ pub fn run(program: Setting, arguments: [Text], stdin: Path?, settings: Settings
   })
 }
 
+// Watches a process that's already running, and leaves it running.
+pub fn attach(pid: Int, settings: Settings) -> Trace {
+  // It can't be signaled, or have anything written to it.
+  claim never uses programs
+  claim never uses files except [files.read]
+
+  root = procfs.status(pid) else fail error.other("there's no process {pid}")
+  if root.has_ended { fail error.other("process {pid} has already ended") }
+  if procfs.offsets_in(settings.input, pid) is none {
+    fail error.other("process {pid}'s open files are hidden, so run this as its user or as root")
+  }
+
+  sockets.receive_signals(stop_signals, signals => {
+    Log.line("slowpart: watching process {pid} until it ends, or until Ctrl-C")
+    var members = Family.of(root.usage.id)
+    meter = Meter.starting_from(members.read().map(status => status.usage))
+    (samples, is_interrupted) = sample_until_end(root.usage.id, meter, settings, signals)
+    Trace { was_attached: true, ending: if is_interrupted { :interrupted } else { :gone }, samples }
+  })
+}
+
 // The child isn't reaped until afterward, so the last sample has its final counts.
 fn sample_child(
   child: exec.Child,
@@ -75,12 +96,12 @@ fn finish(child: exec.Child, is_interrupted: Bool) -> Ending {
 // Also returns whether a signal cut the watch short.
 fn sample_until_end(
   root: ProcessId,
-  take unused_meter: Meter,
+  take initial_meter: Meter,
   settings: Settings,
   signals: sockets.SignalQueue,
 ) -> (Samples, Bool) {
   began = Clock.monotonic()
-  var members = Family.of(root), meter = unused_meter, follower = Follower.new()
+  var members = Family.of(root), meter = initial_meter, follower = Follower.new()
   var samples = List<Sample>()
   loop {
     statuses = members.read()

@@ -40,3 +40,9 @@ def ticks(report, label):
     """The ticks in a row of the report's accounts, which leave out a reason that has none."""
     found = re.search(rf"^ +{re.escape(label)} +([\d,]+) ", report, re.M)
     return number(found[1]) if found else 0
+
+
+def suspects(report):
+    """The first and last line of each suspect, costliest first."""
+    rows = re.findall(r"^ +\d+  ([\d,]+)-([\d,]+) +\d+-\d+ ", report, re.M)
+    return [(number(first), number(last)) for first, last in rows]

@@ -1,0 +1,87 @@
+#!/usr/bin/env python3
+"""Attaches to real programs, and interrupts a watch."""
+import os
+import signal
+import subprocess
+import sys
+import time
+
+sys.dont_write_bytecode = True
+from helpers import PROGRAM, new_folder, python, slowpart, suspects, ticks
+
+with open("in.csv", "w") as file:
+    file.write("n\n" + "".join(f"{n}\n" for n in range(2, 100_000)))
+
+# It gets stuck on line 60,000 for as long as the file "stuck" is there, for a minute at most.
+IMPORTER = python("""
+burn(1)
+for line in open('in.csv', 'rb', buffering=4096):
+    if line == b'60000\\n':
+        open('stuck', 'w').write(str(os.getpid()))
+        print('stuck', flush=True)
+        while os.path.exists('stuck') and time.process_time() < 60: pass
+""")
+
+
+def used_seconds(pid):
+    fields = open(f"/proc/{pid}/stat").read().rsplit(")")[-1].split()
+    return (int(fields[11]) + int(fields[12])) / 100
+
+
+def let_work(pid, seconds):
+    end = used_seconds(pid) + seconds
+    while used_seconds(pid) < end:
+        time.sleep(0.02)
+
+
+def start(*arguments):
+    return subprocess.Popen(
+        [PROGRAM, "-o", new_folder(), "-b", "4K", *arguments],
+        stdout=subprocess.PIPE, stderr=subprocess.PIPE, text=True)
+
+
+def check_found(report):
+    [(first, last)] = suspects(report)
+    assert first <= 60_000 <= last and last - first < 1500, report
+
+
+importer = subprocess.Popen(IMPORTER, stdout=subprocess.PIPE)
+try:
+    importer.stdout.readline()
+
+    # Ctrl-C ends the watch, and not the program. Its time from before isn't counted.
+    before = used_seconds(importer.pid)
+    watcher = start("attach", "in.csv", str(importer.pid))
+    assert "watching process" in watcher.stderr.readline()
+    let_work(importer.pid, 0.5)
+    watcher.send_signal(signal.SIGINT)
+    report = watcher.communicate()[0]
+    assert watcher.returncode == 0 and "interrupted" in report, report
+    assert 20 <= ticks(report, "measured") <= (used_seconds(importer.pid) - before) * 100 + 1, report
+    check_found(report)
+    assert importer.poll() is None
+
+    # Otherwise the watch ends with the program.
+    watcher = start("attach", "in.csv", str(importer.pid))
+    watcher.stderr.readline()
+    let_work(importer.pid, 0.5)
+    os.remove("stuck")
+    assert importer.wait() == 0
+    report = watcher.communicate()[0]
+    assert watcher.returncode == 0 and "The program ended" in report, report
+    check_found(report)
+finally:
+    importer.kill()
+
+assert "no process" in slowpart("attach", "in.csv", str(importer.pid), "-o", new_folder(), code=2)
+
+# A program that the tool started is stopped with it, and there's still a report.
+watcher = start("run", "in.csv", "--", *IMPORTER)
+watcher.stdout.readline()
+pid = int(open("stuck").read())
+let_work(pid, 0.5)
+watcher.send_signal(signal.SIGTERM)
+report = watcher.communicate()[0]
+assert watcher.returncode == 1 and "interrupted" in report, report
+assert not os.path.exists(f"/proc/{pid}")
+check_found(report)
