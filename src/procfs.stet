@@ -4,8 +4,10 @@ import io
 import system
 import ./meter { ProcessId, Usage }
 
-// `has_ended` is true of a zombie, whose counts are final and can be read until it's reaped.
-pub data Status { usage: Usage, parent: Int, has_ended: Bool }
+// A zombie's counts are final. Once it's being reaped, they may read as 0.
+pub type Stage = alive | zombie | being_reaped
+
+pub data Status { usage: Usage, parent: Int, stage: Stage }
 
 // Parses /proc/PID/stat, whose fields are numbered as in proc(5).
 fn parse_status(pid: Int, line: [u8]) -> Status? {
@@ -20,9 +22,16 @@ fn parse_status(pid: Int, line: [u8]) -> Status? {
       reaped: (try field(fields, 16)) + (try field(fields, 17)),
     },
     parent: try field(fields, 4),
-    // A process whose first thread has exited also looks like a zombie.
-    has_ended: fields[0][0] is 'Z' | 'X' and threads <= 1,
+    stage: stage_of(fields[0][0], threads),
   }
+}
+
+// A process whose first thread has exited is in state Z too, while its other threads run on.
+table stage_of(state: u8, threads: Int) -> Stage {
+  _   | 0 => :being_reaped
+  'X' | 1 => :being_reaped
+  'Z' | 1 => :zombie
+  _   | _ => :alive
 }
 
 fn field(from_third: [[u8]], number: Int) -> Int? { (try from_third.get(number - 3)).to_int() }
@@ -52,7 +61,9 @@ pub fn status(pid: Int) -> Status? {
     if means_gone(e, pid) { return none } else { fail e }
   }
 
-  parse_status(pid, line) else fail error.other("/proc/{pid}/stat isn't in the expected form")
+  found =
+    parse_status(pid, line) else fail error.other("/proc/{pid}/stat isn't in the expected form")
+  if found.stage is :being_reaped { none } else { found }
 }
 
 // A process that has ended has no memory.

@@ -5,14 +5,15 @@ fn stat_line(name: Str, state: Str, threads: Int) -> Text {
 test "a program's name can't be mistaken for the fields after it" {
   usage = Usage { id: ProcessId { pid: 42, started: 29143 }, own: 120, reaped: 7 }
   expect parse_status(42, stat_line(each("sh", "a) Z 1 (b", "two\nlines", ""), "R", 1))
-    == Status { usage, parent: 7, has_ended: false }
+    == Status { usage, parent: 7, stage: :alive }
 }
 
 test "a zombie has ended only once all its threads have" {
-  expect parse_status(42, stat_line("sh", "Z", 1))?.has_ended == true
-  expect parse_status(42, stat_line("sh", "Z", 3))?.has_ended == false
+  expect parse_status(42, stat_line("sh", "Z", 1))?.stage == :zombie
+  expect parse_status(42, stat_line("sh", "Z", 3))?.stage == :alive
 }
 
+expect parse_status(42, stat_line("sh", "Z", 0))?.stage == :being_reaped
 expect parse_status(42, "42 (sh) R 7") is none
 expect parse_status(42, "") is none
 expect labeled_number("pos:\t8192\nflags:\t0100000\n", "pos:") == 8192

@@ -52,7 +52,7 @@ pub fn attach(pid: Int, settings: Settings) -> Trace {
   claim never uses files except [files.read]
 
   root = procfs.status(pid) else fail error.other("there's no process {pid}")
-  if root.has_ended { fail error.other("process {pid} has already ended") }
+  if root.stage is :zombie { fail error.other("process {pid} has already ended") }
   if procfs.offsets_in(settings.input, pid) is none {
     fail error.other("process {pid}'s open files are hidden, so run this as its user or as root")
   }
@@ -106,7 +106,7 @@ fn sample_until_end(
   loop {
     statuses = members.read()
     meter.update(statuses.map(status => status.usage))
-    living = statuses.filter(status => not status.has_ended).map(status => status.usage.id)
+    living = statuses.filter(status => status.stage is :alive).map(status => status.usage.id)
     var memory: Size = 0
     for process in living { memory += procfs.resident_bytes(process.pid) }
     position = read_position(living, settings.input, edit follower)
