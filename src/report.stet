@@ -12,7 +12,12 @@ import ./trace { Ending, Trace, nanos_per_tick }
 
 const max_clues = 10
 
-fn percent(part: Int, whole: Int) -> Text { "{(100.0 * F64(part) / F64(whole)).to_fixed(1)}%" }
+fn percent(part: Int, whole: Int) -> Text {
+  share = 100.0 * F64(part) / F64(whole)
+  if 0.0 < share < 0.1 { "<0.1%" } else { "{share.to_fixed(1)}%" }
+}
+
+expect [percent(0, 7), percent(1, 5000), percent(1, 3)] == ["0.0%", "<0.1%", "33.3%"]
 
 fn lines(span: Span) -> Text {
   "{span.first_line.with_commas()}-{span.last_line.with_commas()}"
