@@ -141,6 +141,22 @@ test "the separator is guessed, and a field can't act on the terminal" with scen
   })
 }
 
+test "if the disk fails, each file is whole or absent, and a report means that all are there"
+    with scenarios {
+  with_tool(() => {
+    write_slow_run()
+    _ = run_command("report in.csv samples.json -o good -b 100")
+    set_disk_fault(:error_after(each(0..30)), optional: true)
+    result = run_command("report in.csv samples.json -o out -b 100")
+    has_report = read_file("out/report.txt") is not none
+    expect result.exit_code == 2 or (result.exit_code == 0 and has_report)
+    for name in ["extract-1.csv", "extract-2.csv", "plot.svg", "report.txt"] {
+      saved = read_file("out/{name}")
+      expect saved == read_file("good/{name}") or (saved is none and not has_report)
+    }
+  })
+}
+
 fn reading_lines(first: Int, last: Int) -> Text { readings()[20 * (first - 1)..20 * last] }
 
 test "an extract is the header and the suspect's lines, or the costliest of them" with scenarios {

@@ -12,7 +12,7 @@ from helpers import PROGRAM, new_folder, python, slowpart, suspects, ticks
 with open("in.csv", "w") as file:
     file.write("n\n" + "".join(f"{n}\n" for n in range(2, 100_000)))
 
-# It gets stuck on line 60,000 for as long as the file "stuck" is there, for a minute at most.
+# It gets stuck on line 60,000 for as long as the file "stuck" is there, and then exits.
 IMPORTER = python("""
 burn(1)
 for line in open('in.csv', 'rb', buffering=4096):
@@ -20,6 +20,7 @@ for line in open('in.csv', 'rb', buffering=4096):
         open('stuck', 'w').write(str(os.getpid()))
         print('stuck', flush=True)
         while os.path.exists('stuck') and time.process_time() < 60: pass
+        os._exit(0)
 """)
 
 
