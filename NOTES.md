@@ -21,3 +21,39 @@
    disturbed.
 6. Line numbers and extracts come from the very bytes that the program read, or I'm told that they
    can't.
+
+## Other rules that a user would notice
+**Measuring**
+- Time and memory are those of the program and all its descendants. Memory that they share is counted
+  for each. A process that's orphaned between two samples is missed.
+- The watch ends when the program itself does, even if its descendants run on.
+- A started program shares the tool's standard streams. At SIGINT, SIGTERM or SIGHUP it gets a second
+  to exit, then SIGTERM, and ten seconds later SIGKILL. Its descendants aren't signaled.
+- If the input is open more than once, the descriptor that last moved is followed.
+- A seek forward can't be told from reading. A file that's read twice is charged for both readings.
+- The input may be moved or removed during a run. If it's changed, even by an append, there's no report.
+
+**Suspects**
+- An interval's cost is shared equally by its bytes, so a longer line gets more. An interval with no
+  tick shares the next tick.
+- A stretch is costly if it costs over `--factor` times the median rate, by at least five ticks in all.
+  So if most of the file is slow, that counts as typical.
+- Only processor time makes a suspect. Memory is plotted, and listed for each.
+- Stretches that would overlap once they're widened are one suspect.
+- If the program failed or was interrupted, the input from four buffers past its last offset is left out
+  of every comparison. So is what it had handled before an attach.
+
+**Records and fields**
+- Lines end with LF or CR LF, and count from 1 with the header. Byte offsets count from 0.
+- A quote is only special at the start of a field. Malformed records and bytes that aren't UTF-8 are
+  accepted.
+- Fields are compared by value, by a number's first digit and size, by shape (9 for digits, a for
+  letters, ? for other than printable ASCII) and by length. Records are also compared by their number
+  of fields. The margin that a suspect was widened by counts on neither side.
+- The report has at most ten differences, and three for a column. Those that more stretches share
+  come first.
+
+**Results**
+- The folder for `--out` has to be new or empty. One with no report.txt is incomplete.
+- A suspect that's larger than `--extract-size` has its costliest part extracted. That's rounded out to
+  whole records, so an extract can be larger.
