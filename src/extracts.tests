@@ -1,4 +1,6 @@
-fn part(costs: List<Size>, from: Size, to: Size, limit: Size) -> Range {
+import ./trace { Nanos }
+
+fn part(costs: List<Nanos>, from: Size, to: Size, limit: Size) -> Range {
   memory: List<Size?> = List.filled(costs.size, none)
   profile = Profile { input_size: costs.size * 10, bin_size: 10, nanos: costs, memory }
   costliest_part(profile, Range { from, to }, limit)
@@ -10,7 +12,7 @@ expect part([0, 0, 0, 9, 0, 0], 0, 60, 30) == Range { from: 10, to: 40 }
 expect part([9, 1, 1], 5, 30, 1) == Range { from: 5, to: 10 }
 
 test "no part of that size costs more" (costs: List<u8>, limit: u8) {
-  nanos: List<Size> = [0, 0, 0] + costs.map(cost => Size(cost))
+  nanos: List<Nanos> = [0, 0, 0] + costs.map(cost => Nanos(cost))
   width = Int(limit % 3) + 1
   chosen = part(nanos, 0, nanos.size * 10, width * 10)
   expect chosen.size() == width * 10

@@ -6,7 +6,7 @@ import server/scenarios {
   CommandResult, read_file, read_file_bytes, run_command, set_disk_fault, write_file,
 }
 import ./fixtures { trace_of }
-import ./trace { Fingerprint }
+import ./trace { Fingerprint, Ticks }
 
 fn with_tool(scene: fn()) {
   scenarios.run(main, autostart: false, files: [("in.csv", "a\nb\n")], scene)
@@ -247,5 +247,24 @@ test "a note says when the report might mislead" with scenarios {
 
     expect found.size == if expected == "" { 0 } else { 1 }
     expect found.all(note => note.contains(expected))
+  })
+}
+
+test "any samples that can be loaded give a report" (
+  steps: List<(Ticks, u16)>,
+  buffer: BufferSize,
+  extract_size: BufferSize,
+) with scenarios {
+  with_tool(() => {
+    write_run(readings(), steps.sorted().map(((ticks, offset)) => (Int(ticks), Size(offset))))
+    options = "-b {buffer} --extract-size {extract_size}"
+    expect run_command("report in.csv samples.json -o out {options}").exit_code == 0
+  })
+}
+
+test "so do the most ticks that there can be" with scenarios {
+  with_tool(() => {
+    write_run(readings(), [(0, 500), (900_000_000_000, 500)])
+    expect run_command("report in.csv samples.json -o out -b 1").exit_code == 0
   })
 }

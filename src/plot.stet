@@ -2,9 +2,10 @@
 import printf
 import ./profile { Profile }
 import ./range { Range }
+import ./trace { Nanos }
 
 // An equal slice of the input, and what it cost.
-pub data Column { bytes: Range, nanos: Size, memory: Size? }
+pub data Column { bytes: Range, nanos: Nanos, memory: Size? }
 
 // At most `count` columns, which together hold every bin once.
 pub fn columns(profile: Profile, count: Int) -> List<Column> {

@@ -1,7 +1,7 @@
 import ./fixtures { profile_of, trace_of }
 
 test "the columns hold all the time and all the bytes" (costs: List<u8>, count: u8) {
-  nanos: List<Size> = costs.map(cost => Size(cost))
+  nanos: List<Nanos> = costs.map(cost => Nanos(cost))
   memory: List<Size?> = List.filled(costs.size, none)
   all = columns(
     Profile { input_size: costs.size * 3, bin_size: 3, nanos, memory },

@@ -1,7 +1,7 @@
 // Cost and memory against position, with the input cut into bins of equal size.
 import ./ledger { Ledger }
 import ./range { BufferSize, Range }
-import ./trace { Position, Trace, nanos_per_tick }
+import ./trace { Nanos, Position, Trace, nanos_per_tick }
 
 // Bins are a fraction of the buffer, which is as finely as anything can be placed. They're larger
 // if the input would otherwise need more than `max_bins`.
@@ -14,7 +14,7 @@ pub data Profile {
   input_size: Size,
   bin_size: BinSize,
   // The processor time in each bin.
-  nanos: List<Size>,
+  nanos: List<Nanos>,
   // The most memory that was seen while each bin was being handled, or none if it never was.
   memory: List<Size?>,
 } where nanos.size == memory.size
@@ -24,7 +24,7 @@ pub fn Profile.of(trace: Trace, accounts: Ledger, buffer: BufferSize, input_size
   claim result.nanos.sum() == accounts.charges.sum(charge => charge.ticks) * nanos_per_tick
 
   bin_size = max(max(buffer / bins_per_buffer, input_size.ceil_div(max_bins)), 1)
-  var nanos = List.filled(input_size.ceil_div(bin_size), Size(0))
+  var nanos = List.filled(input_size.ceil_div(bin_size), Nanos(0))
   for charge in accounts.charges {
     spread(edit nanos, bins_touching(charge.range, bin_size), charge.ticks * nanos_per_tick)
   }
@@ -47,7 +47,7 @@ fn bins_touching(bytes: Range, bin_size: BinSize) -> Range {
 }
 
 // Shares the amount equally, and gives what's left over to the first bins.
-fn spread(edit nanos: List<Size>, bins: Range, amount: Size) {
+fn spread(edit nanos: List<Nanos>, bins: Range, amount: Nanos) {
   require bins.from < bins.to <= nanos.size
   claim nanos.size == (old nanos).size
   claim nanos.sum() == (old nanos).sum() + amount

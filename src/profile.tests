@@ -16,7 +16,7 @@ test "a huge input gets larger bins, and the last one ends with the file" {
 }
 
 test "shares differ by at most a nanosecond" (count_less_one: u8, amount: u32) {
-  var nanos = List.filled(Int(count_less_one) + 1, Size(0))
+  var nanos = List.filled(Int(count_less_one) + 1, Nanos(0))
   spread(edit nanos, Range { from: 0, to: nanos.size }, Int(amount))
   expect nanos.all(share => 0 <= share - Int(amount) / nanos.size <= 1)
 }

@@ -1,7 +1,7 @@
 // Picks out the stretches of the input that cost far more than the rest.
 import ./profile { Profile }
 import ./range { BufferSize, Range }
-import ./trace { Trace, nanos_per_tick }
+import ./trace { Nanos, Trace, nanos_per_tick }
 
 // Time comes in whole ticks, so a stretch needs this much extra to be more than rounding.
 const min_excess_nanos = 5 * nanos_per_tick
@@ -13,7 +13,7 @@ const max_dip_nanos = 2 * nanos_per_tick
 pub type Factor = F64 where 1.0 < it < F64.infinity()
 
 // `costly` is where the time was charged, and `range` is what's reported.
-pub data Suspect { costly: Range, range: Range, nanos: Size }
+pub data Suspect { costly: Range, range: Range, nanos: Nanos }
 
 // `covered` is the part of the input that the run has anything to say about. `typical_nanos` is for
 // one bin of it. `suspects` are in the input's order.
@@ -59,7 +59,7 @@ fn typical_cost(profile: Profile, covered: Range) -> F64 {
 }
 
 // Finds the runs of bins whose cost above the threshold adds up to more than noise.
-fn costly_bins(nanos: [Size], threshold: F64) -> List<Range> {
+fn costly_bins(nanos: [Nanos], threshold: F64) -> List<Range> {
   var found = List<Range>(), from = 0
   while from < nanos.size {
     var to = from, excess = 0.0, best_excess = 0.0

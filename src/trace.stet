@@ -7,6 +7,8 @@ pub const nanos_per_tick = 10_000_000
 // The limit is nearly three centuries, and lets any total be counted in nanoseconds.
 pub type Ticks = Int where 0 <= it <= 900_000_000_000
 
+pub type Nanos = Int where it >= 0
+
 // Where the program was in its input. It's unclear if several readers were moving at once, or if
 // the system hid the program's files.
 pub type Position = closed | unclear | at(Size)
