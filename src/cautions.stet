@@ -37,6 +37,13 @@ pub fn list(analysis: Analysis) -> List<Text> {
     )
   }
 
+  if 0 < analysis.ledger.placed_ticks() < analysis.ledger.unplaced_ticks() {
+    cautions.push(
+      "Most of the time has no place in the input. If the program reads everything before it "
+        + "handles any of it, the plot shows only the reading."
+    )
+  }
+
   if analysis.listings.find_where(listing => listing.suspect.costly.to == input_size)
       is some(index) {
     cautions.push(

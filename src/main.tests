@@ -229,7 +229,15 @@ fn notes(contents: Str, steps: [(Int, Size)], options: Str = "-b 100") -> List<T
     .map(note => copy note)
 }
 
-type Situation = ordinary | empty | unread | tiny | stalled_at_end | long_reads | open_quote
+type Situation =
+  | ordinary
+  | empty
+  | unread
+  | tiny
+  | stalled_at_end
+  | mostly_unplaced
+  | long_reads
+  | open_quote
 
 test "a note says when the report might mislead" with scenarios {
   steady: List<(Int, Size)> = List.filled_by(20, index => (index, index * 1000))
@@ -241,6 +249,8 @@ test "a note says when the report might mislead" with scenarios {
       :tiny => (notes("a\nb\n", [(0, 4), (90, 4)]), "under two buffers long")
       :stalled_at_end =>
         (notes(readings(), [(0, 20_000), (90, 20_000)]), "Suspect 1 reaches the end")
+      :mostly_unplaced =>
+        (notes(readings(), [(90, 0), (92, 20_000)]), "Most of the time has no place")
       :long_reads => (notes(readings(), steady), "with --buffer 1000.")
       :open_quote => (notes("{readings()}\"a\nb\n", steady, "-b 1000"), "from line 1,001 on")
     }
