@@ -12,15 +12,17 @@ from helpers import PROGRAM, new_folder, python, slowpart, suspects, ticks
 with open("in.csv", "w") as file:
     file.write("n\n" + "".join(f"{n}\n" for n in range(2, 100_000)))
 
-# It gets stuck on line 60,000 for as long as the file "stuck" is there, and then exits.
-IMPORTER = python("""
+# It gets stuck on line 60,000 for as long as the file "stuck" is there, and then exits. It gets to
+# the end of that line's buffer in one read, since a sample that caught it on the way would rightly
+# make the suspect start earlier.
+STUCK_AT = (open("in.csv").read().index("\n60000\n") // 4096 + 1) * 4096
+IMPORTER = python(f"""
 burn(1)
-for line in open('in.csv', 'rb', buffering=4096):
-    if line == b'60000\\n':
-        open('stuck', 'w').write(str(os.getpid()))
-        print('stuck', flush=True)
-        while os.path.exists('stuck') and time.process_time() < 60: pass
-        os._exit(0)
+os.read(os.open('in.csv', os.O_RDONLY), {STUCK_AT})
+open('stuck', 'w').write(str(os.getpid()))
+print('stuck', flush=True)
+while os.path.exists('stuck') and time.process_time() < 60: pass
+os._exit(0)
 """)
 
 
