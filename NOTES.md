@@ -26,6 +26,8 @@
 **Measuring**
 - Time and memory are those of the program and all its descendants. Memory that they share is counted
   for each. A process that's orphaned between two samples is missed.
+- A process that no other in the family waits for, such as an orphan, loses its time since the last
+  sample. If its parent ignores SIGCHLD, children too brief to be sampled may be missed for two samples.
 - The watch ends when the program itself does, even if its descendants run on.
 - A started program shares the tool's standard streams. At SIGINT, SIGTERM or SIGHUP it gets a second
   to exit, then SIGTERM, and ten seconds later SIGKILL. Its descendants aren't signaled.

@@ -25,7 +25,7 @@ pub fn Family.read(edit self) -> List<Status> {
 
   var pids = Set.of(found.map(status => status.usage.id.pid))
   var newcomers = @newcomers(pids)
-  while newcomers.find_where(status => pids.has(status.parent)) is some(index) {
+  while newcomers.find_where(status => pids.has(status.usage.parent)) is some(index) {
     child = newcomers.remove(index)
     pids.add(child.usage.id.pid)
     found.push(child)

@@ -7,7 +7,7 @@ import ./meter { ProcessId, Usage }
 // A zombie's counts are final. Once it's being reaped, they may read as 0.
 pub type Stage = alive | zombie | being_reaped
 
-pub data Status { usage: Usage, parent: Int, stage: Stage }
+pub data Status { usage: Usage, stage: Stage }
 
 // Parses /proc/PID/stat, whose fields are numbered as in proc(5).
 fn parse_status(pid: Int, line: [u8]) -> Status? {
@@ -18,10 +18,10 @@ fn parse_status(pid: Int, line: [u8]) -> Status? {
   Status {
     usage: Usage {
       id: ProcessId { pid, started: try field(fields, 22) },
+      parent: try field(fields, 4),
       own: (try field(fields, 14)) + (try field(fields, 15)),
       reaped: (try field(fields, 16)) + (try field(fields, 17)),
     },
-    parent: try field(fields, 4),
     stage: stage_of(fields[0][0], threads),
   }
 }

@@ -39,6 +39,29 @@ report = run(["sh", "-c", f"{worker} & {worker} & {brief}; wait; {worker}; times
 used = sum(float(word[2:-1]) for word in report.split()[:4])
 assert abs(ticks(report, "measured") - used * 100) <= 5, report
 
+# A child that nobody waits for doesn't hide the children after it that are too brief to be seen.
+report = run(python("""
+import signal
+signal.signal(signal.SIGCHLD, signal.SIG_IGN)
+reading, writing = os.pipe()
+if os.fork() == 0:
+    burn(0.5)
+    time.sleep(0.3)
+    os._exit(0)
+os.close(writing)
+os.read(reading, 1)
+time.sleep(0.3)
+signal.signal(signal.SIGCHLD, signal.SIG_DFL)
+for _ in range(200):
+    if os.fork() == 0:
+        burn(0.002)
+        os._exit(0)
+    os.wait()
+print('used', int((0.5 + sum(os.times()[:4])) * 100), flush=True)
+os._exit(0)
+"""))
+assert abs(ticks(report, "measured") - int(report.split()[1])) <= 5, report
+
 # The input is found as a grandchild's standard input, and under another name.
 reader = shlex.join(python("sys.stdin.readline(); burn(0.4)"))
 report = run(["sh", "-c", f"{reader}; true"], "--stdin")
