@@ -57,6 +57,8 @@ pub fn all_pids() -> List<Int> { io.list_names("/proc").filter_map(name => name.
 
 // Returns none if there's no such process.
 pub fn status(pid: Int) -> Status? {
+  claim if succeeds and result is some(found) { found.usage.id.pid == pid }
+
   line = io.read("/proc/{pid}/stat") catch e {
     if means_gone(e, pid) { return none } else { fail e }
   }

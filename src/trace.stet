@@ -47,6 +47,14 @@ pub fn add_sample(edit samples: List<Sample>, sample: Sample) {
   claim samples.last() is some(last) and last.ticks == sample.ticks
   claim samples.last() is some(last) and last.position == sample.position
 
+  // The samples before it are kept, except one that's between two others at its position.
+  spec before = old samples
+  claim samples[..samples.size - 1] == before
+    or (before.size >= 2
+      and samples[..samples.size - 1] == before[..before.size - 1]
+      and before[before.size - 2].position == sample.position
+      and before[before.size - 1].position == sample.position)
+
   if samples.size >= 2 and samples.last_items(2).all(kept => kept.position == sample.position) {
     edit last = samples[samples.size - 1]
     last = Sample { ..sample, memory: max(last.memory, sample.memory) }

@@ -8,7 +8,7 @@ import tasks
 import unix
 import ./family { Family }
 import ./follower { Descriptor, Follower, Offsets }
-import ./meter { Meter, ProcessId }
+import ./meter { Meter, ProcessId, shown }
 import ./procfs
 import ./trace { Ending, Position, Sample, Samples, Trace }
 
@@ -72,6 +72,9 @@ fn sample_child(
   settings: Settings,
   signals: sockets.SignalQueue,
 ) -> (Samples, Bool) {
+  // All of its time counts, from the start.
+  claim before sample_until_end(_, meter, _, _) { meter.first.is_empty() and meter.total == 0 }
+
   root = procfs.status(Exec.pid(child)) else fail error.other("the program isn't shown in /proc")
   sample_until_end(root.usage.id, Meter.starting_from([]), settings, signals)
 }
@@ -100,18 +103,41 @@ fn sample_until_end(
   settings: Settings,
   signals: sockets.SignalQueue,
 ) -> (Samples, Bool) {
+  // Each reading of the family goes through the meter, and its total goes into a sample.
+  claim before Meter.update(_, usages) {
+    last Family.read(_) returned statuses and usages == statuses.map(status => status.usage)
+  }
+
+  claim before trace.add_sample(_, sample) {
+    last Meter.update(_, _) returned total and sample.ticks == total
+  }
+
+  claim if succeeds {
+    last Meter.update(_, _) returned total
+      and result.0.last() is some(sample)
+      and sample.ticks == total
+  }
+
+  // The last sample has every tick that the family has shown since the meter was started.
+  claim if succeeds {
+    last Family.read(_) returned statuses
+      and result.0.last() is some(sample)
+      and sample.ticks
+        >= shown(statuses.map(status => status.usage)) - shown((old initial_meter).first)
+  }
+
   began = Clock.monotonic()
   var members = Family.of(root), meter = initial_meter, follower = Follower.new()
   var samples = List<Sample>()
   loop {
     statuses = members.read()
-    meter.update(statuses.map(status => status.usage))
+    ticks = meter.update(statuses.map(status => status.usage))
     living = statuses.filter(status => status.stage is :alive).map(status => status.usage.id)
     var memory: Size = 0
     for process in living { memory += procfs.resident_bytes(process.pid) }
     position = read_position(living, settings.input, edit follower)
     elapsed_ms = (Clock.monotonic() - began).ms()
-    trace.add_sample(edit samples, Sample { elapsed_ms, ticks: meter.total, position, memory })
+    trace.add_sample(edit samples, Sample { elapsed_ms, ticks, position, memory })
 
     if not living.has(root) { return (samples, false) }
     if signals.next(wait: settings.interval) is not none { return (samples, true) }
