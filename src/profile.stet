@@ -1,5 +1,5 @@
 // Cost and memory against position, with the input cut into bins of equal size.
-import ./ledger { Ledger }
+import ./ledger { Charge, Ledger }
 import ./range { BufferSize, Range }
 import ./trace { Nanos, Position, Trace, nanos_per_tick }
 
@@ -17,15 +17,49 @@ pub data Profile {
   nanos: List<Nanos>,
   // The most memory that was seen while each bin was being handled, or none if it never was.
   memory: List<Size?>,
-} where nanos.size == memory.size
+} where nanos.size == memory.size and nanos.size == input_size.ceil_div(bin_size)
+
+// A bin's equal share of a charge that touches it, rounded down or up to a nanosecond.
+spec fn share_of(charge: Charge, bin: Int, bin_size: BinSize, rounds_up: Bool) -> Int {
+  first = charge.range.from / bin_size
+  last = (charge.range.to - 1) / bin_size
+  if not (first <= bin <= last) { return 0 }
+  amount = charge.ticks * nanos_per_tick
+  if rounds_up { amount.ceil_div(last - first + 1) } else { amount / (last - first + 1) }
+}
+
+spec fn holds_its_shares(nanos: Int, charges: [Charge], bin: Int, bin_size: BinSize) -> Bool {
+  charges.sum(charge => share_of(charge, bin, bin_size, false))
+    <= nanos
+    <= charges.sum(charge => share_of(charge, bin, bin_size, true))
+}
 
 pub fn Profile.of(trace: Trace, accounts: Ledger, buffer: BufferSize, input_size: Size) -> Profile {
+  proved require every charge in accounts.charges { charge.range.from < charge.range.to }
+  claim result.input_size == input_size
+
   // Spreading neither loses time nor makes any up.
   claim result.nanos.sum() == accounts.charges.sum(charge => charge.ticks) * nanos_per_tick
 
+  // A charge is shared equally by the bins that it touches, and no other bin gets any of it.
+  claim every bin, nanos in result.nanos {
+    holds_its_shares(nanos, accounts.charges, bin, result.bin_size)
+  }
+
+  // Bins are no coarser than they have to be.
+  claim result.bin_size == 1
+    or result.bin_size * 8 <= buffer
+    or (result.bin_size - 1) << 20 < input_size
+
   bin_size = max(max(buffer / bins_per_buffer, input_size.ceil_div(max_bins)), 1)
   var nanos = List.filled(input_size.ceil_div(bin_size), Nanos(0))
-  for charge in accounts.charges {
+  for at, charge in accounts.charges {
+    invariant nanos.size == input_size.ceil_div(bin_size)
+    invariant every bin, held in nanos {
+      holds_its_shares(held, accounts.charges[..at], bin, bin_size)
+    }
+
+    prove charge.range.to.ceil_div(bin_size) == (charge.range.to - 1) / bin_size + 1
     spread(edit nanos, bins_touching(charge.range, bin_size), charge.ticks * nanos_per_tick)
   }
 
@@ -52,9 +86,17 @@ fn spread(edit nanos: List<Nanos>, bins: Range, amount: Nanos) {
   claim nanos.size == (old nanos).size
   claim nanos.sum() == (old nanos).sum() + amount
   claim every bin in 0..nanos.size { bins.has(bin) or nanos[bin] == (old nanos)[bin] }
+  claim every bin in bins.from..bins.to {
+    amount / bins.size() <= nanos[bin] - (old nanos)[bin] <= amount.ceil_div(bins.size())
+  }
 
+  spec low = amount / bins.size()
+  spec high = amount.ceil_div(bins.size())
   var left = amount
   for bin in bins.from..bins.to {
+    invariant low * (bins.to - bin) <= left <= high * (bins.to - bin)
+    invariant every done in bins.from..bin { low <= nanos[done] - (old nanos)[done] <= high }
+
     share = left.ceil_div(bins.to - bin)
     nanos[bin] += share
     left -= share
