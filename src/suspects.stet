@@ -16,30 +16,117 @@ pub type Factor = F64 where 1.0 < it < F64.infinity()
 pub data Suspect { costly: Range, range: Range, nanos: Nanos }
 
 // `covered` is the part of the input that the run has anything to say about. `typical_nanos` is for
-// one bin of it. `suspects` are in the input's order.
-pub data Survey { covered: Range, typical_nanos: F64, suspects: List<Suspect> }
+// one bin of it, and a bin is dear if it costs more than `threshold`. `suspects` are in the input's
+// order.
+pub data Survey { covered: Range, typical_nanos: F64, threshold: Nanos, suspects: List<Suspect> }
+
+// How much the bins from `from` up to `to` cost above the threshold.
+spec fn excess_in(nanos: [Nanos], threshold: Int, from: Int, to: Int) -> Int {
+  if 0 <= from <= to <= nanos.size { nanos[from..to].sum() - threshold * (to - from) } else { 0 }
+}
+
+// A run of bins that has to be reported: each is dear, and together they're more than rounding.
+pub spec fn stands_out(nanos: [Nanos], threshold: Int, from: Int, to: Int) -> Bool {
+  0 <= from < to <= nanos.size
+    and excess_in(nanos, threshold, from, to) >= min_excess_nanos
+    and every bin in from..to { nanos[bin] > threshold }
+}
+
+// A run of bins that may be reported: it's more than rounding, and both of its ends are dear.
+spec fn is_costly(nanos: [Nanos], threshold: Int, from: Int, to: Int) -> Bool {
+  0 <= from < to <= nanos.size
+    and excess_in(nanos, threshold, from, to) >= min_excess_nanos
+    and nanos[from] > threshold
+    and nanos[to - 1] > threshold
+}
+
+pub spec fn is_widened(suspect: Suspect, buffer: Int) -> Bool {
+  suspect.range.to == suspect.costly.to
+    and suspect.range.from == max(suspect.costly.from - buffer, 0)
+}
+
+// Whether these bins are all within the costly part of one suspect.
+spec fn is_in_a_suspect(from: Int, to: Int, profile: Profile, suspects: [Suspect]) -> Bool {
+  any suspect in suspects {
+    suspect.costly.from <= from * profile.bin_size
+      and min(to * profile.bin_size, profile.input_size) <= suspect.costly.to
+  }
+}
+
+pub spec fn misses_nothing(survey: Survey, profile: Profile) -> Bool {
+  every from: Int, to: Int {
+    if stands_out(profile.nanos, survey.threshold, from, to) {
+      is_in_a_suspect(from, to, profile, survey.suspects)
+    }
+  }
+}
 
 pub fn survey(trace: Trace, profile: Profile, buffer: BufferSize, factor: Factor) -> Survey {
   claim every suspect in result.suspects {
-    suspect.range.to == suspect.costly.to
-      and suspect.range.from == max(suspect.costly.from - buffer, 0)
+    is_widened(suspect, buffer) and suspect.costly.from < suspect.costly.to <= profile.input_size
+  }
+
+  claim every suspect in result.suspects {
+    suspect.nanos == profile.nanos_in(profile.bins_of(suspect.costly))
+  }
+
+  claim misses_nothing(result, profile)
+  claim result.threshold == threshold_for(typical_cost(profile, result.covered), factor)
+
+  // A suspect's costly part begins where a costly run does, and ends where one does.
+  claim every suspect in result.suspects {
+    any from: Int, to: Int {
+      is_costly(profile.nanos, result.threshold, from, to)
+        and suspect.costly.from == from * profile.bin_size
+    }
+  }
+
+  claim every suspect in result.suspects {
+    any from: Int, to: Int {
+      is_costly(profile.nanos, result.threshold, from, to)
+        and suspect.costly.to == min(to * profile.bin_size, profile.input_size)
+    }
+  }
+
+  // Even once they're widened, no byte is in two suspects.
+  claim every next in 1..result.suspects.size {
+    result.suspects[next - 1].range.to <= result.suspects[next].range.from
   }
 
   covered = covered_range(trace, buffer, profile.input_size)
   typical_nanos = typical_cost(profile, covered)
-  stretches = costly_bins(profile.nanos, typical_nanos * factor).map(bins => profile.bytes_of(bins))
+  threshold = threshold_for(typical_nanos, factor)
+  runs = costly_bins(profile.nanos, threshold)
+  stretches = runs.map(bins => profile.bytes_of(bins))
   suspects = join_near(stretches, buffer).map(costly => Suspect {
     costly,
     range: costly.widened_back(buffer),
     nanos: profile.nanos_in(profile.bins_of(costly)),
   })
 
-  Survey { covered, typical_nanos, suspects }
+  prove every stretch in stretches {
+    any suspect in suspects {
+      suspect.costly.from <= stretch.from and stretch.to <= suspect.costly.to
+    }
+  }
+
+  prove every bins in runs { is_in_a_suspect(bins.from, bins.to, profile, suspects) }
+  prove every from: Int, to: Int {
+    if is_within_any(from, to, runs) { is_in_a_suspect(from, to, profile, suspects) }
+  }
+
+  Survey { covered, typical_nanos, threshold, suspects }
+}
+
+fn threshold_for(typical_nanos: F64, factor: Factor) -> Nanos {
+  (typical_nanos * factor).ceil().to_int_clamped(0, Int.max_value())
 }
 
 // A fast program may read much of a file before the first sample or after the last, and that part
 // is what shows the rest to be slow. But one that failed or was stopped never read its last part.
 fn covered_range(trace: Trace, buffer: BufferSize, input_size: Size) -> Range {
+  claim result.to <= input_size
+
   offsets = trace.offsets().filter(offset => offset <= input_size)
   first = offsets.min() else return Range { from: 0, to: 0 }
   last = offsets.max() else panic("there's an offset")
@@ -53,37 +140,135 @@ fn covered_range(trace: Trace, buffer: BufferSize, input_size: Size) -> Range {
 // The median, unless that's too small to have been measured.
 fn typical_cost(profile: Profile, covered: Range) -> F64 {
   bins = profile.bins_of(covered)
-  costs = profile.nanos[bins.from..bins.to].sorted()
+  costs = profile.nanos[bins.from..bins.to]
   if costs.is_empty() { return F64(min_excess_nanos) }
-  max(F64(costs[(costs.size - 1) / 2]), F64(min_excess_nanos) / F64(costs.size))
+  max(F64(median(costs)), F64(min_excess_nanos) / F64(costs.size))
+}
+
+fn median(costs: [Nanos]) -> Nanos {
+  require costs.size > 0
+  claim 2 * costs.count(cost => cost < result) < costs.size
+  claim 2 * costs.count(cost => cost > result) <= costs.size
+
+  costs.sorted()[(costs.size - 1) / 2]
+}
+
+spec fn are_in_order(ranges: [Range], gap: Int) -> Bool {
+  every next in 1..ranges.size { ranges[next - 1].to + gap <= ranges[next].from }
+}
+
+spec fn is_within_any(from: Int, to: Int, ranges: [Range]) -> Bool {
+  any range in ranges { range.from <= from and to <= range.to }
 }
 
 // Finds the runs of bins whose cost above the threshold adds up to more than noise.
-fn costly_bins(nanos: [Nanos], threshold: F64) -> List<Range> {
-  var found = List<Range>(), from = 0
-  while from < nanos.size {
-    var to = from, excess = 0.0, best_excess = 0.0
-    for bin in from..nanos.size {
-      excess += F64(nanos[bin]) - threshold
-      if excess > best_excess {
-        best_excess = excess
-        to = bin + 1
-      }
+fn costly_bins(nanos: [Nanos], threshold: Nanos) -> List<Range> {
+  claim are_in_order(result, 0)
+  claim every bins in result { is_costly(nanos, threshold, bins.from, bins.to) }
+  claim every from: Int, to: Int {
+    if stands_out(nanos, threshold, from, to) { is_within_any(from, to, result) }
+  }
 
-      if excess <= 0.0 or best_excess - excess > F64(max_dip_nanos) { break }
+  var found = List<Range>(), from: Size = 0
+  while from < nanos.size {
+    invariant are_in_order(found, 0) and every bins in found { bins.to <= from }
+    invariant every bins in found { is_costly(nanos, threshold, bins.from, bins.to) }
+    invariant every start: Int, end: Int {
+      if start < from and stands_out(nanos, threshold, start, end) {
+        is_within_any(start, end, found)
+      }
     }
 
-    if best_excess >= F64(min_excess_nanos) { found.push(Range { from, to }) }
+    (to, excess) = climb(nanos, threshold, from)
+    if excess >= min_excess_nanos { found.push(Range { from, to }) }
     from = max(to, from + 1)
   }
 
   found
 }
 
+// Follows a run from this bin until its excess is used up or it dips too far. Returns where the
+// excess was greatest, and how great.
+fn climb(nanos: [Nanos], threshold: Nanos, from: Size) -> (Size, Nanos) {
+  require from < nanos.size
+  claim from <= result.0 <= nanos.size and result.1 == excess_in(nanos, threshold, from, result.0)
+  claim if result.1 > 0 { nanos[from] > threshold and nanos[result.0 - 1] > threshold }
+
+  // It doesn't stop partway through a run that stands out.
+  claim every start in from..max(result.0, from + 1) {
+    every end: Int {
+      if stands_out(nanos, threshold, start, end) {
+        end <= result.0 and result.1 >= min_excess_nanos
+      }
+    }
+  }
+
+  var to = from, excess = 0, best_excess: Nanos = 0
+  for bin in from..nanos.size {
+    invariant from <= to <= bin and excess == excess_in(nanos, threshold, from, bin)
+    invariant best_excess == excess_in(nanos, threshold, from, to)
+    invariant 0 <= excess <= best_excess <= excess + max_dip_nanos
+    invariant if bin > from {
+      nanos[from] > threshold and to > from and nanos[to - 1] > threshold
+    }
+
+    invariant if to < bin { nanos[to] <= threshold }
+    invariant every point in from..bin + 1 {
+      0 <= excess_in(nanos, threshold, from, point) <= best_excess
+    }
+
+    excess += nanos[bin] - threshold
+    if excess > best_excess {
+      best_excess = excess
+      to = bin + 1
+    }
+
+    if excess <= 0 or best_excess - excess > max_dip_nanos { break }
+  }
+
+  prove to == nanos.size or nanos[to] <= threshold
+  prove every point in from..to + 1 { 0 <= excess_in(nanos, threshold, from, point) <= best_excess }
+  prove every start in from..to {
+    every end in start..to + 1 {
+      excess_in(nanos, threshold, start, end)
+        == excess_in(nanos, threshold, from, end) - excess_in(nanos, threshold, from, start)
+    }
+  }
+
+  (to, best_excess)
+}
+
 // Joins the stretches that would overlap once they're widened.
 fn join_near(stretches: [Range], buffer: BufferSize) -> List<Range> {
+  proved require are_in_order(stretches, 0)
+  claim are_in_order(result, buffer)
+  claim every stretch in stretches { is_within_any(stretch.from, stretch.to, result) }
+  claim every range in result {
+    any stretch in stretches { stretch.from == range.from and stretch.to <= range.to }
+  }
+
+  claim every range in result {
+    any stretch in stretches { stretch.to == range.to }
+  }
+
   var joined = List<Range>()
-  for stretch in stretches {
+  for at, stretch in stretches {
+    invariant are_in_order(joined, buffer)
+    invariant if at == 0 {
+      joined.is_empty()
+    } else {
+      joined.size > 0 and joined[joined.size - 1].to == stretches[at - 1].to
+    }
+
+    invariant every done in stretches[..at] { is_within_any(done.from, done.to, joined) }
+    invariant every range in joined {
+      any done in stretches { done.from == range.from and done.to <= range.to }
+    }
+
+    invariant every range in joined {
+      any done in stretches { done.to == range.to }
+    }
+
     if edit joined.last() is some(last) and stretch.from - last.to < buffer {
       last.to = stretch.to
     } else {

@@ -79,3 +79,15 @@ test "a very slow buffer is always in a suspect, and suspects never overlap" (
   expect found.any(((from, to)) => from <= slow * buffer and (slow + 1) * buffer <= to)
   for index in 1..found.size { expect found[index - 1].1 <= found[index].0 }
 }
+
+fn costly_runs(ticks: [Int]) -> List<(Size, Size)> {
+  costly_bins(ticks.map(count => Nanos(count * nanos_per_tick)), 3 * nanos_per_tick)
+    .map(bins => (bins.from, bins.to))
+}
+
+test "a stretch needs five ticks above the threshold, and goes on through a dip of two" {
+  expect costly_runs([3, 5, 5, 3]) == []
+  expect costly_runs([3, 5, 6, 3]) == [(1, 3)]
+  expect costly_runs([9, 2, 2, 9]) == [(0, 4)]
+  expect costly_runs([9, 2, 1, 9]) == [(0, 1), (3, 4)]
+}
