@@ -14,13 +14,13 @@ pub fn compare(input: Input, format: Format, index: Index, survey: Survey) -> Co
   var nominees = Nominees.new(format)
   if suspects.is_empty() { return Counts.of(nominees).compare() }
   for suspect in suspects {
-    _ = input.each_record(format, index.span_of(suspect.costly), record => {
+    input.each_record(format, index.span_of(suspect.costly), record => {
       if record.span != index.header { nominees.add(record) }
     })
   }
 
   var counts = Counts.of(nominees), next = 0
-  _ = input.each_record(format, none, record => {
+  input.each_record(format, none, record => {
     if record.span == index.header { return }
     range = record.span.range
     while next < suspects.size and suspects[next].range.to <= range.from { next += 1 }

@@ -20,22 +20,22 @@ pub fn Index.of(input: Input, format: Format, ranges: [Range]) -> Index {
   wanted.sort()
 
   var holders = Map<Int, Span>(), next = 0, header: Span? = none, last: Span? = none
-  is_unclosed = input.each_record(format, none, record => {
-    if last is none and format.has_header { header = record.span }
-    last = record.span
-    while next < wanted.size and wanted[next] < record.span.range.to {
-      holders[wanted[next]] = record.span
+  var splitter = input.splitter(format)
+  while input.next_record(edit splitter) is some(span) {
+    if last is none and format.has_header { header = span }
+    last = span
+    while next < wanted.size and wanted[next] < span.range.to {
+      holders[wanted[next]] = span
       next += 1
     }
-  })
+  }
 
-  // If the input was cut short meanwhile, some offsets have no record.
   input.check_unchanged()
   Index {
     holders,
     header,
     line_count: last?.last_line else 0,
-    unclosed: if is_unclosed { last } else { none },
+    unclosed: if splitter.is_in_quotes() { last } else { none },
   }
 }
 

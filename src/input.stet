@@ -11,6 +11,8 @@ import ./range { Range }
 import ./records { Format, Record, Span, Splitter }
 import ./trace { Fingerprint }
 
+const chunk_size = 64 << 10
+
 // `stat` is from when the file was opened.
 pub type Input { file: io.File, pub readonly stat: io.Stat }
 
@@ -47,11 +49,27 @@ pub fn Input.read(self, range: Range) -> List<u8> {
   @file.read_exact(range.from, range.size()) else fail @file.error(:changed)
 }
 
-// Visits the records of a span, or all of them. Returns whether a quote was left open.
-pub fn Input.each_record(self, format: Format, only: Span?, visit: fn(Record)) -> Bool {
-  range = only?.range else Range { from: 0, to: @size() }
-  var splitter = Splitter.new(format, range.from, only?.first_line else 1)
-  @file.read_with(range.from, range.size(), chunk => splitter.add(chunk, visit))
-  splitter.finish(visit)
-  splitter.is_in_quotes
+pub fn Input.splitter(self, format: Format) -> Splitter {
+  Splitter.new(format, Range { from: 0, to: @size() }, 1)
+}
+
+// Reads as much as the splitter needs to find its next record.
+pub fn Input.next_record(self, edit splitter: Splitter) -> Span? {
+  loop {
+    if splitter.next() is some(span) { return span }
+    awaited = splitter.awaited()
+    if awaited.size() == 0 { return none }
+    splitter.add(@read(Range { ..awaited, to: min(awaited.from + chunk_size, awaited.to) }))
+  }
+}
+
+// Visits the records of a span, or all of them.
+pub fn Input.each_record(self, format: Format, only: Span?, visit: fn(Record)) {
+  var splitter = if only is some(span) {
+    Splitter.new(format, span.range, span.first_line)
+  } else {
+    @splitter(format)
+  }
+
+  while @next_record(edit splitter) is some(span) { visit(splitter.record(span)) }
 }

@@ -14,15 +14,17 @@ fn Format.next_state(self, state: State, byte: u8) -> State {
   match state {
     :quoted => if byte == '"' { :after_quote } else { :quoted }
     :field_start | :after_quote if byte == '"' and @has_quotes => :quoted
-    else => if byte == @separator { :field_start } else { :bare }
+    else => if byte == @separator or byte == '\n' { :field_start } else { :bare }
   }
 }
 
-fn Format.ends_in_quotes(self, line: [u8], starts_in_quotes: Bool) -> Bool {
-  if not line.has('"') { return starts_in_quotes }
-  var state: State = if starts_in_quotes { :quoted } else { :field_start }
-  for byte in line { state = @next_state(state, byte) }
-  state is :quoted
+// Most lines have no quote, and needn't be followed a byte at a time.
+fn Format.state_after(self, start: State, bytes: [u8]) -> State {
+  last = bytes.last() else return start
+  if not bytes.has('"') { return @next_state(start, last) }
+  var state = start
+  for byte in bytes { state = @next_state(state, byte) }
+  state
 }
 
 // Some whole records. Lines count from 1, and the header is one of them.
@@ -59,55 +61,70 @@ fn Format.unquoted(self, field: [u8]) -> [u8] {
   if is_quoted { field[1..field.size - 1] } else { field }
 }
 
-// Finds the records in bytes that arrive in chunks.
+// Finds the records in a range of the input, whose bytes arrive in chunks.
 pub type Splitter {
-  format: Format,
-  // The record that's still unfinished, and its offset and first line.
-  pending: List<u8> = [],
-  offset: Size,
+  pub readonly format: Format,
+  // The bytes that have arrived, from no later than the start of the latest record.
+  held: List<u8> = [],
+  held_from: Size,
+  pub readonly end: Size,
+  // Where the next record starts.
+  pub readonly start: Size,
   first_line: Size,
-  // The line that's being read, and where in `pending` it starts.
+  // How far that record has been followed.
+  offset: Size,
   line: Size,
-  line_start: Size = 0,
-  pub readonly is_in_quotes: Bool = false,
+  state: State = :field_start,
 }
 
-// `offset` has to be the start of a record, and `line` its line number.
-pub fn Splitter.new(format: Format, offset: Size, line: Size) -> Splitter {
-  Splitter { format, offset, first_line: line, line }
+// The range has to be whole records, and `line` its first line's number.
+pub fn Splitter.new(format: Format, range: Range, line: Size) -> Splitter {
+  start = range.from
+  Splitter { format, held_from: start, end: range.to, start, first_line: line, offset: start, line }
 }
 
-pub fn Splitter.add(edit self, chunk: [u8], visit: fn(Record)) {
-  var rest = chunk
-  while rest.find('\n') is some(newline) {
-    @pending.extend(rest[..newline + 1])
-    rest = rest[newline + 1..]
-    @end_line()
-    if not @is_in_quotes { @emit(visit) }
+// The bytes that have yet to be added.
+pub fn Splitter.awaited(self) -> Range { Range { from: @held_from + @held.size, to: @end } }
+
+pub fn Splitter.add(edit self, chunk: [u8]) {
+  require chunk.size <= @awaited().size()
+
+  @held.remove_range(0, @start - @held_from)
+  @held_from = @start
+  @held.extend(chunk)
+}
+
+// Returns none if there's no record left in the bytes that have arrived. The last one may have no
+// line ending, or a quote that's never closed.
+pub fn Splitter.next(edit self) -> Span? {
+  if @offset == 0 and @held.size < min(byte_order_mark.size, @end) { return none }
+  while @offset < @held_from + @held.size {
+    last_line = @line
+    if @follow_line() {
+      span = Span { range: Range { from: @start, to: @offset }, first_line: @first_line, last_line }
+      @start = @offset
+      @first_line = @line
+      return span
+    }
   }
 
-  @pending.extend(rest)
+  none
 }
 
-// Passes on a last record that has no line ending, or whose quote is never closed.
-pub fn Splitter.finish(edit self, visit: fn(Record)) {
-  if @line_start < @pending.size { @end_line() }
-  if not @pending.is_empty() { @emit(visit) }
+// Moves past the next line, or as much of it as has arrived. Returns whether that ends a record.
+fn Splitter.follow_line(edit self) -> Bool {
+  rest = @held[@offset - @held_from..]
+  newline = rest.find('\n')
+  piece = if newline is some(index) { rest[..index + 1] } else { rest }
+  @state = @format.state_after(@state, without_mark(piece, @offset))
+  @offset += piece.size
+  if newline is not none { @line += 1 }
+  @offset == @end or (newline is not none and not @is_in_quotes())
 }
 
-fn Splitter.end_line(edit self) {
-  line = without_mark(@pending[@line_start..], @offset + @line_start)
-  @is_in_quotes = @format.ends_in_quotes(line, @is_in_quotes)
-  @line += 1
-  @line_start = @pending.size
-}
+pub fn Splitter.is_in_quotes(self) -> Bool { @state is :quoted }
 
-fn Splitter.emit(edit self, visit: fn(Record)) {
-  range = Range { from: @offset, to: @offset + @pending.size }
-  span = Span { range, first_line: @first_line, last_line: @line - 1 }
-  visit(Record { span, bytes: @pending })
-  @offset = range.to
-  @first_line = @line
-  @line_start = 0
-  @pending.clear()
+// `span` has to be the latest that `next` returned, with nothing added since.
+pub fn Splitter.record(self, span: Span) -> Record {
+  Record { span, bytes: @held[span.range.from - @held_from..span.range.to - @held_from] }
 }

@@ -11,12 +11,12 @@ fn seen(record: Record, format: Format) -> Seen {
 }
 
 fn split(input: [u8], chunk_size: Int = 64, format: Format = commas) -> List<Seen> {
-  var splitter = Splitter.new(format, 0, 1), all = List<Seen>()
+  var splitter = Splitter.new(format, Range { from: 0, to: input.size }, 1), all = List<Seen>()
   for chunk in input.chunks(chunk_size) {
-    splitter.add(chunk, record => all.push(seen(record, format)))
+    splitter.add(chunk)
+    while splitter.next() is some(span) { all.push(seen(splitter.record(span), format)) }
   }
 
-  splitter.finish(record => all.push(seen(record, format)))
   all
 }
 
@@ -32,6 +32,12 @@ expect fields("a\n\"b\nc\n") == [["a"], ["\"b\nc"]]
 
 expect fields("\"a;b\"\n\"c\nd", Format { ..commas, separator: ';', has_quotes: false })
   == [["\"a", "b\""], ["\"c"], ["d"]]
+
+test "a byte order mark is known even if it's cut between chunks, or is all there is" {
+  size = each(1..5)
+  expect split("\u{feff}\"a\nb\"\nc", size).map(record => record.span.range.to) == [9, 10]
+  expect split("\u{feff}", size).map(record => record.fields) == [[""]]
+}
 
 table Piece | text: Str {
   letter    | "x"
