@@ -26,6 +26,12 @@ pub fn Input.name(self) -> Text { printf.replace_control_chars(@file.name.trim_p
 
 pub fn Input.size(self) -> Size { @stat.size }
 
+// Whether these are the input's contents, as far as any read has shown. That would be false after a
+// write, so a function whose claims rest on it also claims that it only reads.
+pub spec fn Input.holds(self, contents: [u8]) -> Bool {
+  contents.size == @stat.size and io.holds(@file.name, contents)
+}
+
 // Call this after reading, and before anything that was read is saved.
 pub fn Input.check_unchanged(self) {
   if @file.stat() != @stat {
@@ -46,16 +52,57 @@ pub fn Input.guess_separator(self) -> u8 {
 }
 
 pub fn Input.read(self, range: Range) -> List<u8> {
+  claim never uses files except [files.read]
+  claim if succeeds { result.size == range.size() }
+  claim every contents: List<u8> {
+    if succeeds and @holds(contents) and range.to <= contents.size {
+      result == contents[range.from..range.to]
+    }
+  }
+
   @file.read_exact(range.from, range.size()) else fail @file.error(:changed)
 }
 
 pub fn Input.splitter(self, format: Format) -> Splitter {
+  claim result.format == format and result.start == 0 and result.end == @size()
+  claim every contents: List<u8> {
+    if contents.size == @size() { result.agrees_with(contents) }
+  }
+
   Splitter.new(format, Range { from: 0, to: @size() }, 1)
 }
 
 // Reads as much as the splitter needs to find its next record.
 pub fn Input.next_record(self, edit splitter: Splitter) -> Span? {
+  claim never uses files except [files.read]
+  claim splitter.format == (old splitter).format and splitter.end == (old splitter).end
+
+  // No byte is passed over.
+  claim if succeeds {
+    if result is some(span) {
+      span.range.from == (old splitter).start and span.range.to == splitter.start
+    } else {
+      splitter.start == (old splitter).start and splitter.start == splitter.end
+    }
+  }
+
+  claim every contents: List<u8> {
+    if succeeds and @holds(contents) and (old splitter).agrees_with(contents) {
+      splitter.agrees_with(contents)
+        and if result is some(span) { splitter.format.is_record(contents, span) }
+    }
+  }
+
   loop {
+    invariant splitter.format == (old splitter).format
+      and splitter.end == (old splitter).end
+      and splitter.start == (old splitter).start
+    invariant every contents: List<u8> {
+      if @holds(contents) and (old splitter).agrees_with(contents) {
+        splitter.agrees_with(contents)
+      }
+    }
+
     if splitter.next() is some(span) { return span }
     awaited = splitter.awaited()
     if awaited.size() == 0 { return none }

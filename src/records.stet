@@ -1,5 +1,7 @@
 // Splits the input into records and fields. It works on bytes and accepts anything, since the
 // records that slow an importer down are often the malformed ones.
+part layout, proofs/records
+
 import ./range { Range }
 
 const byte_order_mark = "\u{feff}"
@@ -20,10 +22,21 @@ fn Format.next_state(self, state: State, byte: u8) -> State {
 
 // Most lines have no quote, and needn't be followed a byte at a time.
 fn Format.state_after(self, start: State, bytes: [u8]) -> State {
+  claim result == @fold(start, bytes)
+
   last = bytes.last() else return start
-  if not bytes.has('"') { return @next_state(start, last) }
+  if not bytes.has('"') {
+    proof fold_without_quotes(self, start, bytes[..bytes.size - 1])
+    return @next_state(start, last)
+  }
+
   var state = start
-  for byte in bytes { state = @next_state(state, byte) }
+  for at, byte in bytes {
+    invariant state == @fold(start, bytes[..at])
+
+    state = @next_state(state, byte)
+  }
+
   state
 }
 
@@ -76,6 +89,20 @@ pub type Splitter {
   line: Size,
   state: State = :field_start,
 }
+  claim @held_from <= @start <= @offset <= @held_from + @held.size <= @end
+  claim @offset < @end or @start == @end
+
+// Whether it's splitting these contents, and is right about them so far.
+pub spec fn Splitter.agrees_with(self, contents: [u8]) -> Bool {
+  @end == contents.size
+    and @held == contents[@held_from..@held_from + @held.size]
+    and @format.is_boundary(contents, @start)
+    and @first_line == line_at(contents, @start)
+    and (every offset in @start + 1..@offset + 1 { not @format.is_boundary(contents, offset) })
+    and (@offset == 0 or @offset >= mark_size(contents))
+    and @state == @format.state_at(contents, @offset)
+    and @line == line_at(contents, @offset)
+}
 
 // The range has to be whole records, and `line` its first line's number.
 pub fn Splitter.new(format: Format, range: Range, line: Size) -> Splitter {
@@ -88,6 +115,12 @@ pub fn Splitter.awaited(self) -> Range { Range { from: @held_from + @held.size, 
 
 pub fn Splitter.add(edit self, chunk: [u8]) {
   require chunk.size <= @awaited().size()
+  claim @format == old @format and @start == old @start and @end == old @end
+  claim every contents: List<u8> {
+    if (old self).agrees_with(contents) and appears_at(contents, chunk, (old self).awaited().from) {
+      @agrees_with(contents)
+    }
+  }
 
   @held.remove_range(0, @start - @held_from)
   @held_from = @start
@@ -97,29 +130,82 @@ pub fn Splitter.add(edit self, chunk: [u8]) {
 // Returns none if there's no record left in the bytes that have arrived. The last one may have no
 // line ending, or a quote that's never closed.
 pub fn Splitter.next(edit self) -> Span? {
+  claim @format == old @format and @end == old @end
+  claim if result is some(span) {
+    span.range.from == old @start and span.range.to == @start
+  } else {
+    @start == old @start
+  }
+
+  claim if result is none and @awaited().size() == 0 { @start == @end }
+  claim every contents: List<u8> {
+    if (old self).agrees_with(contents) {
+      @agrees_with(contents) and if result is some(span) { @format.is_record(contents, span) }
+    }
+  }
+
   if @offset == 0 and @held.size < min(byte_order_mark.size, @end) { return none }
   while @offset < @held_from + @held.size {
-    last_line = @line
-    if @follow_line() {
-      span = Span { range: Range { from: @start, to: @offset }, first_line: @first_line, last_line }
-      @start = @offset
-      @first_line = @line
-      return span
-    }
+    if @follow_line() is some(span) { return span }
   }
 
   none
 }
 
-// Moves past the next line, or as much of it as has arrived. Returns whether that ends a record.
-fn Splitter.follow_line(edit self) -> Bool {
+// Moves past the next line, or as much of it as has arrived. Returns the record that this ends.
+fn Splitter.follow_line(edit self) -> Span? {
+  proved require @offset < @held_from + @held.size
+  proved require @offset > 0 or @held.size >= min(byte_order_mark.size, @end)
+  claim @format == old @format and @end == old @end and @offset > 0
+  claim if result is some(span) {
+    span.range.from == old @start and span.range.to == @start
+  } else {
+    @start == old @start
+  }
+
+  claim every contents: List<u8> {
+    if (old self).agrees_with(contents) {
+      @agrees_with(contents) and if result is some(span) { @format.is_record(contents, span) }
+    }
+  }
+
   rest = @held[@offset - @held_from..]
   newline = rest.find('\n')
   piece = if newline is some(index) { rest[..index + 1] } else { rest }
-  @state = @format.state_after(@state, without_mark(piece, @offset))
+  text = without_mark(piece, @offset)
+  spec from = @offset
+  spec to = @offset + piece.size
+  prove every contents: List<u8> {
+    if (old self).agrees_with(contents) { piece == contents[from..to] }
+  }
+
+  prove every contents: List<u8> {
+    if (old self).agrees_with(contents) {
+      mark_size(contents) <= to and text == contents[max(from, mark_size(contents))..to]
+    }
+  }
+
+  prove every contents: List<u8> {
+    if (old self).agrees_with(contents) {
+      @format.fold(@state, text) == @format.state_at(contents, to)
+        and line_at(contents, to - 1) == @line
+        and line_at(contents, to) == @line + (if newline is none { 0 } else { 1 })
+        and (contents[to - 1] == '\n') == (newline is not none)
+        and every offset in @start + 1..to { not @format.is_boundary(contents, offset) }
+    }
+  } by {
+    if (old self).agrees_with(contents) { follows_piece(@format, contents, from, to) }
+  }
+
+  last_line = @line
+  @state = @format.state_after(@state, text)
   @offset += piece.size
   if newline is not none { @line += 1 }
-  @offset == @end or (newline is not none and not @is_in_quotes())
+  if @offset < @end and (newline is none or @state is :quoted) { return none }
+  span = Span { range: Range { from: @start, to: @offset }, first_line: @first_line, last_line }
+  @start = @offset
+  @first_line = @line
+  span
 }
 
 pub fn Splitter.is_in_quotes(self) -> Bool { @state is :quoted }

@@ -1,0 +1,53 @@
+// Says where the records and lines of a file's contents are, for claims to use.
+part of records
+
+spec fn mark_size(contents: [u8]) -> Int {
+  if contents.size >= 3 and contents[0] == 0xef and contents[1] == 0xbb and contents[2] == 0xbf {
+    3
+  } else {
+    0
+  }
+}
+
+spec fn Format.state_due(self, before: State, byte: u8) -> State {
+  is_quote = byte == '"' and @has_quotes
+  if before is :quoted {
+    return if byte == '"' { :after_quote } else { :quoted }
+  }
+
+  if is_quote and before is not :bare { return :quoted }
+  if byte == '\n' or byte == @separator { :field_start } else { :bare }
+}
+
+// The state just before the byte at this offset.
+spec fn Format.state_at(self, contents: [u8], offset: Int) -> State {
+  if not (mark_size(contents) < offset <= contents.size) { return :field_start }
+  @state_due(@state_at(contents, offset - 1), contents[offset - 1])
+}
+
+// Records meet after each line break that isn't in a quoted field.
+pub spec fn Format.is_boundary(self, contents: [u8], offset: Int) -> Bool {
+  offset == 0
+    or offset == contents.size
+    or (0 < offset < contents.size
+      and contents[offset - 1] == '\n'
+      and @state_at(contents, offset) is not :quoted)
+}
+
+pub spec fn line_at(contents: [u8], offset: Int) -> Int {
+  1 + contents[..offset.clamp(0, contents.size)].count(byte => byte == '\n')
+}
+
+// Whether the span is one or more whole records, and has their line numbers.
+pub spec fn Format.is_whole(self, contents: [u8], span: Span) -> Bool {
+  span.range.from < span.range.to <= contents.size
+    and @is_boundary(contents, span.range.from)
+    and @is_boundary(contents, span.range.to)
+    and span.first_line == line_at(contents, span.range.from)
+    and span.last_line == line_at(contents, span.range.to - 1)
+}
+
+pub spec fn Format.is_record(self, contents: [u8], span: Span) -> Bool {
+  @is_whole(contents, span)
+    and every offset in span.range.from + 1..span.range.to { not @is_boundary(contents, offset) }
+}
