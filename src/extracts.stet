@@ -2,7 +2,7 @@
 import ./input { Input }
 import ./profile { Profile }
 import ./range { Range }
-import ./records { Span }
+import ./records { Format, Span }
 
 // The whole range if it's small enough, and otherwise about `limit` bytes where it cost the most.
 pub fn costliest_part(profile: Profile, range: Range, limit: Int) -> Range {
@@ -42,7 +42,34 @@ fn pieces(header: Range, records: Range) -> (Range, Range) {
   (header, Range { from: max(records.from, header.to), to: max(records.to, header.to) })
 }
 
+// Whether the bytes are the header of the source, if it has one, and then whole records of it:
+// those of the span, but without the header again.
+pub spec fn is_extract(
+  bytes: [u8],
+  source: [u8],
+  format: Format,
+  header: Span?,
+  records: Span,
+) -> Bool {
+  header_end = header?.range.to else 0
+  from = max(records.range.from, header_end)
+  format.is_header(source, header)
+    and format.is_whole(source, records)
+    and from <= records.range.to
+    and bytes == source[..header_end] + source[from..records.range.to]
+}
+
 pub fn contents(input: Input, header: Span?, records: Span) -> List<u8> {
+  claim never uses files except [files.read]
+  claim every source: List<u8>, format: Format {
+    if succeeds
+        and input.holds(source)
+        and format.is_header(source, header)
+        and format.is_whole(source, records) {
+      is_extract(result, source, format, header, records)
+    }
+  }
+
   (top, body) = pieces(header?.range else Range { from: 0, to: 0 }, records.range)
   input.read(top) + input.read(body)
 }

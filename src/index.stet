@@ -1,7 +1,7 @@
 // Turns byte ranges into whole records and line numbers, with one pass over the input.
 import ./input { Input }
 import ./range { Range }
-import ./records { Format, Span }
+import ./records { Format, Span, line_at }
 
 pub type Index {
   // The record that holds each of the offsets that were asked for.
@@ -12,19 +12,58 @@ pub type Index {
   pub readonly unclosed: Span?,
 }
 
+spec fn are_right(holders: Map<Int, Span>, contents: [u8], format: Format) -> Bool {
+  every offset, span in holders { format.is_record(contents, span) and span.range.has(offset) }
+}
+
+pub spec fn Index.describes(self, contents: [u8], format: Format) -> Bool {
+  are_right(@holders, contents, format)
+    and format.is_header(contents, @header)
+    and @line_count == if contents.is_empty() { 0 } else { line_at(contents, contents.size - 1) }
+}
+
 pub fn Index.of(input: Input, format: Format, ranges: [Range]) -> Index {
   require every range in ranges { range.from < range.to }
+  claim never uses files except [files.read]
+  claim every contents: List<u8> {
+    if succeeds and input.holds(contents) { result.describes(contents, format) }
+  }
 
   var wanted = List<Int>()
-  for range in ranges { wanted.extend([range.from, range.to - 1]) }
+  for range in ranges {
+    invariant every offset in wanted { offset >= 0 }
+
+    wanted.extend([range.from, range.to - 1])
+  }
+
   wanted.sort()
 
   var holders = Map<Int, Span>(), next = 0, header: Span? = none, last: Span? = none
   var splitter = input.splitter(format)
   while input.next_record(edit splitter) is some(span) {
+    invariant splitter.format == format and splitter.end == input.size()
+    invariant 0 <= next <= wanted.size and (next == wanted.size or wanted[next] >= splitter.start)
+    invariant (last?.range.to else 0) == splitter.start
+    invariant if last is none { header is none }
+    invariant every contents: List<u8> {
+      if input.holds(contents) {
+        splitter.agrees_with(contents)
+          and are_right(holders, contents, format)
+          and if last is some(latest) {
+            format.is_record(contents, latest) and format.is_header(contents, header)
+          }
+      }
+    }
+
     if last is none and format.has_header { header = span }
     last = span
     while next < wanted.size and wanted[next] < span.range.to {
+      invariant 0 <= next <= wanted.size
+        and (next == wanted.size or wanted[next] >= span.range.from)
+      invariant every contents: List<u8> {
+        if input.holds(contents) { are_right(holders, contents, format) }
+      }
+
       holders[wanted[next]] = span
       next += 1
     }
@@ -41,6 +80,12 @@ pub fn Index.of(input: Input, format: Format, ranges: [Range]) -> Index {
 
 // The records that touch one of the ranges that the index was made for.
 pub fn Index.span_of(self, range: Range) -> Span {
+  claim every contents: List<u8>, format: Format {
+    if @describes(contents, format) and range.from < range.to {
+      format.rounds_out(contents, range, result)
+    }
+  }
+
   first = @holders.get(range.from) else panic("the range was indexed")
   last = @holders.get(range.to - 1) else panic("the range was indexed")
   Span {

@@ -51,3 +51,18 @@ pub spec fn Format.is_record(self, contents: [u8], span: Span) -> Bool {
   @is_whole(contents, span)
     and every offset in span.range.from + 1..span.range.to { not @is_boundary(contents, offset) }
 }
+
+// Whether the span is just the records that touch the range, each of them whole.
+pub spec fn Format.rounds_out(self, contents: [u8], range: Range, span: Span) -> Bool {
+  @is_whole(contents, span)
+    and span.range.from <= range.from
+    and range.to <= span.range.to
+    and (every offset in span.range.from + 1..range.from + 1 { not @is_boundary(contents, offset) })
+    and every offset in range.to..span.range.to { not @is_boundary(contents, offset) }
+}
+
+// The header is the first record, if the format has one and the contents aren't empty.
+pub spec fn Format.is_header(self, contents: [u8], header: Span?) -> Bool {
+  span = header else return not @has_header or contents.is_empty()
+  @has_header and span.range.from == 0 and @is_record(contents, span)
+}
