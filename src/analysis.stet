@@ -8,8 +8,8 @@ import ./ledger { Ledger }
 import ./plot { Chart, Mark }
 import ./profile { Profile }
 import ./range { BufferSize, Range }
-import ./records { Format, Span }
-import ./suspects { Factor, Survey, Suspect }
+import ./records { Format, Span, line_at }
+import ./suspects { Factor, Survey, Suspect, is_widened }
 import ./trace { Trace }
 
 pub data Settings {
@@ -46,13 +46,51 @@ pub data Analysis {
   marks: List<Mark>,
 }
 
+// Its lines are those of every record that touches the widened range. Its extract is whole records
+// from among them, and is all of them unless the range is too large.
+spec fn Listing.describes(self, source: [u8], settings: Settings) -> Bool {
+  is_widened(@suspect, settings.buffer)
+    and settings.format.rounds_out(source, @suspect.range, @span)
+    and settings.format.is_whole(source, @extract)
+    and @span.range.from <= @extract.range.from
+    and @extract.range.to <= @span.range.to
+    and (@suspect.range.size() > settings.extract_size or @extract == @span)
+}
+
+// Whether what it says of records and lines is true of this source.
+pub spec fn Analysis.describes(self, source: [u8]) -> Bool {
+  @settings.format.is_header(source, @header)
+    and @line_count == (if source.is_empty() { 0 } else { line_at(source, source.size - 1) })
+    and every listing in @listings { listing.describes(source, @settings) }
+}
+
 pub fn Analysis.of(trace: Trace, input: Input, settings: Settings) -> Analysis {
+  claim never uses files except [files.read]
+  claim every source: List<u8> {
+    if succeeds and input.holds(source) { result.describes(source) }
+  }
+
+  // Each stage is given what the one before it found, and the stated buffer.
+  claim if succeeds {
+    identical(result.settings, settings)
+      and result.trace == trace
+      and result.ledger == Ledger.of(trace.samples, settings.buffer, input.size())
+      and result.profile == Profile.of(trace, result.ledger, settings.buffer, input.size())
+      and identical(
+        result.survey,
+        suspects.survey(trace, result.profile, settings.buffer, settings.factor),
+      )
+  }
+
+  claim if succeeds {
+    result.listings.map(listing => listing.suspect)
+      == costliest(result.survey.suspects, settings.top)
+  }
+
   ledger = Ledger.of(trace.samples, settings.buffer, input.size())
   profile = Profile.of(trace, ledger, settings.buffer, input.size())
   survey = suspects.survey(trace, profile, settings.buffer, settings.factor)
-  var listed = survey.suspects.sorted_by(suspect => -suspect.nanos)
-  listed.truncate(settings.top)
-
+  listed = costliest(survey.suspects, settings.top)
   parts =
     listed.map(suspect => extracts.costliest_part(profile, suspect.range, settings.extract_size))
 
@@ -81,6 +119,21 @@ pub fn Analysis.of(trace: Trace, input: Input, settings: Settings) -> Analysis {
   }
 }
 
+fn costliest(all: [Suspect], top: Int) -> List<Suspect> {
+  claim result.size == min(top, all.size) and every suspect in result { all.has(suspect) }
+  claim every next in 1..result.size { result[next - 1].nanos >= result[next].nanos }
+
+  // None is left out for a cheaper one.
+  claim every suspect in all {
+    result.has(suspect)
+      or (top < all.size and every listed in result { listed.nanos >= suspect.nanos })
+  }
+
+  var sorted = all.sorted_by(suspect => -suspect.nanos)
+  sorted.truncate(top)
+  sorted
+}
+
 // There's nothing to draw unless some time was placed.
 pub fn Analysis.chart(self) -> Chart? {
   if @ledger.charges.is_empty() { return none }
@@ -94,6 +147,16 @@ fn listing(
   profile: Profile,
   survey: Survey,
 ) -> Listing {
+  claim result.suspect == suspect
+  claim every source: List<u8>, settings: Settings {
+    if index.describes(source, settings.format)
+        and is_widened(suspect, settings.buffer)
+        and suspect.range.from <= extract.from < extract.to <= suspect.range.to
+        and (suspect.range.size() > settings.extract_size or extract == suspect.range) {
+      result.describes(source, settings)
+    }
+  }
+
   bins = profile.bins_of(suspect.costly)
   peak_memory = profile.peak_memory_in(bins)
   lead_in = Range { from: profile.bins_of(suspect.range).from, to: bins.from }
