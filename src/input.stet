@@ -34,12 +34,18 @@ pub spec fn Input.holds(self, contents: [u8]) -> Bool {
 
 // Call this after reading, and before anything that was read is saved.
 pub fn Input.check_unchanged(self) {
+  claim if succeeds { last io.File.stat(_) returned now and now == @stat }
+
   if @file.stat() != @stat {
     fail error.other("{@name()} has changed, so the offsets no longer say what was read")
   }
 }
 
 pub fn Input.fingerprint(self) -> Fingerprint {
+  claim if succeeds {
+    after io.File.read_with(_, _, _, _) returned _ { Input.check_unchanged returned _ }
+  }
+
   var hash = xxh.Xxh64.new()
   @file.read_with(chunk => hash.add(chunk))
   @check_unchanged()

@@ -21,6 +21,11 @@ import ./watch
 // Nothing is ever replaced or removed, as `save_new` fails if its name is taken.
 claim never uses files except [files.read, io.make_folders, io.save_new, exec.start]
 
+// Nothing is saved until the input has been seen to be unchanged since its bytes were last read.
+claim before Output.save(_, _, _) {
+  after Input.read(_, _) returned _ { Input.check_unchanged returned _ }
+}
+
 // Plots a program's processor and memory use against its position in a file, and finds the slow
 // part.
 data Options {
@@ -124,8 +129,50 @@ fn analysis_settings(options: Options, input: Input) -> analysis.Settings {
 }
 
 fn publish(trace: Trace, input: Input, output: Output, options: Options) {
+  claim never uses files except [files.read, Output.save]
+  claim before Analysis.of(analyzed, _, settings) {
+    analyzed == trace
+      and settings.buffer == options.buffer.bytes
+      and settings.format.has_header == not options.no_header
+      and settings.format.has_quotes == not options.no_quotes
+  }
+
+  // The first files that are saved are the extracts, one for each listing and in their order.
+  claim before Output.save(_, name, bytes) {
+    last Analysis.of(_, _, _) returned found
+      and if found.listings.get(Output.save.calls.size) is some(listing) {
+        name == extracts.file_name(Output.save.calls.size + 1, input.name())
+          and every source: List<u8> {
+            if input.holds(source) {
+              extracts.is_extract(
+                bytes, source, found.settings.format, found.header, listing.extract,
+              )
+            }
+          }
+      }
+  }
+
+  // Then the report is of that same analysis, which is true of the input.
+  claim before report.text(_, reported) {
+    last Analysis.of(_, _, _) returned found
+      and identical(reported, found)
+      and Output.save.calls.size >= found.listings.size
+      and every source: List<u8> {
+        if input.holds(source) { found.describes(source) }
+      }
+  }
+
+  claim if succeeds {
+    last report.text(_, _) returned text
+      and (last Output.save(_, _, saved) returned _ and saved == text.bytes)
+      and last io.write_stdout(printed) returned _
+      and printed == text.bytes
+  }
+
   found = Analysis.of(trace, input, analysis_settings(options, input))
   for index, listing in found.listings {
+    invariant Output.save.calls.size == index
+
     contents = extracts.contents(input, found.header, listing.extract)
     input.check_unchanged()
     output.save(extracts.file_name(index + 1, input.name()), contents)
