@@ -19,7 +19,13 @@ fn percent(part: Int, whole: Int) -> Text {
 
 expect [percent(0, 7), percent(1, 5000), percent(1, 3)] == ["0.0%", "<0.1%", "33.3%"]
 
+spec fn lines_due(span: Span) -> [u8] {
+  decimal_with_commas(span.first_line) + ['-'] + decimal_with_commas(span.last_line)
+}
+
 fn lines(span: Span) -> Text {
+  claim result.bytes == lines_due(span)
+
   "{span.first_line.with_commas()}-{span.last_line.with_commas()}"
 }
 
@@ -54,7 +60,16 @@ fn accounts(trace: Trace, ledger: Ledger) -> Text {
     + unicode.format_table(rows, [:left, :right, :right])
 }
 
+// Whether a row gives the lines of a span, and then its first and last byte.
+spec fn locates(row: [Text], span: Span) -> Bool {
+  row.size > 2
+    and row[1].bytes == lines_due(span)
+    and row[2].bytes == signed_decimal(span.range.from) + ['-'] + signed_decimal(span.range.to - 1)
+}
+
 fn suspect_row(rank: Int, listing: Listing, analysis: Analysis) -> List<Text> {
+  claim locates(result, listing.span)
+
   range = listing.span.range
   rise = if listing.memory_rise is some(bytes) and bytes > 0 { "+{size(bytes)}" } else { "" }
   [
@@ -70,13 +85,29 @@ fn suspect_row(rank: Int, listing: Listing, analysis: Analysis) -> List<Text> {
 }
 
 fn suspect_table(analysis: Analysis) -> Text {
+  // Under its headings, the table has a row for each listing.
+  claim before unicode.format_table(rows, _) {
+    rows.size == analysis.listings.size + 1
+      and every index, listing in analysis.listings { locates(rows[index + 1], listing.span) }
+  }
+
+  claim if analysis.survey.suspects.size > 0 {
+    last unicode.format_table(_, _) returned table and result.contains(table)
+  }
+
   found = analysis.survey.suspects.size
   if found == 0 {
     return "No stretch was measured to cost over {analysis.settings.factor} times the typical rate.\n"
   }
 
   var rows: List<List<Text>> = [["", "lines", "bytes", "time", "share", "rate", "memory", "rise"]]
-  for index, listing in analysis.listings { rows.push(suspect_row(index + 1, listing, analysis)) }
+  for index, listing in analysis.listings {
+    invariant rows.size == index + 1
+    invariant every done in 0..index { locates(rows[done + 1], analysis.listings[done].span) }
+
+    rows.push(suspect_row(index + 1, listing, analysis))
+  }
+
   var text = "Suspects, each widened backward by the {size(analysis.settings.buffer)} buffer\n"
   text += unicode.format_table(rows, [:right, :left, :left, :right, :right, :right, :right, :right])
   unlisted = found - analysis.listings.size
@@ -118,6 +149,12 @@ fn clue_table(analysis: Analysis) -> Text {
 }
 
 fn extract_table(input_name: Str, analysis: Analysis) -> Text {
+  claim before unicode.format_table(rows, _) {
+    rows.size == analysis.listings.size and every index, listing in analysis.listings {
+      rows[index].size > 1 and rows[index][1].bytes == "lines ".bytes + lines_due(listing.extract)
+    }
+  }
+
   if analysis.listings.is_empty() { return "" }
   var rows = List<List<Text>>()
   for index, listing in analysis.listings {
@@ -139,6 +176,8 @@ fn note(caution: Str) -> Text {
 }
 
 pub fn text(input_name: Str, analysis: Analysis) -> Text {
+  claim result.contains(suspect_table(analysis))
+
   heading = "{input_name}: {size(analysis.profile.input_size)}, "
     + "{analysis.line_count.with_noun("line", "lines")}\n"
   sections = [
