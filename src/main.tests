@@ -191,31 +191,54 @@ fn Row.bytes(self) -> List<u8> {
   }
 }
 
+const awkward_header = "\u{feff}\"two\nlines\",b\r\n"
+
+fn line_breaks(bytes: [u8]) -> Int { bytes.count(byte => byte == '\n') }
+
+// Checks the extract, and the lines and bytes in the report, for a program that stalled at
+// `offset`.
+fn check_stall(records: [List<u8>], offset: Size, buffer: Int) {
+  header = concat([awkward_header])
+  contents = header + records.flat_map(record => record)
+  var expected = copy header, start = 0, from = contents.size, to = 0
+  for index, record in [header] + records {
+    if start < offset and start + record.size > offset - 2 * buffer {
+      if index > 0 { expected.extend(record) }
+      from = min(from, start)
+      to = start + record.size
+    }
+
+    start += record.size
+  }
+
+  (first, last) = (1 + line_breaks(contents[..from]), 1 + line_breaks(contents[..to - 1]))
+  lines = "{first.with_commas()}-{last.with_commas()}"
+  with_tool(() => {
+    write_run(contents, [(0, offset), (100, offset)])
+    result = run_command("report in.csv samples.json -o out -b {buffer} --separator ,")
+    expect result.exit_code == 0
+    expect read_file_bytes("out/extract-1.csv") == expected
+    expect result.stdout.words().list().join(" ").contains(" rise 1 {lines} {from}-{to - 1} ")
+    expect result.stdout.contains("extract-1.csv  lines {lines} ")
+  })
+}
+
 test "an extract is the header and every record within two buffers of a stall" (
   rows: List<Row>,
   has_last_line: Bool,
   stall: u8,
   buffer_choice: u8,
 ) with scenarios {
-  header = concat(["\u{feff}\"two\nlines\",b\r\n"])
   var records = rows.map(row => row.bytes())
   if has_last_line { records.push(concat(["no,ending"])) }
-  contents = records.flat_map(record => record)
-  size = header.size + contents.size
+  size = awkward_header.size + records.sum(record => record.size)
+  check_stall(records, Int(stall) % size + 1, Int(buffer_choice % 7) + 1)
+}
 
-  buffer = Int(buffer_choice % 7) + 1
-  offset = Int(stall) % size + 1
-  var expected = copy header, start = header.size
-  for record in records {
-    if start < offset and start + record.size > offset - 2 * buffer { expected.extend(record) }
-    start += record.size
-  }
-
-  with_tool(() => {
-    write_run(header + contents, [(0, offset), (100, offset)])
-    expect run_command("report in.csv samples.json -o out -b {buffer} --separator ,").exit_code == 0
-    expect read_file_bytes("out/extract-1.csv") == expected
-  })
+test "even if a record is longer than the chunks that the input is read in" with scenarios {
+  long = concat(["\"", "a,\"\"\n".repeat(30_000), "\",1\n"])
+  records = [Row.crlf.bytes(), long] + Row.all.map(row => row.bytes())
+  check_stall(records, each(70_000, awkward_header.size + long.size + 30), 7)
 }
 
 // The notes at the end of a report, each on one line.
