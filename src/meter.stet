@@ -29,7 +29,18 @@ spec fn own_gain(earlier: [Usage], later: [Usage]) -> Int {
   later.sum(now => now.own - (earlier.first_where(then => then.id == now.id)?.own else 0))
 }
 
-// The ticks of the processes that ended between two readings with no parent in the family.
+// The ticks of the processes that ended between two readings, and had a parent in the family.
+spec fn left_to_parents(earlier: [Usage], later: [Usage]) -> Int {
+  earlier.sum(usage => {
+    if not is_in(usage.id, later) and has_parent_in(usage, earlier) {
+      usage.own + usage.reaped
+    } else {
+      0
+    }
+  })
+}
+
+// And the ticks of those that had none.
 spec fn left_with_orphans(earlier: [Usage], later: [Usage]) -> Int {
   earlier.sum(usage => {
     if is_in(usage.id, later) or has_parent_in(usage, earlier) {
@@ -70,19 +81,16 @@ pub fn Meter.update(edit self, family: [Usage]) -> ignorable Size {
 
   // The total grows as the family's counts do, except by ticks that it has already. But it keeps
   // those that orphans took away, and never falls behind what the processes used themselves.
-  claim @total - old @total == max(
-    shown(family)
-      - shown(old @latest)
-      - old @counted_early
-      + left_with_orphans(old @latest, family),
-    own_gain(old @latest, family),
-  )
+  spec fresh_ticks =
+    shown(family) - shown(old @latest) - old @counted_early + left_with_orphans(old @latest, family)
+  claim @total - old @total == max(fresh_ticks, own_gain(old @latest, family))
 
-  // Ticks are only held to be counted early if they've dropped out of the family's counts.
-  claim @counted_early - old @counted_early
-    <= (@total - old @total)
-      - (shown(family) - shown(old @latest))
-      - left_with_orphans(old @latest, family)
+  // Ticks are only held to be counted early if they've dropped out of the family's counts. Those of
+  // a child that has just ended are held until the next reading, if they haven't shown again.
+  claim {
+    dropped_out = @total - old @total - fresh_ticks
+    min(dropped_out, left_to_parents(old @latest, family)) <= @counted_early <= dropped_out
+  }
 
   earlier = Map.of(@latest, usage => (usage.id, usage))
   var own: Size = 0, reaped: Size = 0

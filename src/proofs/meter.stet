@@ -37,16 +37,6 @@ proof fn carried_over(earlier: [Usage], later: [Usage]) {
   }
 }
 
-spec fn left_to_parents(earlier: [Usage], later: [Usage]) -> Int {
-  earlier.sum(usage => {
-    if not is_in(usage.id, later) and has_parent_in(usage, earlier) {
-      usage.own + usage.reaped
-    } else {
-      0
-    }
-  })
-}
-
 proof fn three_fates(earlier: [Usage], later: [Usage]) {
   claim shown(earlier)
     == still_there(earlier, later)
