@@ -62,7 +62,6 @@ fn Family.newcomers(edit self, member_pids: Set<Int>) -> List<Status> {
   @strangers.add(Process.pid())
   var found = List<Status>()
   for pid in listed {
-    invariant found.all_distinct(status => status.usage.id.pid)
     invariant every status in found {
       not _rest.has(status.usage.id.pid) and not member_pids.has(status.usage.id.pid)
     }

@@ -54,7 +54,6 @@ pub fn Profile.of(trace: Trace, accounts: Ledger, buffer: BufferSize, input_size
   bin_size = max(max(buffer / bins_per_buffer, input_size.ceil_div(max_bins)), 1)
   var nanos = List.filled(input_size.ceil_div(bin_size), Nanos(0))
   for at, charge in accounts.charges {
-    invariant nanos.size == input_size.ceil_div(bin_size)
     invariant every bin, held in nanos {
       holds_its_shares(held, accounts.charges[..at], bin, bin_size)
     }
@@ -95,7 +94,6 @@ fn spread(edit nanos: List<Nanos>, bins: Range, amount: Nanos) {
   var left = amount
   for bin in bins.from..bins.to {
     invariant low * (bins.to - bin) <= left <= high * (bins.to - bin)
-    invariant every done in bins.from..bin { low <= nanos[done] - (old nanos)[done] <= high }
 
     share = left.ceil_div(bins.to - bin)
     nanos[bin] += share

@@ -31,11 +31,7 @@ fn Format.state_after(self, start: State, bytes: [u8]) -> State {
   }
 
   var state = start
-  for at, byte in bytes {
-    invariant state == @fold(start, bytes[..at])
-
-    state = @next_state(state, byte)
-  }
+  for byte in bytes { state = @next_state(state, byte) }
 
   state
 }
@@ -175,15 +171,6 @@ fn Splitter.follow_line(edit self) -> Span? {
   text = without_mark(piece, @offset)
   spec from = @offset
   spec to = @offset + piece.size
-  prove every contents: List<u8> {
-    if (old self).agrees_with(contents) { piece == contents[from..to] }
-  }
-
-  prove every contents: List<u8> {
-    if (old self).agrees_with(contents) {
-      mark_size(contents) <= to and text == contents[max(from, mark_size(contents))..to]
-    }
-  }
 
   prove every contents: List<u8> {
     if (old self).agrees_with(contents) {

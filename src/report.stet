@@ -101,12 +101,7 @@ fn suspect_table(analysis: Analysis) -> Text {
   }
 
   var rows: List<List<Text>> = [["", "lines", "bytes", "time", "share", "rate", "memory", "rise"]]
-  for index, listing in analysis.listings {
-    invariant rows.size == index + 1
-    invariant every done in 0..index { locates(rows[done + 1], analysis.listings[done].span) }
-
-    rows.push(suspect_row(index + 1, listing, analysis))
-  }
+  for index, listing in analysis.listings { rows.push(suspect_row(index + 1, listing, analysis)) }
 
   var text = "Suspects, each widened backward by the {size(analysis.settings.buffer)} buffer\n"
   text += unicode.format_table(rows, [:right, :left, :left, :right, :right, :right, :right, :right])

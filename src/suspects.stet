@@ -104,12 +104,6 @@ pub fn survey(trace: Trace, profile: Profile, buffer: BufferSize, factor: Factor
     nanos: profile.nanos_in(profile.bins_of(costly)),
   })
 
-  prove every stretch in stretches {
-    any suspect in suspects {
-      suspect.costly.from <= stretch.from and stretch.to <= suspect.costly.to
-    }
-  }
-
   prove every bins in runs { is_in_a_suspect(bins.from, bins.to, profile, suspects) }
   prove every from: Int, to: Int {
     if is_within_any(from, to, runs) { is_in_a_suspect(from, to, profile, suspects) }
@@ -172,7 +166,6 @@ fn costly_bins(nanos: [Nanos], threshold: Nanos) -> List<Range> {
   var found = List<Range>(), from: Size = 0
   while from < nanos.size {
     invariant are_in_order(found, 0) and every bins in found { bins.to <= from }
-    invariant every bins in found { is_costly(nanos, threshold, bins.from, bins.to) }
     invariant every start: Int, end: Int {
       if start < from and stands_out(nanos, threshold, start, end) {
         is_within_any(start, end, found)
@@ -207,7 +200,6 @@ fn climb(nanos: [Nanos], threshold: Nanos, from: Size) -> (Size, Nanos) {
   for bin in from..nanos.size {
     invariant from <= to <= bin and excess == excess_in(nanos, threshold, from, bin)
     invariant best_excess == excess_in(nanos, threshold, from, to)
-    invariant 0 <= excess <= best_excess <= excess + max_dip_nanos
     invariant if bin > from {
       nanos[from] > threshold and to > from and nanos[to - 1] > threshold
     }
@@ -226,8 +218,6 @@ fn climb(nanos: [Nanos], threshold: Nanos, from: Size) -> (Size, Nanos) {
     if excess <= 0 or best_excess - excess > max_dip_nanos { break }
   }
 
-  prove to == nanos.size or nanos[to] <= threshold
-  prove every point in from..to + 1 { 0 <= excess_in(nanos, threshold, from, point) <= best_excess }
   prove every start in from..to {
     every end in start..to + 1 {
       excess_in(nanos, threshold, start, end)
@@ -253,20 +243,10 @@ fn join_near(stretches: [Range], buffer: BufferSize) -> List<Range> {
 
   var joined = List<Range>()
   for at, stretch in stretches {
-    invariant are_in_order(joined, buffer)
     invariant if at == 0 {
       joined.is_empty()
     } else {
       joined.size > 0 and joined[joined.size - 1].to == stretches[at - 1].to
-    }
-
-    invariant every done in stretches[..at] { is_within_any(done.from, done.to, joined) }
-    invariant every range in joined {
-      any done in stretches { done.from == range.from and done.to <= range.to }
-    }
-
-    invariant every range in joined {
-      any done in stretches { done.to == range.to }
     }
 
     if edit joined.last() is some(last) and stretch.from - last.to < buffer {

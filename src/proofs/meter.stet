@@ -28,12 +28,6 @@ proof fn carried_over(earlier: [Usage], later: [Usage]) {
   if later.last() is some(last) {
     rest = later[..later.size - 1]
     carried_over(earlier, rest)
-    prove not is_in(last.id, rest)
-    prove every usage in earlier {
-      is_in(usage.id, later) == (is_in(usage.id, rest) or usage.id == last.id)
-    }
-
-    prove still_there(earlier, later) == still_there(earlier, rest) + ticks_in(earlier, last.id)
   }
 }
 

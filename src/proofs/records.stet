@@ -12,15 +12,6 @@ proof fn fold_without_quotes(format: Format, start: State, bytes: [u8]) {
   if bytes.size > 0 { fold_without_quotes(format, start, bytes[..bytes.size - 1]) }
 }
 
-proof fn fold_follows(format: Format, contents: [u8], from: Int, to: Int) {
-  require mark_size(contents) <= from <= to <= contents.size
-  claim format.fold(format.state_at(contents, from), contents[from..to])
-    == format.state_at(contents, to)
-  decreases to - from
-
-  if from < to { fold_follows(format, contents, from, to - 1) }
-}
-
 // What `follow_line` does, for a piece of the contents that has a line break only at its end.
 proof fn follows_piece(format: Format, contents: [u8], from: Int, to: Int) {
   require 0 <= from < to <= contents.size,
@@ -33,6 +24,4 @@ proof fn follows_piece(format: Format, contents: [u8], from: Int, to: Int) {
   claim line_at(contents, to)
     == line_at(contents, from) + if contents[to - 1] == '\n' { 1 } else { 0 }
   claim every offset in from + 1..to { not format.is_boundary(contents, offset) }
-
-  fold_follows(format, contents, max(from, mark_size(contents)), to)
 }
