@@ -15,4 +15,10 @@ pub fn Output.prepare(folder: Path) -> Output {
   Output { folder }
 }
 
-pub fn Output.save(self, name: Str, contents: [u8]) { io.save_new("{@folder}/{name}", contents) }
+pub fn Output.save(self, name: Str, contents: [u8]) {
+  claim if succeeds {
+    last io.save_new(_, saved, _) returned _ and saved == contents
+  }
+
+  io.save_new("{@folder}/{name}", contents)
+}

@@ -19,6 +19,10 @@ pub data Settings { input: io.Stat, interval: Duration }
 
 // Starts the command and watches it. `stdin` is a file to give it as its standard input.
 pub fn run(program: Setting, arguments: [Text], stdin: Path?, settings: Settings) -> Trace {
+  claim if succeeds {
+    last sample_until_end(_, _, _, _) returned watched and result.samples == watched.0
+  }
+
   options = exec.Start {
     input: if stdin is some(path) { :file(path, :read) } else { :inherit },
     output: :inherit,
@@ -50,6 +54,17 @@ pub fn attach(pid: Int, settings: Settings) -> Trace {
   // It can't be signaled, or have anything written to it.
   claim never uses programs
   claim never uses files except [files.read]
+
+  // Only its time from before is left out.
+  claim before sample_until_end(_, meter, _, _) {
+    last Family.read(_) returned statuses
+      and meter.first == statuses.map(status => status.usage)
+      and meter.total == 0
+  }
+
+  claim if succeeds {
+    last sample_until_end(_, _, _, _) returned watched and result.samples == watched.0
+  }
 
   root = procfs.status(pid) else fail error.other("there's no process {pid}")
   if root.stage is :zombie { fail error.other("process {pid} has already ended") }
