@@ -19,8 +19,8 @@ fn parse_status(pid: Int, line: [u8]) -> Status? {
     usage: Usage {
       id: ProcessId { pid, started: try field(fields, 22) },
       parent: try field(fields, 4),
-      own: (try field(fields, 14)) + (try field(fields, 15)),
-      reaped: (try field(fields, 16)) + (try field(fields, 17)),
+      own: try user_and_system_ticks(fields, 14),
+      reaped: try user_and_system_ticks(fields, 16),
     },
     stage: stage_of(fields[0][0], threads),
   }
@@ -35,6 +35,11 @@ table stage_of(state: u8, threads: Int) -> Stage {
 }
 
 fn field(from_third: [[u8]], number: Int) -> Int? { (try from_third.get(number - 3)).to_int() }
+
+fn user_and_system_ticks(from_third: [[u8]], number: Int) -> Size? {
+  user = try field(from_third, number)
+  Size.of(try user.checked_add(try field(from_third, number + 1)))
+}
 
 // Finds the number on a line such as "VmRSS:  1200 kB".
 fn labeled_number(contents: [u8], label: Str) -> Size? {

@@ -19,3 +19,8 @@ expect parse_status(42, "") is none
 expect labeled_number("pos:\t8192\nflags:\t0100000\n", "pos:") == 8192
 expect labeled_number("VmHWM:\t 9 kB\nVmRSS:\t    1200 kB\n", "VmRSS:") == 1200
 expect labeled_number("State:\tZ (zombie)\n", "VmRSS:") is none
+
+test "a count that's out of range makes the line malformed" {
+  count = each("92372036854775800", "9223372036854775807", "-9")
+  expect parse_status(504, ")R 5 1 1 0 1 0 0 0 0 0 0 1 {count} 0 1 0 1 0 0") is none
+}
