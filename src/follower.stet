@@ -7,6 +7,9 @@ pub data Descriptor { process: ProcessId, number: Int }
 // The offset of each descriptor that's open on the input.
 pub type Offsets = Map<Descriptor, Size>
 
+// The offsets that `scan` reads, one descriptor after another.
+pub fn snapshot<E>(scan: fn() -> Offsets fails E) -> Offsets { scan() }
+
 pub type Follower { latest: Offsets, followed: Descriptor? }
 
 pub fn Follower.new() -> Follower { Follower { latest: Map(), followed: none } }

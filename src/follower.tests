@@ -28,3 +28,26 @@ test "readers that move at once have no one position" {
   expect positions([[(3, 8), (4, 50)], [(3, 16), (4, 58)], [(3, 16), (4, 58)]])
     == [:unclear, :unclear, :unclear]
 }
+
+// Before each descriptor is looked at, the reader moves on by the next of `reads`. Descriptor 0 is
+// apart from the rest, and has been left behind.
+test "descriptors that share an offset are seen at one that it had, however it moves meanwhile" (
+  reads: List<u8>,
+  sharers: u8,
+) {
+  process = ProcessId { pid: 7, started: 1 }
+  var offset: Size = 100, looks = 0
+  seen = snapshot(() => {
+    var offsets: Offsets = Map.of_pairs([(Descriptor { process, number: 0 }, Size(8))])
+    for number in 1..=Int(sharers % 4) + 1 {
+      offset += Int(reads.get(looks) else 0)
+      looks += 1
+      offsets[Descriptor { process, number }] = offset
+    }
+
+    offsets
+  }).values()
+
+  expect seen.size == Int(sharers % 4) + 2 and seen[0] == 8
+  expect seen[1..].all(each => each == seen[1]) and 100 <= seen[1] <= offset
+}

@@ -7,7 +7,7 @@ import system
 import tasks
 import unix
 import ./family { Family }
-import ./follower { Descriptor, Follower, Offsets }
+import ./follower { Descriptor, Follower, Offsets, snapshot }
 import ./meter { Meter, ProcessId, shown }
 import ./procfs
 import ./trace { Ending, Position, Sample, Samples, Trace }
@@ -160,16 +160,20 @@ fn sample_until_end(
 }
 
 fn read_position(processes: [ProcessId], input: io.Stat, edit follower: Follower) -> Position {
-  var offsets: Offsets = Map(), is_any_hidden = false
-  for process in processes {
-    found = procfs.offsets_in(input, process.pid) else {
-      is_any_hidden = true
-      continue
+  var is_any_hidden = false
+  position = follower.update(snapshot(() => {
+    var offsets: Offsets = Map()
+    for process in processes {
+      found = procfs.offsets_in(input, process.pid) else {
+        is_any_hidden = true
+        continue
+      }
+
+      for (number, offset) in found { offsets[Descriptor { process, number }] = offset }
     }
 
-    for (number, offset) in found { offsets[Descriptor { process, number }] = offset }
-  }
+    offsets
+  }))
 
-  position = follower.update(offsets)
   if position is :closed and is_any_hidden { :unclear } else { position }
 }
