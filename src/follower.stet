@@ -7,8 +7,21 @@ pub data Descriptor { process: ProcessId, number: Int }
 // The offset of each descriptor that's open on the input.
 pub type Offsets = Map<Descriptor, Size>
 
-// The offsets that `scan` reads, one descriptor after another.
-pub fn snapshot<E>(scan: fn() -> Offsets fails E) -> Offsets { scan() }
+// `scan` looks at one descriptor after another, so those that share a moving offset seem to differ.
+// But between two scans, each of them is at the furthest offset that the first one found for any.
+pub fn snapshot<E>(scan: fn() -> Offsets fails E) -> Offsets {
+  first = scan()
+  seen = Set.of(first.values()).keys().sorted()
+  if seen.size <= 1 { return first }
+
+  var settled: Offsets = Map()
+  for descriptor, after in scan() {
+    before = first.get(descriptor) else continue
+    settled[descriptor] = seen.last_where(offset => before <= offset <= after) else after
+  }
+
+  settled
+}
 
 pub type Follower { latest: Offsets, followed: Descriptor? }
 
