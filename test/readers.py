@@ -3,7 +3,7 @@
 import sys
 
 sys.dont_write_bytecode = True
-from helpers import new_folder, python, slowpart, ticks
+from helpers import new_folder, python, slowpart, suspects, ticks
 
 UNCLEAR = "several readers were moving, or the offset was hidden"
 
@@ -12,8 +12,22 @@ with open("in.csv", "w") as file:
     file.write("".join(f"{line:09}\n" for line in range(1, 400_001)))
 
 
+# Python source that defines work(start, end), which imports those bytes and stalls on line 50,000.
+WORK = """
+def work(start, end):
+    file = os.open('in.csv', os.O_RDONLY)
+    os.lseek(file, start, os.SEEK_SET)
+    for _ in range(start, end, 4000):
+        burn(1.5 if b'000050000' in os.read(file, 4000) else 0.0004)
+"""
+
+
 def run(source):
-    return slowpart("run", "in.csv", "-o", new_folder(), "-b", "4000", "--", *python(source))
+    return slowpart("run", "in.csv", "-o", new_folder(), "-b", "4000", "--", *python(WORK + source))
+
+
+def check_found(report):
+    assert any(first <= 50_000 <= last for first, last in suspects(report)[:1]), report
 
 
 # A quick reader's idle workers have inherited its descriptor, as those of a pool do.
@@ -28,3 +42,12 @@ for _ in range(3):
 while os.read(file, 10): burn(0.000001)
 """)
 assert ticks(report, UNCLEAR) <= ticks(report, "measured") / 10, report
+
+# Two workers have half of the file each. One stalls, while the other reads on and then waits for it.
+check_found(run("""
+if os.fork() == 0:
+    work(0, 2_000_000)
+    os._exit(0)
+work(2_000_000, 4_000_000)
+os.wait()
+"""))
