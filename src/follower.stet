@@ -28,8 +28,8 @@ pub type Follower { latest: Offsets, followed: Descriptor? }
 pub fn Follower.new() -> Follower { Follower { latest: Map(), followed: none } }
 
 // Follows the descriptor that last moved. Those that are at the same offset count as one, as after
-// a fork or a dup.
-pub fn Follower.update(edit self, offsets: Offsets) -> Position {
+// a fork or a dup. `busy` has the processes that have used ticks since the last update.
+pub fn Follower.update(edit self, offsets: Offsets, _busy: Set<ProcessId>) -> Position {
   all = offsets.map((descriptor, offset) => (descriptor, offset))
   moved = all.filter(((descriptor, offset)) => offset != (@latest.get(descriptor) else 0))
   current: Size? = if @followed is some(descriptor) { offsets.get(descriptor) } else { none }

@@ -4,7 +4,7 @@ fn positions(readings: [List<(Int, Size)>]) -> List<Position> {
   process = ProcessId { pid: 7, started: 1 }
   for reading in readings {
     offsets = Map.of(reading, ((number, offset)) => (Descriptor { process, number }, offset))
-    seen.push(follower.update(offsets))
+    seen.push(follower.update(offsets, Set.of([process])))
   }
 
   seen
@@ -50,4 +50,47 @@ test "descriptors that share an offset are seen at one that it had, however it m
 
   expect seen.size == Int(sharers % 4) + 2 and seen[0] == 8
   expect seen[1..].all(each => each == seen[1]) and 100 <= seen[1] <= offset
+}
+
+type Worker = Int where 0 <= it <= 2
+type Step = read(Worker) | stall(Worker) | close(Worker) | sample
+
+fn descriptor_of(worker: Int) -> Descriptor {
+  Descriptor { process: ProcessId { pid: worker, started: 1 }, number: 3 }
+}
+
+// Each worker has its own third of the input. A step that uses ticks makes it busy.
+test "ticks are only placed where the worker that used them was, and a lone stall is placed" (
+  steps: List<Step>,
+) {
+  var offsets: Offsets = Map.of([0, 1, 2], worker => (descriptor_of(worker), 1000 * worker + 8))
+  var follower = Follower.new(), busy = Set<ProcessId>()
+  var earlier = copy offsets, before = follower.update(offsets, busy)
+  for step in steps + [:sample] {
+    if step is :read(worker) | :stall(worker) and offsets.has(descriptor_of(worker)) {
+      busy.add(descriptor_of(worker).process)
+      if step is :read(_) { offsets[descriptor_of(worker)] += 8 }
+    }
+
+    if step is :close(worker) and not busy.has(descriptor_of(worker).process) {
+      offsets.retain((descriptor, _) => descriptor != descriptor_of(worker))
+    }
+
+    if step is not :sample { continue }
+    after = follower.update(offsets, busy)
+    for descriptor, offset in offsets {
+      if busy.has(descriptor.process) and before is :at(from) and after is :at(to) {
+        expect (from, to) == (earlier[descriptor], offset)
+      }
+    }
+
+    earlier = offsets
+    before = after
+    busy = Set()
+  }
+
+  for descriptor, offset in offsets {
+    _ = follower.update(offsets, Set.of([descriptor.process]))
+    expect follower.update(offsets, Set.of([descriptor.process])) == :at(offset)
+  }
 }

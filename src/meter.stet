@@ -74,6 +74,14 @@ pub fn Meter.starting_from(family: [Usage]) -> Meter {
   Meter { first: proof_only(family), latest: family }
 }
 
+// The processes that show more ticks than they did in the latest reading.
+pub fn Meter.busy_in(self, family: [Usage]) -> Set<ProcessId> {
+  earlier = Map.of(@latest, usage => (usage.id, usage.ticks()))
+  Set.of(
+    family.filter(usage => usage.ticks() > (earlier.get(usage.id) else 0)).map(usage => usage.id)
+  )
+}
+
 // Returns the new total. Linux never lets a living process's counts fall.
 pub fn Meter.update(edit self, family: [Usage]) -> ignorable Size {
   proved require has_no_repeats(family)

@@ -68,6 +68,12 @@ test "time from before an attach is left out" {
   expect meter.total == 3
 }
 
+test "a process is busy if it or a child that it reaped has used ticks since the last reading" {
+  meter = Meter.starting_from([usage(1, 5), usage(2, 5), usage(3, 5)])
+  busy = meter.busy_in([usage(1, 5), usage(2, 6), usage(3, 5, 1), usage(4, 1), usage(5, 0)])
+  expect busy.map(id => id.pid) == [2, 3, 4]
+}
+
 type Event = parent_works | child_works | child_replaced | sample
 
 test "the total ends up as what was really used" (events: List<Event>) {

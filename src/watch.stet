@@ -146,11 +146,13 @@ fn sample_until_end(
   var samples = List<Sample>()
   loop {
     statuses = members.read()
-    ticks = meter.update(statuses.map(status => status.usage))
+    usages = statuses.map(status => status.usage)
+    busy = meter.busy_in(usages)
+    ticks = meter.update(usages)
     living = statuses.filter(status => status.stage is :alive).map(status => status.usage.id)
     var memory: Size = 0
     for process in living { memory += procfs.resident_bytes(process.pid) }
-    position = read_position(living, settings.input, edit follower)
+    position = read_position(living, busy, settings.input, edit follower)
     elapsed_ms = (Clock.monotonic() - began).ms()
     trace.add_sample(edit samples, Sample { elapsed_ms, ticks, position, memory })
 
@@ -159,21 +161,27 @@ fn sample_until_end(
   }
 }
 
-fn read_position(processes: [ProcessId], input: io.Stat, edit follower: Follower) -> Position {
+fn read_position(
+  processes: [ProcessId],
+  busy: Set<ProcessId>,
+  input: io.Stat,
+  edit follower: Follower,
+) -> Position {
   var is_any_hidden = false
-  position = follower.update(snapshot(() => {
-    var offsets: Offsets = Map()
+  offsets = snapshot(() => {
+    var seen: Offsets = Map()
     for process in processes {
       found = procfs.offsets_in(input, process.pid) else {
         is_any_hidden = true
         continue
       }
 
-      for (number, offset) in found { offsets[Descriptor { process, number }] = offset }
+      for (number, offset) in found { seen[Descriptor { process, number }] = offset }
     }
 
-    offsets
-  }))
+    seen
+  })
 
+  position = follower.update(offsets, busy)
   if position is :closed and is_any_hidden { :unclear } else { position }
 }
