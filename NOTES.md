@@ -31,7 +31,9 @@
 - The watch ends when the program itself does, even if its descendants run on.
 - A started program shares the tool's standard streams. At SIGINT, SIGTERM or SIGHUP it gets a second
   to exit, then SIGTERM, and ten seconds later SIGKILL. Its descendants aren't signaled.
-- If the input is open more than once, the descriptor that last moved is followed.
+- If the input is open more than once, the descriptor that last moved is followed. But a busy process
+  that has read the input is taken to be working at one of its own offsets. While such processes are at
+  different offsets, their time is unplaced.
 - A seek forward can't be told from reading. A file that's read twice is charged for both readings.
 - The input may be moved or removed during a run. If it's changed, even by an append, there's no report.
 

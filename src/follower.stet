@@ -27,21 +27,48 @@ pub type Follower { latest: Offsets, followed: Descriptor? }
 
 pub fn Follower.new() -> Follower { Follower { latest: Map(), followed: none } }
 
-// Follows the descriptor that last moved. Those that are at the same offset count as one, as after
-// a fork or a dup. `busy` has the processes that have used ticks since the last update.
-pub fn Follower.update(edit self, offsets: Offsets, _busy: Set<ProcessId>) -> Position {
+// Follows the descriptor that last moved, unless the work is being done elsewhere. Those that are
+// at the same offset count as one, as after a fork or a dup. `busy` has the processes that have
+// used ticks since the last update.
+pub fn Follower.update(edit self, offsets: Offsets, busy: Set<ProcessId>) -> Position {
+  earlier = replace(edit @latest, offsets)
+  former = @followed.take()
   all = offsets.map((descriptor, offset) => (descriptor, offset))
-  moved = all.filter(((descriptor, offset)) => offset != (@latest.get(descriptor) else 0))
-  current: Size? = if @followed is some(descriptor) { offsets.get(descriptor) } else { none }
-  @latest = offsets
-  if moved.is_empty() and current is some(offset) { return :at(offset) }
+  moved = all.filter(((descriptor, offset)) => offset != (earlier.get(descriptor) else 0))
+  working = all.filter(((descriptor, offset)) => offset > 0 and busy.has(descriptor.process))
+  current = offset_of(former, offsets)
+  if moved.is_empty() and current is some(offset) and are_all_at(offset, working) {
+    @followed = former
+    return :at(offset)
+  }
 
-  @followed = none
-  readers = if moved.is_empty() { all } else { moved }
+  readers = if not moved.is_empty() {
+    moved
+  } else if not working.is_empty() {
+    working
+  } else {
+    all
+  }
+
   (reader, offset) = readers.first() else return :closed
   if readers.any(((_, other)) => other != offset) { return :unclear }
   @followed = reader
+  if not are_all_at(offset, working) { return :unclear }
 
   // A change of reader mustn't look like reading from one's offset to the other's.
-  if current is some(left) and left != offset { :unclear } else { :at(offset) }
+  (left, taken_up) = if earlier.get(reader) is some(before) {
+    (offset_of(former, earlier), before)
+  } else {
+    (current, offset)
+  }
+
+  if left is none or left == taken_up { :at(offset) } else { :unclear }
+}
+
+fn offset_of(descriptor: Descriptor?, offsets: Offsets) -> Size? { offsets.get(try descriptor) }
+
+// Whether each of these descriptors' processes has one at the offset.
+fn are_all_at(offset: Size, descriptors: [(Descriptor, Size)]) -> Bool {
+  there = Set.of(descriptors.filter(((_, other)) => other == offset).map(((at, _)) => at.process))
+  descriptors.all(((descriptor, _)) => there.has(descriptor.process))
 }
