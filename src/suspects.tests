@@ -1,4 +1,5 @@
 import ./fixtures { profile_of, trace_of }
+import ./trace { Sample }
 
 const buffer = 1000
 
@@ -56,6 +57,37 @@ test "a slow stretch stands out even if all the rest passed between two samples"
 test "what a stopped program never read doesn't make the rest look slow" {
   stopped = Trace { ..reader(steady(40)), ending: each(:interrupted, :exited(1), :killed(9)) }
   expect ranges(stopped, 1_000_000) == []
+}
+
+test "nor does what an attached program never read, though it isn't known how it ended" {
+  killed = Trace { ..reader(steady(40) + [50]), was_attached: true, ending: :gone }
+  expect ranges(killed, 1_000_000) == [(39_000, 41_000)]
+}
+
+// The same run, after a quick pass over the whole input, as if to count its lines.
+fn after_counting(trace: Trace, input_size: Size) -> Trace {
+  Trace { ..trace, samples: trace_of([(0, 0), (0, input_size)]).samples + trace.samples }
+}
+
+test "nor what a stopped program only skimmed" {
+  stopped = Trace { ..reader(steady(40) + [50]), ending: :interrupted }
+  expect ranges(after_counting(stopped, 1_000_000), 1_000_000) == [(39_000, 41_000)]
+}
+
+// The same run, if its position was unclear while it was in this range.
+fn blinded(trace: Trace, from: Size, to: Size) -> Trace {
+  samples = trace.samples.map(sample => if sample.position is :at(at) and from <= at < to {
+    Sample { ..sample, position: :unclear }
+  } else {
+    sample
+  })
+
+  Trace { ..trace, samples }
+}
+
+test "nor what was read while the position was unclear" {
+  trace = blinded(reader(steady(80) + [50] + steady(19)), 0, 70_000)
+  expect ranges(trace, 100_000) == [(79_000, 81_000)]
 }
 
 test "a program that hung where it was first seen has a suspect there" {
