@@ -1,5 +1,5 @@
 import ./fixtures { profile_of, trace_of }
-import ./trace { Sample }
+import ./trace { Ending, Sample }
 
 const buffer = 1000
 
@@ -88,6 +88,23 @@ fn blinded(trace: Trace, from: Size, to: Size) -> Trace {
 test "nor what was read while the position was unclear" {
   trace = blinded(reader(steady(80) + [50] + steady(19)), 0, 70_000)
   expect ranges(trace, 100_000) == [(79_000, 81_000)]
+}
+
+// These count buffers, in the input's order. Only a program that read them all exits with 0.
+data Course { unclear: u8, before: u8, after: u8, unread: u8 }
+
+test "a steady program's one stall is its only suspect, however much of the input was measured" (
+  course: Course,
+  ending: Ending,
+  was_attached: Bool,
+  counts_first: Bool,
+) {
+  stall = Int(course.unclear) + 10 + Int(course.before)
+  costs = steady(stall) + [50] + steady(Int(course.after))
+  input_size = (costs.size + if ending is :exited(0) { 0 } else { Int(course.unread) }) * buffer
+  run = blinded(Trace { ..reader(costs), ending, was_attached }, 0, Int(course.unclear) * buffer)
+  trace = if counts_first { after_counting(run, input_size) } else { run }
+  expect ranges(trace, input_size) == [((stall - 1) * buffer, (stall + 1) * buffer)]
 }
 
 test "a program that hung where it was first seen has a suspect there" {
