@@ -44,8 +44,10 @@
   So if most of the file is slow, that counts as typical.
 - Only processor time makes a suspect. Memory is plotted, and listed for each.
 - Stretches that would overlap once they're widened are one suspect.
-- If the program failed or was interrupted, the input from four buffers past its last offset is left out
-  of every comparison. So is what it had handled before an attach.
+- Unless the program is known to have exited with 0, which an attach can't tell, the input from four
+  buffers past its last offset is left out of every comparison. If most of its time went to input beyond
+  that offset, its furthest offset is used. What it had handled before an attach is left out too.
+- For the median alone, time with an unclear position is shared by the parts that got no other.
 
 **Records and fields**
 - Lines end with LF or CR LF, and count from 1 with the header. Byte offsets count from 0.

@@ -17,6 +17,8 @@ pub data Profile {
   nanos: List<Nanos>,
   // The most memory that was seen while each bin was being handled, or none if it never was.
   memory: List<Size?>,
+  // The time that's in no bin because the program's position was unclear.
+  unclear_nanos: Nanos = 0,
 } where nanos.size == memory.size and nanos.size == input_size.ceil_div(bin_size)
 
 // A bin's equal share of a charge that touches it, rounded down or up to a nanosecond.
@@ -72,7 +74,8 @@ pub fn Profile.of(trace: Trace, accounts: Ledger, buffer: BufferSize, input_size
     position = sample.position
   }
 
-  Profile { input_size, bin_size, nanos, memory }
+  unclear_nanos = accounts.unplaced_for(:unclear) * nanos_per_tick
+  Profile { input_size, bin_size, nanos, memory, unclear_nanos }
 }
 
 fn bins_touching(bytes: Range, bin_size: BinSize) -> Range {

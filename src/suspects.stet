@@ -93,7 +93,7 @@ pub fn survey(trace: Trace, profile: Profile, buffer: BufferSize, factor: Factor
     result.suspects[next - 1].range.to <= result.suspects[next].range.from
   }
 
-  covered = covered_range(trace, buffer, profile.input_size)
+  covered = covered_range(trace, profile, buffer)
   typical_nanos = typical_cost(profile, covered)
   threshold = threshold_for(typical_nanos, factor)
   runs = costly_bins(profile.nanos, threshold)
@@ -117,25 +117,42 @@ fn threshold_for(typical_nanos: F64, factor: Factor) -> Nanos {
 }
 
 // A fast program may read much of a file before the first sample or after the last, and that part
-// is what shows the rest to be slow. But one that failed or was stopped never read its last part.
-fn covered_range(trace: Trace, buffer: BufferSize, input_size: Size) -> Range {
-  claim result.to <= input_size
+// is what shows the rest to be slow. But one that isn't known to have succeeded may never have read
+// its last part.
+fn covered_range(trace: Trace, profile: Profile, buffer: BufferSize) -> Range {
+  claim result.to <= profile.input_size
 
+  input_size = profile.input_size
   offsets = trace.offsets().filter(offset => offset <= input_size)
   first = offsets.min() else return Range { from: 0, to: 0 }
-  last = offsets.max() else panic("there's an offset")
   from = if trace.was_attached { max(first - buffer, 0) } else { 0 }
+  if trace.ending.is_success() { return Range { from, to: input_size } }
 
   // A few buffers more give a program that hung at once something to be compared with.
-  to = if trace.ending.is_success() { input_size } else { min(last + 4 * buffer, input_size) }
-  Range { from, to }
+  Range { from, to: min(reach(offsets, profile) + 4 * buffer, input_size) }
+}
+
+// How far a stopped program's work had got. That's where it stopped, since it may only have skimmed
+// the rest, as in counting lines. But if the rest took most of its time, it had just gone back.
+fn reach(offsets: [Size], profile: Profile) -> Size {
+  last = offsets.last() else panic("there's an offset")
+  beyond = profile.nanos_in(profile.bins_of(Range { from: last, to: profile.input_size }))
+  if beyond > profile.nanos.sum() / 2 {
+    offsets.max() else panic("there's an offset")
+  } else {
+    last
+  }
 }
 
 // The median, unless that's too small to have been measured.
 fn typical_cost(profile: Profile, covered: Range) -> F64 {
   bins = profile.bins_of(covered)
-  costs = profile.nanos[bins.from..bins.to]
-  if costs.is_empty() { return F64(min_excess_nanos) }
+  placed = profile.nanos[bins.from..bins.to]
+  if placed.is_empty() { return F64(min_excess_nanos) }
+
+  // Bins that got no time weren't free if they were read while the position was unclear.
+  unseen_cost: Nanos = profile.unclear_nanos / max(placed.count(cost => cost == 0), 1)
+  costs: List<Nanos> = placed.map(cost => if cost == 0 { unseen_cost } else { cost })
   max(F64(median(costs)), F64(min_excess_nanos) / F64(costs.size))
 }
 

@@ -74,6 +74,18 @@ test "nor what a stopped program only skimmed" {
   expect ranges(after_counting(stopped, 1_000_000), 1_000_000) == [(39_000, 41_000)]
 }
 
+test "but a program that failed just after going back is judged by all that it had read" {
+  read = reader(steady(40) + steady(10, 8) + steady(40))
+  rewound = Trace {
+    ..read,
+    samples: read.samples + trace_of([(240, 0)]).samples,
+    ending: :exited(1),
+  }
+
+  expect survey(rewound, profile_of(rewound, buffer, 90_000), buffer, 3.0).covered.to == 90_000
+  expect ranges(rewound, 90_000) == [(39_000, 50_000)]
+}
+
 // The same run, if its position was unclear while it was in this range.
 fn blinded(trace: Trace, from: Size, to: Size) -> Trace {
   samples = trace.samples.map(sample => if sample.position is :at(at) and from <= at < to {

@@ -21,7 +21,7 @@ pub type Samples = List<Sample> where every i in 1..it.size { it[i - 1].ticks <=
 // `gone` is the end of a process that was attached to, whose exit status only its parent learns.
 pub type Ending = exited(Int) | killed(Int) | gone | interrupted
 
-pub fn Ending.is_success(self) -> Bool { self is :exited(0) | :gone }
+pub fn Ending.is_success(self) -> Bool { self is :exited(0) }
 
 pub data Trace { was_attached: Bool, ending: Ending, samples: Samples }
 
