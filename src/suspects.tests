@@ -119,14 +119,16 @@ test "a steady program's one stall is its only suspect, however much of the inpu
   expect ranges(trace, input_size) == [((stall - 1) * buffer, (stall + 1) * buffer)]
 }
 
-test "a program that hung where it was first seen has a suspect there" {
-  hung = Trace {
-    ..trace_of([(0, 50_000), (900, 50_000)]),
-    ending: :interrupted,
-    was_attached: true,
-  }
+fn hung_at(offset: Size) -> Trace {
+  Trace { ..trace_of([(0, offset), (900, offset)]), ending: :interrupted, was_attached: true }
+}
 
-  expect ranges(hung, 1_000_000) == [(48_000, 50_000)]
+test "a program that hung where it was first seen has a suspect there" {
+  expect ranges(hung_at(50_000), 1_000_000) == [(48_000, 50_000)]
+}
+
+test "even if that's the end of the input" {
+  expect ranges(hung_at(1_000_000), 1_000_000) == [(998_000, 1_000_000)]
 }
 
 test "a very slow buffer is always in a suspect, and suspects never overlap" (
