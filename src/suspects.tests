@@ -131,6 +131,16 @@ test "even if that's the end of the input" {
   expect ranges(hung_at(1_000_000), 1_000_000) == [(998_000, 1_000_000)]
 }
 
+// The largest input has bins of ten buffers.
+test "a hang is a suspect wherever it is, in an input of any size" {
+  input_size = each(5000, 1_000_001, (10 * buffer) << 20)
+  offset = each(1, buffer, input_size / 2, input_size - buffer / 4, input_size)
+  hung = Trace { ..hung_at(offset), ending: each(:interrupted, :gone) }
+  found = ranges(hung, input_size)
+  expect found.size == 1
+  expect found[0].0 <= max(offset - 2 * buffer, 0) and offset <= found[0].1
+}
+
 test "a very slow buffer is always in a suspect, and suspects never overlap" (
   noise: List<u8>,
   place: u8,
