@@ -46,7 +46,8 @@
 - Stretches that would overlap once they're widened are one suspect.
 - Unless the program is known to have exited with 0, which an attach can't tell, the input from four
   buffers past its last offset is left out of every comparison. If most of its time went to input beyond
-  that offset, its furthest offset is used. What it had handled before an attach is left out too.
+  that offset, its furthest offset is used. What it had handled before an attach is left out too. But
+  at least five buffers are compared, or five bins if those are larger, so that a hang stands out.
 - For the median alone, time with an unclear position is shared by the parts that got no other.
 
 **Records and fields**

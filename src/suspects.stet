@@ -125,11 +125,18 @@ fn covered_range(trace: Trace, profile: Profile, buffer: BufferSize) -> Range {
   input_size = profile.input_size
   offsets = trace.offsets().filter(offset => offset <= input_size)
   first = offsets.min() else return Range { from: 0, to: 0 }
-  from = if trace.was_attached { max(first - buffer, 0) } else { 0 }
-  if trace.ending.is_success() { return Range { from, to: input_size } }
 
-  // A few buffers more give a program that hung at once something to be compared with.
-  Range { from, to: min(reach(offsets, profile) + 4 * buffer, input_size) }
+  // Four steps more give a program that hung at once something to be compared with. They're taken
+  // from before it if the input ends too soon.
+  step = max(buffer, profile.bin_size)
+  to = if trace.ending.is_success() {
+    input_size
+  } else {
+    min(reach(offsets, profile) + 4 * step, input_size)
+  }
+
+  from = if trace.was_attached { max(min(first - buffer, to - 5 * step), 0) } else { 0 }
+  Range { from, to }
 }
 
 // How far a stopped program's work had got. That's where it stopped, since it may only have skimmed
