@@ -51,3 +51,10 @@ if os.fork() == 0:
 work(2_000_000, 4_000_000)
 os.wait()
 """))
+
+# The first thread exits, and leaves the work to another.
+check_found(run("""
+import ctypes, threading
+threading.Thread(target=lambda: (time.sleep(0.1), work(0, 4_000_000), os._exit(0))).start()
+ctypes.CDLL(None).pthread_exit(0)
+"""))
