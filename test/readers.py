@@ -1,5 +1,6 @@
 #!/usr/bin/env python3
 """Watches real programs whose reading is spread over several processes or threads."""
+import re
 import sys
 
 sys.dont_write_bytecode = True
@@ -18,7 +19,7 @@ def work(start, end):
     file = os.open('in.csv', os.O_RDONLY)
     os.lseek(file, start, os.SEEK_SET)
     for _ in range(start, end, 4000):
-        burn(1.5 if b'000050000' in os.read(file, 4000) else 0.0004)
+        burn(1 if b'000050000' in os.read(file, 4000) else 0.0004)
 """
 
 
@@ -52,9 +53,24 @@ work(2_000_000, 4_000_000)
 os.wait()
 """))
 
-# The first thread exits, and leaves the work to another.
-check_found(run("""
+# Whichever thread does the work, and whatever the first one does, the stall and the memory are seen.
+START = "threading.Thread(target=job).start()"
+for threads in [
+    "threading.Thread(target=time.sleep, args=[600]).start(); job()",
+    f"{START}; time.sleep(600)",
+    f"{START}; exit_thread(0)",
+    f"threading.Thread(target=lambda: (time.sleep(0.1), {START})).start(); exit_thread(0)",
+    f"os.fork() and (os.wait(), os._exit(0)); {START}; exit_thread(0)",
+]:
+    report = run(f"""
 import ctypes, threading
-threading.Thread(target=lambda: (time.sleep(0.1), work(0, 4_000_000), os._exit(0))).start()
-ctypes.CDLL(None).pthread_exit(0)
-"""))
+exit_thread = ctypes.CDLL(None).pthread_exit
+def job():
+    time.sleep(0.1)
+    held = b'x' * (100 << 20)
+    work(0, 4_000_000)
+    os._exit(0)
+{threads}
+""")
+    check_found(report)
+    assert float(re.search(r"^  1  .*x +([\d.]+) MiB", report, re.M)[1]) >= 100, report
