@@ -7,7 +7,8 @@ import ./meter { ProcessId, Usage }
 // A zombie's counts are final. Once it's being reaped, they may read as 0.
 pub type Stage = alive | zombie | being_reaped
 
-pub data Status { usage: Usage, stage: Stage }
+// The first thread may exit while the others run on.
+pub data Status { usage: Usage, stage: Stage, has_first_thread: Bool }
 
 // Parses /proc/PID/stat, whose fields are numbered as in proc(5).
 fn parse_status(pid: Int, line: [u8]) -> Status? {
@@ -23,6 +24,7 @@ fn parse_status(pid: Int, line: [u8]) -> Status? {
       reaped: try user_and_system_ticks(fields, 16),
     },
     stage: stage_of(fields[0][0], threads),
+    has_first_thread: fields[0][0] is not 'Z' | 'X',
   }
 }
 
@@ -73,8 +75,24 @@ pub fn status(pid: Int) -> Status? {
   if found.stage is :being_reaped { none } else { found }
 }
 
+// A thread's id. Linux only shows a process's files and memory under a thread that hasn't exited.
+pub type Thread = distinct Int
+
+// Returns none if the process has ended.
+pub fn living_thread(process: Status) -> Thread? {
+  pid = process.usage.id.pid
+  if process.stage is not :alive { return none }
+  if process.has_first_thread { return Thread(pid) }
+  names = io.list_names("/proc/{pid}/task") catch e {
+    if means_gone(e, pid) { return none } else { fail e }
+  }
+
+  Thread(names.filter_map(name => name.to_int()).first_where(id => id != pid) else pid)
+}
+
 // A process that has ended has no memory.
-pub fn resident_bytes(pid: Int) -> Size {
+pub fn resident_bytes(thread: Thread) -> Size {
+  pid = Int(thread)
   contents = io.read("/proc/{pid}/status") catch e {
     if means_gone(e, pid) { return 0 } else { fail e }
   }
@@ -84,7 +102,8 @@ pub fn resident_bytes(pid: Int) -> Size {
 
 // The process's descriptors that are open on `file`, each with its offset. Returns none if they're
 // hidden from this user.
-pub fn offsets_in(file: io.Stat, pid: Int) -> List<(Int, Size)>? {
+pub fn offsets_in(file: io.Stat, thread: Thread) -> List<(Int, Size)>? {
+  pid = Int(thread)
   names = io.list_names("/proc/{pid}/fd") catch e {
     if e.reason is :denied { return none }
     if means_gone(e, pid) { return [] } else { fail e }

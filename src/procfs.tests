@@ -5,7 +5,7 @@ fn stat_line(name: Str, state: Str, threads: Int) -> Text {
 test "a program's name can't be mistaken for the fields after it" {
   usage = Usage { id: ProcessId { pid: 42, started: 29143 }, parent: 7, own: 120, reaped: 7 }
   expect parse_status(42, stat_line(each("sh", "a) Z 1 (b", "two\nlines", ""), "R", 1))
-    == Status { usage, stage: :alive }
+    == Status { usage, stage: :alive, has_first_thread: true }
 }
 
 test "a zombie has ended only once all its threads have" {

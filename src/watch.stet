@@ -9,7 +9,7 @@ import unix
 import ./family { Family }
 import ./follower { Descriptor, Follower, Offsets, snapshot }
 import ./meter { Meter, ProcessId, shown }
-import ./procfs
+import ./procfs { Status, Thread }
 import ./trace { Ending, Position, Sample, Samples, Trace }
 
 const stop_signals: List<unix.SignalKind> = [:int, :term, :hup]
@@ -67,8 +67,8 @@ pub fn attach(pid: Int, settings: Settings) -> Trace {
   }
 
   root = procfs.status(pid) else fail error.other("there's no process {pid}")
-  if root.stage is :zombie { fail error.other("process {pid} has already ended") }
-  if procfs.offsets_in(settings.input, pid) is none {
+  thread = procfs.living_thread(root) else fail error.other("process {pid} has already ended")
+  if procfs.offsets_in(settings.input, thread) is none {
     fail error.other("process {pid}'s open files are hidden, so run this as its user or as root")
   }
 
@@ -149,9 +149,9 @@ fn sample_until_end(
     usages = statuses.map(status => status.usage)
     busy = meter.busy_in(usages)
     ticks = meter.update(usages)
-    living = statuses.filter(status => status.stage is :alive).map(status => status.usage.id)
+    living = living_threads(statuses)
     var memory: Size = 0
-    for process in living { memory += procfs.resident_bytes(process.pid) }
+    for _, thread in living { memory += procfs.resident_bytes(thread) }
     position = read_position(living, busy, settings.input, edit follower)
     elapsed_ms = (Clock.monotonic() - began).ms()
     trace.add_sample(edit samples, Sample { elapsed_ms, ticks, position, memory })
@@ -161,8 +161,18 @@ fn sample_until_end(
   }
 }
 
+// A thread of each process that hasn't ended.
+fn living_threads(statuses: [Status]) -> Map<ProcessId, Thread> {
+  var living = Map<ProcessId, Thread>()
+  for status in statuses {
+    if procfs.living_thread(status) is some(thread) { living[status.usage.id] = thread }
+  }
+
+  living
+}
+
 fn read_position(
-  processes: [ProcessId],
+  living: Map<ProcessId, Thread>,
   busy: Set<ProcessId>,
   input: io.Stat,
   edit follower: Follower,
@@ -170,8 +180,8 @@ fn read_position(
   var is_any_hidden = false
   offsets = snapshot(() => {
     var seen: Offsets = Map()
-    for process in processes {
-      found = procfs.offsets_in(input, process.pid) else {
+    for process, thread in living {
+      found = procfs.offsets_in(input, thread) else {
         is_any_hidden = true
         continue
       }
