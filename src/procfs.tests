@@ -1,3 +1,6 @@
+import system { Disk, FakeDisk, Fs }
+import unix { FileControl, FileInfo }
+
 fn stat_line(name: Str, state: Str, threads: Int) -> Text {
   "42 ({name}) {state} 7 42 7 0 -1 4227084 64 77 1 1 100 20 3 4 20 0 {threads} 0 29143 0 0\n"
 }
@@ -23,4 +26,13 @@ expect labeled_number("State:\tZ (zombie)\n", "VmRSS:") is none
 test "a count that's out of range makes the line malformed" {
   count = each("92372036854775800", "9223372036854775807", "-9")
   expect parse_status(504, ")R 5 1 1 0 1 0 0 0 0 0 0 1 {count} 0 1 0 1 0 0") is none
+}
+
+test "a process hasn't ended because one of its threads is starting another program"
+    with Fs, Disk, FileInfo, FileControl = FakeDisk.new() {
+  Fs.files["/proc/42/stat"] = stat_line("sh", "R", 1).into_bytes()
+
+  // This is its old first thread, which is being replaced.
+  Fs.read.answer_next(:ok(stat_line("sh", "X", 0).into_bytes()))
+  expect status(42)?.stage == :alive
 }
