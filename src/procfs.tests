@@ -36,3 +36,19 @@ test "a process hasn't ended because one of its threads is starting another prog
   Fs.read.answer_next(:ok(stat_line("sh", "X", 0).into_bytes()))
   expect status(42)?.stage == :alive
 }
+
+// Linux shows each of these states with no threads, both in an exec and while a process is reaped.
+test "what a process shows next decides whether it has ended, and not a glimpse of no threads"
+    with Fs, Disk, FileInfo, FileControl = FakeDisk.new() {
+  stage: Stage? = each(none, Stage.alive, Stage.zombie)
+  if stage is some(shown) {
+    line = stat_line("sh", if shown is :alive { "S" } else { "Z" }, 1)
+    Fs.files["/proc/42/stat"] = line.into_bytes()
+  }
+
+  for _ in 0..each(0..3) {
+    Fs.read.answer_next(:ok(stat_line("sh", each("R", "Z", "X"), 0).into_bytes()))
+  }
+
+  expect status(42)?.stage == stage
+}
