@@ -62,17 +62,26 @@ fn means_gone(failure: io.Error, pid: Int) -> Bool {
 
 pub fn all_pids() -> List<Int> { io.list_names("/proc").filter_map(name => name.to_int()) }
 
+// An exec can spoil only one look, so this allows for several in a row.
+const max_looks = 4
+
 // Returns none if there's no such process.
 pub fn status(pid: Int) -> Status? {
   claim if succeeds and result is some(found) { found.usage.id.pid == pid }
 
-  line = io.read("/proc/{pid}/stat") catch e {
-    if means_gone(e, pid) { return none } else { fail e }
+  // When another thread calls exec, the first one is reaped, but the process goes on. One that has
+  // really ended is soon missing.
+  for _ in 0..max_looks {
+    line = io.read("/proc/{pid}/stat") catch e {
+      if means_gone(e, pid) { return none } else { fail e }
+    }
+
+    found =
+      parse_status(pid, line) else fail error.other("/proc/{pid}/stat isn't in the expected form")
+    if found.stage is not :being_reaped { return found }
   }
 
-  found =
-    parse_status(pid, line) else fail error.other("/proc/{pid}/stat isn't in the expected form")
-  if found.stage is :being_reaped { none } else { found }
+  none
 }
 
 // A thread's id. Linux only shows a process's files and memory under a thread that hasn't exited.
