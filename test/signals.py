@@ -1,6 +1,7 @@
 #!/usr/bin/env python3
 """Attaches to real programs, and interrupts a watch."""
 import os
+import re
 import signal
 import subprocess
 import sys
@@ -88,3 +89,7 @@ report = watcher.communicate()[0]
 assert watcher.returncode == 1 and "interrupted" in report, report
 assert not os.path.exists(f"/proc/{pid}")
 check_found(report)
+
+# The program's end is noticed without waiting for the next sample.
+report = slowpart("run", "in.csv", "-o", new_folder(), "--interval", "30s", "--", "sleep", "0.2")
+assert float(re.search(r"after ([\d.]+) s", report)[1]) < 15, report
