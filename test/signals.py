@@ -90,6 +90,21 @@ assert watcher.returncode == 1 and "interrupted" in report, report
 assert not os.path.exists(f"/proc/{pid}")
 check_found(report)
 
-# The program's end is noticed without waiting for the next sample.
-report = slowpart("run", "in.csv", "-o", new_folder(), "--interval", "30s", "--", "sleep", "0.2")
-assert float(re.search(r"after ([\d.]+) s", report)[1]) < 15, report
+# However a watch ends, that's noticed without waiting for the next sample.
+for ending in ["started", "reaped", "not reaped", "interrupted"]:
+    if ending == "started":
+        watcher = start("run", "in.csv", "--interval", "30s", "--", "sleep", "0.2")
+        report = watcher.communicate()[0]
+    else:
+        with subprocess.Popen(["cat"], stdin=subprocess.PIPE) as program:
+            watcher = start("attach", "in.csv", str(program.pid), "--interval", "30s")
+            watcher.stderr.readline()
+            time.sleep(0.2)
+            if ending == "interrupted":
+                watcher.send_signal(signal.SIGINT)
+            else:
+                program.stdin.close()
+            if ending == "reaped":
+                program.wait()
+            report = watcher.communicate()[0]
+    assert float(re.search(r"after ([\d.]+) s", report)[1]) < 15, (ending, report)
