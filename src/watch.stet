@@ -14,6 +14,9 @@ import ./trace { Ending, Position, Sample, Samples, Trace }
 
 const stop_signals: List<unix.SignalKind> = [:int, :term, :hup]
 
+// How long the program's end may go unnoticed.
+const max_nap = 50ms
+
 // `input` identifies the file whose offset is followed.
 pub data Settings { input: io.Stat, interval: Duration }
 
@@ -157,7 +160,21 @@ fn sample_until_end(
     trace.add_sample(edit samples, Sample { elapsed_ms, ticks, position, memory })
 
     if not living.has(root) { return (samples, false) }
-    if signals.next(wait: settings.interval) is not none { return (samples, true) }
+    if pause(settings.interval, root, signals) is :interrupted { return (samples, true) }
+  }
+}
+
+type Wakening = due | interrupted
+
+// Waits for the next sample, which is due at once if the process ends.
+fn pause(interval: Duration, root: ProcessId, signals: sockets.SignalQueue) -> Wakening {
+  var left = interval
+  loop {
+    if signals.next(wait: min(left, max_nap)) is not none { return :interrupted }
+    if left <= max_nap { return :due }
+    left -= max_nap
+    status = procfs.status(root.pid) else return :due
+    if status.usage.id != root or status.stage is not :alive { return :due }
   }
 }
 
