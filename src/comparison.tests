@@ -79,5 +79,15 @@ test "values that have nothing to do with the cost give no clues" {
   ) == []
 }
 
+test "a record of countless fields is named for that, and doesn't get a table for each" {
+  wide = ",".repeat(100_000)
+  var nominees = Nominees.new(format)
+  nominees.add(record(wide))
+  expect nominees.votes.size < 100_000
+
+  rows: List<(Text, Group)> = List.filled(1000, (",", :elsewhere))
+  expect compare(rows + [(wide, :stretch(0))]).clues[0].description == "has 100,001 fields"
+}
+
 expect compare([]).clues.is_empty()
 expect compare([("a", :stretch(0)), ("a", :stretch(0))]).clues.is_empty()
