@@ -5,8 +5,14 @@ import ./records { Format, Record }
 // Earlier kinds are the more exact.
 pub type Kind = value | magnitude | shape | length
 
+// Each column that's compared takes memory, and a malformed record may have millions. This is as
+// many as a spreadsheet has.
+const max_columns = 16_384
+
+pub type Column = Int where 0 <= it < max_columns
+
 // Something to ask of a record. A feature is a question along with its answer.
-pub type Question = field_count | field(column: Size, kind: Kind)
+pub type Question = field_count | field(column: Column, kind: Kind)
 
 pub fn Question.column(self) -> Size? {
   if self is :field(column, _) { column } else { none }
