@@ -56,7 +56,8 @@
   accepted.
 - Fields are compared by value, by a number's first digit and size, by shape (9 for digits, a for
   letters, ? for other than printable ASCII) and by length. Records are also compared by their number
-  of fields. The margin that a suspect was widened by counts on neither side.
+  of fields, and those after the first 16,384 are only counted. The margin that a suspect was widened by
+  counts on neither side.
 - The report has at most ten differences, and three for a column. Those that more stretches share
   come first.
 

@@ -46,6 +46,7 @@ pub fn each_feature(
   var count = 0
   record.each_field(format, (column, field) => {
     count += 1
+    if column >= max_columns { return }
     visit(:field(column, :value), field)
     if write_magnitude(field, edit scratch) { visit(:field(column, :magnitude), scratch) }
     write_shape(field, edit scratch)
