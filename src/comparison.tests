@@ -89,5 +89,27 @@ test "a record of countless fields is named for that, and doesn't get a table fo
   expect compare(rows + [(wide, :stretch(0))]).clues[0].description == "has 100,001 fields"
 }
 
+// The clues for one stretch of this many records that each have an id of their own, among a million
+// others of the same shape.
+fn clues_from_ids(count: Int) -> List<Text> {
+  ids = List.filled_by(count, number => "id{number.zero_pad(5)}")
+  var nominees = Nominees.new(format)
+  for id in ids { nominees.add(record(id)) }
+
+  var counts = Counts.of(nominees)
+  for id in ids { counts.add(record(id), :stretch(0)) }
+  counts.add(record("id99999"), :elsewhere)
+  counts.records.elsewhere *= 1_000_000
+  for edit tallies in counts.tallies {
+    for _, edit tally in tallies { tally.elsewhere *= 1_000_000 }
+  }
+
+  counts.compare().clues.map(clue => clue.description)
+}
+
+test "ids are no clue, even if only a few are left when the nominees have been thinned" {
+  expect clues_from_ids(max_nominees + 3) == []
+}
+
 expect compare([]).clues.is_empty()
 expect compare([("a", :stretch(0)), ("a", :stretch(0))]).clues.is_empty()
