@@ -111,5 +111,10 @@ test "ids are no clue, even if only a few are left when the nominees have been t
   expect clues_from_ids(max_nominees + 3) == []
 }
 
+test "or however many are left, after any number of thinnings" {
+  left = each(0, 1, 2, max_categories, max_categories + 1, max_nominees)
+  expect clues_from_ids(each(1, 2) * (max_nominees + 1) + left) == []
+}
+
 expect compare([]).clues.is_empty()
 expect compare([("a", :stretch(0)), ("a", :stretch(0))]).clues.is_empty()
