@@ -20,6 +20,8 @@ pub type Nominees {
   format: Format,
   // The votes for each answer, by the question's index.
   votes: List<Map<List<u8>, Int>> = [],
+  // The indexes of the questions that have had more answers than can be kept.
+  thinned: Set<Int> = Set(),
   scratch: List<u8> = [],
 }
 
@@ -34,6 +36,7 @@ pub fn Nominees.add(edit self, costly: Record) {
     if votes.size > max_nominees {
       for _, edit count in votes { count -= 1 }
       votes.retain((_, count) => count > 0)
+      @thinned.add(question.index())
     }
   })
 }
@@ -56,13 +59,14 @@ fn Tally.costly(self) -> Int { @by_stretch.values().sum() }
 pub type Counts {
   format: Format,
   tallies: List<Map<List<u8>, Tally>>,
+  thinned: Set<Int>,
   records: Tally = Tally {},
   scratch: List<u8> = [],
 }
 
 pub fn Counts.of(nominees: Nominees) -> Counts {
   tallies = nominees.votes.map(votes => Map.of(votes.keys(), answer => (answer, Tally {})))
-  Counts { format: nominees.format, tallies }
+  Counts { format: nominees.format, tallies, thinned: nominees.thinned }
 }
 
 pub fn Counts.add(edit self, record: Record, group: Group) {
@@ -90,8 +94,9 @@ pub data Comparison { costly: Int, elsewhere: Int, stretches: Int, clues: List<C
 pub fn Counts.compare(self) -> Comparison {
   var clues = List<Clue>()
   for index, tallies in @tallies {
+    answer_count = if @thinned.has(index) { max_nominees } else { tallies.size }
     for answer, tally in tallies {
-      if @clue(Question.at(index), answer, tally, tallies.size) is some(clue) { clues.push(clue) }
+      if @clue(Question.at(index), answer, tally, answer_count) is some(clue) { clues.push(clue) }
     }
   }
 
