@@ -252,6 +252,12 @@ fn notes(contents: Str, steps: [(Int, Size)], options: Str = "-b 100") -> List<T
     .map(note => copy note)
 }
 
+// The steps of a program that spends ten ticks on each 100 bytes of this range, and reads no
+// others.
+fn steady_over(from: Size, to: Size) -> List<(Int, Size)> {
+  List.filled_by((to - from) / 100 + 1, index => (index * 10, from + index * 100))
+}
+
 type Situation =
   | ordinary
   | empty
@@ -261,6 +267,7 @@ type Situation =
   | mostly_unplaced
   | long_reads
   | open_quote
+  | stopped_early
 
 test "a note says when the report might mislead" with scenarios {
   steady: List<(Int, Size)> = List.filled_by(20, index => (index, index * 1000))
@@ -276,6 +283,7 @@ test "a note says when the report might mislead" with scenarios {
         (notes(readings(), [(90, 0), (92, 20_000)]), "Most of the time has no place")
       :long_reads => (notes(readings(), steady), "with --buffer 1000.")
       :open_quote => (notes("{readings()}\"a\nb\n", steady, "-b 1000"), "from line 1,001 on")
+      :stopped_early => (notes(readings(), steady_over(0, 6000)), "skipped it or stopped early")
     }
 
     expect found.size == if expected == "" { 0 } else { 1 }
