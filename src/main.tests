@@ -291,6 +291,19 @@ test "a note says when the report might mislead" with scenarios {
   })
 }
 
+test "a steady program has no suspects without a warning, whichever part of the input it reads" (
+  start: u8,
+  length: u8,
+) with scenarios {
+  from = Int(start) % 197 * 100
+  to = min(from + 300 + Int(length) * 100, 20_000)
+  with_tool(() => {
+    found = notes(readings(), steady_over(from, to))
+    expect found.any(note => note.contains("skipped it or stopped early"))
+      == (read_file("out/extract-1.csv") is not none)
+  })
+}
+
 test "any samples that can be loaded give a report" (
   steps: List<(Ticks, u16)>,
   buffer: BufferSize,
