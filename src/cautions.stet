@@ -44,6 +44,15 @@ pub fn list(analysis: Analysis) -> List<Text> {
     )
   }
 
+  // A stall in one place stands out whatever the rest would have cost.
+  if analysis.survey.is_typical_a_guess(analysis.profile)
+      and analysis.listings.any(listing => listing.suspect.costly.size() > 2 * buffer) {
+    cautions.push(
+      "Most of the input took too little time to measure. If the program skipped it or stopped "
+        + "early, a long suspect may only be the part that it read."
+    )
+  }
+
   if analysis.listings.find_where(listing => listing.suspect.costly.to == input_size)
       is some(index) {
     cautions.push(

@@ -155,13 +155,20 @@ fn reach(offsets: [Size], profile: Profile) -> Size {
 fn typical_cost(profile: Profile, covered: Range) -> F64 {
   bins = profile.bins_of(covered)
   placed = profile.nanos[bins.from..bins.to]
-  if placed.is_empty() { return F64(min_excess_nanos) }
+  if placed.is_empty() { return least_typical_cost(0) }
 
   // Bins that got no time weren't free if they were read while the position was unclear.
   unseen_cost: Nanos = profile.unclear_nanos / max(placed.count(cost => cost == 0), 1)
   costs: List<Nanos> = placed.map(cost => if cost == 0 { unseen_cost } else { cost })
-  max(F64(median(costs)), F64(min_excess_nanos) / F64(costs.size))
+  max(F64(median(costs)), least_typical_cost(costs.size))
 }
+
+// Whether most of the covered input was too cheap to measure, so that its typical cost is a guess.
+pub fn Survey.is_typical_a_guess(self, profile: Profile) -> Bool {
+  @typical_nanos <= least_typical_cost(profile.bins_of(@covered).size())
+}
+
+fn least_typical_cost(bin_count: Size) -> F64 { F64(min_excess_nanos) / F64(max(bin_count, 1)) }
 
 fn median(costs: [Nanos]) -> Nanos {
   require costs.size > 0
