@@ -1,11 +1,14 @@
 // Notices the ways in which a report might mislead its reader.
 import ./analysis { Analysis }
-import ./plot { size }
+import ./plot { seconds, size }
 import ./range { BufferSize }
 import ./trace { Trace, nanos_per_tick }
 
 // With fewer different offsets, they could share a large divisor by chance.
 const min_offsets_for_read_size = 8
+
+// A tick or two may be lost whenever one reader takes over from another.
+const min_unclear_ticks = 5
 
 // The size of the program's reads, if they all ended on multiples of something above the buffer.
 fn read_size_above(buffer: BufferSize, trace: Trace, input_size: Size) -> Int? {
@@ -41,6 +44,14 @@ pub fn list(analysis: Analysis) -> List<Text> {
     cautions.push(
       "Most of the time has no place in the input. If the program reads everything before it "
         + "handles any of it, the plot shows only the reading."
+    )
+  }
+
+  unclear_ticks = analysis.ledger.unplaced_for(:unclear)
+  if unclear_ticks >= min_unclear_ticks {
+    cautions.push(
+      "For {seconds(unclear_ticks * nanos_per_tick)}, several readers were at work or the offset "
+        + "was hidden. A slow part may be missing, or blamed on another reader's lines."
     )
   }
 

@@ -6,7 +6,7 @@ import server/scenarios {
   CommandResult, read_file, read_file_bytes, run_command, set_disk_fault, write_file,
 }
 import ./fixtures { trace_of }
-import ./trace { Fingerprint, Ticks }
+import ./trace { Fingerprint, Sample, Ticks }
 
 fn with_tool(scene: fn()) {
   scenarios.run(main, autostart: false, files: [("in.csv", "a\nb\n")], scene)
@@ -17,9 +17,10 @@ fn refusal(message: Str) -> CommandResult {
 }
 
 // Writes in.csv, and the samples of a program that read it to each of these offsets by that tick.
-fn write_run(contents: [u8], steps: [(Int, Size)]) {
+fn write_run(contents: [u8], steps: [(Int, Size)]) { write_trace(contents, trace_of(steps)) }
+
+fn write_trace(contents: [u8], trace: Trace) {
   input = Fingerprint { size: contents.size, xxh64: codec.hex(xxh.xxh64(contents).be_bytes()) }
-  trace = trace_of(steps)
   write_file("in.csv", contents)
   write_file("samples.json", json.encode(Recording { input, trace }))
 }
@@ -288,6 +289,17 @@ test "a note says when the report might mislead" with scenarios {
 
     expect found.size == if expected == "" { 0 } else { 1 }
     expect found.all(note => note.contains(expected))
+  })
+}
+
+test "a note says how long the position was unclear, unless that was only a moment" with scenarios {
+  ticks = each(4, 5)
+  var trace = trace_of([(0, 0), (20, 20_000)])
+  trace.samples.push(Sample { elapsed_ms: 250, ticks: 20 + ticks, position: :unclear, memory: 0 })
+  with_tool(() => {
+    write_trace(readings(), trace)
+    report = run_command("report in.csv samples.json -o out -b 100").stdout
+    expect report.contains("Note: For 0.0{ticks} s, several readers") == (ticks == 5)
   })
 }
 
