@@ -133,6 +133,16 @@ fn publish(trace: Trace, input: Input, output: Output, options: Options) {
   claim before Analysis.of(analyzed, _, settings) {
     analyzed == trace
       and settings.buffer == options.buffer.bytes
+      and settings.top == options.top
+      and identical(settings.factor, options.factor)
+      and (if options.extract_size is some(size) {
+        settings.extract_size == size.bytes
+      } else {
+        settings.extract_size >= 1 << 20 and settings.extract_size >= 2 * options.buffer.bytes
+      })
+      and (if options.separator is some(given) {
+        settings.format.separator == if given == "tab" { '\t' } else { given[0] }
+      })
       and settings.format.has_header == not options.no_header
       and settings.format.has_quotes == not options.no_quotes
   }
@@ -187,6 +197,15 @@ fn publish(trace: Trace, input: Input, output: Output, options: Options) {
 }
 
 fn run(options: Options) -> u8 {
+  // The report is on the samples that were just taken or loaded, with the user's options.
+  claim before publish(published, _, _, given) {
+    identical(given, options) and match options.command {
+      :run(_, _, _, _) => last watch.run(_, _, _, _) returned trace and trace == published
+      :attach(_, _, _) => last watch.attach(_, _) returned trace and trace == published
+      :report(_, _) => last load(_, _) returned trace and trace == published
+    }
+  }
+
   match options.command {
     :run(file, program, arguments, how) => {
       input = Input.open(file.path())
