@@ -141,6 +141,14 @@ test "a hang is a suspect wherever it is, in an input of any size" {
   expect found[0].0 <= max(offset - 2 * buffer, 0) and offset <= found[0].1
 }
 
+test "and however long other workers had been reading elsewhere" (unclear_ticks: u32) {
+  offset = each(buffer, 50_000, 1_000_000)
+  start = Int(unclear_ticks)
+  seen = trace_of([(start, 0), (start, offset), (start + 100, offset)])
+  hung = blinded(Trace { ..seen, ending: :interrupted, was_attached: each(false, true) }, 0, 1)
+  expect ranges(hung, 1_000_000) == [(max(offset - 2 * buffer, 0), offset)]
+}
+
 test "a very slow buffer is always in a suspect, and suspects never overlap" (
   noise: List<u8>,
   place: u8,
