@@ -48,7 +48,8 @@
   buffers past its last offset is left out of every comparison. If most of its time went to input beyond
   that offset, its furthest offset is used. What it had handled before an attach is left out too. But
   at least five buffers are compared, or five bins if those are larger, so that a hang stands out.
-- For the median alone, time with an unclear position is shared by the parts that got no other.
+- For the median alone, time with an unclear position is shared by the parts that got no other,
+  unless no more than two buffers got any.
 
 **Records and fields**
 - Lines end with LF or CR LF, and count from 1 with the header. Byte offsets count from 0.

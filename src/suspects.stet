@@ -71,7 +71,7 @@ pub fn survey(trace: Trace, profile: Profile, buffer: BufferSize, factor: Factor
   }
 
   claim misses_nothing(result, profile)
-  claim result.threshold == threshold_for(typical_cost(profile, result.covered), factor)
+  claim result.threshold == threshold_for(typical_cost(profile, result.covered, buffer), factor)
 
   // A suspect's costly part begins where a costly run does, and ends where one does.
   claim every suspect in result.suspects {
@@ -94,7 +94,7 @@ pub fn survey(trace: Trace, profile: Profile, buffer: BufferSize, factor: Factor
   }
 
   covered = covered_range(trace, profile, buffer)
-  typical_nanos = typical_cost(profile, covered)
+  typical_nanos = typical_cost(profile, covered, buffer)
   threshold = threshold_for(typical_nanos, factor)
   runs = costly_bins(profile.nanos, threshold)
   stretches = runs.map(bins => profile.bytes_of(bins))
@@ -152,13 +152,16 @@ fn reach(offsets: [Size], profile: Profile) -> Size {
 }
 
 // The median, unless that's too small to have been measured.
-fn typical_cost(profile: Profile, covered: Range) -> F64 {
+fn typical_cost(profile: Profile, covered: Range, buffer: BufferSize) -> F64 {
   bins = profile.bins_of(covered)
   placed = profile.nanos[bins.from..bins.to]
   if placed.is_empty() { return least_typical_cost(0) }
 
-  // Bins that got no time weren't free if they were read while the position was unclear.
-  unseen_cost: Nanos = profile.unclear_nanos / max(placed.count(cost => cost == 0), 1)
+  // Bins that got no time weren't free if they were read while the position was unclear. But if one
+  // stall is all that was seen, there's no sign that the other readers were anywhere near it.
+  unseen = placed.count(cost => cost == 0)
+  is_one_stall = (placed.size - unseen) * profile.bin_size <= 2 * max(buffer, profile.bin_size)
+  unseen_cost: Nanos = if is_one_stall { 0 } else { profile.unclear_nanos / max(unseen, 1) }
   costs: List<Nanos> = placed.map(cost => if cost == 0 { unseen_cost } else { cost })
   max(F64(median(costs)), least_typical_cost(costs.size))
 }
