@@ -8,13 +8,26 @@
   work that comes after reading. While the file is open it's charged to the last buffer, and the
   report warns of that. Once the file is closed it's unplaced.
 - **What is a record?** The spec only speaks of lines, fields and a header. It's taken to be a row of
-  CSV, whose quoted fields may hold line breaks.
+  CSV, whose quoted fields may hold line breaks. Should UTF-16 and lines that end with CR alone be
+  supported, or refused? Today neither is noticed: a UTF-16 extract ends in half a character, and a
+  file of CRs is one record, so its extract is the whole file.
+- **Should work with several descriptors in one process be unplaced?** Linux doesn't say which thread
+  uses which, so the one that last moved is followed. That suits a program that leaves an old descriptor
+  open. But if one thread stalls while another reads on, or a slow record makes the program read earlier
+  lines again, the wrong lines are blamed, and there's a note only if five ticks were unclear.
+- **Did a program that exits with 0 read everything?** Skipping looks just like very quick reading. It's
+  taken to have, with a note if that may be all that makes a suspect. Supposing that it didn't would
+  hide the slow stretch of a small file.
+- **Should the watch outlast the program?** One that starts its importer in the background and exits
+  isn't measured, nor is an importer that's orphaned before it's first sampled. Attach to the importer.
+- **Should the input be hashed before a run too?** That would notice a change that keeps its size and
+  time. But it would delay the start, and warm the disk cache for the program.
 
 ## Rules that must always hold
 1. Every processor tick that was measured is assigned to a byte range or to an unplaced total. None
    is lost, and none is counted twice.
 2. The range that a tick is assigned to holds whatever the program could have been working on, if it
-   reads no further ahead than the stated buffer.
+   reads no further ahead than the stated buffer, and each process reads through one descriptor.
 3. A suspect range is widened backward by the stated buffer size, as far as the start of the file.
 4. An extract holds only whole records, copied byte for byte, with the header kept.
 5. My input and my earlier results are never overwritten, and a program that I attach to is never
@@ -30,7 +43,8 @@
   sample. If its parent ignores SIGCHLD, children too brief to be sampled may be missed for two samples.
 - The watch ends when the program itself does, even if its descendants run on.
 - A started program shares the tool's standard streams. At SIGINT, SIGTERM or SIGHUP it gets a second
-  to exit, then SIGTERM, and ten seconds later SIGKILL. Its descendants aren't signaled.
+  to exit, then SIGTERM, and ten seconds later SIGKILL. Its descendants aren't signaled. If the tool is
+  killed outright, so is the program.
 - If the input is open more than once, the descriptor that last moved is followed. But a busy process
   that has read the input is taken to be working at one of its own offsets. While such processes are at
   different offsets, their time is unplaced.
