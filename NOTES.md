@@ -1,27 +1,13 @@
 # Notes
 
 ## Open questions about the spec
-- **Is the read-ahead allowed for once or twice?** The spec asks for it when cost is spread, and
-  again when a suspect is widened. Both are done, so a suspect starts up to two buffers before the
-  offset at which the program stalled.
-- **Whose work is it when the offset rests at the end of the input?** It may be the last records', or
-  work that comes after reading. While the file is open it's charged to the last buffer, and the
-  report warns of that. Once the file is closed it's unplaced.
-- **What is a record?** The spec only speaks of lines, fields and a header. It's taken to be a row of
-  CSV, whose quoted fields may hold line breaks. Should UTF-16 and lines that end with CR alone be
-  supported, or refused? Today neither is noticed: a UTF-16 extract ends in half a character, and a
-  file of CRs is one record, so its extract is the whole file.
+- **Should UTF-16 and lines that end with CR alone be supported, or refused?** Today neither is noticed:
+  a UTF-16 extract ends in half a character, and a file of CRs is one record, so its extract is the
+  whole file.
 - **Should work with several descriptors in one process be unplaced?** Linux doesn't say which thread
   uses which, so the one that last moved is followed. That suits a program that leaves an old descriptor
   open. But if one thread stalls while another reads on, or a slow record makes the program read earlier
   lines again, the wrong lines are blamed, and there's a note only if five ticks were unclear.
-- **Did a program that exits with 0 read everything?** Skipping looks just like very quick reading. It's
-  taken to have, with a note if that may be all that makes a suspect. Supposing that it didn't would
-  hide the slow stretch of a small file.
-- **Should the watch outlast the program?** One that starts its importer in the background and exits
-  isn't measured, nor is an importer that's orphaned before it's first sampled. Attach to the importer.
-- **Should the input be hashed before a run too?** That would notice a change that keeps its size and
-  time. But it would delay the start, and warm the disk cache for the program.
 
 ## Rules that must always hold
 1. Every processor tick that was measured is assigned to a byte range or to an unplaced total. None
@@ -41,7 +27,8 @@
   for each. A process that's orphaned between two samples is missed.
 - A process that no other in the family waits for, such as an orphan, loses its time since the last
   sample. If its parent ignores SIGCHLD, children too brief to be sampled may be missed for two samples.
-- The watch ends when the program itself does, even if its descendants run on.
+- The watch ends when the program itself does, even if its descendants run on. So an importer that's
+  started in the background and left there isn't measured. Attach to the importer.
 - A started program shares the tool's standard streams. At SIGINT, SIGTERM or SIGHUP it gets a second
   to exit, then SIGTERM, and ten seconds later SIGKILL. Its descendants aren't signaled. If the tool is
   killed outright, so is the program.
@@ -50,14 +37,21 @@
   different offsets, their time is unplaced.
 - A seek forward can't be told from reading. A file that's read twice is charged for both readings.
 - The input may be moved or removed during a run. If it's changed, even by an append, there's no report.
+- The input isn't hashed before a run, so a change that keeps its size and time isn't noticed.
+- While the offset rests at the end of an open input, time goes to the last buffer, and a note warns
+  of a suspect there. Once the input is closed, time is unplaced.
 
 **Suspects**
+- Read-ahead is allowed for twice: when cost is spread, and again when a suspect is widened. So a
+  suspect starts up to two buffers before the offset at which the program stalled.
 - An interval's cost is shared equally by its bytes, so a longer line gets more. An interval with no
   tick shares the next tick.
 - A stretch is costly if it costs over `--factor` times the median rate, by at least five ticks in all.
   So if most of the file is slow, that counts as typical.
 - Only processor time makes a suspect. Memory is plotted, and listed for each.
 - Stretches that would overlap once they're widened are one suspect.
+- A program that exits with 0 is taken to have read everything, since skipping looks just like very
+  quick reading. There's a note if that may be all that makes a suspect.
 - Unless the program is known to have exited with 0, which an attach can't tell, the input from four
   buffers past its last offset is left out of every comparison. If most of its time went to input beyond
   that offset, its furthest offset is used. What it had handled before an attach is left out too. But
@@ -66,6 +60,7 @@
   unless no more than two buffers got any.
 
 **Records and fields**
+- A record is a row of CSV, whose quoted fields may hold line breaks.
 - Lines end with LF or CR LF, and count from 1 with the header. Byte offsets count from 0.
 - A quote is only special at the start of a field. Malformed records and bytes that aren't UTF-8 are
   accepted.
