@@ -3,7 +3,7 @@ import codec
 import json
 import xxh
 import server/scenarios {
-  CommandResult, read_file, read_file_bytes, run_command, set_disk_fault, write_file,
+  CommandResult, main_host, read_file, read_file_bytes, run_command, set_disk_fault, write_file,
 }
 import ./fixtures { trace_of }
 import ./trace { Fingerprint, Sample, Ticks }
@@ -32,6 +32,37 @@ test "nothing is started for an input that's missing, or a folder that's in use"
     expect run_command("run in.csv -o . -- importer")
       == refusal(`"." isn't empty, so choose another folder for --out`)
   })
+}
+
+// Checks that each command refuses this input with just that one of the three words, and makes
+// nothing.
+fn check_refused(contents: [u8], word: Str) {
+  with_tool(() => {
+    write_run(contents, [(0, 0), (50, contents.size)])
+    for command in [
+      "run in.csv -o out -- echo started",
+      "attach in.csv 7 -o out",
+      "report in.csv samples.json -o out -b 8 --no-quotes --no-header",
+    ] {
+      result = run_command(command)
+      expect (result.exit_code, result.stdout) == (2, "")
+      expect result.stderr.contains("convert")
+      for other in ["UTF-16", "compressed", "CR"] {
+        expect result.stderr.contains(other) == (other == word)
+      }
+    }
+
+    main_host().edit_disk(disk => { expect not disk.is_folder("out") })
+  })
+}
+
+test "an input in UTF-16, a compressed one and one with CR alone are refused" with scenarios {
+  match each(0..4) {
+    0 => check_refused([0xff, 0xfe, 'a', 0, '\n', 0, 'b', 0, '\n', 0], "UTF-16")
+    1 => check_refused("PK\u{3}\u{4}\u{14}\0\0\0\u{8}\0readings.csv\nxx\n", "compressed")
+    2 => check_refused("BZh91AY&SYab\ncd\nef\ngh\n", "compressed")
+    else => check_refused("time,level\r06:00,41.5\r06:01,77.0\r", "CR")
+  }
 }
 
 test "options are checked" with scenarios {
