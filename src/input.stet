@@ -17,6 +17,11 @@ const chunk_size = 64 << 10
 pub type Input { file: io.File, pub readonly stat: io.Stat }
 
 pub fn Input.open(path: Path) -> Input {
+  claim never uses files except [files.read]
+  claim every contents: List<u8> {
+    if succeeds and result.holds(contents) { contents.has('\n') or not contents.has('\r') }
+  }
+
   file = file_details.open_regular_file(path)
   Input { stat: file.stat(), file }
 }

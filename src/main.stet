@@ -26,6 +26,11 @@ claim before Output.save(_, _, _) {
   after Input.read(_, _) returned _ { Input.check_unchanged returned _ }
 }
 
+// An input that's refused starts nothing and writes nothing.
+claim before exec.start(_, _) { Input.open returned _ }
+claim before io.make_folders(_, _) { Input.open returned _ }
+claim before io.save_new(_, _, _) { Input.open returned _ }
+
 // Plots a program's processor and memory use against its position in a file, and finds the slow
 // part.
 data Options {
