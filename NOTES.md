@@ -1,9 +1,6 @@
 # Notes
 
 ## Open questions about the spec
-- **Should UTF-16 and lines that end with CR alone be supported, or refused?** Today neither is noticed:
-  a UTF-16 extract ends in half a character, and a file of CRs is one record, so its extract is the
-  whole file.
 - **Should work with several descriptors in one process be unplaced?** Linux doesn't say which thread
   uses which, so the one that last moved is followed. That suits a program that leaves an old descriptor
   open. But if one thread stalls while another reads on, or a slow record makes the program read earlier
@@ -20,6 +17,7 @@
    disturbed.
 6. Line numbers and extracts come from the very bytes that the program read, or I'm told that they
    can't.
+7. An input that's refused starts nothing and writes nothing.
 
 ## Other rules that a user would notice
 **Measuring**

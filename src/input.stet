@@ -16,6 +16,26 @@ const chunk_size = 64 << 10
 // `stat` is from when the file was opened.
 pub type Input { file: io.File, pub readonly stat: io.Stat }
 
+// What has to be converted before a file's records can be found.
+table Obstacle | advice: LogLine {
+  utf16        | `is in "UTF-16", so convert it to UTF-8`
+  compressed   | `is "compressed", so convert it to plain text by unpacking it`
+  cr_alone     | `has lines that end in "CR" alone, so convert those endings to LF`
+}
+
+fn marked_obstacle(start: [u8]) -> Obstacle? {
+  match start {
+    [0xff, 0xfe, ..] | [0xfe, 0xff, ..] => :utf16
+    [0x1f, 0x8b, ..] => :compressed                                              // gzip
+    [0x50, 0x4b, 0x03, 0x04, ..] => :compressed                                  // zip
+    [0xfd, 0x37, 0x7a, 0x58, 0x5a, 0x00, ..] => :compressed                      // xz
+    [0x28, 0xb5, 0x2f, 0xfd, ..] => :compressed                                  // zstd
+    ['B', 'Z', 'h', '1'..='9', '1', 'A', 'Y', '&', 'S', 'Y', ..] => :compressed  // bzip2
+    else => none
+  }
+}
+
+// Refuses a file whose extracts wouldn't be records.
 pub fn Input.open(path: Path) -> Input {
   claim never uses files except [files.read]
   claim every contents: List<u8> {
@@ -23,7 +43,44 @@ pub fn Input.open(path: Path) -> Input {
   }
 
   file = file_details.open_regular_file(path)
-  Input { stat: file.stat(), file }
+  input = Input { stat: file.stat(), file }
+  if input.obstacle() is some(obstacle) { fail error.other("{path} {obstacle.advice}") }
+  input
+}
+
+fn Input.obstacle(self) -> Obstacle? {
+  if marked_obstacle(@chunk_at(0)) is some(obstacle) { return obstacle }
+  if @has_cr_alone() { :cr_alone } else { none }
+}
+
+// This only reads as far as the first LF.
+fn Input.has_cr_alone(self) -> Bool {
+  claim never uses files except [files.read]
+  claim every contents: List<u8> {
+    if succeeds and @holds(contents) { result == (contents.has('\r') and not contents.has('\n')) }
+  }
+
+  var offset: Size = 0, has_cr = false
+  while offset < @size() {
+    invariant every contents: List<u8> {
+      if @holds(contents) {
+        offset <= contents.size
+          and has_cr == contents[..offset].has('\r')
+          and not contents[..offset].has('\n')
+      }
+    }
+
+    chunk = @chunk_at(offset)
+    if chunk.has('\n') { return false }
+    has_cr = has_cr or chunk.has('\r')
+    offset += chunk.size
+  }
+
+  has_cr
+}
+
+fn Input.chunk_at(self, offset: Size) -> List<u8> {
+  @read(Range { from: offset, to: min(offset + chunk_size, @size()) })
 }
 
 // The name as it's safe to show.
@@ -47,6 +104,7 @@ pub fn Input.check_unchanged(self) {
 }
 
 pub fn Input.fingerprint(self) -> Fingerprint {
+  claim if succeeds { Input.check_unchanged returned _ and Input.read never called }
   claim if succeeds {
     after io.File.read_with(_, _, _, _) returned _ { Input.check_unchanged returned _ }
   }

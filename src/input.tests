@@ -2,10 +2,11 @@ import system { FakeDisk }
 
 with Fs, Disk, FileInfo, FileControl = FakeDisk.new()
 
-// The word that's in quotes when these contents are refused, or none if they're accepted.
+// The word that's in quotes after the file's name when these contents are refused, or none if
+// they're accepted.
 fn verdict(contents: [u8]) -> Text? {
   Fs.write_file("in.csv", contents)
-  _ = Input.open("in.csv") catch e { return copy "{e}".split('"').get(1) else "{e}" }
+  _ = Input.open("in.csv") catch e { return copy "{e}".split('"').get(3) else "{e}" }
   none
 }
 
