@@ -53,6 +53,18 @@ work(2_000_000, 4_000_000)
 os.wait()
 """))
 
+# One thread stalls, while another reads the end and leaves its descriptor open.
+report = run("""
+import threading
+first = threading.Thread(target=work, args=[496_000, 500_000])
+first.start()
+time.sleep(0.2)
+work(3_900_000, 4_000_000)
+first.join()
+""")
+assert all(first <= 50_000 <= last for first, last in suspects(report)), report
+assert ticks(report, UNCLEAR) >= 60, report
+
 # Whichever thread does the work, and whatever the first one does, the stall and the memory are seen.
 START = "threading.Thread(target=job).start()"
 for threads in [
