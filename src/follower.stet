@@ -31,6 +31,13 @@ pub fn Follower.new() -> Follower { Follower { latest: Map(), followed: none } }
 // at the same offset count as one, as after a fork or a dup. `busy` has the processes that have
 // used ticks since the last update.
 pub fn Follower.update(edit self, offsets: Offsets, busy: Set<ProcessId>) -> Position {
+  // An offset is only given as certain if no busy process has the input open anywhere else.
+  claim if result is :at(offset) {
+    every descriptor, other in offsets {
+      if other > 0 and busy.has(descriptor.process) { other == offset }
+    }
+  }
+
   earlier = replace(edit @latest, offsets)
   former = @followed.take()
   all = offsets.map((descriptor, offset) => (descriptor, offset))

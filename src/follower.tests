@@ -94,3 +94,38 @@ test "ticks are only placed where the worker that used them was, and a lone stal
     expect follower.update(offsets, Set.of([descriptor.process])) == :at(offset)
   }
 }
+
+// A worker's records are handled by its own process, or by a helper that has no descriptor. One
+// that leaves closes its descriptor, and its last ticks show in the helper, as in a parent.
+type Act = read | stall | delegate | close | leave
+data Turn { worker: Worker, act: Act, is_sampled: Bool }
+
+// Each worker has its own third of the input, and `hosts` says which process it's a thread of.
+test "ticks are only placed where they were used, however the workers share processes" (
+  hosts: [Worker; 3],
+  turns: List<Turn>,
+) {
+  helper = ProcessId { pid: 9, started: 1 }
+  descriptors = List.filled_by(3, number => Descriptor { ..descriptor_of(hosts[number]), number })
+  var offsets: Offsets = Map.of(descriptors, each => (each, 1000 * each.number + 8))
+  var follower = Follower.new(), busy = Set<ProcessId>(), worked_at = List<Size>()
+  var before = follower.update(offsets, busy)
+
+  // The first worker is seen to move, so that there's a descriptor to follow.
+  for turn in [Turn { worker: 0, act: :read, is_sampled: true }] + turns {
+    descriptor = descriptors[turn.worker]
+    if not offsets.has(descriptor) { continue }
+    if turn.act is :read { offsets[descriptor] += 1 }
+    worked_at.push(offsets[descriptor])
+    busy.add(if turn.act is :delegate | :leave { helper } else { descriptor.process })
+    if turn.act is :close | :leave { offsets.retain((other, _) => other != descriptor) }
+    if not turn.is_sampled { continue }
+
+    after = follower.update(offsets, busy)
+    if before is :at(from) and after is :at(to) {
+      expect worked_at.all(offset => from <= offset <= to)
+    }
+
+    (before, busy, worked_at) = (after, Set(), [])
+  }
+}
