@@ -1,16 +1,13 @@
 # Notes
 
 ## Open questions about the spec
-- **Should work with several descriptors in one process be unplaced?** Linux doesn't say which thread
-  uses which, so the one that last moved is followed. That suits a program that leaves an old descriptor
-  open. But if one thread stalls while another reads on, or a slow record makes the program read earlier
-  lines again, the wrong lines are blamed, and there's a note only if five ticks were unclear.
+None.
 
 ## Rules that must always hold
 1. Every processor tick that was measured is assigned to a byte range or to an unplaced total. None
    is lost, and none is counted twice.
 2. The range that a tick is assigned to holds whatever the program could have been working on, if it
-   reads no further ahead than the stated buffer, and each process reads through one descriptor.
+   reads no further ahead than the stated buffer.
 3. A suspect range is widened backward by the stated buffer size, as far as the start of the file.
 4. An extract holds only whole records, copied byte for byte, with the header kept.
 5. My input and my earlier results are never overwritten, and a program that I attach to is never
@@ -30,9 +27,10 @@
 - A started program shares the tool's standard streams. At SIGINT, SIGTERM or SIGHUP it gets a second
   to exit, then SIGTERM, and ten seconds later SIGKILL. Its descendants aren't signaled. If the tool is
   killed outright, so is the program.
-- If the input is open more than once, the descriptor that last moved is followed. But a busy process
-  that has read the input is taken to be working at one of its own offsets. While such processes are at
-  different offsets, their time is unplaced.
+- If the input is open more than once, the descriptor that last moved is followed. Copies at one offset
+  count as one. A busy process that has the input open above 0 may be working at any of its own offsets
+  above 0, and any other busy process at anyone's, as it may be fed through a pipe. While that leaves
+  different offsets, time is unplaced.
 - A seek forward can't be told from reading. A file that's read twice is charged for both readings.
 - The input may be moved or removed during a run. If it's changed, even by an append, there's no report.
 - The input isn't hashed before a run, so a change that keeps its size and time isn't noticed.

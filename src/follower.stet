@@ -23,13 +23,11 @@ pub fn snapshot<E>(scan: fn() -> Offsets fails E) -> Offsets {
   settled
 }
 
-pub type Follower { latest: Offsets, followed: Descriptor? }
+pub type Follower { latest: Offsets, followed: Descriptor?, position: Position = :closed }
 
 pub fn Follower.new() -> Follower { Follower { latest: Map(), followed: none } }
 
-// Follows the descriptor that last moved, unless the work is being done elsewhere. Those that are
-// at the same offset count as one, as after a fork or a dup. `busy` has the processes that have
-// used ticks since the last update.
+// `busy` has the processes that have used ticks since the last update.
 pub fn Follower.update(edit self, offsets: Offsets, busy: Set<ProcessId>) -> Position {
   // An offset is only given as certain if no busy process has the input open anywhere else.
   claim if result is :at(offset) {
@@ -39,6 +37,43 @@ pub fn Follower.update(edit self, offsets: Offsets, busy: Set<ProcessId>) -> Pos
   }
 
   earlier = replace(edit @latest, offsets)
+  is_doubted = match @position {
+    // The ticks may have been used before a descriptor was closed, or caught up with another.
+    :at(from) => may_work_elsewhere(from, earlier, busy.union(closers(earlier, offsets)))
+    // A stall stays one position through samples that show no tick, so that few are kept.
+    :presumed(_) => busy.is_empty() and offsets == earlier
+    :closed | :unclear => false
+  }
+
+  @position = match @follow(earlier, offsets, busy) {
+    :at(offset) if is_doubted or may_work_elsewhere(offset, offsets, busy) => :presumed(offset)
+    position => position
+  }
+
+  @position
+}
+
+// Linux doesn't say which thread uses which descriptor. And a process that hasn't read the input
+// may have been handed records from any.
+fn may_work_elsewhere(offset: Size, offsets: Offsets, busy: Set<ProcessId>) -> Bool {
+  readers = Set.of(offsets.filter_map((at, other) => if other > 0 { at.process } else { none }))
+  has_helper = not readers.has_all(busy)
+  offsets.any((at, other) => other > 0 and other != offset and (has_helper or busy.has(at.process)))
+}
+
+// The processes that have closed a descriptor, or ended with it open.
+fn closers(earlier: Offsets, later: Offsets) -> Set<ProcessId> {
+  Set.of(earlier.keys().filter(at => not later.has(at)).map(at => at.process))
+}
+
+// Follows the descriptor that last moved, unless the work is being done by another process. Those
+// that are at the same offset count as one, as after a fork or a dup.
+fn Follower.follow(
+  edit self,
+  earlier: Offsets,
+  offsets: Offsets,
+  busy: Set<ProcessId>,
+) -> Position {
   former = @followed.take()
   all = offsets.map((descriptor, offset) => (descriptor, offset))
   moved = all.filter(((descriptor, offset)) => offset != (earlier.get(descriptor) else 0))

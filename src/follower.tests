@@ -19,9 +19,39 @@ test "descriptors that share an offset are one reader" {
   expect positions([[(0, 8), (3, 8)], [(0, 16), (3, 16)], [(3, 16)]]) == [:at(8), :at(16), :at(16)]
 }
 
-test "a descriptor that was left at the end gives way to one that moves" {
+test "a descriptor that was left at the end gives way to one that moves, which is only presumed" {
   expect positions([[(3, 99)], [(3, 99), (4, 8)], [(3, 99), (4, 8)], [(3, 99), (4, 16)]])
-    == [:at(99), :unclear, :at(8), :at(16)]
+    == [:at(99), :unclear, :presumed(8), :presumed(16)]
+}
+
+test "one that's still at 0 is no second reader, and nor is one that has been closed" {
+  expect positions([[(3, 0), (4, 8)], [(3, 0), (4, 16)]]) == [:at(8), :at(16)]
+  expect positions([[(3, 99)], [(3, 99), (4, 8)], [(3, 99), (4, 16)], [(4, 24)]]).last() == :at(24)
+}
+
+test "an idle process's descriptors don't cast doubt on a busy one's" {
+  var offsets: Offsets =
+    Map.of([8, 99], number => (Descriptor { ..descriptor_of(0), number }, number))
+  var follower = Follower.new(), seen = List<Position>()
+  for offset in [100, 200, 300] {
+    offsets[descriptor_of(1)] = offset
+    seen.push(follower.update(offsets, Set.of([descriptor_of(1).process])))
+  }
+
+  expect seen == [:unclear, :at(200), :at(300)]
+}
+
+test "a stall beside an old descriptor is one position, even if only some samples show a tick" {
+  old_one = Descriptor { ..descriptor_of(0), number: 4 }
+  var offsets: Offsets = Map.of_pairs([(old_one, Size(99))])
+  var follower = Follower.new()
+  busy = Set.of([old_one.process])
+  _ = follower.update(offsets, busy)
+  offsets[descriptor_of(0)] = 8
+  _ = follower.update(offsets, busy)
+  for is_busy in [true, false, false, true] {
+    expect follower.update(offsets, if is_busy { busy } else { Set() }) == :presumed(8)
+  }
 }
 
 test "readers that move at once have no one position" {

@@ -13,7 +13,7 @@ pub type Place = bytes(Range) | unplaced(Reason)
 
 // Why the work between two positions has no place, or none if the program was reading forward.
 spec fn why_unplaced(before: Position, after: Position, input_size: Int) -> Reason? {
-  if before is :unclear or after is :unclear { return :unclear }
+  if before is :unclear | :presumed(_) or after is :unclear | :presumed(_) { return :unclear }
   :at(from) = before else return :not_open
   :at(to) = after else return :not_open
   if not (from <= to <= input_size) { return :jumped }
@@ -38,7 +38,7 @@ pub fn place(before: Position, after: Position, buffer: BufferSize, input_size: 
   }
 
   match (before, after) {
-    (:unclear, _) | (_, :unclear) => :unplaced(:unclear)
+    (:unclear | :presumed(_), _) | (_, :unclear | :presumed(_)) => :unplaced(:unclear)
     (:closed, _) | (_, :closed) => :unplaced(:not_open)
     (:at(from), :at(to)) if to < from or to > input_size => :unplaced(:jumped)
     (_, :at(0)) => :unplaced(:not_started)

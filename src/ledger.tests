@@ -35,6 +35,11 @@ test "each kind of tick that has no place goes to its own total" {
   expect Reason.all.map(reason => ledger.unplaced_for(reason)) == [67, 2, 12, 17]
 }
 
+test "the ticks on both sides of a presumed position are those of several readers" {
+  samples = samples_of([(0, :at(100)), (2, :presumed(200)), (7, :presumed(200)), (8, :at(300))])
+  expect Ledger.of(samples, 100, 1000).unplaced_for(:unclear) == 8
+}
+
 test "no samples, and an empty input" {
   expect Ledger.of([], 1, 0).placed_ticks() == 0
   expect Ledger.of(samples_of([(2, :at(0)), (7, :at(0))]), 1, 0).unplaced_ticks() == 7

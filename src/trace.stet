@@ -10,8 +10,9 @@ pub type Ticks = Int where 0 <= it <= 900_000_000_000
 pub type Nanos = Int where it >= 0
 
 // Where the program was in its input. It's unclear if several readers were moving at once, or if
-// the system hid the program's files.
-pub type Position = closed | unclear | at(Size)
+// the system hid the program's files. It's presumed if that's where the descriptor that last moved
+// is, but the work may have been done at another.
+pub type Position = closed | unclear | at(Size) | presumed(Size)
 
 // `ticks` and `elapsed_ms` count from when the watch began. `memory` is resident bytes.
 pub data Sample { elapsed_ms: Size, ticks: Ticks, position: Position, memory: Size }
