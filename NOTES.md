@@ -5,9 +5,9 @@ None.
 
 ## Rules that must always hold
 1. Every processor tick that was measured is assigned to a byte range or to an unplaced total. None
-   is lost, and none is counted twice.
+   is lost, and none is counted twice, with or without `--one-reader`.
 2. The range that a tick is assigned to holds whatever the program could have been working on, if it
-   reads no further ahead than the stated buffer.
+   reads no further ahead than the stated buffer, and `--one-reader` is true if it's given.
 3. A suspect range is widened backward by the stated buffer size, as far as the start of the file.
 4. An extract holds only whole records, copied byte for byte, with the header kept.
 5. My input and my earlier results are never overwritten, and a program that I attach to is never
@@ -31,6 +31,9 @@ None.
   count as one. A busy process that has the input open above 0 may be working at any of its own offsets
   above 0, and any other busy process at anyone's, as it may be fed through a pipe. While that leaves
   different offsets, time is unplaced.
+- With `--one-reader`, time is only unplaced for that if several descriptors moved at once, the one
+  that's followed changed, or a busy process that has the input open above 0 has no descriptor at the
+  followed offset. Samples from before there was such an option are always placed that way.
 - A seek forward can't be told from reading. A file that's read twice is charged for both readings.
 - The input may be moved or removed during a run. If it's changed, even by an append, there's no report.
 - The input isn't hashed before a run, so a change that keeps its size and time isn't noticed.

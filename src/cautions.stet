@@ -1,5 +1,6 @@
 // Notices the ways in which a report might mislead its reader.
 import ./analysis { Analysis }
+import ./ledger { Ledger }
 import ./plot { seconds, size }
 import ./range { BufferSize }
 import ./trace { Trace, nanos_per_tick }
@@ -52,6 +53,16 @@ pub fn list(analysis: Analysis) -> List<Text> {
     cautions.push(
       "For {seconds(unclear_ticks * nanos_per_tick)}, several readers were at work or the offset "
         + "was hidden. A slow part may be missing, or blamed on another reader's lines."
+    )
+  }
+
+  further_ticks = Ledger.of(analysis.trace.with_one_reader().samples, buffer, input_size)
+      .placed_ticks()
+    - analysis.ledger.placed_ticks()
+  if further_ticks >= min_unclear_ticks {
+    cautions.push(
+      "The input was open at several offsets. If each process works only at the descriptor that "
+        + "last moved, report again with --one-reader to place {seconds(further_ticks * nanos_per_tick)} more."
     )
   }
 

@@ -37,6 +37,7 @@ data Options {
   command: Command,
   out: cli.File,  // a new or empty folder for the results
   buffer: ByteCount = ByteCount { bytes: 64 << 10 },  // how far the program reads ahead
+  one_reader: Bool,  // each process works only at the descriptor that last moved
   factor: Factor = 3.0,  // how many times the typical rate counts as costly
   top: Top = 10,  // how many suspects to list
   extract_size: ByteCount?,  // about how large an extract may be (1M by default, or two buffers)
@@ -136,7 +137,7 @@ fn analysis_settings(options: Options, input: Input) -> analysis.Settings {
 fn publish(trace: Trace, input: Input, output: Output, options: Options) {
   claim never uses files except [files.read, Output.save]
   claim before Analysis.of(analyzed, _, settings) {
-    analyzed == trace
+    analyzed == (if options.one_reader { trace.with_one_reader() } else { trace })
       and settings.buffer == options.buffer.bytes
       and settings.top == options.top
       and identical(settings.factor, options.factor)
@@ -184,7 +185,8 @@ fn publish(trace: Trace, input: Input, output: Output, options: Options) {
       and printed == text.bytes
   }
 
-  found = Analysis.of(trace, input, analysis_settings(options, input))
+  stated = if options.one_reader { trace.with_one_reader() } else { trace }
+  found = Analysis.of(stated, input, analysis_settings(options, input))
   for index, listing in found.listings {
     invariant Output.save.calls.size == index
 

@@ -6,7 +6,7 @@ import server/scenarios {
   CommandResult, main_host, read_file, read_file_bytes, run_command, set_disk_fault, write_file,
 }
 import ./fixtures { trace_of }
-import ./trace { Fingerprint, Sample, Ticks }
+import ./trace { Fingerprint, Position, Sample, Ticks }
 
 fn with_tool(scene: fn()) {
   scenarios.run(main, autostart: false, files: [("in.csv", "a\nb\n")], scene)
@@ -331,6 +331,73 @@ test "a note says how long the position was unclear, unless that was only a mome
     write_trace(readings(), trace)
     report = run_command("report in.csv samples.json -o out -b 100").stdout
     expect report.contains("Note: For 0.0{ticks} s, several readers") == (ticks == 5)
+  })
+}
+
+// A successful run that was at each position by that tick.
+fn trace_at(steps: [(Int, Position)]) -> Trace {
+  samples = steps.map(((ticks, position)) => Sample { elapsed_ms: 0, ticks, position, memory: 0 })
+  Trace { ..trace_of([]), samples }
+}
+
+// The report on the samples that were written last.
+fn report_with(options: Str) -> Text {
+  result = run_command("report in.csv samples.json -b 100 {options}")
+  expect result.exit_code == 0
+  result.stdout
+}
+
+test "a note names --one-reader if that would place five more ticks" with scenarios {
+  ticks = each(4, 5)
+  with_tool(() => {
+    // It wouldn't place the ticks of the step backward.
+    write_trace(
+      readings(),
+      trace_at([(0, :at(900)), (50, :presumed(800)), (50 + ticks, :presumed(800))]),
+    )
+
+    expect report_with("-o strict").contains("--one-reader") == (ticks == 5)
+    expect not report_with("-o trusting --one-reader").contains("--one-reader")
+  })
+}
+
+// The ticks in a row of a report's accounts.
+fn ticks_in(report: Str, label: Str) -> Int {
+  row = report.lines().first_where(line => line.trim().starts_with(label)) else return 0
+  row.trim().trim_prefix(label).words().first()?.replace(",", "").to_int()
+    else panic("it's a count")
+}
+
+data Step { ticks: u8, offset: u16, is_presumed: Bool }
+
+test "presumed offsets count as unclear, or with --one-reader as certain, and no tick is lost" (
+  steps: List<Step>,
+) with scenarios {
+  var saved = List<(Int, Position)>(), certain = copy saved, unclear = copy saved, ticks = 0
+  for step in steps {
+    ticks += Int(step.ticks)
+    offset = Size(step.offset)
+    saved.push((ticks, if step.is_presumed { :presumed(offset) } else { :at(offset) }))
+    certain.push((ticks, :at(offset)))
+    unclear.push((ticks, if step.is_presumed { :unclear } else { :at(offset) }))
+  }
+
+  with_tool(() => {
+    write_trace(readings(), trace_at(saved))
+    strict = report_with("-o strict")
+    trusting = report_with("-o trusting --one-reader")
+    for report in [strict, trusting] {
+      expect ticks_in(report, "placed in byte ranges") + ticks_in(report, "unplaced") == ticks
+    }
+
+    write_trace(readings(), trace_at(certain))
+    expect report_with("-o certain") == trusting
+
+    // These are like samples that were saved before offsets could be presumed.
+    write_trace(readings(), trace_at(unclear))
+    earlier = report_with("-o earlier")
+    expect report_with("-o earlier-trusting --one-reader") == earlier
+    expect earlier.cut_text("\nNote: ").0 == strict.cut_text("\nNote: ").0
   })
 }
 

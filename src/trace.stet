@@ -14,6 +14,10 @@ pub type Nanos = Int where it >= 0
 // is, but the work may have been done at another.
 pub type Position = closed | unclear | at(Size) | presumed(Size)
 
+fn Position.trusted(self) -> Position {
+  if self is :presumed(offset) { :at(offset) } else { self }
+}
+
 // `ticks` and `elapsed_ms` count from when the watch began. `memory` is resident bytes.
 pub data Sample { elapsed_ms: Size, ticks: Ticks, position: Position, memory: Size }
 
@@ -32,6 +36,25 @@ pub fn Trace.elapsed_ms(self) -> Size { @samples.last()?.elapsed_ms else 0 }
 
 pub fn Trace.offsets(self) -> List<Size> {
   @samples.filter_map(sample => if sample.position is :at(offset) { offset } else { none })
+}
+
+// What was measured, if each process works only at the descriptor that last moved.
+pub fn Trace.with_one_reader(self) -> Trace {
+  claim result.was_attached == @was_attached and result.ending == @ending
+  claim result.ticks() == @ticks() and result.samples.size == @samples.size
+
+  // Presumed offsets become certain, and nothing else changes.
+  claim every index, sample in @samples {
+    result.samples[index]
+      == if sample.position is :presumed(offset) {
+        Sample { ..sample, position: :at(offset) }
+      } else {
+        sample
+      }
+  }
+
+  samples = @samples.map(sample => Sample { ..sample, position: sample.position.trusted() })
+  Trace { ..self, samples }
 }
 
 // Tells whether a file has the bytes that were read, even if it's a copy.

@@ -1,6 +1,7 @@
 #!/usr/bin/env python3
 """Watches real programs whose reading is spread over several processes or threads."""
 import re
+import subprocess
 import sys
 
 sys.dont_write_bytecode = True
@@ -64,6 +65,26 @@ first.join()
 """)
 assert all(first <= 50_000 <= last for first, last in suspects(report)), report
 assert ticks(report, UNCLEAR) >= 60, report
+
+# A program that leaves an old descriptor open gives either answer, however it was watched.
+LEAVER = python(WORK + """
+os.read(os.open('in.csv', os.O_RDONLY), 10)
+time.sleep(0.5)
+work(0, 4_000_000)
+""")
+for command, options in [("run", []), ("run", ["--one-reader"]), ("attach", ["--one-reader"])]:
+    out = new_folder()
+    if command == "run":
+        watched = slowpart("run", "in.csv", "-o", out, "-b", "4000", *options, "--", *LEAVER)
+    else:
+        with subprocess.Popen(LEAVER) as program:
+            watched = slowpart("attach", "in.csv", str(program.pid), "-o", out, "-b", "4000", *options)
+    again = ["report", "in.csv", f"{out}/samples.json", "-b", "4000"]
+    strict = slowpart(*again, "-o", new_folder())
+    trusting = slowpart(*again, "-o", new_folder(), "--one-reader")
+    assert watched.startswith(trusting if options else strict), watched
+    assert ticks(strict, UNCLEAR) >= 90 and "--one-reader" in strict, strict
+    check_found(trusting)
 
 # Whichever thread does the work, and whatever the first one does, the stall and the memory are seen.
 START = "threading.Thread(target=job).start()"
