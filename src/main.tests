@@ -164,6 +164,64 @@ test "the faulty monitor is named, and the margins count on neither side" with s
   })
 }
 
+// The steps of a program that spends two ticks on each buffer, and stalls at the end of one.
+fn stalling_at(stall: Size, buffer: Int, input_size: Size) -> List<(Int, Size)> {
+  var steps: List<(Int, Size)> = [(0, 0)], ticks = 0
+  for offset in buffer..=input_size by buffer {
+    steps.push((ticks + 1, offset))
+    ticks += if offset == stall { 51 } else { 2 }
+    steps.push((ticks, offset))
+  }
+
+  steps
+}
+
+// A header and 511 rows of 16 bytes, in which each time is shared by `per_time` rows.
+fn flights(per_time: Int, flight: fn(Int) -> Int) -> Text {
+  var text = "time,mic,flight\n"
+  for row in 1..512 {
+    minutes = row / per_time
+    time = "{(6 + minutes / 60).zero_pad(2)}:{(minutes % 60).zero_pad(2)}"
+    text += "{time},{"abcdefgh"[row % 8..row % 8 + 1]},XQ{flight(row).zero_pad(5)}\n"
+  }
+
+  text
+}
+
+// The rows of the table of clues, with single spaces, if rows 256 to 287 are costly.
+fn clues_in(contents: Str, options: Str = "") -> List<Text> {
+  write_run(contents, stalling_at(4608, 512, 8192))
+  report = run_command("report in.csv samples.json -o out -b 512 {options}").stdout
+  expect report.contains("1  225-288  3584-4607  0.51 s  63.0%   26x")
+  rest = report.cut_text(" elsewhere\n").1 else panic("fields are compared")
+  rest.cut_text("\n\n").0
+    .lines()
+    .map(line => line.words().list().join(" "))
+    .filter(line => line != "costly elsewhere stretches")
+}
+
+test "the times that a stretch happens to cover are no clue" with scenarios {
+  with_tool(() => {
+    expect clues_in(flights(8, row => row)) == ["Nothing stands out."]
+  })
+}
+
+test "but one flight that's far commoner there than any other is" with scenarios {
+  contents = flights(8, row => if 256 <= row < 288 and row % 4 == 0 { 77_777 } else { row })
+  with_tool(() => {
+    expect clues_in(contents) == [`flight is "XQ77777" 25.0% (8) 0.0% (0) 1 of 1`]
+  })
+}
+
+test "and so are the times, if there are only 32 under the header" with scenarios {
+  with_tool(() => {
+    expect clues_in(flights(16, row => row), "--one-reader") == [
+      `time is "06:16" 50.0% (16) 0.0% (0) 1 of 1`,
+      `time is "06:17" 50.0% (16) 0.0% (0) 1 of 1`,
+    ]
+  })
+}
+
 test "the separator is guessed, and a field can't act on the terminal" with scenarios {
   with_tool(() => {
     contents = readings().replace(",", each(";", "\t")).replace("west", "\u{1b}[2J")
