@@ -67,6 +67,10 @@ None.
   letters, ? for other than printable ASCII) and by length. Records are also compared by their number
   of fields, and those after the first 16,384 are only counted. The margin that a suspect was widened by
   counts on neither side.
+- In a column with over 32 different values, a value that stands out in only one stretch is a clue only
+  if it's at least twice as common there as each other value. The 32 are counted in the whole input
+  under the header, margins and unread parts included. This is only for values: a size, a shape or a
+  length, and so an empty field, can be a clue without that.
 - The report has at most ten differences, and three for a column. Those that more stretches share
   come first.
 

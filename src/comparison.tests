@@ -12,7 +12,7 @@ fn record(bytes: [u8]) -> Record {
 fn compare(rows: [(Text, Group)]) -> Comparison {
   var nominees = Nominees.new(format)
   for (row, group) in rows {
-    if group is :stretch(_) { nominees.add(record(row)) }
+    if group is :stretch(number) { nominees.add(record(row), number) }
   }
 
   var counts = Counts.of(nominees)
@@ -82,7 +82,7 @@ test "values that have nothing to do with the cost give no clues" {
 test "a record of countless fields is named for that, and doesn't get a table for each" {
   wide = ",".repeat(100_000)
   var nominees = Nominees.new(format)
-  nominees.add(record(wide))
+  nominees.add(record(wide), 0)
   expect nominees.votes.size < 100_000
 
   rows: List<(Text, Group)> = List.filled(1000, (",", :elsewhere))
@@ -94,7 +94,7 @@ test "a record of countless fields is named for that, and doesn't get a table fo
 fn clues_from_ids(count: Int) -> List<Text> {
   ids = List.filled_by(count, number => "id{number.zero_pad(5)}")
   var nominees = Nominees.new(format)
-  for id in ids { nominees.add(record(id)) }
+  for id in ids { nominees.add(record(id), 0) }
 
   var counts = Counts.of(nominees)
   for id in ids { counts.add(record(id), :stretch(0)) }

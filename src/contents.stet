@@ -13,9 +13,9 @@ pub fn compare(input: Input, format: Format, index: Index, survey: Survey) -> Co
   suspects = survey.suspects
   var nominees = Nominees.new(format)
   if suspects.is_empty() { return Counts.of(nominees).compare() }
-  for suspect in suspects {
+  for number, suspect in suspects {
     input.each_record(format, index.span_of(suspect.costly), record => {
-      if record.span != index.header { nominees.add(record) }
+      if record.span != index.header { nominees.add(record, number) }
     })
   }
 
@@ -25,10 +25,12 @@ pub fn compare(input: Input, format: Format, index: Index, survey: Survey) -> Co
     range = record.span.range
     while next < suspects.size and suspects[next].range.to <= range.from { next += 1 }
     if suspects.get(next) is some(suspect) and suspect.range.overlaps(range) {
-      if suspect.costly.overlaps(range) { counts.add(record, :stretch(next)) }
+      if suspect.costly.overlaps(range) { return counts.add(record, :stretch(next)) }
     } else if survey.covered.overlaps(range) {
-      counts.add(record, :elsewhere)
+      return counts.add(record, :elsewhere)
     }
+
+    counts.leave_out(record)
   })
 
   counts.compare()
