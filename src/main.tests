@@ -65,6 +65,17 @@ test "an input in UTF-16, a compressed one and one with CR alone are refused" wi
   }
 }
 
+test "but letters like a mark's, and CRs beside LFs, are data" with scenarios {
+  contents = "PK,BZh,note\r\r\n" + "b,y,one\rtwo\r\r\n".repeat(255)
+  with_tool(() => {
+    write_run(contents, stalling_at(1792, 448, 3584))
+    report = run_command("report in.csv samples.json -o out -b 448").stdout
+    expect report.starts_with("in.csv: 3.5 KiB, 256 lines\n")
+    expect report.contains("1  65-128  896-1791  0.51 s  78.5%   26x")
+    expect read_file("out/extract-1.csv") == contents[..14] + contents[896..1792]
+  })
+}
+
 test "options are checked" with scenarios {
   with_tool(() => {
     for option in [
