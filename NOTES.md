@@ -1,7 +1,9 @@
 # Notes
 
 ## Open questions about the spec
-None.
+- **Should rule 2 name the work that no sample can show?** A thread may close its descriptor and then
+  stall on what it had read, or open the input, read it and close it between two samples. If one other
+  descriptor is open, that time goes to its lines, and Linux gives no sign of the mistake.
 
 ## Rules that must always hold
 1. Every processor tick that was measured is assigned to a byte range or to an unplaced total. None
