@@ -163,9 +163,6 @@ pub fn Input.next_record(self, edit splitter: Splitter) -> Span? {
   }
 
   loop {
-    invariant splitter.format == (old splitter).format
-      and splitter.end == (old splitter).end
-      and splitter.start == (old splitter).start
     invariant every contents: List<u8> {
       if @holds(contents) and (old splitter).agrees_with(contents) {
         splitter.agrees_with(contents)
