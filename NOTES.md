@@ -1,15 +1,15 @@
 # Notes
 
 ## Open questions about the spec
-- **Should rule 2 name the work that no sample can show?** A thread may close its descriptor and then
-  stall on what it had read, or open the input, read it and close it between two samples. If one other
-  descriptor is open, that time goes to its lines, and Linux gives no sign of the mistake.
+None.
 
 ## Rules that must always hold
 1. Every processor tick that was measured is assigned to a byte range or to an unplaced total. None
    is lost, and none is counted twice, with or without `--one-reader`.
 2. The range that a tick is assigned to holds whatever the program could have been working on, if it
-   reads no further ahead than the stated buffer, and `--one-reader` is true if it's given.
+   reads no further ahead than the stated buffer, and `--one-reader` is true if it's given. It can't
+   cover work that no sample shows, as on bytes whose descriptor has been closed, or was only open
+   between two samples.
 3. A suspect range is widened backward by the stated buffer size, as far as the start of the file.
 4. An extract holds only whole records, copied byte for byte, with the header kept.
 5. My input and my earlier results are never overwritten, and a program that I attach to is never
@@ -17,6 +17,9 @@
 6. Line numbers and extracts come from the very bytes that the program read, or I'm told that they
    can't.
 7. An input that's refused starts nothing and writes nothing.
+8. Every measured millisecond, and every byte of growth, is assigned to a byte range or to an unplaced
+   total, exactly once.
+9. One run's samples give all three reports, each just as the run would have given it.
 
 ## Other rules that a user would notice
 **Measuring**
@@ -36,6 +39,12 @@
 - With `--one-reader`, time is only unplaced for that if several descriptors moved at once, the one
   that's followed changed, or a busy process that has the input open above 0 has no descriptor at the
   followed offset. Samples from before there was such an option are always placed that way.
+- Under `--by clock` and `--by memory`, waiting is work. Cost is unplaced while the family has the input
+  open at different offsets above 0, even if no process is busy, and `--one-reader` places it as it would
+  a tick. Samples from before there was a `--by` are placed by the positions that they have.
+- Growth is the rise in resident memory from one saved sample to the next. A fall costs nothing, a rise
+  after a fall counts in full, and what's held at the first sample isn't growth.
+- Samples whose clock goes backward are refused, under every measure.
 - A seek forward can't be told from reading. A file that's read twice is charged for both readings.
 - The input may be moved or removed during a run. If it's changed, even by an append, there's no report.
 - The input isn't hashed before a run, so a change that keeps its size and time isn't noticed.
@@ -46,10 +55,11 @@
 - Read-ahead is allowed for twice: when cost is spread, and again when a suspect is widened. So a
   suspect starts up to two buffers before the offset at which the program stalled.
 - An interval's cost is shared equally by its bytes, so a longer line gets more. An interval with no
-  tick shares the next tick.
+  tick shares the next tick, but milliseconds and growth are never shared with earlier intervals.
 - A stretch is costly if it costs over `--factor` times the median rate, by at least five ticks in all.
   So if most of the file is slow, that counts as typical.
-- Only processor time makes a suspect. Memory is plotted, and listed for each.
+- Only the measure that `--by` chooses makes a suspect. Wherever a rule or a note's limit counts ticks,
+  10 ms or 1 MiB stands for a tick. Resident memory is plotted, and listed for each, under every measure.
 - Stretches that would overlap once they're widened are one suspect.
 - A program that exits with 0 is taken to have read everything, since skipping looks just like very
   quick reading. There's a note if that may be all that makes a suspect.
@@ -77,6 +87,10 @@
   come first.
 
 **Results**
+- The note about waiting for over half of the run is only for `cpu`. The one about too little time to
+  measure is left out under `memory`, where the others speak of growth and sizes.
+- A `cpu` report ends with a note for each other measure, `clock` first, that would find suspects whose
+  widened ranges share no byte with any of its own. Unlisted suspects count on both sides.
 - The folder for `--out` has to be new or empty. One with no report.txt is incomplete.
 - A suspect that's larger than `--extract-size` has its costliest part extracted. That's rounded out to
   whole records, so an extract can be larger.
