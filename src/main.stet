@@ -106,6 +106,10 @@ fn load(path: Path, input: Input) -> Trace {
     fail error.other("{path} isn't a file of samples: {e}")
   }
 
+  if recording.trace.clock_goes_backward() {
+    fail error.other("{path} isn't a file of samples: its clock goes backward")
+  }
+
   if recording.input != input.fingerprint() {
     fail error.other("{path} was measured on other contents than those of {input.name()}")
   }

@@ -118,6 +118,22 @@ test "samples are refused for other contents, or if they're damaged" with scenar
   })
 }
 
+test "samples are refused if their clock goes backward, but not if it stands still" with scenarios {
+  var trace = trace_of([(1, 0), (2, 2), (3, 4), (4, 4)])
+  late = each(1..4)
+  with_tool(() => {
+    trace.samples[late].elapsed_ms = trace.samples[late - 1].elapsed_ms - 1
+    write_trace("a\nb\n", trace)
+    expect run_command("report in.csv samples.json -o out")
+      == refusal(`"samples.json" isn't a file of samples: its clock goes backward`)
+    main_host().edit_disk(disk => { expect not disk.is_folder("out") })
+
+    trace.samples[late].elapsed_ms += 1
+    write_trace("a\nb\n", trace)
+    expect run_command("report in.csv samples.json -o out").exit_code == 0
+  })
+}
+
 test "a full disk is reported" with scenarios {
   with_tool(() => {
     write_run("a\nb\n", [(1, 0), (4, 4)])

@@ -34,6 +34,10 @@ pub fn Trace.ticks(self) -> Ticks { @samples.last()?.ticks else 0 }
 
 pub fn Trace.elapsed_ms(self) -> Size { @samples.last()?.elapsed_ms else 0 }
 
+pub fn Trace.clock_goes_backward(self) -> Bool {
+  any i in 1..@samples.size { @samples[i].elapsed_ms < @samples[i - 1].elapsed_ms }
+}
+
 pub fn Trace.offsets(self) -> List<Size> {
   @samples.filter_map(sample => if sample.position is :at(offset) { offset } else { none })
 }
