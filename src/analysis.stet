@@ -121,15 +121,15 @@ pub fn Analysis.of(trace: Trace, input: Input, settings: Settings) -> Analysis {
 
 fn costliest(all: [Suspect], top: Int) -> List<Suspect> {
   claim result.size == min(top, all.size) and every suspect in result { all.has(suspect) }
-  claim every next in 1..result.size { result[next - 1].nanos >= result[next].nanos }
+  claim every next in 1..result.size { result[next - 1].cost >= result[next].cost }
 
   // None is left out for a cheaper one.
   claim every suspect in all {
     result.has(suspect)
-      or (top < all.size and every listed in result { listed.nanos >= suspect.nanos })
+      or (top < all.size and every listed in result { listed.cost >= suspect.cost })
   }
 
-  var sorted = all.sorted_by(suspect => -suspect.nanos)
+  var sorted = all.sorted_by(suspect => -suspect.cost)
   sorted.truncate(top)
   sorted
 }
@@ -165,7 +165,7 @@ fn listing(
     suspect,
     span: index.span_of(suspect.range),
     extract: index.span_of(extract),
-    times_typical: F64(suspect.nanos) / F64(bins.size()) / survey.typical_nanos,
+    times_typical: F64(suspect.cost) / F64(bins.size()) / survey.typical,
     peak_memory,
     memory_rise: if peak_memory is some(peak) and before is some(low) { peak - low } else { none },
   }

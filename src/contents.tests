@@ -27,8 +27,8 @@ fn named_in(parts: Parts) -> List<Int> {
 
   [_, margin, first, second, unread] = ranges else panic("there are five parts")
   suspects = [
-    Suspect { costly: first, range: Range { ..first, from: margin.from }, nanos: 1 },
-    Suspect { costly: second, range: second, nanos: 1 },
+    Suspect { costly: first, range: Range { ..first, from: margin.from }, cost: 1 },
+    Suspect { costly: second, range: second, cost: 1 },
   ].filter(suspect => suspect.costly.size() > 0)
   covered = Range { from: 0, to: unread.from }
 
@@ -36,12 +36,7 @@ fn named_in(parts: Parts) -> List<Int> {
   input = Input.open("in.csv")
   format = Format { separator: ',', has_quotes: true, has_header: true }
   index = Index.of(input, format, suspects.map(suspect => suspect.costly))
-  compare(input, format, index, Survey {
-    covered,
-    typical_nanos: 1.0,
-    threshold: 3,
-    suspects,
-  }).clues
+  compare(input, format, index, Survey { covered, typical: 1.0, threshold: 3, suspects }).clues
     .map(
       clue => clue.description.trim_prefix(`is "v`).trim_suffix(`"`).to_int()
         else panic("it's a value")

@@ -15,12 +15,12 @@ pub fn costliest_part(profile: Profile, range: Range, limit: Int) -> Range {
   width = max(limit / profile.bin_size, 1)
 
   // A tie goes to the earlier part, which keeps what leads up to the cost.
-  var nanos = profile.nanos_in(Range { from: bins.from, to: bins.from + width })
-  var best_nanos = nanos, best_start = bins.from
+  var cost = profile.cost_in(Range { from: bins.from, to: bins.from + width })
+  var best_cost = cost, best_start = bins.from
   for start in bins.from + 1..bins.to - width + 1 {
-    nanos += profile.nanos[start + width - 1] - profile.nanos[start - 1]
-    if nanos > best_nanos {
-      best_nanos = nanos
+    cost += profile.costs[start + width - 1] - profile.costs[start - 1]
+    if cost > best_cost {
+      best_cost = cost
       best_start = start
     }
   }

@@ -1,8 +1,8 @@
-import ./trace { Nanos }
+import ./profile { Cost }
 
-fn part(costs: List<Nanos>, from: Size, to: Size, limit: Size) -> Range {
+fn part(costs: List<Cost>, from: Size, to: Size, limit: Size) -> Range {
   memory: List<Size?> = List.filled(costs.size, none)
-  profile = Profile { input_size: costs.size * 10, bin_size: 10, nanos: costs, memory }
+  profile = Profile { input_size: costs.size * 10, bin_size: 10, costs, memory }
   costliest_part(profile, Range { from, to }, limit)
 }
 
@@ -11,13 +11,13 @@ expect part([0, 1, 1, 9, 9, 1], 5, 60, 25) == Range { from: 30, to: 50 }
 expect part([0, 0, 0, 9, 0, 0], 0, 60, 30) == Range { from: 10, to: 40 }
 expect part([9, 1, 1], 5, 30, 1) == Range { from: 5, to: 10 }
 
-test "no part of that size costs more" (costs: List<u8>, limit: u8) {
-  nanos: List<Nanos> = [0, 0, 0] + costs.map(cost => Nanos(cost))
+test "no part of that size costs more" (drawn: List<u8>, limit: u8) {
+  costs: List<Cost> = [0, 0, 0] + drawn.map(cost => Cost(cost))
   width = Int(limit % 3) + 1
-  chosen = part(nanos, 0, nanos.size * 10, width * 10)
+  chosen = part(costs, 0, costs.size * 10, width * 10)
   expect chosen.size() == width * 10
-  for start in 0..=nanos.size - width {
-    expect nanos[start..start + width].sum() <= nanos[chosen.from / 10..chosen.to / 10].sum()
+  for start in 0..=costs.size - width {
+    expect costs[start..start + width].sum() <= costs[chosen.from / 10..chosen.to / 10].sum()
   }
 }
 

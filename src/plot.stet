@@ -1,23 +1,22 @@
 // Draws processor time and memory against position in the input.
 import printf
-import ./profile { Profile }
+import ./profile { Cost, Profile }
 import ./range { Range }
-import ./trace { Nanos }
 
 // An equal slice of the input, and what it cost.
-pub data Column { bytes: Range, nanos: Nanos, memory: Size? }
+pub data Column { bytes: Range, cost: Cost, memory: Size? }
 
 // At most `count` columns, which together hold every bin once.
 pub fn columns(profile: Profile, count: Int) -> List<Column> {
   require count >= 1
 
-  bin_count = profile.nanos.size
+  bin_count = profile.costs.size
   width = max(bin_count.ceil_div(count), 1)
   List.filled_by(bin_count.ceil_div(width), index => {
     bins = Range { from: index * width, to: min((index + 1) * width, bin_count) }
     Column {
       bytes: profile.bytes_of(bins),
-      nanos: profile.nanos_in(bins),
+      cost: profile.cost_in(bins),
       memory: profile.peak_memory_in(bins),
     }
   })
@@ -47,7 +46,7 @@ pub fn Chart.text(self) -> Text {
   all = columns(@profile, text_columns)
   first = all.first() else return ""
   width = first.bytes.size()
-  nanos: List<Int> = all.map(column => column.nanos)
+  costs: List<Int> = all.map(column => column.cost)
   memory: List<Int> = all.map(column => column.memory else 0)
 
   // The costlier of two suspects is written last, in case they share a column.
@@ -68,7 +67,7 @@ pub fn Chart.text(self) -> Text {
     if start > axis.size { axis = axis.pad_end(start) + label }
   }
 
-  "Processor time for each {size(width)} of input\n{bars(nanos, 8, seconds)}"
+  "Processor time for each {size(width)} of input\n{bars(costs, 8, seconds)}"
     + "{"suspect └".pad_start(label_width + 1)}{ranks.join("")}\n"
     + "Resident memory\n{bars(memory, 4, size)}{axis}\n"
 }

@@ -1,15 +1,15 @@
 import ./fixtures { profile_of, trace_of }
 
-test "the columns hold all the time and all the bytes" (costs: List<u8>, count: u8) {
-  nanos: List<Nanos> = costs.map(cost => Nanos(cost))
-  memory: List<Size?> = List.filled(costs.size, none)
+test "the columns hold all the time and all the bytes" (drawn: List<u8>, count: u8) {
+  costs: List<Cost> = drawn.map(cost => Cost(cost))
+  memory: List<Size?> = List.filled(drawn.size, none)
   all = columns(
-    Profile { input_size: costs.size * 3, bin_size: 3, nanos, memory },
+    Profile { input_size: drawn.size * 3, bin_size: 3, costs, memory },
     Int(count % 9) + 1,
   )
   expect all.size <= Int(count % 9) + 1
-  expect all.sum(column => column.nanos) == nanos.sum()
-  expect all.sum(column => column.bytes.size()) == costs.size * 3
+  expect all.sum(column => column.cost) == costs.sum()
+  expect all.sum(column => column.bytes.size()) == drawn.size * 3
 }
 
 test "a spike is drawn above its suspect" {

@@ -1,12 +1,15 @@
 // Cost and memory against position, with the input cut into bins of equal size.
 import ./ledger { Charge, Ledger }
 import ./range { BufferSize, Range }
-import ./trace { Nanos, Position, Trace, nanos_per_tick }
+import ./trace { Position, Trace, nanos_per_tick }
 
 // Bins are a fraction of the buffer, which is as finely as anything can be placed. They're larger
 // if the input would otherwise need more than `max_bins`.
 const bins_per_buffer = 8
 const max_bins = 1 << 20
+
+// A cost in nanoseconds.
+pub type Cost = Int where it >= 0
 
 pub type BinSize = Size where it >= 1
 
@@ -14,12 +17,12 @@ pub data Profile {
   input_size: Size,
   bin_size: BinSize,
   // The processor time in each bin.
-  nanos: List<Nanos>,
+  costs: List<Cost>,
   // The most memory that was seen while each bin was being handled, or none if it never was.
   memory: List<Size?>,
   // The time that's in no bin because the program's position was unclear.
-  unclear_nanos: Nanos = 0,
-} where nanos.size == memory.size and nanos.size == input_size.ceil_div(bin_size)
+  unclear_cost: Cost = 0,
+} where costs.size == memory.size and costs.size == input_size.ceil_div(bin_size)
 
 // A bin's equal share of a charge that touches it, rounded down or up to a nanosecond.
 spec fn share_of(charge: Charge, bin: Int, bin_size: BinSize, rounds_up: Bool) -> Int {
@@ -30,9 +33,9 @@ spec fn share_of(charge: Charge, bin: Int, bin_size: BinSize, rounds_up: Bool) -
   if rounds_up { amount.ceil_div(last - first + 1) } else { amount / (last - first + 1) }
 }
 
-spec fn holds_its_shares(nanos: Int, charges: [Charge], bin: Int, bin_size: BinSize) -> Bool {
+spec fn holds_its_shares(held: Int, charges: [Charge], bin: Int, bin_size: BinSize) -> Bool {
   charges.sum(charge => share_of(charge, bin, bin_size, false))
-    <= nanos
+    <= held
     <= charges.sum(charge => share_of(charge, bin, bin_size, true))
 }
 
@@ -41,11 +44,11 @@ pub fn Profile.of(trace: Trace, accounts: Ledger, buffer: BufferSize, input_size
   claim result.input_size == input_size
 
   // Spreading neither loses time nor makes any up.
-  claim result.nanos.sum() == accounts.charges.sum(charge => charge.ticks) * nanos_per_tick
+  claim result.costs.sum() == accounts.charges.sum(charge => charge.ticks) * nanos_per_tick
 
   // A charge is shared equally by the bins that it touches, and no other bin gets any of it.
-  claim every bin, nanos in result.nanos {
-    holds_its_shares(nanos, accounts.charges, bin, result.bin_size)
+  claim every bin, held in result.costs {
+    holds_its_shares(held, accounts.charges, bin, result.bin_size)
   }
 
   // Bins are no coarser than they have to be.
@@ -54,17 +57,17 @@ pub fn Profile.of(trace: Trace, accounts: Ledger, buffer: BufferSize, input_size
     or (result.bin_size - 1) << 20 < input_size
 
   bin_size = max(max(buffer / bins_per_buffer, input_size.ceil_div(max_bins)), 1)
-  var nanos = List.filled(input_size.ceil_div(bin_size), Nanos(0))
+  var costs = List.filled(input_size.ceil_div(bin_size), Cost(0))
   for at, charge in accounts.charges {
-    invariant every bin, held in nanos {
+    invariant every bin, held in costs {
       holds_its_shares(held, accounts.charges[..at], bin, bin_size)
     }
 
     prove charge.range.to.ceil_div(bin_size) == (charge.range.to - 1) / bin_size + 1
-    spread(edit nanos, bins_touching(charge.range, bin_size), charge.ticks * nanos_per_tick)
+    spread(edit costs, bins_touching(charge.range, bin_size), charge.ticks * nanos_per_tick)
   }
 
-  var memory: List<Size?> = List.filled(nanos.size, none), position: Position = :closed
+  var memory: List<Size?> = List.filled(costs.size, none), position: Position = :closed
   for sample in trace.samples {
     if ledger.place(position, sample.position, buffer, input_size) is :bytes(range) {
       bins = bins_touching(range, bin_size)
@@ -74,8 +77,8 @@ pub fn Profile.of(trace: Trace, accounts: Ledger, buffer: BufferSize, input_size
     position = sample.position
   }
 
-  unclear_nanos = accounts.unplaced_for(:unclear) * nanos_per_tick
-  Profile { input_size, bin_size, nanos, memory, unclear_nanos }
+  unclear_cost = accounts.unplaced_for(:unclear) * nanos_per_tick
+  Profile { input_size, bin_size, costs, memory, unclear_cost }
 }
 
 fn bins_touching(bytes: Range, bin_size: BinSize) -> Range {
@@ -83,13 +86,13 @@ fn bins_touching(bytes: Range, bin_size: BinSize) -> Range {
 }
 
 // Shares the amount equally, and gives what's left over to the first bins.
-fn spread(edit nanos: List<Nanos>, bins: Range, amount: Nanos) {
-  require bins.from < bins.to <= nanos.size
-  claim nanos.size == (old nanos).size
-  claim nanos.sum() == (old nanos).sum() + amount
-  claim every bin in 0..nanos.size { bins.has(bin) or nanos[bin] == (old nanos)[bin] }
+fn spread(edit costs: List<Cost>, bins: Range, amount: Cost) {
+  require bins.from < bins.to <= costs.size
+  claim costs.size == (old costs).size
+  claim costs.sum() == (old costs).sum() + amount
+  claim every bin in 0..costs.size { bins.has(bin) or costs[bin] == (old costs)[bin] }
   claim every bin in bins.from..bins.to {
-    amount / bins.size() <= nanos[bin] - (old nanos)[bin] <= amount.ceil_div(bins.size())
+    amount / bins.size() <= costs[bin] - (old costs)[bin] <= amount.ceil_div(bins.size())
   }
 
   spec low = amount / bins.size()
@@ -99,7 +102,7 @@ fn spread(edit nanos: List<Nanos>, bins: Range, amount: Nanos) {
     invariant low * (bins.to - bin) <= left <= high * (bins.to - bin)
 
     share = left.ceil_div(bins.to - bin)
-    nanos[bin] += share
+    costs[bin] += share
     left -= share
   }
 }
@@ -110,7 +113,7 @@ pub fn Profile.bytes_of(self, bins: Range) -> Range {
   Range { from: min(bins.from * @bin_size, @input_size), to: min(bins.to * @bin_size, @input_size) }
 }
 
-pub fn Profile.nanos_in(self, bins: Range) -> Int { @nanos[bins.from..bins.to].sum() }
+pub fn Profile.cost_in(self, bins: Range) -> Int { @costs[bins.from..bins.to].sum() }
 
 pub fn Profile.peak_memory_in(self, bins: Range) -> Size? {
   @memory[bins.from..bins.to].filter_map(peak => peak).max()

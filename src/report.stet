@@ -76,8 +76,8 @@ fn suspect_row(rank: Int, listing: Listing, analysis: Analysis) -> List<Text> {
     "  {rank}",
     lines(listing.span),
     "{range.from}-{range.to - 1}",
-    seconds(listing.suspect.nanos),
-    percent(listing.suspect.nanos, analysis.trace.ticks() * nanos_per_tick),
+    seconds(listing.suspect.cost),
+    percent(listing.suspect.cost, analysis.trace.ticks() * nanos_per_tick),
     "{listing.times_typical.to_fixed(0)}x",
     listing.peak_memory.map(bytes => size(bytes)) else "",
     rise,

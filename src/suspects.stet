@@ -1,7 +1,7 @@
 // Picks out the stretches of the input that cost far more than the rest.
-import ./profile { Profile }
+import ./profile { Cost, Profile }
 import ./range { BufferSize, Range }
-import ./trace { Nanos, Trace, nanos_per_tick }
+import ./trace { Trace, nanos_per_tick }
 
 // Time comes in whole ticks, so a stretch needs this much extra to be more than rounding.
 const min_excess_nanos = 5 * nanos_per_tick
@@ -13,31 +13,31 @@ const max_dip_nanos = 2 * nanos_per_tick
 pub type Factor = F64 where 1.0 < it < F64.infinity()
 
 // `costly` is where the time was charged, and `range` is what's reported.
-pub data Suspect { costly: Range, range: Range, nanos: Nanos }
+pub data Suspect { costly: Range, range: Range, cost: Cost }
 
-// `covered` is the part of the input that the run has anything to say about. `typical_nanos` is for
-// one bin of it, and a bin is dear if it costs more than `threshold`. `suspects` are in the input's
-// order.
-pub data Survey { covered: Range, typical_nanos: F64, threshold: Nanos, suspects: List<Suspect> }
+// `covered` is the part of the input that the run has anything to say about. `typical` is the cost
+// of one bin of it, and a bin is dear if it costs more than `threshold`. `suspects` are in the
+// input's order.
+pub data Survey { covered: Range, typical: F64, threshold: Cost, suspects: List<Suspect> }
 
 // How much the bins from `from` up to `to` cost above the threshold.
-spec fn excess_in(nanos: [Nanos], threshold: Int, from: Int, to: Int) -> Int {
-  if 0 <= from <= to <= nanos.size { nanos[from..to].sum() - threshold * (to - from) } else { 0 }
+spec fn excess_in(costs: [Cost], threshold: Int, from: Int, to: Int) -> Int {
+  if 0 <= from <= to <= costs.size { costs[from..to].sum() - threshold * (to - from) } else { 0 }
 }
 
 // A run of bins that has to be reported: each is dear, and together they're more than rounding.
-pub spec fn stands_out(nanos: [Nanos], threshold: Int, from: Int, to: Int) -> Bool {
-  0 <= from < to <= nanos.size
-    and excess_in(nanos, threshold, from, to) >= min_excess_nanos
-    and every bin in from..to { nanos[bin] > threshold }
+pub spec fn stands_out(costs: [Cost], threshold: Int, from: Int, to: Int) -> Bool {
+  0 <= from < to <= costs.size
+    and excess_in(costs, threshold, from, to) >= min_excess_nanos
+    and every bin in from..to { costs[bin] > threshold }
 }
 
 // A run of bins that may be reported: it's more than rounding, and both of its ends are dear.
-spec fn is_costly(nanos: [Nanos], threshold: Int, from: Int, to: Int) -> Bool {
-  0 <= from < to <= nanos.size
-    and excess_in(nanos, threshold, from, to) >= min_excess_nanos
-    and nanos[from] > threshold
-    and nanos[to - 1] > threshold
+spec fn is_costly(costs: [Cost], threshold: Int, from: Int, to: Int) -> Bool {
+  0 <= from < to <= costs.size
+    and excess_in(costs, threshold, from, to) >= min_excess_nanos
+    and costs[from] > threshold
+    and costs[to - 1] > threshold
 }
 
 pub spec fn is_widened(suspect: Suspect, buffer: Int) -> Bool {
@@ -55,7 +55,7 @@ spec fn is_in_a_suspect(from: Int, to: Int, profile: Profile, suspects: [Suspect
 
 pub spec fn misses_nothing(survey: Survey, profile: Profile) -> Bool {
   every from: Int, to: Int {
-    if stands_out(profile.nanos, survey.threshold, from, to) {
+    if stands_out(profile.costs, survey.threshold, from, to) {
       is_in_a_suspect(from, to, profile, survey.suspects)
     }
   }
@@ -67,7 +67,7 @@ pub fn survey(trace: Trace, profile: Profile, buffer: BufferSize, factor: Factor
   }
 
   claim every suspect in result.suspects {
-    suspect.nanos == profile.nanos_in(profile.bins_of(suspect.costly))
+    suspect.cost == profile.cost_in(profile.bins_of(suspect.costly))
   }
 
   claim misses_nothing(result, profile)
@@ -76,14 +76,14 @@ pub fn survey(trace: Trace, profile: Profile, buffer: BufferSize, factor: Factor
   // A suspect's costly part begins where a costly run does, and ends where one does.
   claim every suspect in result.suspects {
     any from: Int, to: Int {
-      is_costly(profile.nanos, result.threshold, from, to)
+      is_costly(profile.costs, result.threshold, from, to)
         and suspect.costly.from == from * profile.bin_size
     }
   }
 
   claim every suspect in result.suspects {
     any from: Int, to: Int {
-      is_costly(profile.nanos, result.threshold, from, to)
+      is_costly(profile.costs, result.threshold, from, to)
         and suspect.costly.to == min(to * profile.bin_size, profile.input_size)
     }
   }
@@ -94,14 +94,14 @@ pub fn survey(trace: Trace, profile: Profile, buffer: BufferSize, factor: Factor
   }
 
   covered = covered_range(trace, profile, buffer)
-  typical_nanos = typical_cost(profile, covered, buffer)
-  threshold = threshold_for(typical_nanos, factor)
-  runs = costly_bins(profile.nanos, threshold)
+  typical = typical_cost(profile, covered, buffer)
+  threshold = threshold_for(typical, factor)
+  runs = costly_bins(profile.costs, threshold)
   stretches = runs.map(bins => profile.bytes_of(bins))
   suspects = join_near(stretches, buffer).map(costly => Suspect {
     costly,
     range: costly.widened_back(buffer),
-    nanos: profile.nanos_in(profile.bins_of(costly)),
+    cost: profile.cost_in(profile.bins_of(costly)),
   })
 
   prove every bins in runs { is_in_a_suspect(bins.from, bins.to, profile, suspects) }
@@ -109,11 +109,11 @@ pub fn survey(trace: Trace, profile: Profile, buffer: BufferSize, factor: Factor
     if is_within_any(from, to, runs) { is_in_a_suspect(from, to, profile, suspects) }
   }
 
-  Survey { covered, typical_nanos, threshold, suspects }
+  Survey { covered, typical, threshold, suspects }
 }
 
-fn threshold_for(typical_nanos: F64, factor: Factor) -> Nanos {
-  (typical_nanos * factor).ceil().to_int_clamped(0, Int.max_value())
+fn threshold_for(typical: F64, factor: Factor) -> Cost {
+  (typical * factor).ceil().to_int_clamped(0, Int.max_value())
 }
 
 // A fast program may read much of a file before the first sample or after the last, and that part
@@ -143,8 +143,8 @@ fn covered_range(trace: Trace, profile: Profile, buffer: BufferSize) -> Range {
 // the rest, as in counting lines. But if the rest took most of its time, it had just gone back.
 fn reach(offsets: [Size], profile: Profile) -> Size {
   last = offsets.last() else panic("there's an offset")
-  beyond = profile.nanos_in(profile.bins_of(Range { from: last, to: profile.input_size }))
-  if beyond > profile.nanos.sum() / 2 {
+  beyond = profile.cost_in(profile.bins_of(Range { from: last, to: profile.input_size }))
+  if beyond > profile.costs.sum() / 2 {
     offsets.max() else panic("there's an offset")
   } else {
     last
@@ -154,26 +154,26 @@ fn reach(offsets: [Size], profile: Profile) -> Size {
 // The median, unless that's too small to have been measured.
 fn typical_cost(profile: Profile, covered: Range, buffer: BufferSize) -> F64 {
   bins = profile.bins_of(covered)
-  placed = profile.nanos[bins.from..bins.to]
+  placed = profile.costs[bins.from..bins.to]
   if placed.is_empty() { return least_typical_cost(0) }
 
   // Bins that got no time weren't free if they were read while the position was unclear. But if one
   // stall is all that was seen, there's no sign that the other readers were anywhere near it.
   unseen = placed.count(cost => cost == 0)
   is_one_stall = (placed.size - unseen) * profile.bin_size <= 2 * max(buffer, profile.bin_size)
-  unseen_cost: Nanos = if is_one_stall { 0 } else { profile.unclear_nanos / max(unseen, 1) }
-  costs: List<Nanos> = placed.map(cost => if cost == 0 { unseen_cost } else { cost })
+  unseen_cost: Cost = if is_one_stall { 0 } else { profile.unclear_cost / max(unseen, 1) }
+  costs: List<Cost> = placed.map(cost => if cost == 0 { unseen_cost } else { cost })
   max(F64(median(costs)), least_typical_cost(costs.size))
 }
 
 // Whether most of the covered input was too cheap to measure, so that its typical cost is a guess.
 pub fn Survey.is_typical_a_guess(self, profile: Profile) -> Bool {
-  @typical_nanos <= least_typical_cost(profile.bins_of(@covered).size())
+  @typical <= least_typical_cost(profile.bins_of(@covered).size())
 }
 
 fn least_typical_cost(bin_count: Size) -> F64 { F64(min_excess_nanos) / F64(max(bin_count, 1)) }
 
-fn median(costs: [Nanos]) -> Nanos {
+fn median(costs: [Cost]) -> Cost {
   require costs.size > 0
   claim 2 * costs.count(cost => cost < result) < costs.size
   claim 2 * costs.count(cost => cost > result) <= costs.size
@@ -190,23 +190,23 @@ spec fn is_within_any(from: Int, to: Int, ranges: [Range]) -> Bool {
 }
 
 // Finds the runs of bins whose cost above the threshold adds up to more than noise.
-fn costly_bins(nanos: [Nanos], threshold: Nanos) -> List<Range> {
+fn costly_bins(costs: [Cost], threshold: Cost) -> List<Range> {
   claim are_in_order(result, 0)
-  claim every bins in result { is_costly(nanos, threshold, bins.from, bins.to) }
+  claim every bins in result { is_costly(costs, threshold, bins.from, bins.to) }
   claim every from: Int, to: Int {
-    if stands_out(nanos, threshold, from, to) { is_within_any(from, to, result) }
+    if stands_out(costs, threshold, from, to) { is_within_any(from, to, result) }
   }
 
   var found = List<Range>(), from: Size = 0
-  while from < nanos.size {
+  while from < costs.size {
     invariant are_in_order(found, 0) and every bins in found { bins.to <= from }
     invariant every start: Int, end: Int {
-      if start < from and stands_out(nanos, threshold, start, end) {
+      if start < from and stands_out(costs, threshold, start, end) {
         is_within_any(start, end, found)
       }
     }
 
-    (to, excess) = climb(nanos, threshold, from)
+    (to, excess) = climb(costs, threshold, from)
     if excess >= min_excess_nanos { found.push(Range { from, to }) }
     from = max(to, from + 1)
   }
@@ -216,34 +216,34 @@ fn costly_bins(nanos: [Nanos], threshold: Nanos) -> List<Range> {
 
 // Follows a run from this bin until its excess is used up or it dips too far. Returns where the
 // excess was greatest, and how great.
-fn climb(nanos: [Nanos], threshold: Nanos, from: Size) -> (Size, Nanos) {
-  require from < nanos.size
-  claim from <= result.0 <= nanos.size and result.1 == excess_in(nanos, threshold, from, result.0)
-  claim if result.1 > 0 { nanos[from] > threshold and nanos[result.0 - 1] > threshold }
+fn climb(costs: [Cost], threshold: Cost, from: Size) -> (Size, Cost) {
+  require from < costs.size
+  claim from <= result.0 <= costs.size and result.1 == excess_in(costs, threshold, from, result.0)
+  claim if result.1 > 0 { costs[from] > threshold and costs[result.0 - 1] > threshold }
 
   // It doesn't stop partway through a run that stands out.
   claim every start in from..max(result.0, from + 1) {
     every end: Int {
-      if stands_out(nanos, threshold, start, end) {
+      if stands_out(costs, threshold, start, end) {
         end <= result.0 and result.1 >= min_excess_nanos
       }
     }
   }
 
-  var to = from, excess = 0, best_excess: Nanos = 0
-  for bin in from..nanos.size {
-    invariant from <= to <= bin and excess == excess_in(nanos, threshold, from, bin)
-    invariant best_excess == excess_in(nanos, threshold, from, to)
+  var to = from, excess = 0, best_excess: Cost = 0
+  for bin in from..costs.size {
+    invariant from <= to <= bin and excess == excess_in(costs, threshold, from, bin)
+    invariant best_excess == excess_in(costs, threshold, from, to)
     invariant if bin > from {
-      nanos[from] > threshold and to > from and nanos[to - 1] > threshold
+      costs[from] > threshold and to > from and costs[to - 1] > threshold
     }
 
-    invariant if to < bin { nanos[to] <= threshold }
+    invariant if to < bin { costs[to] <= threshold }
     invariant every point in from..bin + 1 {
-      0 <= excess_in(nanos, threshold, from, point) <= best_excess
+      0 <= excess_in(costs, threshold, from, point) <= best_excess
     }
 
-    excess += nanos[bin] - threshold
+    excess += costs[bin] - threshold
     if excess > best_excess {
       best_excess = excess
       to = bin + 1
@@ -254,8 +254,8 @@ fn climb(nanos: [Nanos], threshold: Nanos, from: Size) -> (Size, Nanos) {
 
   prove every start in from..to {
     every end in start..to + 1 {
-      excess_in(nanos, threshold, start, end)
-        == excess_in(nanos, threshold, from, end) - excess_in(nanos, threshold, from, start)
+      excess_in(costs, threshold, start, end)
+        == excess_in(costs, threshold, from, end) - excess_in(costs, threshold, from, start)
     }
   }
 

@@ -162,7 +162,7 @@ test "a very slow buffer is always in a suspect, and suspects never overlap" (
 }
 
 fn costly_runs(ticks: [Int]) -> List<(Size, Size)> {
-  costly_bins(ticks.map(count => Nanos(count * nanos_per_tick)), 3 * nanos_per_tick)
+  costly_bins(ticks.map(count => Cost(count * nanos_per_tick)), 3 * nanos_per_tick)
     .map(bins => (bins.from, bins.to))
 }
 

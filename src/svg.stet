@@ -80,7 +80,7 @@ pub fn draw(chart: Chart, input_name: Str) -> Text {
 
   memory = Panel { title: "Resident memory", top: 360.0, height: 140.0, color: "#5b87b5" }
   var parts: List<Html> = [
-    draw_panel(chart, time, columns, column => column.nanos, plot.seconds),
+    draw_panel(chart, time, columns, column => column.cost, plot.seconds),
     draw_panel(chart, memory, columns, column => column.memory else 0, plot.size),
   ]
 

@@ -7,8 +7,6 @@ pub const nanos_per_tick = 10_000_000
 // The limit is nearly three centuries, and lets any total be counted in nanoseconds.
 pub type Ticks = Int where 0 <= it <= 900_000_000_000
 
-pub type Nanos = Int where it >= 0
-
 // Where the program was in its input. It's unclear if several readers were moving at once, or if
 // the system hid the program's files. It's presumed if that's where the descriptor that last moved
 // is, but the work may have been done at another.
