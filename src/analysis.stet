@@ -74,7 +74,7 @@ pub fn Analysis.of(trace: Trace, input: Input, settings: Settings) -> Analysis {
   claim if succeeds {
     identical(result.settings, settings)
       and result.trace == trace
-      and result.ledger == Ledger.of(trace.samples, settings.buffer, input.size())
+      and result.ledger == Ledger.of(trace.samples, :cpu, settings.buffer, input.size())
       and result.profile == Profile.of(trace, result.ledger, settings.buffer, input.size())
       and identical(
         result.survey,
@@ -87,7 +87,7 @@ pub fn Analysis.of(trace: Trace, input: Input, settings: Settings) -> Analysis {
       == costliest(result.survey.suspects, settings.top)
   }
 
-  ledger = Ledger.of(trace.samples, settings.buffer, input.size())
+  ledger = Ledger.of(trace.samples, :cpu, settings.buffer, input.size())
   profile = Profile.of(trace, ledger, settings.buffer, input.size())
   survey = suspects.survey(trace, profile, settings.buffer, settings.factor)
   listed = costliest(survey.suspects, settings.top)

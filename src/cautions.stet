@@ -41,7 +41,7 @@ pub fn list(analysis: Analysis) -> List<Text> {
     )
   }
 
-  if 0 < analysis.ledger.placed_ticks() < analysis.ledger.unplaced_ticks() {
+  if 0 < analysis.ledger.placed_total() < analysis.ledger.unplaced_total() {
     cautions.push(
       "Most of the time has no place in the input. If the program reads everything before it "
         + "handles any of it, the plot shows only the reading."
@@ -56,9 +56,9 @@ pub fn list(analysis: Analysis) -> List<Text> {
     )
   }
 
-  further_ticks = Ledger.of(analysis.trace.with_one_reader().samples, buffer, input_size)
-      .placed_ticks()
-    - analysis.ledger.placed_ticks()
+  further_ticks = Ledger.of(analysis.trace.with_one_reader().samples, :cpu, buffer, input_size)
+      .placed_total()
+    - analysis.ledger.placed_total()
   if further_ticks >= min_unclear_ticks {
     cautions.push(
       "The input was open at several offsets. If each process works only at the descriptor that "

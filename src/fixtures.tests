@@ -13,5 +13,5 @@ pub fn trace_of(steps: [(Int, Size)]) -> Trace {
 }
 
 pub fn profile_of(trace: Trace, buffer: Int, input_size: Size) -> Profile {
-  Profile.of(trace, Ledger.of(trace.samples, buffer, input_size), buffer, input_size)
+  Profile.of(trace, Ledger.of(trace.samples, :cpu, buffer, input_size), buffer, input_size)
 }

@@ -1,6 +1,8 @@
-// Assigns each measured tick to a range of the input, or to a total of those that have no place.
+// Assigns each measured tick, millisecond or byte of growth to a range of the input, or to a total
+// of those that have no place.
+import ./measure { Measure, rise_to }
 import ./range { BufferSize, Range }
-import ./trace { Position, Sample, Samples, Ticks }
+import ./trace { Position, Sample, Samples }
 
 pub table Reason | explanation: Str {
   not_open       | "the input wasn't open"
@@ -46,28 +48,35 @@ pub fn place(before: Position, after: Position, buffer: BufferSize, input_size: 
   }
 }
 
-pub data Charge { range: Range, ticks: Ticks }
+pub data Charge { range: Range, amount: Size }
 
+// Its amounts are in the measure's unit.
 pub type Ledger {
+  pub readonly measure: Measure,
   pub readonly charges: List<Charge> = [],
   // One total for each Reason.
   pub readonly unplaced: [Int; 4] = [0; 4],
 }
 
-pub fn Ledger.placed_ticks(self) -> Int { @charges.sum(charge => charge.ticks) }
+pub fn Ledger.placed_total(self) -> Int { @charges.sum(charge => charge.amount) }
 
-pub fn Ledger.unplaced_ticks(self) -> Int { @unplaced.sum() }
+pub fn Ledger.unplaced_total(self) -> Int { @unplaced.sum() }
 
 pub fn Ledger.unplaced_for(self, reason: Reason) -> Int { @unplaced[Int(reason)] }
 
 // The time up to a sample from the one before it, or from when the watch began.
-spec data Interval { before: Position, after: Position, ticks: Int }
+spec data Interval { before: Position, after: Position, amount: Int }
 
-spec fn interval(samples: [Sample], index: Int) -> Interval {
-  now = samples.get(index) else return Interval { before: :closed, after: :closed, ticks: 0 }
+spec fn interval(samples: [Sample], measure: Measure, index: Int) -> Interval {
+  now = samples.get(index) else return Interval { before: :closed, after: :closed, amount: 0 }
   then = samples.get(index - 1)
-    else return Interval { before: :closed, after: now.position, ticks: now.ticks }
-  Interval { before: then.position, after: now.position, ticks: now.ticks - then.ticks }
+  amount = match measure {
+    :cpu => now.ticks - (then?.ticks else 0)
+    :clock => now.elapsed_ms - (then?.elapsed_ms else 0)
+    :memory => rise_to(samples, index)
+  }
+
+  Interval { before: then?.position else :closed, after: now.position, amount }
 }
 
 spec fn Interval.reason(self, input_size: Int) -> Reason? {
@@ -85,110 +94,141 @@ spec fn Interval.end(self) -> Int {
 
 // An interval's start, or that of the placed intervals just before it that showed no tick.
 spec fn first_tick_start(samples: [Sample], index: Int, buffer: Int, input_size: Int) -> Int {
-  previous = interval(samples, index - 1)
-  if index > 0 and previous.ticks == 0 and previous.reason(input_size) is none {
+  previous = interval(samples, :cpu, index - 1)
+  if index > 0 and previous.amount == 0 and previous.reason(input_size) is none {
     first_tick_start(samples, index - 1, buffer, input_size)
   } else {
-    interval(samples, index).start(buffer)
+    interval(samples, :cpu, index).start(buffer)
   }
 }
 
-// The charges for the first `count` intervals, each as (from, to, ticks).
+// The charges for the first `count` intervals, each as (from, to, amount).
 spec fn charges_due(
   samples: [Sample],
+  measure: Measure,
   count: Int,
   buffer: Int,
   input_size: Int,
 ) -> [(Int, Int, Int)] {
   if count <= 0 { return [] }
-  earlier = charges_due(samples, count - 1, buffer, input_size)
-  last = interval(samples, count - 1)
-  if last.ticks == 0 or last.reason(input_size) is not none { return earlier }
+  earlier = charges_due(samples, measure, count - 1, buffer, input_size)
+  last = interval(samples, measure, count - 1)
+  if last.amount == 0 or last.reason(input_size) is not none { return earlier }
+  if measure is not :cpu {
+    return earlier + [(last.start(buffer), last.end(), last.amount)]
+  }
+
   first_tick = (first_tick_start(samples, count - 1, buffer, input_size), last.end(), 1)
-  if last.ticks == 1 { return earlier + [first_tick] }
-  earlier + [first_tick, (last.start(buffer), last.end(), last.ticks - 1)]
+  if last.amount == 1 { return earlier + [first_tick] }
+  earlier + [first_tick, (last.start(buffer), last.end(), last.amount - 1)]
 }
 
-spec fn unplaced_due(samples: [Sample], count: Int, reason: Reason, input_size: Int) -> Int {
+spec fn unplaced_due(
+  samples: [Sample],
+  measure: Measure,
+  count: Int,
+  reason: Reason,
+  input_size: Int,
+) -> Int {
   range_list(0, count).sum(index => {
-    each = interval(samples, index)
-    if each.reason(input_size) == reason { each.ticks } else { 0 }
+    each = interval(samples, measure, index)
+    if each.reason(input_size) == reason { each.amount } else { 0 }
   })
 }
 
-// The ticks of the intervals in which the byte was read, or may still have been in the buffer.
-spec fn ticks_near(samples: [Sample], count: Int, byte: Int, buffer: Int, input_size: Int) -> Int {
+// The amounts of the intervals in which the byte was read, or may still have been in the buffer.
+spec fn spent_near(
+  samples: [Sample],
+  measure: Measure,
+  count: Int,
+  byte: Int,
+  buffer: Int,
+  input_size: Int,
+) -> Int {
   range_list(0, count).sum(index => {
-    each = interval(samples, index)
+    each = interval(samples, measure, index)
     if each.before is :at(from)
         and each.after is :at(to)
         and from <= to <= input_size
         and from - buffer <= byte < to {
-      each.ticks
+      each.amount
     } else {
       0
     }
   })
 }
 
-spec fn ticks_over(charges: [Charge], byte: Int) -> Int {
-  charges.sum(charge => if charge.range.from <= byte < charge.range.to { charge.ticks } else { 0 })
+spec fn charged_over(charges: [Charge], byte: Int) -> Int {
+  charges.sum(charge => if charge.range.from <= byte < charge.range.to { charge.amount } else { 0 })
 }
 
 spec fn as_triples(charges: [Charge]) -> [(Int, Int, Int)] {
-  charges.map(charge => (Int(charge.range.from), Int(charge.range.to), Int(charge.ticks)))
+  charges.map(charge => (Int(charge.range.from), Int(charge.range.to), Int(charge.amount)))
 }
 
-pub fn Ledger.of(samples: Samples, buffer: BufferSize, input_size: Size) -> Ledger {
-  // Every measured tick is assigned, once.
-  claim result.charges.sum(charge => charge.ticks) + result.unplaced.sum()
-    == (samples.last()?.ticks else 0)
+pub fn Ledger.of(
+  samples: Samples,
+  measure: Measure,
+  buffer: BufferSize,
+  input_size: Size,
+) -> Ledger {
+  claim result.measure == measure
+
+  // All that was measured is assigned, once.
+  claim result.charges.sum(charge => charge.amount) + result.unplaced.sum()
+    == measure.total_due(samples)
   claim every charge in result.charges { charge.range.from < charge.range.to <= input_size }
-  claim every ticks in result.unplaced { ticks >= 0 }
+  claim every total in result.unplaced { total >= 0 }
 
-  // Each interval's ticks go to its own range, or to the total for its own reason.
-  claim as_triples(result.charges) == charges_due(samples, samples.size, buffer, input_size)
+  // Each interval's amount goes to its own range, or to the total for its own reason.
+  claim as_triples(result.charges)
+    == charges_due(samples, measure, samples.size, buffer, input_size)
   claim every reason: Reason {
-    result.unplaced[Int(reason)] == unplaced_due(samples, samples.size, reason, input_size)
+    result.unplaced[Int(reason)] == unplaced_due(samples, measure, samples.size, reason, input_size)
   }
 
-  // However slow a byte was, its time isn't blamed only on others.
+  // However costly a byte was, its cost isn't blamed only on others.
   claim every byte in 0..input_size {
-    ticks_over(result.charges, byte) >= ticks_near(samples, samples.size, byte, buffer, input_size)
+    charged_over(result.charges, byte)
+      >= spent_near(samples, measure, samples.size, byte, buffer, input_size)
   }
 
-  var ledger = Ledger {}
-  var position: Position = :closed, ticks: Ticks = 0
+  var ledger = Ledger { measure }
+  var previous: Sample? = none
 
   // Where the work began that hasn't yet added up to a tick.
   var uncharged_from: Size? = none
   for at, sample in samples {
-    invariant position == (if at == 0 { :closed } else { samples[at - 1].position })
-    invariant ticks == (if at == 0 { 0 } else { samples[at - 1].ticks })
+    invariant previous == samples.get(at - 1)
     invariant (uncharged_from is not none)
-      == (at > 0
-        and interval(samples, at - 1).ticks == 0
-        and interval(samples, at - 1).reason(input_size) is none)
+      == (measure is :cpu
+        and at > 0
+        and interval(samples, measure, at - 1).amount == 0
+        and interval(samples, measure, at - 1).reason(input_size) is none)
     invariant if uncharged_from is some(from) {
       from == first_tick_start(samples, at - 1, buffer, input_size)
-        and position is :at(offset)
+        and previous?.position is some(:at(offset))
         and from <= max(offset - buffer, 0)
     }
 
-    invariant as_triples(ledger.charges) == charges_due(samples, at, buffer, input_size)
+    invariant as_triples(ledger.charges) == charges_due(samples, measure, at, buffer, input_size)
     invariant every reason: Reason {
-      ledger.unplaced[Int(reason)] == unplaced_due(samples, at, reason, input_size)
+      ledger.unplaced[Int(reason)] == unplaced_due(samples, measure, at, reason, input_size)
     }
 
     invariant every byte in 0..input_size {
-      ticks_over(ledger.charges, byte) >= ticks_near(samples, at, byte, buffer, input_size)
+      charged_over(ledger.charges, byte)
+        >= spent_near(samples, measure, at, byte, buffer, input_size)
     }
 
-    spent: Ticks = sample.ticks - ticks
-    match place(position, sample.position, buffer, input_size) {
+    spent = measure.spent(previous, sample)
+    match place(previous?.position else :closed, sample.position, buffer, input_size) {
       :unplaced(reason) => {
         ledger.unplaced[Int(reason)] += spent
         uncharged_from = none
+      }
+      :bytes(range) if measure is not :cpu => {
+        if spent > 0 { ledger.charges.push(Charge { range, amount: spent }) }
       }
       :bytes(range) => {
         from = min(uncharged_from else range.from, range.from)
@@ -197,15 +237,14 @@ pub fn Ledger.of(samples: Samples, buffer: BufferSize, input_size: Size) -> Ledg
         } else {
           // The first tick also pays for the intervals before this one that showed none. Otherwise
           // a program that mostly waits would seem to do all its work in a few scattered places.
-          ledger.charges.push(Charge { range: Range { from, to: range.to }, ticks: 1 })
-          if spent > 1 { ledger.charges.push(Charge { range, ticks: spent - 1 }) }
+          ledger.charges.push(Charge { range: Range { from, to: range.to }, amount: 1 })
+          if spent > 1 { ledger.charges.push(Charge { range, amount: spent - 1 }) }
           uncharged_from = none
         }
       }
     }
 
-    position = sample.position
-    ticks = sample.ticks
+    previous = sample
   }
 
   ledger

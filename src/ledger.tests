@@ -1,21 +1,21 @@
-import ./trace { Sample }
+import ./trace { Sample, Ticks }
 
 fn samples_of(steps: [(Ticks, Position)]) -> Samples {
   steps.map(((ticks, position)) => Sample { elapsed_ms: 0, ticks, position, memory: 0 })
 }
 
-fn charge(from: Size, to: Size, ticks: Ticks) -> Charge {
-  Charge { range: Range { from, to }, ticks }
+fn charge(from: Size, to: Size, amount: Size) -> Charge {
+  Charge { range: Range { from, to }, amount }
 }
 
 test "a stall is charged to the buffer behind the offset" {
-  ledger = Ledger.of(samples_of([(0, :at(500)), (40, :at(500))]), 100, 1000)
+  ledger = Ledger.of(samples_of([(0, :at(500)), (40, :at(500))]), :cpu, 100, 1000)
   expect ledger.charges == [charge(400, 500, 1), charge(400, 500, 39)]
 }
 
 test "a tick pays for the intervals before it that showed none, but a stall doesn't" {
   samples = samples_of([(0, :at(200)), (0, :at(400)), (0, :at(700)), (9, :at(700))])
-  expect Ledger.of(samples, 100, 1000).charges == [charge(100, 700, 1), charge(600, 700, 8)]
+  expect Ledger.of(samples, :cpu, 100, 1000).charges == [charge(100, 700, 1), charge(600, 700, 8)]
 }
 
 test "each kind of tick that has no place goes to its own total" {
@@ -30,19 +30,19 @@ test "each kind of tick that has no place goes to its own total" {
     (99, :closed),
   ])
 
-  ledger = Ledger.of(samples, 100, 1000)
+  ledger = Ledger.of(samples, :cpu, 100, 1000)
   expect ledger.charges == [charge(0, 900, 1)]
   expect Reason.all.map(reason => ledger.unplaced_for(reason)) == [67, 2, 12, 17]
 }
 
 test "the ticks on both sides of a presumed position are those of several readers" {
   samples = samples_of([(0, :at(100)), (2, :presumed(200)), (7, :presumed(200)), (8, :at(300))])
-  expect Ledger.of(samples, 100, 1000).unplaced_for(:unclear) == 8
+  expect Ledger.of(samples, :cpu, 100, 1000).unplaced_for(:unclear) == 8
 }
 
 test "no samples, and an empty input" {
-  expect Ledger.of([], 1, 0).placed_ticks() == 0
-  expect Ledger.of(samples_of([(2, :at(0)), (7, :at(0))]), 1, 0).unplaced_ticks() == 7
+  expect Ledger.of([], :cpu, 1, 0).placed_total() == 0
+  expect Ledger.of(samples_of([(2, :at(0)), (7, :at(0))]), :cpu, 1, 0).unplaced_total() == 7
 }
 
 // Each step of the reader handles one byte for some ticks, and may be followed by a sample.
@@ -59,9 +59,50 @@ test "a simulated reader's slow byte is charged within a range that holds it" (
     }
   }
 
-  ledger = Ledger.of(samples_of(taken), buffer, steps.size)
-  expect ledger.placed_ticks() == ticks
+  ledger = Ledger.of(samples_of(taken), :cpu, buffer, steps.size)
+  expect ledger.placed_total() == ticks
   for byte, (cost, _) in steps {
-    expect ledger.charges.filter(c => c.range.has(byte)).sum(c => c.ticks) >= Int(cost)
+    expect ledger.charges.filter(c => c.range.has(byte)).sum(c => c.amount) >= Int(cost)
   }
+}
+
+// Each step is the clock, the resident memory and the position.
+fn idle_samples(steps: [(Size, Size, Position)]) -> Samples {
+  steps.map(((elapsed_ms, memory, position)) => Sample { elapsed_ms, ticks: 0, position, memory })
+}
+
+test "milliseconds count from when the watch began, and aren't shared with earlier intervals" {
+  samples =
+    idle_samples([(7, 0, :at(200)), (7, 0, :at(400)), (27, 0, :at(700)), (927, 0, :at(700))])
+  ledger = Ledger.of(samples, :clock, 100, 1000)
+  expect ledger.charges == [charge(300, 700, 20), charge(600, 700, 900)]
+  expect ledger.unplaced_for(:not_open) == 7 and ledger.unplaced_total() == 7
+}
+
+test "what's held at first isn't growth, a fall is free, and a rise after it counts in full" {
+  samples = idle_samples([
+    (0, 500, :at(100)),
+    (0, 500, :at(200)),
+    (0, 530, :at(300)),
+    (0, 400, :at(400)),
+    (0, 450, :at(500)),
+    (0, 459, :closed),
+  ])
+
+  ledger = Ledger.of(samples, :memory, 100, 1000)
+  expect ledger.charges == [charge(100, 300, 30), charge(300, 500, 50)]
+  expect ledger.unplaced_for(:not_open) == 9 and ledger.unplaced_total() == 9
+  expect Measure.memory.total(samples) == 89
+}
+
+test "the other measures are unplaced for the same reasons as ticks" (steps: List<(u8, Position)>) {
+  var samples = List<Sample>(), total = 0
+  for (amount, position) in [(u8(0), Position.closed)] + steps {
+    total += Int(amount)
+    samples.push(Sample { elapsed_ms: total, ticks: total, position, memory: total })
+  }
+
+  ledger = Ledger.of(samples, each(:clock, :memory), 100, 1000)
+  expect ledger.unplaced == Ledger.of(samples, :cpu, 100, 1000).unplaced
+  expect ledger.placed_total() + ledger.unplaced_total() == total
 }

@@ -29,7 +29,7 @@ spec fn share_of(charge: Charge, bin: Int, bin_size: BinSize, rounds_up: Bool) -
   first = charge.range.from / bin_size
   last = (charge.range.to - 1) / bin_size
   if not (first <= bin <= last) { return 0 }
-  amount = charge.ticks * nanos_per_tick
+  amount = charge.amount * nanos_per_tick
   if rounds_up { amount.ceil_div(last - first + 1) } else { amount / (last - first + 1) }
 }
 
@@ -44,7 +44,7 @@ pub fn Profile.of(trace: Trace, accounts: Ledger, buffer: BufferSize, input_size
   claim result.input_size == input_size
 
   // Spreading neither loses time nor makes any up.
-  claim result.costs.sum() == accounts.charges.sum(charge => charge.ticks) * nanos_per_tick
+  claim result.costs.sum() == accounts.charges.sum(charge => charge.amount) * nanos_per_tick
 
   // A charge is shared equally by the bins that it touches, and no other bin gets any of it.
   claim every bin, held in result.costs {
@@ -64,7 +64,7 @@ pub fn Profile.of(trace: Trace, accounts: Ledger, buffer: BufferSize, input_size
     }
 
     prove charge.range.to.ceil_div(bin_size) == (charge.range.to - 1) / bin_size + 1
-    spread(edit costs, bins_touching(charge.range, bin_size), charge.ticks * nanos_per_tick)
+    spread(edit costs, bins_touching(charge.range, bin_size), charge.amount * nanos_per_tick)
   }
 
   var memory: List<Size?> = List.filled(costs.size, none), position: Position = :closed

@@ -46,8 +46,8 @@ fn accounts(trace: Trace, ledger: Ledger) -> Text {
   var rows: List<List<Text>> = [
     ["Processor time", "ticks"],
     tick_row("measured", trace.ticks()),
-    tick_row("placed in byte ranges", ledger.placed_ticks()),
-    tick_row("unplaced", ledger.unplaced_ticks()),
+    tick_row("placed in byte ranges", ledger.placed_total()),
+    tick_row("unplaced", ledger.unplaced_total()),
   ]
 
   for reason in Reason.all {

@@ -1,0 +1,48 @@
+// What can count as cost.
+import ./trace { Sample, nanos_per_tick }
+
+// Amounts are counted in `unit`s. They're shared out as costs, which are nanoseconds or bytes.
+pub table Measure | unit: Str | cost_per_unit: Int {
+  cpu             | "ticks"   | nanos_per_tick
+  clock           | "ms"      | 1_000_000
+  memory          | "bytes"   | 1
+}
+
+// The amount for the interval up to a sample, from the one before it or from when the watch began.
+pub fn Measure.spent(self, before: Sample?, after: Sample) -> Size {
+  match self {
+    :cpu => after.ticks - (before?.ticks else 0)
+    :clock => after.elapsed_ms - (before?.elapsed_ms else 0)
+    :memory => if before is some(held) { max(after.memory - held.memory, 0) } else { 0 }
+  }
+}
+
+// The amount for a whole run.
+pub fn Measure.total(self, samples: [Sample]) -> Int {
+  claim result == @total_due(samples)
+
+  match self {
+    :cpu => samples.last()?.ticks else 0
+    :clock => samples.last()?.elapsed_ms else 0
+    :memory => {
+      var growth = 0
+      for next in 1..samples.size { growth += @spent(samples[next - 1], samples[next]) }
+      growth
+    }
+  }
+}
+
+pub spec fn Measure.total_due(self, samples: [Sample]) -> Int {
+  match self {
+    :cpu => samples.last()?.ticks else 0
+    :clock => samples.last()?.elapsed_ms else 0
+    :memory => range_list(0, samples.size).sum(index => rise_to(samples, index))
+  }
+}
+
+// How far memory rose to a sample from the one before it, if there is one.
+pub spec fn rise_to(samples: [Sample], index: Int) -> Int {
+  now = samples.get(index) else return 0
+  then = samples.get(index - 1) else return 0
+  if now.memory > then.memory { now.memory - then.memory } else { 0 }
+}
