@@ -2,7 +2,7 @@ import ./profile { Cost }
 
 fn part(costs: List<Cost>, from: Size, to: Size, limit: Size) -> Range {
   memory: List<Size?> = List.filled(costs.size, none)
-  profile = Profile { input_size: costs.size * 10, bin_size: 10, costs, memory }
+  profile = Profile { measure: :cpu, input_size: costs.size * 10, bin_size: 10, costs, memory }
   costliest_part(profile, Range { from, to }, limit)
 }
 

@@ -1,5 +1,6 @@
 // Runs for tests to analyze.
 import ./ledger { Ledger }
+import ./measure { Measure }
 import ./profile { Profile }
 import ./trace { Sample, Trace }
 
@@ -12,6 +13,6 @@ pub fn trace_of(steps: [(Int, Size)]) -> Trace {
   Trace { was_attached: false, ending: :exited(0), samples }
 }
 
-pub fn profile_of(trace: Trace, buffer: Int, input_size: Size) -> Profile {
-  Profile.of(trace, Ledger.of(trace.samples, :cpu, buffer, input_size), buffer, input_size)
+pub fn profile_of(trace: Trace, buffer: Int, input_size: Size, measure: Measure = :cpu) -> Profile {
+  Profile.of(trace, Ledger.of(trace.samples, measure, buffer, input_size), buffer, input_size)
 }

@@ -1,11 +1,12 @@
 // What can count as cost.
 import ./trace { Sample, nanos_per_tick }
 
-// Amounts are counted in `unit`s. They're shared out as costs, which are nanoseconds or bytes.
-pub table Measure | unit: Str | cost_per_unit: Int {
-  cpu             | "ticks"   | nanos_per_tick
-  clock           | "ms"      | 1_000_000
-  memory          | "bytes"   | 1
+// Amounts are counted in `unit`s, and shared out as costs, which are nanoseconds or bytes. `tick`
+// is the cost that stands for a tick wherever a rule counts those.
+pub table Measure | unit: Str | cost_per_unit: Int | tick: Int {
+  cpu             | "ticks"   | nanos_per_tick     | nanos_per_tick
+  clock           | "ms"      | 1_000_000          | 10_000_000
+  memory          | "bytes"   | 1                  | 1_048_576
 }
 
 // The amount for the interval up to a sample, from the one before it or from when the watch began.

@@ -4,7 +4,7 @@ test "the columns hold all the time and all the bytes" (drawn: List<u8>, count: 
   costs: List<Cost> = drawn.map(cost => Cost(cost))
   memory: List<Size?> = List.filled(drawn.size, none)
   all = columns(
-    Profile { input_size: drawn.size * 3, bin_size: 3, costs, memory },
+    Profile { measure: :cpu, input_size: drawn.size * 3, bin_size: 3, costs, memory },
     Int(count % 9) + 1,
   )
   expect all.size <= Int(count % 9) + 1

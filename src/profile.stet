@@ -1,54 +1,68 @@
 // Cost and memory against position, with the input cut into bins of equal size.
 import ./ledger { Charge, Ledger }
+import ./measure { Measure }
 import ./range { BufferSize, Range }
-import ./trace { Position, Trace, nanos_per_tick }
+import ./trace { Position, Trace }
 
 // Bins are a fraction of the buffer, which is as finely as anything can be placed. They're larger
 // if the input would otherwise need more than `max_bins`.
 const bins_per_buffer = 8
 const max_bins = 1 << 20
 
-// A cost in nanoseconds.
+// Nanoseconds of time, or bytes of growth.
 pub type Cost = Int where it >= 0
 
 pub type BinSize = Size where it >= 1
 
 pub data Profile {
+  measure: Measure,
   input_size: Size,
   bin_size: BinSize,
-  // The processor time in each bin.
   costs: List<Cost>,
   // The most memory that was seen while each bin was being handled, or none if it never was.
   memory: List<Size?>,
-  // The time that's in no bin because the program's position was unclear.
+  // The cost that's in no bin because the program's position was unclear.
   unclear_cost: Cost = 0,
 } where costs.size == memory.size and costs.size == input_size.ceil_div(bin_size)
 
-// A bin's equal share of a charge that touches it, rounded down or up to a nanosecond.
-spec fn share_of(charge: Charge, bin: Int, bin_size: BinSize, rounds_up: Bool) -> Int {
+// A bin's equal share of a charge that touches it, rounded down or up to a nanosecond or a byte.
+spec fn share_of(
+  charge: Charge,
+  measure: Measure,
+  bin: Int,
+  bin_size: BinSize,
+  rounds_up: Bool,
+) -> Int {
   first = charge.range.from / bin_size
   last = (charge.range.to - 1) / bin_size
   if not (first <= bin <= last) { return 0 }
-  amount = charge.amount * nanos_per_tick
+  amount = charge.amount * measure.cost_per_unit
   if rounds_up { amount.ceil_div(last - first + 1) } else { amount / (last - first + 1) }
 }
 
-spec fn holds_its_shares(held: Int, charges: [Charge], bin: Int, bin_size: BinSize) -> Bool {
-  charges.sum(charge => share_of(charge, bin, bin_size, false))
+spec fn holds_its_shares(
+  held: Int,
+  charges: [Charge],
+  measure: Measure,
+  bin: Int,
+  bin_size: BinSize,
+) -> Bool {
+  charges.sum(charge => share_of(charge, measure, bin, bin_size, false))
     <= held
-    <= charges.sum(charge => share_of(charge, bin, bin_size, true))
+    <= charges.sum(charge => share_of(charge, measure, bin, bin_size, true))
 }
 
 pub fn Profile.of(trace: Trace, accounts: Ledger, buffer: BufferSize, input_size: Size) -> Profile {
   proved require every charge in accounts.charges { charge.range.from < charge.range.to }
-  claim result.input_size == input_size
+  claim result.measure == accounts.measure and result.input_size == input_size
 
-  // Spreading neither loses time nor makes any up.
-  claim result.costs.sum() == accounts.charges.sum(charge => charge.amount) * nanos_per_tick
+  // Spreading neither loses cost nor makes any up.
+  claim result.costs.sum()
+    == accounts.charges.sum(charge => charge.amount) * accounts.measure.cost_per_unit
 
   // A charge is shared equally by the bins that it touches, and no other bin gets any of it.
   claim every bin, held in result.costs {
-    holds_its_shares(held, accounts.charges, bin, result.bin_size)
+    holds_its_shares(held, accounts.charges, accounts.measure, bin, result.bin_size)
   }
 
   // Bins are no coarser than they have to be.
@@ -56,15 +70,16 @@ pub fn Profile.of(trace: Trace, accounts: Ledger, buffer: BufferSize, input_size
     or result.bin_size * 8 <= buffer
     or (result.bin_size - 1) << 20 < input_size
 
+  measure = accounts.measure
   bin_size = max(max(buffer / bins_per_buffer, input_size.ceil_div(max_bins)), 1)
   var costs = List.filled(input_size.ceil_div(bin_size), Cost(0))
   for at, charge in accounts.charges {
     invariant every bin, held in costs {
-      holds_its_shares(held, accounts.charges[..at], bin, bin_size)
+      holds_its_shares(held, accounts.charges[..at], measure, bin, bin_size)
     }
 
     prove charge.range.to.ceil_div(bin_size) == (charge.range.to - 1) / bin_size + 1
-    spread(edit costs, bins_touching(charge.range, bin_size), charge.amount * nanos_per_tick)
+    spread(edit costs, bins_touching(charge.range, bin_size), charge.amount * measure.cost_per_unit)
   }
 
   var memory: List<Size?> = List.filled(costs.size, none), position: Position = :closed
@@ -77,8 +92,8 @@ pub fn Profile.of(trace: Trace, accounts: Ledger, buffer: BufferSize, input_size
     position = sample.position
   }
 
-  unclear_cost = accounts.unplaced_for(:unclear) * nanos_per_tick
-  Profile { input_size, bin_size, costs, memory, unclear_cost }
+  unclear_cost = accounts.unplaced_for(:unclear) * measure.cost_per_unit
+  Profile { measure, input_size, bin_size, costs, memory, unclear_cost }
 }
 
 fn bins_touching(bytes: Range, bin_size: BinSize) -> Range {

@@ -1,9 +1,18 @@
 import ./fixtures { profile_of, trace_of }
+import ./trace { nanos_per_tick }
 
 test "an interval's cost is shared by the bytes that it read and the buffer behind them" {
   profile = profile_of(trace_of([(0, 4), (5, 7)]), 2, 8)
   expect profile.costs.map(cost => cost / nanos_per_tick) == [0, 0, 1, 1, 1, 1, 1, 0]
   expect profile.memory == [none, none, 5120, 5120, 5120, 5120, 5120, none]
+}
+
+test "so is its clock time and its growth, and resident memory is the same under each" {
+  trace = trace_of([(0, 4), (5, 7)])
+  (measure, share) = each((Measure.clock, 10_000_000), (Measure.memory, 1024))
+  profile = profile_of(trace, 2, 8, measure)
+  expect profile.costs == [0, 0, share, share, share, share, share, 0]
+  expect profile.memory == profile_of(trace, 2, 8).memory
 }
 
 test "a huge input gets larger bins, and the last one ends with the file" {

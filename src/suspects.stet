@@ -1,18 +1,19 @@
 // Picks out the stretches of the input that cost far more than the rest.
+import ./measure { Measure }
 import ./profile { Cost, Profile }
 import ./range { BufferSize, Range }
-import ./trace { Trace, nanos_per_tick }
+import ./trace { Trace }
 
 // Time comes in whole ticks, so a stretch needs this much extra to be more than rounding.
-const min_excess_nanos = 5 * nanos_per_tick
+fn min_excess(measure: Measure) -> Cost { 5 * measure.tick }
 
 // For the same reason, a stretch goes on through a dip that's no deeper than this.
-const max_dip_nanos = 2 * nanos_per_tick
+fn max_dip(measure: Measure) -> Cost { 2 * measure.tick }
 
 // How many times the typical cost a byte has to cost.
 pub type Factor = F64 where 1.0 < it < F64.infinity()
 
-// `costly` is where the time was charged, and `range` is what's reported.
+// `costly` is where the cost was charged, and `range` is what's reported.
 pub data Suspect { costly: Range, range: Range, cost: Cost }
 
 // `covered` is the part of the input that the run has anything to say about. `typical` is the cost
@@ -26,16 +27,22 @@ spec fn excess_in(costs: [Cost], threshold: Int, from: Int, to: Int) -> Int {
 }
 
 // A run of bins that has to be reported: each is dear, and together they're more than rounding.
-pub spec fn stands_out(costs: [Cost], threshold: Int, from: Int, to: Int) -> Bool {
+pub spec fn stands_out(
+  costs: [Cost],
+  measure: Measure,
+  threshold: Int,
+  from: Int,
+  to: Int,
+) -> Bool {
   0 <= from < to <= costs.size
-    and excess_in(costs, threshold, from, to) >= min_excess_nanos
+    and excess_in(costs, threshold, from, to) >= min_excess(measure)
     and every bin in from..to { costs[bin] > threshold }
 }
 
 // A run of bins that may be reported: it's more than rounding, and both of its ends are dear.
-spec fn is_costly(costs: [Cost], threshold: Int, from: Int, to: Int) -> Bool {
+spec fn is_costly(costs: [Cost], measure: Measure, threshold: Int, from: Int, to: Int) -> Bool {
   0 <= from < to <= costs.size
-    and excess_in(costs, threshold, from, to) >= min_excess_nanos
+    and excess_in(costs, threshold, from, to) >= min_excess(measure)
     and costs[from] > threshold
     and costs[to - 1] > threshold
 }
@@ -55,7 +62,7 @@ spec fn is_in_a_suspect(from: Int, to: Int, profile: Profile, suspects: [Suspect
 
 pub spec fn misses_nothing(survey: Survey, profile: Profile) -> Bool {
   every from: Int, to: Int {
-    if stands_out(profile.costs, survey.threshold, from, to) {
+    if stands_out(profile.costs, profile.measure, survey.threshold, from, to) {
       is_in_a_suspect(from, to, profile, survey.suspects)
     }
   }
@@ -76,14 +83,14 @@ pub fn survey(trace: Trace, profile: Profile, buffer: BufferSize, factor: Factor
   // A suspect's costly part begins where a costly run does, and ends where one does.
   claim every suspect in result.suspects {
     any from: Int, to: Int {
-      is_costly(profile.costs, result.threshold, from, to)
+      is_costly(profile.costs, profile.measure, result.threshold, from, to)
         and suspect.costly.from == from * profile.bin_size
     }
   }
 
   claim every suspect in result.suspects {
     any from: Int, to: Int {
-      is_costly(profile.costs, result.threshold, from, to)
+      is_costly(profile.costs, profile.measure, result.threshold, from, to)
         and suspect.costly.to == min(to * profile.bin_size, profile.input_size)
     }
   }
@@ -96,7 +103,7 @@ pub fn survey(trace: Trace, profile: Profile, buffer: BufferSize, factor: Factor
   covered = covered_range(trace, profile, buffer)
   typical = typical_cost(profile, covered, buffer)
   threshold = threshold_for(typical, factor)
-  runs = costly_bins(profile.costs, threshold)
+  runs = costly_bins(profile.costs, profile.measure, threshold)
   stretches = runs.map(bins => profile.bytes_of(bins))
   suspects = join_near(stretches, buffer).map(costly => Suspect {
     costly,
@@ -140,7 +147,7 @@ fn covered_range(trace: Trace, profile: Profile, buffer: BufferSize) -> Range {
 }
 
 // How far a stopped program's work had got. That's where it stopped, since it may only have skimmed
-// the rest, as in counting lines. But if the rest took most of its time, it had just gone back.
+// the rest, as in counting lines. But if the rest took most of its cost, it had just gone back.
 fn reach(offsets: [Size], profile: Profile) -> Size {
   last = offsets.last() else panic("there's an offset")
   beyond = profile.cost_in(profile.bins_of(Range { from: last, to: profile.input_size }))
@@ -155,23 +162,25 @@ fn reach(offsets: [Size], profile: Profile) -> Size {
 fn typical_cost(profile: Profile, covered: Range, buffer: BufferSize) -> F64 {
   bins = profile.bins_of(covered)
   placed = profile.costs[bins.from..bins.to]
-  if placed.is_empty() { return least_typical_cost(0) }
+  if placed.is_empty() { return least_typical_cost(profile.measure, 0) }
 
-  // Bins that got no time weren't free if they were read while the position was unclear. But if one
+  // Bins that got no cost weren't free if they were read while the position was unclear. But if one
   // stall is all that was seen, there's no sign that the other readers were anywhere near it.
   unseen = placed.count(cost => cost == 0)
   is_one_stall = (placed.size - unseen) * profile.bin_size <= 2 * max(buffer, profile.bin_size)
   unseen_cost: Cost = if is_one_stall { 0 } else { profile.unclear_cost / max(unseen, 1) }
   costs: List<Cost> = placed.map(cost => if cost == 0 { unseen_cost } else { cost })
-  max(F64(median(costs)), least_typical_cost(costs.size))
+  max(F64(median(costs)), least_typical_cost(profile.measure, costs.size))
 }
 
 // Whether most of the covered input was too cheap to measure, so that its typical cost is a guess.
 pub fn Survey.is_typical_a_guess(self, profile: Profile) -> Bool {
-  @typical <= least_typical_cost(profile.bins_of(@covered).size())
+  @typical <= least_typical_cost(profile.measure, profile.bins_of(@covered).size())
 }
 
-fn least_typical_cost(bin_count: Size) -> F64 { F64(min_excess_nanos) / F64(max(bin_count, 1)) }
+fn least_typical_cost(measure: Measure, bin_count: Size) -> F64 {
+  F64(min_excess(measure)) / F64(max(bin_count, 1))
+}
 
 fn median(costs: [Cost]) -> Cost {
   require costs.size > 0
@@ -190,24 +199,24 @@ spec fn is_within_any(from: Int, to: Int, ranges: [Range]) -> Bool {
 }
 
 // Finds the runs of bins whose cost above the threshold adds up to more than noise.
-fn costly_bins(costs: [Cost], threshold: Cost) -> List<Range> {
+fn costly_bins(costs: [Cost], measure: Measure, threshold: Cost) -> List<Range> {
   claim are_in_order(result, 0)
-  claim every bins in result { is_costly(costs, threshold, bins.from, bins.to) }
+  claim every bins in result { is_costly(costs, measure, threshold, bins.from, bins.to) }
   claim every from: Int, to: Int {
-    if stands_out(costs, threshold, from, to) { is_within_any(from, to, result) }
+    if stands_out(costs, measure, threshold, from, to) { is_within_any(from, to, result) }
   }
 
   var found = List<Range>(), from: Size = 0
   while from < costs.size {
     invariant are_in_order(found, 0) and every bins in found { bins.to <= from }
     invariant every start: Int, end: Int {
-      if start < from and stands_out(costs, threshold, start, end) {
+      if start < from and stands_out(costs, measure, threshold, start, end) {
         is_within_any(start, end, found)
       }
     }
 
-    (to, excess) = climb(costs, threshold, from)
-    if excess >= min_excess_nanos { found.push(Range { from, to }) }
+    (to, excess) = climb(costs, measure, threshold, from)
+    if excess >= min_excess(measure) { found.push(Range { from, to }) }
     from = max(to, from + 1)
   }
 
@@ -216,7 +225,7 @@ fn costly_bins(costs: [Cost], threshold: Cost) -> List<Range> {
 
 // Follows a run from this bin until its excess is used up or it dips too far. Returns where the
 // excess was greatest, and how great.
-fn climb(costs: [Cost], threshold: Cost, from: Size) -> (Size, Cost) {
+fn climb(costs: [Cost], measure: Measure, threshold: Cost, from: Size) -> (Size, Cost) {
   require from < costs.size
   claim from <= result.0 <= costs.size and result.1 == excess_in(costs, threshold, from, result.0)
   claim if result.1 > 0 { costs[from] > threshold and costs[result.0 - 1] > threshold }
@@ -224,8 +233,8 @@ fn climb(costs: [Cost], threshold: Cost, from: Size) -> (Size, Cost) {
   // It doesn't stop partway through a run that stands out.
   claim every start in from..max(result.0, from + 1) {
     every end: Int {
-      if stands_out(costs, threshold, start, end) {
-        end <= result.0 and result.1 >= min_excess_nanos
+      if stands_out(costs, measure, threshold, start, end) {
+        end <= result.0 and result.1 >= min_excess(measure)
       }
     }
   }
@@ -249,7 +258,7 @@ fn climb(costs: [Cost], threshold: Cost, from: Size) -> (Size, Cost) {
       to = bin + 1
     }
 
-    if excess <= 0 or best_excess - excess > max_dip_nanos { break }
+    if excess <= 0 or best_excess - excess > max_dip(measure) { break }
   }
 
   prove every start in from..to {

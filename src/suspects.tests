@@ -161,14 +161,28 @@ test "a very slow buffer is always in a suspect, and suspects never overlap" (
   for index in 1..found.size { expect found[index - 1].1 <= found[index].0 }
 }
 
-fn costly_runs(ticks: [Int]) -> List<(Size, Size)> {
-  costly_bins(ticks.map(count => Cost(count * nanos_per_tick)), 3 * nanos_per_tick)
+fn costly_runs(measure: Measure, tick: Int, ticks: [Int]) -> List<(Size, Size)> {
+  costly_bins(ticks.map(count => Cost(count * tick)), measure, 3 * tick)
     .map(bins => (bins.from, bins.to))
 }
 
+// What stands for a tick under each measure.
+const ticks_by_measure: List<(Measure, Int)> = [
+  (:cpu, 10_000_000),
+  (:clock, 10_000_000),
+  (:memory, 1 << 20),
+]
+
 test "a stretch needs five ticks above the threshold, and goes on through a dip of two" {
-  expect costly_runs([3, 5, 5, 3]) == []
-  expect costly_runs([3, 5, 6, 3]) == [(1, 3)]
-  expect costly_runs([9, 2, 2, 9]) == [(0, 4)]
-  expect costly_runs([9, 2, 1, 9]) == [(0, 1), (3, 4)]
+  (measure, tick) = each(ticks_by_measure)
+  expect costly_runs(measure, tick, [3, 5, 5, 3]) == []
+  expect costly_runs(measure, tick, [3, 5, 6, 3]) == [(1, 3)]
+  expect costly_runs(measure, tick, [9, 2, 2, 9]) == [(0, 4)]
+  expect costly_runs(measure, tick, [9, 2, 1, 9]) == [(0, 1), (3, 4)]
+}
+
+test "a nanosecond or a byte short of that is too little" {
+  (measure, tick) = each(ticks_by_measure)
+  expect costly_bins([5 * tick + 9], measure, 10).is_empty()
+  expect costly_bins([5 * tick + 10], measure, 10) == [Range { from: 0, to: 1 }]
 }
