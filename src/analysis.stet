@@ -5,6 +5,7 @@ import ./extracts
 import ./index { Index }
 import ./input { Input }
 import ./ledger { Ledger }
+import ./measure { Measure }
 import ./plot { Chart, Mark }
 import ./profile { Profile }
 import ./range { BufferSize, Range }
@@ -13,6 +14,7 @@ import ./suspects { Factor, Survey, Suspect, is_widened }
 import ./trace { Trace }
 
 pub data Settings {
+  measure: Measure,
   format: Format,
   buffer: BufferSize,
   factor: Factor,
@@ -74,7 +76,7 @@ pub fn Analysis.of(trace: Trace, input: Input, settings: Settings) -> Analysis {
   claim if succeeds {
     identical(result.settings, settings)
       and result.trace == trace
-      and result.ledger == Ledger.of(trace.samples, :cpu, settings.buffer, input.size())
+      and result.ledger == Ledger.of(trace.samples, settings.measure, settings.buffer, input.size())
       and result.profile == Profile.of(trace, result.ledger, settings.buffer, input.size())
       and identical(
         result.survey,
@@ -87,7 +89,7 @@ pub fn Analysis.of(trace: Trace, input: Input, settings: Settings) -> Analysis {
       == costliest(result.survey.suspects, settings.top)
   }
 
-  ledger = Ledger.of(trace.samples, :cpu, settings.buffer, input.size())
+  ledger = Ledger.of(trace.samples, settings.measure, settings.buffer, input.size())
   profile = Profile.of(trace, ledger, settings.buffer, input.size())
   survey = suspects.survey(trace, profile, settings.buffer, settings.factor)
   listed = costliest(survey.suspects, settings.top)
@@ -134,7 +136,7 @@ fn costliest(all: [Suspect], top: Int) -> List<Suspect> {
   sorted
 }
 
-// There's nothing to draw unless some time was placed.
+// There's nothing to draw unless some cost was placed.
 pub fn Analysis.chart(self) -> Chart? {
   if @ledger.charges.is_empty() { return none }
   Chart { profile: @profile, marks: @marks, suspects: @listings.map(each => each.suspect.range) }

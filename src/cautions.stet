@@ -1,7 +1,7 @@
 // Notices the ways in which a report might mislead its reader.
 import ./analysis { Analysis }
 import ./ledger { Ledger }
-import ./plot { seconds, size }
+import ./plot { cost_text, size }
 import ./range { BufferSize }
 import ./trace { Trace, nanos_per_tick }
 
@@ -27,10 +27,11 @@ pub fn list(analysis: Analysis) -> List<Text> {
   input_size = analysis.profile.input_size
   buffer = analysis.settings.buffer
   covered = analysis.survey.covered
+  measure = analysis.settings.measure
   var cautions = List<Text>()
   if analysis.ledger.charges.is_empty() {
     cautions.push(
-      "No time could be placed. The program may have finished between two samples, or may read "
+      "No {measure.noun} could be placed. The program may have finished between two samples, or may read "
         + "without moving its offset, as mmap and pread do."
     )
   } else if input_size < 2 * buffer {
@@ -43,31 +44,33 @@ pub fn list(analysis: Analysis) -> List<Text> {
 
   if 0 < analysis.ledger.placed_total() < analysis.ledger.unplaced_total() {
     cautions.push(
-      "Most of the time has no place in the input. If the program reads everything before it "
+      "Most of the {measure.noun} has no place in the input. If the program reads everything before it "
         + "handles any of it, the plot shows only the reading."
     )
   }
 
-  unclear_ticks = analysis.ledger.unplaced_for(:unclear)
-  if unclear_ticks >= min_unclear_ticks {
+  unclear = analysis.profile.unclear_cost
+  if unclear >= min_unclear_ticks * measure.tick {
+    (growth, costly) = if measure is :memory { (" of growth", "growing") } else { ("", "slow") }
     cautions.push(
-      "For {seconds(unclear_ticks * nanos_per_tick)}, several readers were at work or the offset "
-        + "was hidden. A slow part may be missing, or blamed on another reader's lines."
+      "For {cost_text(measure, unclear)}{growth}, several readers were at work or the offset was "
+        + "hidden. A {costly} part may be missing, or blamed on another reader's lines."
     )
   }
 
-  further_ticks = Ledger.of(analysis.trace.with_one_reader().samples, :cpu, buffer, input_size)
-      .placed_total()
-    - analysis.ledger.placed_total()
-  if further_ticks >= min_unclear_ticks {
+  trusting = Ledger.of(analysis.trace.with_one_reader().samples, measure, buffer, input_size)
+  further = (trusting.placed_total() - analysis.ledger.placed_total()) * measure.cost_per_unit
+  if further >= min_unclear_ticks * measure.tick {
     cautions.push(
       "The input was open at several offsets. If each process works only at the descriptor that "
-        + "last moved, report again with --one-reader to place {seconds(further_ticks * nanos_per_tick)} more."
+        + "last moved, report again with --one-reader to place {cost_text(measure, further)} more."
     )
   }
 
-  // A stall in one place stands out whatever the rest would have cost.
-  if analysis.survey.is_typical_a_guess(analysis.profile)
+  // A stall in one place stands out whatever the rest would have cost. And it's usual for most of
+  // an input to cause no growth.
+  if measure is not :memory
+      and analysis.survey.is_typical_a_guess(analysis.profile)
       and analysis.listings.any(listing => listing.suspect.costly.size() > 2 * buffer) {
     cautions.push(
       "Most of the input took too little time to measure. If the program skipped it or stopped "
@@ -78,7 +81,7 @@ pub fn list(analysis: Analysis) -> List<Text> {
   if analysis.listings.find_where(listing => listing.suspect.costly.to == input_size)
       is some(index) {
     cautions.push(
-      "Suspect {index + 1} reaches the end of the input, so its time may be work that came after "
+      "Suspect {index + 1} reaches the end of the input, so its {measure.noun} may be work that came after "
         + "the reading, such as sorting or saving."
     )
   }
@@ -97,7 +100,7 @@ pub fn list(analysis: Analysis) -> List<Text> {
     )
   }
 
-  if mostly_waited(analysis.trace) {
+  if measure is :cpu and mostly_waited(analysis.trace) {
     cautions.push("The program waited for over half of the run, and waiting isn't plotted.")
   }
 

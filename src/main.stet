@@ -9,6 +9,7 @@ import system
 import ./analysis { Analysis }
 import ./extracts
 import ./input { Input }
+import ./measure { Measure }
 import ./output { Output }
 import ./range { BufferSize }
 import ./records { Format }
@@ -36,6 +37,7 @@ claim before io.save_new(_, _, _) { Input.open returned _ }
 data Options {
   command: Command,
   out: cli.File,  // a new or empty folder for the results
+  measure: Measure = :cpu,  // what counts as cost
   buffer: ByteCount = ByteCount { bytes: 64 << 10 },  // how far the program reads ahead
   one_reader: Bool,  // each process works only at the descriptor that last moved
   factor: Factor = 3.0,  // how many times the typical rate counts as costly
@@ -88,6 +90,7 @@ ByteCount is Shown, FromText {
 Options is cli.Cli {
   command as "COMMAND",
   out as "-o --out FOLDER",
+  measure as "--by MEASURE",
   buffer as "-b --buffer SIZE",
   extract_size as "--extract-size SIZE",
   separator as "--separator CHAR"
@@ -125,6 +128,7 @@ fn analysis_settings(options: Options, input: Input) -> analysis.Settings {
   }
 
   analysis.Settings {
+    measure: options.measure,
     format: Format {
       separator,
       has_quotes: not options.no_quotes,
@@ -142,6 +146,7 @@ fn publish(trace: Trace, input: Input, output: Output, options: Options) {
   claim never uses files except [files.read, Output.save]
   claim before Analysis.of(analyzed, _, settings) {
     analyzed == (if options.one_reader { trace.with_one_reader() } else { trace })
+      and settings.measure == options.measure
       and settings.buffer == options.buffer.bytes
       and settings.top == options.top
       and identical(settings.factor, options.factor)

@@ -124,7 +124,7 @@ test "samples are refused if their clock goes backward, but not if it stands sti
   with_tool(() => {
     trace.samples[late].elapsed_ms = trace.samples[late - 1].elapsed_ms - 1
     write_trace("a\nb\n", trace)
-    expect run_command("report in.csv samples.json -o out")
+    expect run_command("report in.csv samples.json -o out {each("", "--by clock", "--by memory")}")
       == refusal(`"samples.json" isn't a file of samples: its clock goes backward`)
     main_host().edit_disk(disk => { expect not disk.is_folder("out") })
 
@@ -515,5 +515,245 @@ test "so do the most ticks that there can be" with scenarios {
   with_tool(() => {
     write_run(readings(), [(0, 500), (900_000_000_000, 500)])
     expect run_command("report in.csv samples.json -o out -b 1").exit_code == 0
+  })
+}
+
+test "a measure that isn't one of the three is refused, and they're listed" with scenarios {
+  command = each("run in.csv -- echo started", "attach in.csv 7", "report in.csv samples.json")
+  with_tool(() => {
+    result = run_command("-o out --by disk {command}")
+    expect (result.exit_code, result.stdout) == (2, "")
+    expect ["cpu", "clock", "memory"].all(word => result.stderr.contains(word))
+    main_host().edit_disk(disk => { expect not disk.is_folder("out") })
+  })
+}
+
+// A header and 511 rows of 16 bytes, with four stretches of 16 rows that aren't calm.
+fn statuses() -> Text {
+  var text = "time,mic,status\n"
+  for row in 1..512 {
+    status = match row {
+      104..=119 => "wind"
+      232..=247 => "gust"
+      328..=343 | 456..=471 => "clip"
+      else => "calm"
+    }
+
+    text += "{(row / 60).zero_pad(2)}:{(row % 60).zero_pad(2)},{["west", "east"][row % 2]},{status}\n"
+  }
+
+  text
+}
+
+// A successful run. Each step is the clock, the ticks, the memory in KiB and the position.
+fn measured(steps: [(Size, Ticks, Size, Position)]) -> Trace {
+  samples = steps.map(((elapsed_ms, ticks, kib, position)) => {
+    Sample { elapsed_ms, ticks, position, memory: kib * 1024 }
+  })
+
+  Trace { ..trace_of([]), samples }
+}
+
+fn statuses_report(trace: Trace, options: Str) -> Text {
+  write_trace(statuses(), trace)
+  result = run_command("report in.csv samples.json -o out -b 512 {options}")
+  expect result.exit_code == 0
+  result.stdout
+}
+
+// It waits on the wind, works on the gusts, and grows on the clipped readings.
+fn waiting_and_growing() -> Trace {
+  measured([
+    (1, 0, 2048, :closed),
+    (41, 3, 10240, :at(0)),
+    (61, 5, 10240, :at(512)),
+    (81, 7, 10240, :at(1024)),
+    (91, 8, 15872, :at(1024)),
+    (111, 10, 15872, :at(1536)),
+    (131, 12, 15872, :at(2048)),
+    (3131, 12, 15872, :at(2048)),
+    (3151, 14, 15872, :at(2560)),
+    (3171, 16, 15872, :at(3072)),
+    (3191, 18, 15872, :at(3584)),
+    (3211, 20, 15872, :at(4096)),
+    (3711, 70, 15872, :at(4096)),
+    (3731, 72, 15872, :at(4608)),
+    (3751, 74, 15872, :at(5120)),
+    (3771, 76, 15872, :at(5632)),
+    (3781, 77, 36352, :at(5632)),
+    (3801, 79, 20992, :at(6144)),
+    (3821, 81, 20992, :at(6656)),
+    (3841, 83, 20992, :at(7168)),
+    (3861, 85, 20992, :at(7680)),
+    (3871, 86, 27136, :at(7680)),
+    (3891, 88, 27136, :at(8192)),
+    (3910, 89, 0, :closed),
+  ])
+}
+
+test "by the clock, a wait is a suspect, and so is work" with scenarios {
+  with_tool(() => {
+    expect statuses_report(waiting_and_growing(), "--by clock") == """
+      in.csv: 8.0 KiB, 512 lines
+      The program exited with code 0 after 3.91 s.
+
+      Clock time                    ms
+        measured                 3,910  3.91 s
+        placed in byte ranges    3,850  3.85 s
+        unplaced                    60  0.06 s
+          the input wasn't open     60  0.06 s
+
+      Clock time for each 128 B of input
+          0.76 s ┤            ████
+                 │            ████
+                 │            ████
+                 │            ████
+                 │            ████
+                 │            ████
+                 │            ████            ▄▄▄▄
+               0 ┤▁▁▁▁▁▁▁▁▁▁▁▁████▁▁▁▁▁▁▁▁▁▁▁▁████▁▁▁▁▁▁▁▁▁▁▁▁▁▁▁▁▁▁▁▁▁▁▁▁▁▁▁▁▁▁▁▁
+         suspect └────────11111111────────22222222────────────────────────────────
+      Resident memory
+        35.5 MiB ┤                                        ████
+                 │                                        ████▃▃▃▃▃▃▃▃▃▃▃▃████████
+                 │▂▂▂▂▆▆▆▆▆▆▆▆▆▆▆▆▆▆▆▆▆▆▆▆▆▆▆▆▆▆▆▆▆▆▆▆▆▆▆▆████████████████████████
+               0 ┤████████████████████████████████████████████████████████████████
+             line 1             128             256             384             512
+
+      Suspects, each widened backward by the 512 B buffer
+           lines    bytes        time  share  rate    memory  rise
+        1  65-128   1024-2047  3.02 s  77.2%  151x  15.5 MiB
+        2  193-256  3072-4095  0.52 s  13.3%   26x  15.5 MiB
+
+      Fields of 64 records in costly stretches, against 383 elsewhere
+                          costly        elsewhere       stretches
+        status is "wind"   25.0%  (16)       0.0%  (0)  1 of 2
+        status is "gust"   25.0%  (16)       0.0%  (0)  1 of 2
+
+      Extracts, each with the header
+        extract-1.csv  lines 65-128   1.0 KiB
+        extract-2.csv  lines 193-256  1.0 KiB
+
+      """
+
+    expect read_file("out/extract-1.csv") == statuses()[..16] + statuses()[1024..2048]
+  })
+}
+
+test "by memory, a rise is a suspect, even one that follows a fall" with scenarios {
+  with_tool(() => {
+    expect statuses_report(waiting_and_growing(), "--by memory") == """
+      in.csv: 8.0 KiB, 512 lines
+      The program exited with code 0 after 3.91 s.
+
+      Memory growth                   bytes
+        measured                 41,418,752  39.5 MiB
+        placed in byte ranges    33,030,144  31.5 MiB
+        unplaced                  8,388,608   8.0 MiB
+          the input wasn't open   8,388,608   8.0 MiB
+
+      Memory growth for each 128 B of input
+         5.0 MiB ┤                                        ████
+                 │                                        ████
+                 │                                        ████
+                 │                                        ████
+                 │                                        ████
+                 │    ▂▂▂▂                                ████            ▄▄▄▄
+                 │    ████                                ████            ████
+               0 ┤    ████                                ████            ████
+         suspect └────────────────────────────────────11111111────────22222222────
+      Resident memory
+        35.5 MiB ┤                                        ████
+                 │                                        ████▃▃▃▃▃▃▃▃▃▃▃▃████████
+                 │▂▂▂▂▆▆▆▆▆▆▆▆▆▆▆▆▆▆▆▆▆▆▆▆▆▆▆▆▆▆▆▆▆▆▆▆▆▆▆▆████████████████████████
+               0 ┤████████████████████████████████████████████████████████████████
+             line 1             128             256             384             512
+
+      Suspects, each widened backward by the 512 B buffer
+           lines    bytes        growth  share  rate    memory       rise
+        1  289-352  4608-5631  20.0 MiB  50.6%   64x  35.5 MiB  +20.0 MiB
+        2  417-480  6656-7679   6.0 MiB  15.2%   19x  26.5 MiB   +6.0 MiB
+
+      Fields of 64 records in costly stretches, against 383 elsewhere
+                          costly        elsewhere       stretches
+        status is "clip"   50.0%  (32)       0.0%  (0)  2 of 2
+
+      Extracts, each with the header
+        extract-1.csv  lines 289-352  1.0 KiB
+        extract-2.csv  lines 417-480  1.0 KiB
+
+      """
+  })
+}
+
+test "the picture and the costliest part of an extract follow the measure" with scenarios {
+  (measure, title, peak, lines) = each(
+    ("clock", "Clock time", "0.38 s", "97-128"),
+    ("memory", "Memory growth", "2.5 MiB", "321-352"),
+  )
+
+  with_tool(() => {
+    report = statuses_report(waiting_and_growing(), "--by {measure} --extract-size 512")
+    expect report.contains("extract-1.csv  lines {lines} ")
+    picture = read_file("out/plot.svg") else panic("cost was placed")
+    expect picture.contains(">{title} for each 64 B of in.csv<") and picture.contains(">{peak}<")
+    expect picture.contains(">Resident memory<") and picture.contains(">35.5 MiB<")
+  })
+}
+
+test "steady growth has no suspect, whatever was held at first" with scenarios {
+  trace = measured([
+    (1, 0, 102400, :closed),
+    (41, 3, 102400, :at(0)),
+    (61, 5, 106496, :at(512)),
+    (81, 7, 110592, :at(1024)),
+    (101, 9, 114688, :at(1536)),
+    (121, 11, 118784, :at(2048)),
+    (3121, 11, 118784, :at(2048)),
+    (3141, 13, 122880, :at(2560)),
+    (3161, 15, 126976, :at(3072)),
+    (3181, 17, 131072, :at(3584)),
+    (3201, 19, 135168, :at(4096)),
+    (3221, 21, 139264, :at(4608)),
+    (3241, 23, 143360, :at(5120)),
+    (3261, 25, 147456, :at(5632)),
+    (3281, 27, 151552, :at(6144)),
+    (3301, 29, 155648, :at(6656)),
+    (3321, 31, 159744, :at(7168)),
+    (3341, 33, 163840, :at(7680)),
+    (3361, 35, 167936, :at(8192)),
+    (3380, 36, 0, :closed),
+  ])
+
+  with_tool(() => {
+    expect statuses_report(trace, "--by memory") == """
+      in.csv: 8.0 KiB, 512 lines
+      The program exited with code 0 after 3.38 s.
+
+      Memory growth                 bytes
+        measured               67,108,864  64.0 MiB
+        placed in byte ranges  67,108,864  64.0 MiB
+        unplaced                        0       0 B
+
+      Memory growth for each 128 B of input
+         1.5 MiB ┤████
+                 │████
+                 │████▃▃▃▃▃▃▃▃▃▃▃▃▃▃▃▃▃▃▃▃▃▃▃▃▃▃▃▃▃▃▃▃▃▃▃▃▃▃▃▃▃▃▃▃▃▃▃▃▃▃▃▃▃▃▃▃
+                 │████████████████████████████████████████████████████████████
+                 │████████████████████████████████████████████████████████████
+                 │████████████████████████████████████████████████████████████▆▆▆▆
+                 │████████████████████████████████████████████████████████████████
+               0 ┤████████████████████████████████████████████████████████████████
+         suspect └────────────────────────────────────────────────────────────────
+      Resident memory
+       164.0 MiB ┤                ▁▁▁▁▁▁▁▁▂▂▂▂▃▃▃▃▄▄▄▄▅▅▅▅▅▅▅▅▆▆▆▆▇▇▇▇████████████
+                 │▆▆▆▆▆▆▆▆▇▇▇▇████████████████████████████████████████████████████
+                 │████████████████████████████████████████████████████████████████
+               0 ┤████████████████████████████████████████████████████████████████
+             line 1             128             256             384             512
+
+      No stretch was measured to cost over 3 times the typical rate.
+
+      """
   })
 }

@@ -3,10 +3,10 @@ import ./trace { Sample, nanos_per_tick }
 
 // Amounts are counted in `unit`s, and shared out as costs, which are nanoseconds or bytes. `tick`
 // is the cost that stands for a tick wherever a rule counts those.
-pub table Measure | unit: Str | cost_per_unit: Int | tick: Int {
-  cpu             | "ticks"   | nanos_per_tick     | nanos_per_tick
-  clock           | "ms"      | 1_000_000          | 10_000_000
-  memory          | "bytes"   | 1                  | 1_048_576
+pub table Measure | title: Str       | noun: Str | unit: Str | cost_per_unit: Int | tick: Int {
+  cpu             | "Processor time" | "time"    | "ticks"   | nanos_per_tick     | nanos_per_tick
+  clock           | "Clock time"     | "time"    | "ms"      | 1_000_000          | 10_000_000
+  memory          | "Memory growth"  | "growth"  | "bytes"   | 1                  | 1 << 20
 }
 
 // The amount for the interval up to a sample, from the one before it or from when the watch began.

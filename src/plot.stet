@@ -1,5 +1,6 @@
-// Draws processor time and memory against position in the input.
+// Draws cost and memory against position in the input.
 import printf
+import ./measure { Measure }
 import ./profile { Cost, Profile }
 import ./range { Range }
 
@@ -33,9 +34,16 @@ pub fn mark_offsets(input_size: Size) -> List<Size> {
 // `suspects` are in the order of their ranks.
 pub data Chart { profile: Profile, marks: List<Mark>, suspects: List<Range> }
 
-pub fn seconds(nanos: Int) -> Text { "{(F64(nanos) / 1e9).to_fixed(2)} s" }
+fn seconds(nanos: Int) -> Text { "{(F64(nanos) / 1e9).to_fixed(2)} s" }
 
 pub fn size(bytes: Int) -> Text { printf.format_size(bytes, :binary) }
+
+pub fn cost_text(measure: Measure, cost: Int) -> Text {
+  match measure {
+    :cpu | :clock => seconds(cost)
+    :memory => size(cost)
+  }
+}
 
 const text_columns = 64
 const label_width = 11
@@ -67,7 +75,9 @@ pub fn Chart.text(self) -> Text {
     if start > axis.size { axis = axis.pad_end(start) + label }
   }
 
-  "Processor time for each {size(width)} of input\n{bars(costs, 8, seconds)}"
+  measure = @profile.measure
+  "{measure.title} for each {size(width)} of input\n"
+    + bars(costs, 8, cost => cost_text(measure, cost))
     + "{"suspect └".pad_start(label_width + 1)}{ranks.join("")}\n"
     + "Resident memory\n{bars(memory, 4, size)}{axis}\n"
 }

@@ -6,9 +6,10 @@ import ./cautions
 import ./comparison { Clue }
 import ./extracts
 import ./ledger { Ledger, Reason }
-import ./plot { seconds, size }
+import ./measure { Measure }
+import ./plot { cost_text, size }
 import ./records { Span }
-import ./trace { Ending, Trace, nanos_per_tick }
+import ./trace { Ending, Trace }
 
 const max_clues = 10
 
@@ -38,21 +39,24 @@ fn ending_sentence(ending: Ending) -> Text {
   }
 }
 
-fn tick_row(label: Str, ticks: Int) -> List<Text> {
-  ["  {label}", ticks.with_commas(), seconds(ticks * nanos_per_tick)]
+fn account_row(label: Str, measure: Measure, amount: Int) -> List<Text> {
+  ["  {label}", amount.with_commas(), cost_text(measure, amount * measure.cost_per_unit)]
 }
 
 fn accounts(trace: Trace, ledger: Ledger) -> Text {
+  measure = ledger.measure
   var rows: List<List<Text>> = [
-    ["Processor time", "ticks"],
-    tick_row("measured", trace.ticks()),
-    tick_row("placed in byte ranges", ledger.placed_total()),
-    tick_row("unplaced", ledger.unplaced_total()),
+    [measure.title, measure.unit],
+    account_row("measured", measure, measure.total(trace.samples)),
+    account_row("placed in byte ranges", measure, ledger.placed_total()),
+    account_row("unplaced", measure, ledger.unplaced_total()),
   ]
 
   for reason in Reason.all {
-    ticks = ledger.unplaced_for(reason)
-    if ticks > 0 { rows.push(tick_row("  {reason.explanation}", ticks)) }
+    amount = ledger.unplaced_for(reason)
+    if amount > 0 {
+      rows.push(account_row("  {reason.explanation}", measure, amount))
+    }
   }
 
   elapsed = F64(trace.elapsed_ms()) / 1000.0
@@ -70,14 +74,15 @@ spec fn locates(row: [Text], span: Span) -> Bool {
 fn suspect_row(rank: Int, listing: Listing, analysis: Analysis) -> List<Text> {
   claim locates(result, listing.span)
 
+  measure = analysis.settings.measure
   range = listing.span.range
   rise = if listing.memory_rise is some(bytes) and bytes > 0 { "+{size(bytes)}" } else { "" }
   [
     "  {rank}",
     lines(listing.span),
     "{range.from}-{range.to - 1}",
-    seconds(listing.suspect.cost),
-    percent(listing.suspect.cost, analysis.trace.ticks() * nanos_per_tick),
+    cost_text(measure, listing.suspect.cost),
+    percent(listing.suspect.cost, measure.total(analysis.trace.samples) * measure.cost_per_unit),
     "{listing.times_typical.to_fixed(0)}x",
     listing.peak_memory.map(bytes => size(bytes)) else "",
     rise,
@@ -100,7 +105,8 @@ fn suspect_table(analysis: Analysis) -> Text {
     return "No stretch was measured to cost over {analysis.settings.factor} times the typical rate.\n"
   }
 
-  var rows: List<List<Text>> = [["", "lines", "bytes", "time", "share", "rate", "memory", "rise"]]
+  cost = analysis.settings.measure.noun
+  var rows: List<List<Text>> = [["", "lines", "bytes", cost, "share", "rate", "memory", "rise"]]
   for index, listing in analysis.listings { rows.push(suspect_row(index + 1, listing, analysis)) }
 
   var text = "Suspects, each widened backward by the {size(analysis.settings.buffer)} buffer\n"

@@ -71,8 +71,9 @@ pub fn draw(chart: Chart, input_name: Str) -> Text {
   require chart.profile.input_size > 0
 
   columns = plot.columns(chart.profile, column_count)
-  time = Panel {
-    title: "Processor time for each {plot.size(columns[0].bytes.size())} of {input_name}",
+  measure = chart.profile.measure
+  upper = Panel {
+    title: "{measure.title} for each {plot.size(columns[0].bytes.size())} of {input_name}",
     top: 56.0,
     height: 240.0,
     color: "#b5341f",
@@ -80,13 +81,13 @@ pub fn draw(chart: Chart, input_name: Str) -> Text {
 
   memory = Panel { title: "Resident memory", top: 360.0, height: 140.0, color: "#5b87b5" }
   var parts: List<Html> = [
-    draw_panel(chart, time, columns, column => column.cost, plot.seconds),
+    draw_panel(chart, upper, columns, column => column.cost, cost => plot.cost_text(measure, cost)),
     draw_panel(chart, memory, columns, column => column.memory else 0, plot.size),
   ]
 
   for index, range in chart.suspects {
     middle = x_of(chart, (range.from + range.to) / 2)
-    parts.push(label(middle, coordinate(time.top) - 6, "middle", "{index + 1}"))
+    parts.push(label(middle, coordinate(upper.top) - 6, "middle", "{index + 1}"))
   }
 
   axis = coordinate(memory.top + memory.height)
