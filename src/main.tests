@@ -363,7 +363,11 @@ fn notes(contents: Str, steps: [(Int, Size)], options: Str = "-b 100") -> List<T
   write_run(contents, steps)
   result = run_command("report in.csv samples.json -o out {options}")
   expect result.exit_code == 0
-  result.stdout.replace("\n      ", " ")
+  notes_in(result.stdout)
+}
+
+fn notes_in(report: Str) -> List<Text> {
+  report.replace("\n      ", " ")
     .lines()
     .filter_map(line => line.strip_prefix("Note: "))
     .map(note => copy note)
@@ -755,5 +759,183 @@ test "steady growth has no suspect, whatever was held at first" with scenarios {
       No stretch was measured to cost over 3 times the typical rate.
 
       """
+  })
+}
+
+// It waits twice, the first time with the input open at another offset too.
+fn waiting_beside_another_reader() -> Trace {
+  measured([
+    (1, 0, 2048, :closed),
+    (41, 3, 10240, :at(0)),
+    (61, 5, 10240, :at(512)),
+    (81, 7, 10240, :at(1024)),
+    (101, 9, 10240, :presumed(1536)),
+    (121, 11, 10240, :presumed(2048)),
+    (3121, 11, 10240, :presumed(2048)),
+    (3141, 13, 10240, :presumed(2560)),
+    (3161, 15, 10240, :at(3072)),
+    (3181, 17, 10240, :at(3584)),
+    (3201, 19, 10240, :at(4096)),
+    (3221, 21, 10240, :at(4608)),
+    (3241, 23, 10240, :at(5120)),
+    (3261, 25, 10240, :at(5632)),
+    (4261, 25, 10240, :at(5632)),
+    (4281, 27, 10240, :at(6144)),
+    (4301, 29, 10240, :at(6656)),
+    (4321, 31, 10240, :at(7168)),
+    (4341, 33, 10240, :at(7680)),
+    (4361, 35, 10240, :at(8192)),
+    (4380, 36, 0, :closed),
+  ])
+}
+
+test "a wait at a presumed offset is unplaced, and the notes say how long it was" with scenarios {
+  with_tool(() => {
+    expect statuses_report(waiting_beside_another_reader(), "--by clock") == """
+      in.csv: 8.0 KiB, 512 lines
+      The program exited with code 0 after 4.38 s.
+
+      Clock time                                                    ms
+        measured                                                 4,380  4.38 s
+        placed in byte ranges                                    1,240  1.24 s
+        unplaced                                                 3,140  3.14 s
+          the input wasn't open                                     60  0.06 s
+          several readers were moving, or the offset was hidden  3,080  3.08 s
+
+      Clock time for each 128 B of input
+          0.26 s ┤                                        ████
+                 │                                        ████
+                 │                                        ████
+                 │                                        ████
+                 │                                        ████
+                 │                                        ████
+                 │                                        ████
+               0 ┤▂▂▂▂▁▁▁▁            ▁▁▁▁▂▂▂▂▂▂▂▂▂▂▂▂▂▂▂▂████▂▂▂▂▂▂▂▂▂▂▂▂▂▂▂▂▁▁▁▁
+         suspect └────────────────────────────────────11111111────────────────────
+      Resident memory
+        10.0 MiB ┤████████            ████████████████████████████████████████████
+                 │████████            ████████████████████████████████████████████
+                 │████████            ████████████████████████████████████████████
+               0 ┤████████            ████████████████████████████████████████████
+             line 1             128             256             384             512
+
+      Suspects, each widened backward by the 512 B buffer
+           lines    bytes        time  share  rate    memory  rise
+        1  289-352  4608-5631  1.02 s  23.3%   51x  10.0 MiB
+
+      Fields of 32 records in costly stretches, against 447 elsewhere
+                          costly        elsewhere        stretches
+        status is "clip"   50.0%  (16)       3.6%  (16)  1 of 1
+
+      Extracts, each with the header
+        extract-1.csv  lines 289-352  1.0 KiB
+
+      Note: Most of the time has no place in the input. If the program reads
+            everything before it handles any of it, the plot shows only the reading.
+      Note: For 3.08 s, several readers were at work or the offset was hidden. A slow
+            part may be missing, or blamed on another reader's lines.
+      Note: The input was open at several offsets. If each process works only at the
+            descriptor that last moved, report again with --one-reader to place 3.08 s
+            more.
+
+      """
+  })
+}
+
+test "but --one-reader places it" with scenarios {
+  with_tool(() => {
+    expect statuses_report(waiting_beside_another_reader(), "--by clock --one-reader --top 1")
+      == """
+        in.csv: 8.0 KiB, 512 lines
+        The program exited with code 0 after 4.38 s.
+
+        Clock time                    ms
+          measured                 4,380  4.38 s
+          placed in byte ranges    4,320  4.32 s
+          unplaced                    60  0.06 s
+            the input wasn't open     60  0.06 s
+
+        Clock time for each 128 B of input
+            0.76 s ┤            ████
+                   │            ████
+                   │            ████
+                   │            ████
+                   │            ████
+                   │            ████                        ▆▆▆▆
+                   │            ████                        ████
+                 0 ┤▁▁▁▁▁▁▁▁▁▁▁▁████▁▁▁▁▁▁▁▁▁▁▁▁▁▁▁▁▁▁▁▁▁▁▁▁████▁▁▁▁▁▁▁▁▁▁▁▁▁▁▁▁▁▁▁▁
+           suspect └────────11111111────────────────────────────────────────────────
+        Resident memory
+          10.0 MiB ┤████████████████████████████████████████████████████████████████
+                   │████████████████████████████████████████████████████████████████
+                   │████████████████████████████████████████████████████████████████
+                 0 ┤████████████████████████████████████████████████████████████████
+               line 1             128             256             384             512
+
+        Suspects, each widened backward by the 512 B buffer
+             lines   bytes        time  share  rate    memory  rise
+          1  65-128  1024-2047  3.02 s  68.9%  151x  10.0 MiB
+          and 1 more, which a larger --top lists
+
+        Fields of 64 records in costly stretches, against 383 elsewhere
+                            costly        elsewhere        stretches
+          status is "wind"   25.0%  (16)       0.0%  (0)   1 of 2
+          status is "clip"   25.0%  (16)       4.2%  (16)  1 of 2
+
+        Extracts, each with the header
+          extract-1.csv  lines 65-128  1.0 KiB
+
+        """
+  })
+}
+
+test "the notes about several readers need 50 ms or 5 MiB" with scenarios {
+  (measure, ms, kib, is_noted) = each(
+    ("clock", 49, 9000, false),
+    ("clock", 50, 0, true),
+    ("memory", 9000, 5119, false),
+    ("memory", 0, 5120, true),
+  )
+
+  trace = measured([(0, 0, 0, :at(512)), (ms, 90, kib, :presumed(1024))])
+  with_tool(() => {
+    report = statuses_report(trace, "--by {measure}")
+    expect report.contains("several readers were at work") == is_noted
+    expect report.contains("--one-reader") == is_noted
+  })
+}
+
+test "by memory, the notes speak of growth and sizes" with scenarios {
+  trace =
+    measured([(0, 0, 0, :presumed(512)), (10, 0, 30_720, :at(8192)), (20, 0, 40_960, :at(8192))])
+
+  with_tool(() => {
+    expect notes_in(statuses_report(trace, "--by memory")) == [
+      "Most of the growth has no place in the input. If the program reads everything before it "
+        + "handles any of it, the plot shows only the reading.",
+      "For 30.0 MiB of growth, several readers were at work or the offset was hidden. A growing "
+        + "part may be missing, or blamed on another reader's lines.",
+      "The input was open at several offsets. If each process works only at the descriptor that "
+        + "last moved, report again with --one-reader to place 30.0 MiB more.",
+      "Suspect 1 reaches the end of the input, so its growth may be work that came after the "
+        + "reading, such as sorting or saving.",
+    ]
+  })
+}
+
+test "memory that never rises has nothing to place" with scenarios {
+  trace = measured([(0, 0, 900, :at(0)), (900, 90, 800, :at(8192))])
+  with_tool(() => {
+    expect statuses_report(trace, "--by memory").contains("\nNote: No growth could be placed.")
+  })
+}
+
+test "only time can be too little to measure" with scenarios {
+  measure = each("cpu", "clock", "memory")
+  trace = measured([(0, 0, 0, :at(0)), (900, 90, 90 * 1024, :at(2048))])
+  with_tool(() => {
+    report = statuses_report(trace, "--by {measure}")
+    expect report.contains("  1  1-128  0-2047  ")
+    expect report.contains("too little") == (measure != "memory")
   })
 }
