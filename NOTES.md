@@ -41,7 +41,8 @@ None.
   followed offset. Samples from before there was such an option are always placed that way.
 - Under `--by clock` and `--by memory`, waiting is work. Cost is unplaced while the family has the input
   open at different offsets above 0, even if no process is busy, and `--one-reader` places it as it would
-  a tick. Samples from before there was a `--by` are placed by the positions that they have.
+  a tick. It's placed again from the first sample that shows one offset, though ticks may not be yet.
+  Samples from before there was a `--by` are placed by the positions that they have.
 - Growth is the rise in resident memory from one saved sample to the next. A fall costs nothing, a rise
   after a fall counts in full, and what's held at the first sample isn't growth.
 - Samples whose clock goes backward are refused, under every measure.

@@ -12,8 +12,8 @@ const min_offsets_for_read_size = 8
 const min_unclear_ticks = 5
 
 // The size of the program's reads, if they all ended on multiples of something above the buffer.
-fn read_size_above(buffer: BufferSize, trace: Trace, input_size: Size) -> Int? {
-  offsets = Set.of(trace.offsets().filter(offset => 0 < offset < input_size))
+fn read_size_above(buffer: BufferSize, seen: [Size], input_size: Size) -> Int? {
+  offsets = Set.of(seen.filter(offset => 0 < offset < input_size))
   var divisor = 0
   for offset in offsets { divisor = divisor.gcd(offset) }
   if offsets.size >= min_offsets_for_read_size and divisor > buffer { divisor } else { none }
@@ -86,7 +86,8 @@ pub fn list(analysis: Analysis) -> List<Text> {
     )
   }
 
-  if read_size_above(buffer, analysis.trace, input_size) is some(read_size) {
+  if read_size_above(buffer, measure.offsets(analysis.trace.samples), input_size)
+      is some(read_size) {
     cautions.push(
       "The program seems to read {size(read_size)} at a time, so the suspects may start too late. "
         + "Report again with --buffer {read_size}."

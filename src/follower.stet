@@ -53,6 +53,27 @@ pub fn Follower.update(edit self, offsets: Offsets, busy: Set<ProcessId>) -> Pos
   @position
 }
 
+// The latest position if waiting counts as work, so that it doesn't matter who was busy. It's none
+// if that makes no difference.
+pub fn Follower.waiting_position(self) -> Position? {
+  // An offset is certain just if nobody has the input open at another above 0.
+  claim if @position is :at(offset) | :presumed(offset) {
+    (result else @position)
+      == if every _, other in @latest { other == 0 or other == offset } {
+        :at(offset)
+      } else {
+        :presumed(offset)
+      }
+  } else {
+    result is none
+  }
+
+  :at(offset) | :presumed(offset) = @position else return none
+  has_rival = @latest.any((_, other) => other > 0 and other != offset)
+  position: Position = if has_rival { :presumed(offset) } else { :at(offset) }
+  if position == @position { none } else { position }
+}
+
 // Linux doesn't say which thread uses which descriptor. And a process that hasn't read the input
 // may have been handed records from any.
 fn may_work_elsewhere(offset: Size, offsets: Offsets, busy: Set<ProcessId>) -> Bool {

@@ -41,6 +41,30 @@ test "an idle process's descriptors don't cast doubt on a busy one's" {
   expect seen == [:unclear, :at(200), :at(300)]
 }
 
+test "but they do on a wait, until they're closed" {
+  (idle, reader) = (descriptor_of(0), descriptor_of(1))
+  var offsets: Offsets = Map.of_pairs([(idle, Size(100)), (reader, Size(100))])
+  var follower = Follower.new()
+  expect follower.update(offsets, Set()) == :at(100) and follower.waiting_position() is none
+
+  offsets[reader] = 200
+  expect follower.update(offsets, Set()) == :at(200)
+  expect follower.waiting_position() == :presumed(200)
+
+  // The next tick may still be the closer's, but a wait from here on can't be.
+  offsets.retain((descriptor, _) => descriptor == reader)
+  for _ in 0..2 {
+    expect follower.update(offsets, Set()) == :presumed(200)
+    expect follower.waiting_position() == :at(200)
+  }
+}
+
+test "and one that's still at 0 never does" {
+  var follower = Follower.new()
+  offsets: Offsets = Map.of([0, 1], worker => (descriptor_of(worker), 100 * worker))
+  expect follower.update(offsets, Set()) == :at(100) and follower.waiting_position() is none
+}
+
 test "a stall beside an old descriptor is one position, even if only some samples show a tick" {
   old_one = Descriptor { ..descriptor_of(0), number: 4 }
   var offsets: Offsets = Map.of_pairs([(old_one, Size(99))])
@@ -157,5 +181,41 @@ test "ticks are only placed where they were used, however the workers share proc
     }
 
     (before, busy, worked_at) = (after, Set(), [])
+  }
+}
+
+// Here a worker may also wait, which shows no tick.
+test "a wait is only placed if every worker that had begun was there" (
+  hosts: [Worker; 3],
+  turns: List<(Turn, Bool)>,
+) {
+  descriptors = List.filled_by(3, number => Descriptor { ..descriptor_of(hosts[number]), number })
+  var offsets: Offsets = Map.of(descriptors, each => (each, Size(0)))
+  var follower = Follower.new(), busy = Set<ProcessId>(), waited_at = List<Size>()
+  var before = follower.update(offsets, busy)
+  for (turn, is_busy) in turns {
+    descriptor = descriptors[turn.worker]
+    if not offsets.has(descriptor) { continue }
+    if turn.act is :read {
+      offsets[descriptor] = max(offsets[descriptor], 1000 * turn.worker) + 1
+    }
+
+    if is_busy { busy.add(descriptor.process) }
+
+    // No sample shows a worker that both begins and closes between two of them.
+    if turn.act is :close | :leave and follower.latest[descriptor] == offsets[descriptor] {
+      offsets.retain((other, _) => other != descriptor)
+    }
+
+    waited_at.extend(offsets.values().filter(offset => offset > 0))
+    if not turn.is_sampled { continue }
+
+    position = follower.update(offsets, busy)
+    after = follower.waiting_position() else position
+    if before is :at(from) and after is :at(to) {
+      expect waited_at.all(offset => from <= offset <= to)
+    }
+
+    (before, busy, waited_at) = (after, Set(), offsets.values().filter(offset => offset > 0))
   }
 }

@@ -67,6 +67,15 @@ pub fn Ledger.unplaced_for(self, reason: Reason) -> Int { @unplaced[Int(reason)]
 // The time up to a sample from the one before it, or from when the watch began.
 spec data Interval { before: Position, after: Position, amount: Int }
 
+spec fn position_at(samples: [Sample], measure: Measure, index: Int) -> Position {
+  sample = samples.get(index) else return :closed
+  if measure is not :cpu and sample.waiting_position is some(other) {
+    other
+  } else {
+    sample.position
+  }
+}
+
 spec fn interval(samples: [Sample], measure: Measure, index: Int) -> Interval {
   now = samples.get(index) else return Interval { before: :closed, after: :closed, amount: 0 }
   then = samples.get(index - 1)
@@ -76,7 +85,11 @@ spec fn interval(samples: [Sample], measure: Measure, index: Int) -> Interval {
     :memory => rise_to(samples, index)
   }
 
-  Interval { before: then?.position else :closed, after: now.position, amount }
+  Interval {
+    before: position_at(samples, measure, index - 1),
+    after: position_at(samples, measure, index),
+    amount,
+  }
 }
 
 spec fn Interval.reason(self, input_size: Int) -> Reason? {
@@ -194,12 +207,13 @@ pub fn Ledger.of(
   }
 
   var ledger = Ledger { measure }
-  var previous: Sample? = none
+  var previous: Sample? = none, position: Position = :closed
 
   // Where the work began that hasn't yet added up to a tick.
   var uncharged_from: Size? = none
   for at, sample in samples {
     invariant previous == samples.get(at - 1)
+    invariant position == position_at(samples, measure, at - 1)
     invariant (uncharged_from is not none)
       == (measure is :cpu
         and at > 0
@@ -207,7 +221,7 @@ pub fn Ledger.of(
         and interval(samples, measure, at - 1).reason(input_size) is none)
     invariant if uncharged_from is some(from) {
       from == first_tick_start(samples, at - 1, buffer, input_size)
-        and previous?.position is some(:at(offset))
+        and position is :at(offset)
         and from <= max(offset - buffer, 0)
     }
 
@@ -222,7 +236,7 @@ pub fn Ledger.of(
     }
 
     spent = measure.spent(previous, sample)
-    match place(previous?.position else :closed, sample.position, buffer, input_size) {
+    match place(position, measure.position(sample), buffer, input_size) {
       :unplaced(reason) => {
         ledger.unplaced[Int(reason)] += spent
         uncharged_from = none
@@ -245,6 +259,7 @@ pub fn Ledger.of(
     }
 
     previous = sample
+    position = measure.position(sample)
   }
 
   ledger

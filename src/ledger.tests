@@ -1,4 +1,4 @@
-import ./trace { Sample, Ticks }
+import ./trace { Sample, Ticks, add_sample }
 
 fn samples_of(steps: [(Ticks, Position)]) -> Samples {
   steps.map(((ticks, position)) => Sample { elapsed_ms: 0, ticks, position, memory: 0 })
@@ -105,4 +105,41 @@ test "the other measures are unplaced for the same reasons as ticks" (steps: Lis
   ledger = Ledger.of(samples, each(:clock, :memory), 100, 1000)
   expect ledger.unplaced == Ledger.of(samples, :cpu, 100, 1000).unplaced
   expect ledger.placed_total() + ledger.unplaced_total() == total
+}
+
+data Reading { ticks: u8, ms: u8, moves: Bool, has_rival: Bool }
+
+// What a ledger says, however its charges are split.
+fn totals(samples: Samples, measure: Measure) -> (Map<(Size, Size), Int>, [Int; 4]) {
+  ledger = Ledger.of(samples, measure, 10, 1 << 40)
+  var by_range = Map<(Size, Size), Int>()
+  for each in ledger.charges {
+    by_range.get_or_insert((each.range.from, each.range.to), 0) += each.amount
+  }
+
+  (by_range, ledger.unplaced)
+}
+
+test "the samples that are kept place a wait as all would, and ticks as if nobody had waited" (
+  readings: List<Reading>,
+) {
+  var all = List<Sample>(), kept = copy all, without_waits = copy all
+  var ticks = 0, elapsed_ms = 0, offset = 0
+  for reading in readings {
+    ticks += Int(reading.ticks % 3)
+    elapsed_ms += Int(reading.ms)
+    if reading.moves { offset += 10 }
+    plain = Sample { elapsed_ms, ticks, position: :at(offset), memory: 0 }
+    sample = Sample {
+      ..plain,
+      waiting_position: if reading.has_rival { :presumed(offset) } else { none },
+    }
+
+    all.push(sample)
+    add_sample(edit kept, sample)
+    add_sample(edit without_waits, plain)
+  }
+
+  expect totals(kept, :clock) == totals(all, :clock)
+  expect totals(kept, :cpu) == totals(without_waits, :cpu)
 }

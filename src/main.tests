@@ -939,3 +939,33 @@ test "only time can be too little to measure" with scenarios {
     expect report.contains("too little") == (measure != "memory")
   })
 }
+
+// The lower plot of a report.
+fn resident_memory(report: Str) -> Text {
+  rest = report.cut_text("Resident memory\n").1 else panic("cost was placed")
+  rest.cut_text("\n\n").0
+}
+
+test "a wait or a rise beside an idle reader is unplaced, and nothing else changes" with scenarios {
+  alone = waiting_and_growing()
+  var beside = copy alone
+  for edit sample in beside.samples {
+    if sample.position is :at(offset) and offset is 2048 | 5632 {
+      sample.waiting_position = :presumed(offset)
+    }
+  }
+
+  (measure, unclear) = each(("clock", 3090), ("memory", 20 << 20))
+  with_tool(() => {
+    write_trace(statuses(), alone)
+    placed = report_with("-o placed --by {measure}")
+    busy = report_with("-o busy")
+
+    write_trace(statuses(), beside)
+    strict = report_with("-o strict --by {measure}")
+    expect ticks_in(strict, "several readers were moving, or the offset was hidden") == unclear
+    expect resident_memory(strict) == resident_memory(busy)
+    expect report_with("-o trusting --by {measure} --one-reader") == placed
+    expect report_with("-o ticks").cut_text("\nNote: ").0 == busy.cut_text("\nNote: ").0
+  })
+}

@@ -1,5 +1,5 @@
 // What can count as cost.
-import ./trace { Sample, nanos_per_tick }
+import ./trace { Position, Sample, nanos_per_tick }
 
 // Amounts are counted in `unit`s, and shared out as costs, which are nanoseconds or bytes. `tick`
 // is the cost that stands for a tick wherever a rule counts those.
@@ -7,6 +7,19 @@ pub table Measure | title: Str       | noun: Str | unit: Str | cost_per_unit: In
   cpu             | "Processor time" | "time"    | "ticks"   | nanos_per_tick     | nanos_per_tick
   clock           | "Clock time"     | "time"    | "ms"      | 1_000_000          | 10_000_000
   memory          | "Memory growth"  | "growth"  | "bytes"   | 1                  | 1 << 20
+}
+
+// Only a busy process uses ticks, but any may be the one that's waiting or growing.
+pub fn Measure.position(self, sample: Sample) -> Position {
+  match self {
+    :cpu => sample.position
+    :clock | :memory => sample.waiting_position else sample.position
+  }
+}
+
+// The offsets that are certain.
+pub fn Measure.offsets(self, samples: [Sample]) -> List<Size> {
+  samples.filter_map(sample => if @position(sample) is :at(offset) { offset } else { none })
 }
 
 // The amount for the interval up to a sample, from the one before it or from when the watch began.

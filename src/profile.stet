@@ -82,6 +82,7 @@ pub fn Profile.of(trace: Trace, accounts: Ledger, buffer: BufferSize, input_size
     spread(edit costs, bins_touching(charge.range, bin_size), charge.amount * measure.cost_per_unit)
   }
 
+  // Resident memory is plotted where ticks would go, so that it's the same under every measure.
   var memory: List<Size?> = List.filled(costs.size, none), position: Position = :closed
   for sample in trace.samples {
     if ledger.place(position, sample.position, buffer, input_size) is :bytes(range) {

@@ -130,7 +130,7 @@ fn covered_range(trace: Trace, profile: Profile, buffer: BufferSize) -> Range {
   claim result.to <= profile.input_size
 
   input_size = profile.input_size
-  offsets = trace.offsets().filter(offset => offset <= input_size)
+  offsets = profile.measure.offsets(trace.samples).filter(offset => offset <= input_size)
   first = offsets.min() else return Range { from: 0, to: 0 }
 
   // Four steps more give a program that hung at once something to be compared with. They're taken

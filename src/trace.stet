@@ -17,7 +17,18 @@ fn Position.trusted(self) -> Position {
 }
 
 // `ticks` and `elapsed_ms` count from when the watch began. `memory` is resident bytes.
-pub data Sample { elapsed_ms: Size, ticks: Ticks, position: Position, memory: Size }
+pub data Sample {
+  elapsed_ms: Size,
+  ticks: Ticks,
+  position: Position,
+  memory: Size,
+  // The position if waiting counts as work, where that's different. Older samples never have one.
+  waiting_position: Position? = none,
+}
+
+fn Sample.is_where(self, other: Sample) -> Bool {
+  @position == other.position and @waiting_position == other.waiting_position
+}
 
 pub type Samples = List<Sample> where every i in 1..it.size { it[i - 1].ticks <= it[i].ticks }
 
@@ -36,10 +47,6 @@ pub fn Trace.clock_goes_backward(self) -> Bool {
   any i in 1..@samples.size { @samples[i].elapsed_ms < @samples[i - 1].elapsed_ms }
 }
 
-pub fn Trace.offsets(self) -> List<Size> {
-  @samples.filter_map(sample => if sample.position is :at(offset) { offset } else { none })
-}
-
 // What was measured, if each process works only at the descriptor that last moved.
 pub fn Trace.with_one_reader(self) -> Trace {
   claim result.was_attached == @was_attached and result.ending == @ending
@@ -47,15 +54,23 @@ pub fn Trace.with_one_reader(self) -> Trace {
 
   // Presumed offsets become certain, and nothing else changes.
   claim every index, sample in @samples {
-    result.samples[index]
-      == if sample.position is :presumed(offset) {
-        Sample { ..sample, position: :at(offset) }
+    result.samples[index] == Sample {
+      ..sample,
+      position: if sample.position is :presumed(offset) { :at(offset) } else { sample.position },
+      waiting_position: if sample.waiting_position is some(:presumed(offset)) {
+        :at(offset)
       } else {
-        sample
-      }
+        sample.waiting_position
+      },
+    }
   }
 
-  samples = @samples.map(sample => Sample { ..sample, position: sample.position.trusted() })
+  samples = @samples.map(sample => Sample {
+    ..sample,
+    position: sample.position.trusted(),
+    waiting_position: sample.waiting_position.map(position => position.trusted()),
+  })
+
   Trace { ..self, samples }
 }
 
@@ -67,21 +82,21 @@ pub data Recording { input: Fingerprint, trace: Trace }
 
 pub Recording is Json { is_saved = true }
 
-// While the position stays the same, only the first and the latest sample are kept, so that a
+// While the positions stay the same, only the first and the latest sample are kept, so that a
 // program that's stuck all night doesn't fill the memory.
 pub fn add_sample(edit samples: List<Sample>, sample: Sample) {
-  claim samples.last() is some(last) and last.ticks == sample.ticks
-  claim samples.last() is some(last) and last.position == sample.position
+  claim samples.last() is some(last) and last == Sample { ..sample, memory: last.memory }
 
-  // The samples before it are kept, except one that's between two others at its position.
+  // The samples before it are kept, except one that's between two others at its positions.
   spec before = old samples
   claim samples[..samples.size - 1] == before
     or (before.size >= 2
       and samples[..samples.size - 1] == before[..before.size - 1]
-      and before[before.size - 2].position == sample.position
-      and before[before.size - 1].position == sample.position)
+      and every kept in before[before.size - 2..] {
+        kept.position == sample.position and kept.waiting_position == sample.waiting_position
+      })
 
-  if samples.size >= 2 and samples.last_items(2).all(kept => kept.position == sample.position) {
+  if samples.size >= 2 and samples.last_items(2).all(kept => kept.is_where(sample)) {
     edit last = samples[samples.size - 1]
     last = Sample { ..sample, memory: max(last.memory, sample.memory) }
   } else {

@@ -156,8 +156,9 @@ fn sample_until_end(
     var memory: Size = 0
     for _, thread in living { memory += procfs.resident_bytes(thread) }
     position = read_position(living, busy, settings.input, edit follower)
+    waiting_position = follower.waiting_position()
     elapsed_ms = (Clock.monotonic() - began).ms()
-    trace.add_sample(edit samples, Sample { elapsed_ms, ticks, position, memory })
+    trace.add_sample(edit samples, Sample { elapsed_ms, ticks, position, memory, waiting_position })
 
     if not living.has(root) { return (samples, false) }
     if pause(settings.interval, root, signals) is :interrupted { return (samples, true) }
