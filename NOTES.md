@@ -45,7 +45,8 @@ None.
   Samples from before there was a `--by` are placed by the positions that they have.
 - Growth is the rise in resident memory from one saved sample to the next. A fall costs nothing, a rise
   after a fall counts in full, and what's held at the first sample isn't growth.
-- Samples whose clock goes backward are refused, under every measure.
+- Samples whose clock goes backward are refused, under every measure. So are those with over 292 years
+  or 8 EiB of growth, which can't be counted, but only under that measure.
 - A seek forward can't be told from reading. A file that's read twice is charged for both readings.
 - The input may be moved or removed during a run. If it's changed, even by an append, there's no report.
 - The input isn't hashed before a run, so a change that keeps its size and time isn't noticed.

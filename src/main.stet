@@ -104,13 +104,17 @@ fn keep(trace: Trace, input: Input, output: Output) {
   output.save("samples.json", json.encode(Recording { input: input.fingerprint(), trace }))
 }
 
-fn load(path: Path, input: Input) -> Trace {
+fn load(path: Path, input: Input, measure: Measure) -> Trace {
   recording = json.decode_saved<Recording>(io.read(path)) catch json.Error(e) {
     fail error.other("{path} isn't a file of samples: {e}")
   }
 
   if recording.trace.clock_goes_backward() {
     fail error.other("{path} isn't a file of samples: its clock goes backward")
+  }
+
+  if not measure.can_count(recording.trace.samples) {
+    fail error.other("{path} isn't a file of samples: its {measure.noun} is too great to count")
   }
 
   if recording.input != input.fingerprint() {
@@ -218,7 +222,7 @@ fn run(options: Options) -> u8 {
     identical(given, options) and match options.command {
       :run(_, _, _, _) => last watch.run(_, _, _, _) returned trace and trace == published
       :attach(_, _, _) => last watch.attach(_, _) returned trace and trace == published
-      :report(_, _) => last load(_, _) returned trace and trace == published
+      :report(_, _) => last load(_, _, _) returned trace and trace == published
     }
   }
 
@@ -243,7 +247,7 @@ fn run(options: Options) -> u8 {
     }
     :report(file, samples) => {
       input = Input.open(file.path())
-      trace = load(samples.path(), input)
+      trace = load(samples.path(), input, options.measure)
       publish(trace, input, Output.prepare(options.out.path()), options)
       0
     }

@@ -450,8 +450,8 @@ test "a note names --one-reader if that would place five more ticks" with scenar
   })
 }
 
-// The ticks in a row of a report's accounts.
-fn ticks_in(report: Str, label: Str) -> Int {
+// The amount in a row of a report's accounts.
+fn amount_in(report: Str, label: Str) -> Int {
   row = report.lines().first_where(line => line.trim().starts_with(label)) else return 0
   row.trim().trim_prefix(label).words().first()?.replace(",", "").to_int()
     else panic("it's a count")
@@ -476,7 +476,7 @@ test "presumed offsets count as unclear, or with --one-reader as certain, and no
     strict = report_with("-o strict")
     trusting = report_with("-o trusting --one-reader")
     for report in [strict, trusting] {
-      expect ticks_in(report, "placed in byte ranges") + ticks_in(report, "unplaced") == ticks
+      expect amount_in(report, "placed in byte ranges") + amount_in(report, "unplaced") == ticks
     }
 
     write_trace(readings(), trace_at(certain))
@@ -963,9 +963,61 @@ test "a wait or a rise beside an idle reader is unplaced, and nothing else chang
 
     write_trace(statuses(), beside)
     strict = report_with("-o strict --by {measure}")
-    expect ticks_in(strict, "several readers were moving, or the offset was hidden") == unclear
+    expect amount_in(strict, "several readers were moving, or the offset was hidden") == unclear
     expect resident_memory(strict) == resident_memory(busy)
     expect report_with("-o trusting --by {measure} --one-reader") == placed
     expect report_with("-o ticks").cut_text("\nNote: ").0 == busy.cut_text("\nNote: ").0
+  })
+}
+
+test "a cost that's too great to count is refused, but only under its own measure" with scenarios {
+  (measure, most, swings) = each(("clock", 9_223_372_036_854, 0), ("memory", 0, 127))
+  excess = each(0, 1)
+  var steps: List<(Size, Ticks, Size, Position)> = [(0, 0, 0, :at(512))]
+  for _ in 0..swings + excess {
+    steps.extend([(most + excess, 0, 1 << 46, :at(512)), (most + excess, 0, 0, :at(512))])
+  }
+
+  steps.push((most + excess, 0, 0, :at(512)))
+  with_tool(() => {
+    write_trace(statuses(), measured(steps))
+    for chosen in Measure.all {
+      result = run_command("report in.csv samples.json -o {chosen.name} --by {chosen.name} -b 1")
+      is_refused = excess > 0 and chosen.name == measure
+      expect result.exit_code == if is_refused { 2 } else { 0 }
+      expect result.stderr.contains("too great to count") == is_refused
+    }
+  })
+}
+
+data Gain { ms: u32, ticks: u8, memory: u32, position: Position, waiting_position: Position? }
+
+test "under every measure, the accounts have all that was measured, once" (gains: List<Gain>)
+    with scenarios {
+  var trace = trace_of([]), elapsed_ms = 0, ticks = 0, growth = 0
+  for gain in gains {
+    elapsed_ms += Int(gain.ms)
+    ticks += Int(gain.ticks)
+    memory = Size(gain.memory)
+    if trace.samples.last() is some(last) and memory > last.memory {
+      growth += memory - last.memory
+    }
+
+    trace.samples.push(Sample {
+      elapsed_ms,
+      ticks,
+      position: gain.position,
+      memory,
+      waiting_position: gain.waiting_position,
+    })
+  }
+
+  with_tool(() => {
+    write_trace(statuses(), trace)
+    for (measure, total) in [("cpu", ticks), ("clock", elapsed_ms), ("memory", growth)] {
+      report = report_with("-o {measure} --by {measure}")
+      expect amount_in(report, "measured") == total
+      expect amount_in(report, "placed in byte ranges") + amount_in(report, "unplaced") == total
+    }
   })
 }

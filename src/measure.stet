@@ -32,14 +32,22 @@ pub fn Measure.spent(self, before: Sample?, after: Sample) -> Size {
 }
 
 // The amount for a whole run.
-pub fn Measure.total(self, samples: [Sample]) -> Int {
+pub fn Measure.total(self, samples: [Sample]) -> Int { Int(@wide_total(samples)) }
+
+// Whether a whole run's cost fits in an Int. Only samples that were made up can have more, as
+// that's 292 years or 8 EiB.
+pub fn Measure.can_count(self, samples: [Sample]) -> Bool {
+  @wide_total(samples) * @cost_per_unit <= Int.max_value()
+}
+
+fn Measure.wide_total(self, samples: [Sample]) -> i128 {
   claim result == @total_due(samples)
 
   match self {
     :cpu => samples.last()?.ticks else 0
     :clock => samples.last()?.elapsed_ms else 0
     :memory => {
-      var growth = 0
+      var growth: i128 = 0
       for next in 1..samples.size { growth += @spent(samples[next - 1], samples[next]) }
       growth
     }
