@@ -121,6 +121,15 @@ pub fn Analysis.of(trace: Trace, input: Input, settings: Settings) -> Analysis {
   }
 }
 
+// How many suspects another measure would find that share no byte with any of these.
+pub fn Analysis.count_missed(self, measure: Measure) -> Size {
+  (buffer, input_size) = (@settings.buffer, @profile.input_size)
+  ledger = Ledger.of(@trace.samples, measure, buffer, input_size)
+  profile = Profile.of(@trace, ledger, buffer, input_size)
+  survey = suspects.survey(@trace, profile, buffer, @settings.factor)
+  suspects.count_apart(survey.suspects, @survey.suspects)
+}
+
 fn costliest(all: [Suspect], top: Int) -> List<Suspect> {
   claim result.size == min(top, all.size) and every suspect in result { all.has(suspect) }
   claim every next in 1..result.size { result[next - 1].cost >= result[next].cost }

@@ -1,6 +1,7 @@
 // Notices the ways in which a report might mislead its reader.
 import ./analysis { Analysis }
 import ./ledger { Ledger }
+import ./measure { Measure }
 import ./plot { cost_text, size }
 import ./range { BufferSize }
 import ./trace { Trace, nanos_per_tick }
@@ -103,6 +104,17 @@ pub fn list(analysis: Analysis) -> List<Text> {
 
   if measure is :cpu and mostly_waited(analysis.trace) {
     cautions.push("The program waited for over half of the run, and waiting isn't plotted.")
+  }
+
+  if measure is :cpu {
+    for other in [Measure.clock, Measure.memory] {
+      if not other.can_count(analysis.trace.samples) { continue }
+      missed = analysis.count_missed(other)
+      if missed > 0 {
+        stretches = missed.with_noun("more stretch", "more stretches")
+        cautions.push("Report again with --by {other.name} to see {stretches}.")
+      }
+    }
   }
 
   cautions

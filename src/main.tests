@@ -1021,3 +1021,93 @@ test "under every measure, the accounts have all that was measured, once" (gains
     }
   })
 }
+
+test "a report on processor time says what the other measures would add" with scenarios {
+  with_tool(() => {
+    expect statuses_report(waiting_and_growing(), each("", "--by cpu")) == """
+      in.csv: 8.0 KiB, 512 lines
+      The program exited with code 0 after 3.91 s.
+
+      Processor time             ticks
+        measured                    89  0.89 s
+        placed in byte ranges       85  0.85 s
+        unplaced                     4  0.04 s
+          the input wasn't open      4  0.04 s
+
+      Processor time for each 128 B of input
+          0.13 s ┤                            ████
+                 │                            ████
+                 │                            ████
+                 │                            ████
+                 │                            ████
+                 │                            ████
+                 │                            ████
+               0 ┤▄▄▄▄▄▄▄▄▃▃▃▃▃▃▃▃▃▃▃▃▃▃▃▃▃▃▃▃████▃▃▃▃▃▃▃▃▄▄▄▄▃▃▃▃▃▃▃▃▃▃▃▃▄▄▄▄▂▂▂▂
+         suspect └────────────────────────11111111────────────────────────────────
+      Resident memory
+        35.5 MiB ┤                                        ████
+                 │                                        ████▃▃▃▃▃▃▃▃▃▃▃▃████████
+                 │▂▂▂▂▆▆▆▆▆▆▆▆▆▆▆▆▆▆▆▆▆▆▆▆▆▆▆▆▆▆▆▆▆▆▆▆▆▆▆▆████████████████████████
+               0 ┤████████████████████████████████████████████████████████████████
+             line 1             128             256             384             512
+
+      Suspects, each widened backward by the 512 B buffer
+           lines    bytes        time  share  rate    memory  rise
+        1  193-256  3072-4095  0.52 s  58.4%   26x  15.5 MiB
+
+      Fields of 32 records in costly stretches, against 447 elsewhere
+                          costly        elsewhere       stretches
+        status is "gust"   50.0%  (16)       0.0%  (0)  1 of 1
+
+      Extracts, each with the header
+        extract-1.csv  lines 193-256  1.0 KiB
+
+      Note: The program waited for over half of the run, and waiting isn't plotted.
+      Note: Report again with --by clock to see 1 more stretch.
+      Note: Report again with --by memory to see 2 more stretches.
+
+      """
+  })
+}
+
+// A program that spends a little on each 512 bytes, and these further ms, ticks and KiB at some.
+fn spending(extras: [(Size, (Int, Int, Int))]) -> Trace {
+  var steps: List<(Size, Ticks, Size, Position)> = [(0, 0, 0, :at(0))], ms = 0, ticks = 0, kib = 0
+  for offset in 512..=8192 by 512 {
+    steps.push((ms, ticks, kib, :at(offset)))
+    (more_ms, more_ticks, more_kib) = Map.of_pairs(extras).get(offset) else (0, 0, 0)
+    (ms, ticks, kib) = (ms + 20 + more_ms, ticks + 2 + more_ticks, kib + more_kib)
+    steps.push((ms, ticks, kib, :at(offset)))
+  }
+
+  measured(steps)
+}
+
+test "those notes count unlisted suspects on both sides, and go by the same options"
+    with scenarios {
+  var trace = spending([
+    (1024, (900, 90, 0)),
+    (2560, (500, 50, 20_000)),
+    (4096, (100, 0, 0)),
+    (5632, (300, 0, 0)),
+    (7168, (300, 0, 20_000)),
+  ])
+
+  for edit sample in trace.samples {
+    if sample.position is :at(7168) { sample.waiting_position = :presumed(7168) }
+  }
+
+  (options, expected) = each(
+    ("--top 1", "clock to see 2 more stretches."),
+    ("--factor 8", "clock to see 1 more stretch."),
+    ("--one-reader", "clock to see 3 more stretches. memory to see 1 more stretch."),
+    ("--by clock", ""),
+    ("--by memory", ""),
+  )
+
+  with_tool(() => {
+    found = notes_in(statuses_report(trace, options))
+    expect found.filter_map(note => note.strip_prefix("Report again with --by ")).join(" ")
+      == expected
+  })
+}

@@ -119,6 +119,22 @@ pub fn survey(trace: Trace, profile: Profile, buffer: BufferSize, factor: Factor
   Survey { covered, typical, threshold, suspects }
 }
 
+// How many of the others have a widened range that shares no byte with any of these suspects'.
+pub fn count_apart(others: [Suspect], suspects: [Suspect]) -> Size {
+  require every next in 1..suspects.size {
+    suspects[next - 1].range.to <= suspects[next].range.from
+  }
+
+  require every suspect in suspects { suspect.range.size() > 0 }
+  claim result
+    == others.count(other => not suspects.any(suspect => suspect.range.overlaps(other.range)))
+
+  others.count(other => {
+    first = suspects.partition_point(suspect => suspect.range.to <= other.range.from)
+    first == suspects.size or not suspects[first].range.overlaps(other.range)
+  })
+}
+
 fn threshold_for(typical: F64, factor: Factor) -> Cost {
   (typical * factor).ceil().to_int_clamped(0, Int.max_value())
 }

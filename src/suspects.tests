@@ -186,3 +186,19 @@ test "a nanosecond or a byte short of that is too little" {
   expect costly_bins([5 * tick + 9], measure, 10).is_empty()
   expect costly_bins([5 * tick + 10], measure, 10) == [Range { from: 0, to: 1 }]
 }
+
+fn suspects_at(ranges: [(Size, Size)]) -> List<Suspect> {
+  ranges.map(((from, to)) => Suspect {
+    costly: Range { from: to - 1, to },
+    range: Range { from, to },
+    cost: 1,
+  })
+}
+
+test "suspects are apart if they only touch, and not if they share a byte of a margin" {
+  found = suspects_at([(10, 20), (30, 40)])
+  expect count_apart(suspects_at([(0, 10), (20, 30), (40, 50)]), found) == 3
+  expect count_apart(suspects_at([(0, 11), (19, 30), (39, 50)]), found) == 0
+  expect count_apart(suspects_at([(0, 50)]), found) == 0
+  expect count_apart(found, []) == 2
+}
