@@ -4,7 +4,7 @@ import shlex
 import sys
 
 sys.dont_write_bytecode = True
-from helpers import new_folder, python, slowpart, ticks
+from helpers import amount, new_folder, python, slowpart
 
 with open("in.csv", "w") as file:
     file.write("n\n" + "".join(f"{n}\n" for n in range(50_000)))
@@ -12,7 +12,7 @@ with open("in.csv", "w") as file:
 
 def run(command, *options, code=0):
     report = slowpart("run", "in.csv", "-o", new_folder(), *options, "--", *command, code=code)
-    assert ticks(report, "measured") == ticks(report, "placed in byte ranges") + ticks(report, "unplaced"), report
+    assert amount(report, "measured") == amount(report, "placed in byte ranges") + amount(report, "unplaced"), report
     return report
 
 
@@ -26,10 +26,10 @@ burn(0.5)
 print('used', int(time.process_time() * 100), flush=True)
 os._exit(0)
 """))
-assert abs(ticks(report, "measured") - int(report.split()[1])) <= 3, report
-assert 35 <= ticks(report, "placed in byte ranges") <= 60, report
-assert 35 <= ticks(report, "the input was open, but its offset was still 0") <= 60, report
-assert ticks(report, "the input wasn't open") >= 40, report
+assert abs(amount(report, "measured") - int(report.split()[1])) <= 3, report
+assert 35 <= amount(report, "placed in byte ranges") <= 60, report
+assert 35 <= amount(report, "the input was open, but its offset was still 0") <= 60, report
+assert amount(report, "the input wasn't open") >= 40, report
 
 # Several processes at once, and others that come and go, are each counted once. The shell's `times`
 # prints its own and its children's.
@@ -37,7 +37,7 @@ worker = shlex.join(python("burn(0.3)"))
 brief = "for n in $(seq 200); do cat /dev/null; done"
 report = run(["sh", "-c", f"{worker} & {worker} & {brief}; wait; {worker}; times"])
 used = sum(float(word[2:-1]) for word in report.split()[:4])
-assert abs(ticks(report, "measured") - used * 100) <= 5, report
+assert abs(amount(report, "measured") - used * 100) <= 5, report
 
 # A child that nobody waits for doesn't hide the children after it that are too brief to be seen.
 report = run(python("""
@@ -60,18 +60,18 @@ for _ in range(200):
 print('used', int((0.5 + sum(os.times()[:4])) * 100), flush=True)
 os._exit(0)
 """))
-assert abs(ticks(report, "measured") - int(report.split()[1])) <= 5, report
+assert abs(amount(report, "measured") - int(report.split()[1])) <= 5, report
 
 # The input is found as a grandchild's standard input, and under another name.
 reader = shlex.join(python("sys.stdin.readline(); burn(0.4)"))
 report = run(["sh", "-c", f"{reader}; true"], "--stdin")
-assert ticks(report, "placed in byte ranges") >= 25, report
+assert amount(report, "placed in byte ranges") >= 25, report
 report = run(["sh", "-c", f"ln in.csv other.csv && {reader} < other.csv"])
-assert ticks(report, "placed in byte ranges") >= 25, report
+assert amount(report, "placed in byte ranges") >= 25, report
 
 # Another file isn't mistaken for it.
 report = run(["sh", "-c", f"cp in.csv copy.csv && {reader} < copy.csv"], "--interval", "100ms")
-assert ticks(report, "placed in byte ranges") == 0, report
+assert amount(report, "placed in byte ranges") == 0, report
 
 assert "exited with code 7" in run(["sh", "-c", "exit 7"], code=1)
 assert "killed by signal 9" in run(["sh", "-c", "kill -9 $$"], code=1)

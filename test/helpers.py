@@ -36,8 +36,8 @@ def number(text):
     return int(text.replace(",", ""))
 
 
-def ticks(report, label):
-    """The ticks in a row of the report's accounts, which leave out a reason that has none."""
+def amount(report, label):
+    """The amount in a row of the report's accounts, which leave out a reason that has none."""
     found = re.search(rf"^ +{re.escape(label)} +([\d,]+) ", report, re.M)
     return number(found[1]) if found else 0
 

@@ -5,7 +5,7 @@ import subprocess
 import sys
 
 sys.dont_write_bytecode = True
-from helpers import new_folder, python, slowpart, suspects, ticks
+from helpers import amount, new_folder, python, slowpart, suspects
 
 UNCLEAR = "several readers were moving, or the offset was hidden"
 
@@ -43,7 +43,7 @@ for _ in range(3):
         os._exit(0)
 while os.read(file, 10): burn(0.000001)
 """)
-assert ticks(report, UNCLEAR) <= ticks(report, "measured") / 10, report
+assert amount(report, UNCLEAR) <= amount(report, "measured") / 10, report
 
 # Two workers have half of the file each. One stalls, while the other reads on and then waits for it.
 check_found(run("""
@@ -64,7 +64,7 @@ work(3_900_000, 4_000_000)
 first.join()
 """)
 assert all(first <= 50_000 <= last for first, last in suspects(report)), report
-assert ticks(report, UNCLEAR) >= 60, report
+assert amount(report, UNCLEAR) >= 60, report
 
 # A program that leaves an old descriptor open gives either answer, however it was watched.
 LEAVER = python(WORK + """
@@ -83,7 +83,7 @@ for command, options in [("run", []), ("run", ["--one-reader"]), ("attach", ["--
     strict = slowpart(*again, "-o", new_folder())
     trusting = slowpart(*again, "-o", new_folder(), "--one-reader")
     assert watched.startswith(trusting if options else strict), watched
-    assert ticks(strict, UNCLEAR) >= 90 and "--one-reader" in strict, strict
+    assert amount(strict, UNCLEAR) >= 90 and "--one-reader" in strict, strict
     check_found(trusting)
 
 # Whichever thread does the work, and whatever the first one does, the stall and the memory are seen.

@@ -8,7 +8,7 @@ import sys
 import time
 
 sys.dont_write_bytecode = True
-from helpers import PROGRAM, new_folder, python, slowpart, suspects, ticks
+from helpers import PROGRAM, amount, new_folder, python, slowpart, suspects
 
 with open("in.csv", "w") as file:
     file.write("n\n" + "".join(f"{n}\n" for n in range(2, 100_000)))
@@ -61,7 +61,7 @@ try:
     watcher.send_signal(signal.SIGINT)
     report = watcher.communicate()[0]
     assert watcher.returncode == 0 and "interrupted" in report, report
-    assert 20 <= ticks(report, "measured") <= (used_seconds(importer.pid) - before) * 100 + 1, report
+    assert 20 <= amount(report, "measured") <= (used_seconds(importer.pid) - before) * 100 + 1, report
     check_found(report)
     assert importer.poll() is None
 
