@@ -123,6 +123,21 @@ pub fn Analysis.of(trace: Trace, input: Input, settings: Settings) -> Analysis {
 
 // How many suspects another measure would find that share no byte with any of these.
 pub fn Analysis.count_missed(self, measure: Measure) -> Size {
+  // They're found from the same samples and options, and none is left out for being unlisted.
+  spec size = @profile.input_size
+  spec ahead = @settings.buffer
+  claim before suspects.survey(surveyed, binned, buffer, factor) {
+    surveyed == @trace
+      and buffer == ahead
+      and identical(factor, @settings.factor)
+      and binned == Profile.of(@trace, Ledger.of(@trace.samples, measure, ahead, size), ahead, size)
+  }
+
+  claim last suspects.survey(_, _, _, _) returned found
+    and result == found.suspects.count(other => {
+      not @survey.suspects.any(own => own.range.overlaps(other.range))
+    })
+
   (buffer, input_size) = (@settings.buffer, @profile.input_size)
   ledger = Ledger.of(@trace.samples, measure, buffer, input_size)
   profile = Profile.of(@trace, ledger, buffer, input_size)

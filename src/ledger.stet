@@ -189,7 +189,7 @@ pub fn Ledger.of(
 
   // All that was measured is assigned, once.
   claim result.charges.sum(charge => charge.amount) + result.unplaced.sum()
-    == measure.total_due(samples)
+    == measure.total_due(samples, samples.size)
   claim every charge in result.charges { charge.range.from < charge.range.to <= input_size }
   claim every total in result.unplaced { total >= 0 }
 
@@ -214,6 +214,8 @@ pub fn Ledger.of(
   for at, sample in samples {
     invariant previous == samples.get(at - 1)
     invariant position == position_at(samples, measure, at - 1)
+    invariant ledger.charges.sum(charge => charge.amount) + ledger.unplaced.sum()
+      == measure.total_due(samples, at)
     invariant (uncharged_from is not none)
       == (measure is :cpu
         and at > 0

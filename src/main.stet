@@ -101,6 +101,11 @@ Attach is cli.Cli
 
 // Saves the samples first, so that a slow run isn't wasted if a later step fails.
 fn keep(trace: Trace, input: Input, output: Output) {
+  // Loading them gives back the very samples that the run itself reports on.
+  claim before Output.save(_, _, saved) {
+    any recording: Recording { json.spells(saved, recording) and recording.trace == trace }
+  }
+
   output.save("samples.json", json.encode(Recording { input: input.fingerprint(), trace }))
 }
 
@@ -223,6 +228,15 @@ fn run(options: Options) -> u8 {
       :run(_, _, _, _) => last watch.run(_, _, _, _) returned trace and trace == published
       :attach(_, _, _) => last watch.attach(_, _) returned trace and trace == published
       :report(_, _) => last load(_, _, _) returned trace and trace == published
+    }
+  }
+
+  // What's saved is what was measured, whatever the options.
+  claim before keep(kept, _, _) {
+    if options.command is :run(_, _, _, _) {
+      last watch.run(_, _, _, _) returned trace and trace == kept
+    } else {
+      last watch.attach(_, _) returned trace and trace == kept
     }
   }
 

@@ -32,7 +32,11 @@ pub fn Measure.spent(self, before: Sample?, after: Sample) -> Size {
 }
 
 // The amount for a whole run.
-pub fn Measure.total(self, samples: [Sample]) -> Int { Int(@wide_total(samples)) }
+pub fn Measure.total(self, samples: [Sample]) -> Int {
+  claim result == @total_due(samples, samples.size)
+
+  Int(@wide_total(samples))
+}
 
 // Whether a whole run's cost fits in an Int. Only samples that were made up can have more, as
 // that's 292 years or 8 EiB.
@@ -41,7 +45,7 @@ pub fn Measure.can_count(self, samples: [Sample]) -> Bool {
 }
 
 fn Measure.wide_total(self, samples: [Sample]) -> i128 {
-  claim result == @total_due(samples)
+  claim result == @total_due(samples, samples.size)
 
   match self {
     :cpu => samples.last()?.ticks else 0
@@ -54,11 +58,12 @@ fn Measure.wide_total(self, samples: [Sample]) -> i128 {
   }
 }
 
-pub spec fn Measure.total_due(self, samples: [Sample]) -> Int {
+// The amount up to the last of the first `count` samples.
+pub spec fn Measure.total_due(self, samples: [Sample], count: Int) -> Int {
   match self {
-    :cpu => samples.last()?.ticks else 0
-    :clock => samples.last()?.elapsed_ms else 0
-    :memory => range_list(0, samples.size).sum(index => rise_to(samples, index))
+    :cpu => samples.get(count - 1)?.ticks else 0
+    :clock => samples.get(count - 1)?.elapsed_ms else 0
+    :memory => range_list(0, count).sum(index => rise_to(samples, index))
   }
 }
 

@@ -4,7 +4,7 @@ import ./profile { Cost, Profile }
 import ./range { BufferSize, Range }
 import ./trace { Trace }
 
-// Time comes in whole ticks, so a stretch needs this much extra to be more than rounding.
+// Processor time comes in whole ticks, so a stretch needs this much extra to be more than rounding.
 fn min_excess(measure: Measure) -> Cost { 5 * measure.tick }
 
 // For the same reason, a stretch goes on through a dip that's no deeper than this.
