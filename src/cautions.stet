@@ -32,8 +32,8 @@ pub fn list(analysis: Analysis) -> List<Text> {
   var cautions = List<Text>()
   if analysis.ledger.charges.is_empty() {
     cautions.push(
-      "No {measure.noun} could be placed. The program may have finished between two samples, or may read "
-        + "without moving its offset, as mmap and pread do."
+      "No {measure.noun} could be placed. The program may have finished between two samples, or "
+        + "may read without moving its offset, as mmap and pread do."
     )
   } else if input_size < 2 * buffer {
     cautions.push("The input is under two buffers long, so its parts can't be told apart.")
@@ -45,8 +45,8 @@ pub fn list(analysis: Analysis) -> List<Text> {
 
   if 0 < analysis.ledger.placed_total() < analysis.ledger.unplaced_total() {
     cautions.push(
-      "Most of the {measure.noun} has no place in the input. If the program reads everything before it "
-        + "handles any of it, the plot shows only the reading."
+      "Most of the {measure.noun} has no place in the input. If the program reads everything "
+        + "before it handles any of it, the plot shows only the reading."
     )
   }
 
@@ -82,8 +82,8 @@ pub fn list(analysis: Analysis) -> List<Text> {
   if analysis.listings.find_where(listing => listing.suspect.costly.to == input_size)
       is some(index) {
     cautions.push(
-      "Suspect {index + 1} reaches the end of the input, so its {measure.noun} may be work that came after "
-        + "the reading, such as sorting or saving."
+      "Suspect {index + 1} reaches the end of the input, so its {measure.noun} may be work "
+        + "that came after the reading, such as sorting or saving."
     )
   }
 
@@ -102,18 +102,17 @@ pub fn list(analysis: Analysis) -> List<Text> {
     )
   }
 
-  if measure is :cpu and mostly_waited(analysis.trace) {
+  if measure is not :cpu { return cautions }
+  if mostly_waited(analysis.trace) {
     cautions.push("The program waited for over half of the run, and waiting isn't plotted.")
   }
 
-  if measure is :cpu {
-    for other in [Measure.clock, Measure.memory] {
-      if not other.can_count(analysis.trace.samples) { continue }
-      missed = analysis.count_missed(other)
-      if missed > 0 {
-        stretches = missed.with_noun("more stretch", "more stretches")
-        cautions.push("Report again with --by {other.name} to see {stretches}.")
-      }
+  for other in [Measure.clock, Measure.memory] {
+    if not other.can_count(analysis.trace.samples) { continue }
+    missed = analysis.count_missed(other)
+    if missed > 0 {
+      stretches = missed.with_noun("more stretch", "more stretches")
+      cautions.push("Report again with --by {other.name} to see {stretches}.")
     }
   }
 
