@@ -1,5 +1,5 @@
 #!/bin/sh
-# Watches awk import a year of readings at one a second, which is 1.3 GB, and times the report.
+# Watches awk import a year of readings at one a second, which is 1.3 GB, and times the reports.
 # Run it in an empty folder, with the built tool in $PROGRAM.
 set -eu
 trap 'rm -f year.csv' EXIT
@@ -13,3 +13,9 @@ grep -A 1 ' stretches$' first/report.txt | grep -q 'flag is "wind"'
 started=$(date +%s)
 "$PROGRAM" report year.csv first/samples.json -o second | cmp - first/report.txt
 echo "The report took $(($(date +%s) - started)) s."
+
+for measure in clock memory; do
+  started=$(date +%s)
+  "$PROGRAM" report year.csv first/samples.json -o $measure --by $measure | grep '^  measured'
+  echo "The report by $measure took $(($(date +%s) - started)) s."
+done
