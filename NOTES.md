@@ -1,7 +1,13 @@
 # Notes
 
 ## Open questions about the spec
-None.
+- `--combine` is to put the costliest suspect's records first, but two records would stop being the same
+  whole records if they were moved, which rules 4 and 10 forbid. So each keeps its end of the file, and the
+  rest of its suspect stays in order. Is that right, or should their bytes be changed to keep the order?
+  - The input's last record goes last if it has no line ending, or a quote that's never closed. Whatever
+    came after it would become part of it.
+  - Under `--no-header`, the input's first record goes first if it begins with a byte-order mark. Anywhere
+    else, the mark would become part of its first field, and a quote after it wouldn't count.
 
 ## Rules that must always hold
 1. Every processor tick that was measured is assigned to a byte range or to an unplaced total. None
@@ -20,6 +26,8 @@ None.
 8. Every measured millisecond, and every byte of growth, is assigned to a byte range or to an unplaced
    total, exactly once.
 9. One run's samples give all three reports, each just as the run would have given it.
+10. The combined extract has every record of the numbered extracts once, and no other.
+11. The numbered extracts are the same with and without `--combine`.
 
 ## Other rules that a user would notice
 **Measuring**
@@ -91,8 +99,14 @@ None.
 **Results**
 - The note about waiting for over half of the run is only for `cpu`. The one about too little time to
   measure is left out under `memory`, where the others speak of growth and sizes.
+- Under `memory`, if no growth is placed but `clock` would place some time, the note says that memory
+  didn't grow while the offset could be followed, and not that the program may use mmap or pread.
 - A `cpu` report ends with a note for each other measure, `clock` first, that would find suspects whose
   widened ranges share no byte with any of its own. Unlisted suspects count on both sides.
 - The folder for `--out` has to be new or empty. One with no report.txt is incomplete.
 - A suspect that's larger than `--extract-size` has its costliest part extracted. That's rounded out to
   whole records, so an extract can be larger.
+- `--combine` saves extract-all, if there's a suspect: the header once, and then the numbered extracts'
+  records in the table's order. A record that's in several goes with the costliest. Records are told apart
+  by where they are in the input, so two with the same bytes both go in.
+- Its row in the report counts lines, not records, and unlike the other rows it includes the header.
