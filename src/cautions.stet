@@ -24,13 +24,25 @@ fn mostly_waited(trace: Trace) -> Bool {
   trace.elapsed_ms() >= 1000 and trace.ticks() * nanos_per_tick / 1_000_000 < trace.elapsed_ms() / 2
 }
 
+// If the clock's time has a place, the offset could be followed, and there was just no growth.
+fn did_not_grow(analysis: Analysis) -> Bool {
+  if analysis.settings.measure is not :memory or not analysis.ledger.charges.is_empty() {
+    return false
+  }
+
+  (buffer, input_size) = (analysis.settings.buffer, analysis.profile.input_size)
+  Ledger.of(analysis.trace.samples, :clock, buffer, input_size).placed_total() > 0
+}
+
 pub fn list(analysis: Analysis) -> List<Text> {
   input_size = analysis.profile.input_size
   buffer = analysis.settings.buffer
   covered = analysis.survey.covered
   measure = analysis.settings.measure
   var cautions = List<Text>()
-  if analysis.ledger.charges.is_empty() {
+  if did_not_grow(analysis) {
+    cautions.push("Memory didn't grow while the program's offset could be followed.")
+  } else if analysis.ledger.charges.is_empty() {
     cautions.push(
       "No {measure.noun} could be placed. The program may have finished between two samples, or "
         + "may read without moving its offset, as mmap and pread do."

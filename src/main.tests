@@ -543,7 +543,7 @@ fn statuses() -> Text {
       else => "calm"
     }
 
-    text += "{(row / 60).zero_pad(2)}:{(row % 60).zero_pad(2)},{["west", "east"][row % 2]},{status}\n"
+    text += "{time_of(row)},{["west", "east"][row % 2]},{status}\n"
   }
 
   text
@@ -923,10 +923,114 @@ test "by memory, the notes speak of growth and sizes" with scenarios {
   })
 }
 
+const no_growth = "Memory didn't grow while the program's offset could be followed."
+
 test "memory that never rises has nothing to place" with scenarios {
   trace = measured([(0, 0, 900, :at(0)), (900, 90, 800, :at(8192))])
   with_tool(() => {
-    expect statuses_report(trace, "--by memory").contains("\nNote: No growth could be placed.")
+    expect notes_in(statuses_report(trace, "--by memory")) == [no_growth]
+  })
+}
+
+// A header and this many rows of 16 bytes, of which rows 40 to 47 and 152 to 159 are windy.
+fn winds(rows: Int) -> Text {
+  var text = "time,mic,status\n"
+  for row in 1..=rows {
+    status = if row is 40..=47 | 152..=159 { "wind" } else { "calm" }
+    text += "{time_of(row)},{["west", "east"][row % 2]},{status}\n"
+  }
+
+  text
+}
+
+fn time_of(row: Int) -> Text { "{(row / 60).zero_pad(2)}:{(row % 60).zero_pad(2)}" }
+
+// A program of 20 MiB that spends a tick on each buffer, and these further ms and ticks at some.
+fn pausing(input_size: Size, buffer: Int, pauses: [(Size, (Int, Int))]) -> Trace {
+  var steps: List<(Size, Ticks, Size, Position)> = [(1, 0, 20_480, :closed), (2, 0, 20_480, :at(0))]
+  var ms = 2, ticks = 0
+  for start in 0..input_size by buffer {
+    offset: Size = min(start + buffer, input_size)
+    (ms, ticks) = (ms + 10, ticks + 1)
+    steps.push((ms, ticks, 20_480, :at(offset)))
+    if Map.of_pairs(pauses).get(offset) is some((more_ms, more_ticks)) {
+      (ms, ticks) = (ms + more_ms, ticks + more_ticks)
+      steps.push((ms, ticks, 20_480, :at(offset)))
+    }
+  }
+
+  steps.push((ms + 10, ticks, 0, :closed))
+  measured(steps)
+}
+
+test "a program that only grows before it reads is said not to have grown" with scenarios {
+  var trace = pausing(1024, 128, [])
+  trace.samples[0].memory = 2 << 20
+  with_tool(() => {
+    write_trace(winds(63), trace)
+    expect run_command("report in.csv samples.json -o out -b 128 --by memory").stdout == """
+      in.csv: 1.0 KiB, 64 lines
+      The program exited with code 0 after 0.09 s.
+
+      Memory growth                   bytes
+        measured                 18,874,368  18.0 MiB
+        placed in byte ranges             0       0 B
+        unplaced                 18,874,368  18.0 MiB
+          the input wasn't open  18,874,368  18.0 MiB
+
+      No stretch was measured to cost over 3 times the typical rate.
+
+      Note: Memory didn't grow while the program's offset could be followed.
+
+      """
+  })
+}
+
+test "but not if its offset never moved" with scenarios {
+  trace = measured([
+    (1, 0, 2048, :closed),
+    (20, 2, 20_480, :at(0)),
+    (400, 40, 21_504, :at(0)),
+    (410, 40, 0, :closed),
+  ])
+
+  with_tool(() => {
+    write_trace(winds(63), trace)
+    expect run_command("report in.csv samples.json -o out -b 128 --by memory").stdout == """
+      in.csv: 1.0 KiB, 64 lines
+      The program exited with code 0 after 0.41 s.
+
+      Memory growth                                            bytes
+        measured                                          19,922,944  19.0 MiB
+        placed in byte ranges                                      0       0 B
+        unplaced                                          19,922,944  19.0 MiB
+          the input wasn't open                           18,874,368  18.0 MiB
+          the input was open, but its offset was still 0   1,048,576   1.0 MiB
+
+      No stretch was measured to cost over 3 times the typical rate.
+
+      Note: No growth could be placed. The program may have finished between two
+            samples, or may read without moving its offset, as mmap and pread do.
+
+      """
+  })
+}
+
+test "that goes by the clock and the options, and is only said under memory" with scenarios {
+  (ms, ticks, waiting_position, options, expected) = each(
+    (1, 0, Position.at(8192), "--by memory", no_growth),
+    (1 << 50, 0, Position.at(8192), "--by memory", no_growth),
+    (0, 9, Position.at(8192), "--by memory", "No growth could be placed."),
+    (9, 9, Position.presumed(8192), "--by memory", "No growth could be placed."),
+    (9, 9, Position.presumed(8192), "--by memory --one-reader", no_growth),
+    (9, 0, Position.at(8192), "--by cpu", "No time could be placed."),
+  )
+
+  var trace = measured([(0, 0, 900, :at(0)), (ms, ticks, 900, :at(8192))])
+  trace.samples[1].waiting_position = waiting_position
+  with_tool(() => {
+    found = notes_in(statuses_report(trace, options))
+    expect found.size == 1 and found[0].starts_with(expected)
   })
 }
 
