@@ -1,5 +1,21 @@
 // One extract for all the suspects, which has each of their records once.
+import ./analysis { Analysis }
+import ./input { Input }
 import ./range { Range }
+
+pub fn contents(input: Input, analysis: Analysis) -> List<u8> {
+  claim never uses files except [files.read]
+
+  var bytes = List<u8>()
+  for piece in pieces(analysis) { bytes.extend(input.read(piece)) }
+  bytes
+}
+
+// The ranges of the input that make it up, in order.
+fn pieces(analysis: Analysis) -> List<Range> {
+  header = analysis.header?.range else Range { from: 0, to: 0 }
+  without_repeats([header] + analysis.listings.map(listing => listing.extract.range))
+}
 
 // The bytes of each range in turn, but for those that an earlier range has.
 fn without_repeats(ranges: [Range]) -> List<Range> {

@@ -74,13 +74,17 @@ pub fn contents(input: Input, header: Span?, records: Span) -> List<u8> {
   input.read(top) + input.read(body)
 }
 
+pub fn file_name(rank: Int, input_name: Str) -> Text { labeled("{rank}", input_name) }
+
+pub fn combined_file_name(input_name: Str) -> Text { labeled("all", input_name) }
+
 // An extract keeps the input's extension, since importers often go by it.
-pub fn file_name(rank: Int, input_name: Str) -> Text {
+fn labeled(label: Str, input_name: Str) -> Text {
   (folders, name) = input_name.cut_last('/')
   (_, extension) = (name else folders).cut_last('.')
   if extension is some(letters) and letters.bytes.all(byte => byte.is_letter() or byte.is_digit()) {
-    "extract-{rank}.{letters}"
+    "extract-{label}.{letters}"
   } else {
-    "extract-{rank}"
+    "extract-{label}"
   }
 }

@@ -24,3 +24,5 @@ test "no part of that size costs more" (drawn: List<u8>, limit: u8) {
 expect file_name(1, "data/2026.readings.csv") == "extract-1.csv"
 expect file_name(2, "data.d/readings") == "extract-2"
 expect file_name(3, "readings.a b") == "extract-3"
+expect combined_file_name("data/2026.readings.csv") == "extract-all.csv"
+expect combined_file_name("data.d/readings") == "extract-all"

@@ -7,6 +7,7 @@ import json
 import settings
 import system
 import ./analysis { Analysis }
+import ./combined
 import ./extracts
 import ./input { Input }
 import ./measure { Measure }
@@ -43,6 +44,7 @@ data Options {
   factor: Factor = 3.0,  // how many times the typical rate counts as costly
   top: Top = 10,  // how many suspects to list
   extract_size: ByteCount?,  // about how large an extract may be (1M by default, or two buffers)
+  combine: Bool,  // also save one extract that has the records of all the others
   separator: Separator?,  // what's between fields, or "tab" (guessed by default)
   no_header: Bool,  // the first line is a record like any other
   no_quotes: Bool,  // each line is a record, whatever quotes it has
@@ -187,7 +189,7 @@ fn publish(trace: Trace, input: Input, output: Output, options: Options) {
   }
 
   // Then the report is of that same analysis, which is true of the input.
-  claim before report.text(_, reported) {
+  claim before report.text(_, reported, _) {
     last Analysis.of(_, _, _) returned found
       and identical(reported, found)
       and Output.save.calls.size >= found.listings.size
@@ -197,7 +199,7 @@ fn publish(trace: Trace, input: Input, output: Output, options: Options) {
   }
 
   claim if succeeds {
-    last report.text(_, _) returned text
+    last report.text(_, _, _) returned text
       and (last Output.save(_, _, saved) returned _ and saved == text.bytes)
       and last io.write_stdout(printed) returned _
       and printed == text.bytes
@@ -213,10 +215,18 @@ fn publish(trace: Trace, input: Input, output: Output, options: Options) {
     output.save(extracts.file_name(index + 1, input.name()), contents)
   }
 
+  var all: List<u8>? = none
+  if options.combine and not found.listings.is_empty() {
+    contents = combined.contents(input, found)
+    input.check_unchanged()
+    output.save(extracts.combined_file_name(input.name()), contents)
+    all = contents
+  }
+
   if found.chart() is some(chart) { output.save("plot.svg", svg.draw(chart, input.name())) }
 
   // This comes last, so that a folder with a report is complete.
-  text = report.text(input.name(), found)
+  text = report.text(input.name(), found, all)
   output.save("report.txt", text)
   io.write_stdout(text)
 }

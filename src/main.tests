@@ -262,12 +262,13 @@ test "if the disk fails, each file is whole or absent, and a report means that a
     with scenarios {
   with_tool(() => {
     write_slow_run()
-    _ = run_command("report in.csv samples.json -o good -b 100")
-    set_disk_fault(:error_after(each(0..30)), optional: true)
-    result = run_command("report in.csv samples.json -o out -b 100")
+    options = each("-b 100", "-b 100 --combine")
+    _ = run_command("report in.csv samples.json -o good {options}")
+    set_disk_fault(:error_after(each(0..40)), optional: true)
+    result = run_command("report in.csv samples.json -o out {options}")
     has_report = read_file("out/report.txt") is not none
     expect result.exit_code == 2 or (result.exit_code == 0 and has_report)
-    for name in ["extract-1.csv", "extract-2.csv", "plot.svg", "report.txt"] {
+    for name in ["extract-1.csv", "extract-2.csv", "extract-all.csv", "plot.svg", "report.txt"] {
       saved = read_file("out/{name}")
       expect saved == read_file("good/{name}") or (saved is none and not has_report)
     }
@@ -968,7 +969,8 @@ test "a program that only grows before it reads is said not to have grown" with 
   trace.samples[0].memory = 2 << 20
   with_tool(() => {
     write_trace(winds(63), trace)
-    expect run_command("report in.csv samples.json -o out -b 128 --by memory").stdout == """
+    options = each("--by memory", "--by memory --combine")
+    expect run_command("report in.csv samples.json -o out -b 128 {options}").stdout == """
       in.csv: 1.0 KiB, 64 lines
       The program exited with code 0 after 0.09 s.
 
@@ -983,6 +985,8 @@ test "a program that only grows before it reads is said not to have grown" with 
       Note: Memory didn't grow while the program's offset could be followed.
 
       """
+
+    expect read_file("out/extract-all.csv") is none
   })
 }
 
@@ -1213,5 +1217,117 @@ test "those notes count unlisted suspects on both sides, and go by the same opti
     found = notes_in(statuses_report(trace, options))
     expect found.filter_map(note => note.strip_prefix("Report again with --by ")).join(" ")
       == expected
+  })
+}
+
+// Reports on the last samples with and without --combine, and checks that it only adds a file and
+// a row. Returns the report's list of extracts.
+fn combine(options: Str, extension: Str = "csv") -> Text {
+  apart = run_command("report in.{extension} samples.json -o apart {options}")
+  result = run_command("report in.{extension} samples.json -o out {options} --combine")
+  expect (apart.exit_code, result.exit_code) == (0, 0)
+  expect read_file("apart/extract-all.{extension}") is none
+  expect read_file("out/plot.svg") == read_file("apart/plot.svg")
+  for rank in 1..=10 {
+    name = "extract-{rank}.{extension}"
+    expect read_file_bytes("out/{name}") == read_file_bytes("apart/{name}")
+  }
+
+  rest = result.stdout.lines().filter(line => not line.starts_with("  extract-all"))
+  expect rest.join("\n").words().list() == apart.stdout.words().list()
+  (before, extracts) = result.stdout.cut_text("\nExtracts")
+  expect apart.stdout.starts_with(before)
+  extracts.map(list => "Extracts" + list.cut_text("\n\n").0.trim_end()) else ""
+}
+
+// Checks the combined extract by its hash, as `report` does with samples that were made for it.
+fn check_combined(size: Size, xxh64: Str, heading: Str) {
+  trace = measured([(1, 0, 20_480, :closed), (10, 0, 0, :closed)])
+  write_file("all.json", json.encode(Recording { input: Fingerprint { size, xxh64 }, trace }))
+  result = run_command("report out/extract-all.csv all.json -o again")
+  expect result.exit_code == 0 and result.stdout.starts_with("out/extract-all.csv: {heading}\n")
+}
+
+fn write_windy_run() {
+  write_trace(winds(255), pausing(4096, 128, [(768, (200, 20)), (2560, (400, 40))]))
+}
+
+test "--combine saves the header and every extract's records, costliest first" with scenarios {
+  with_tool(() => {
+    write_windy_run()
+    expect combine("-b 128") == """
+      Extracts, each with the header
+        extract-1.csv    lines 145-160  256 B
+        extract-2.csv    lines 33-48    256 B
+        extract-all.csv  33 lines       528 B
+      """
+
+    input = winds(255)
+    expect read_file("out/extract-all.csv") == input[..16] + input[2304..2560] + input[512..768]
+    check_combined(528, "40e5728325420b0a", "528 B, 33 lines")
+  })
+}
+
+test "with one suspect, that's a copy of the first extract" with scenarios {
+  with_tool(() => {
+    write_windy_run()
+    expect combine("-b 128 --top 1") == """
+      Extracts, each with the header
+        extract-1.csv    lines 145-160  256 B
+        extract-all.csv  17 lines       272 B
+      """
+
+    expect read_file("out/extract-all.csv") == read_file("out/extract-1.csv")
+  })
+}
+
+test "a record that's in two extracts goes with the costlier, and the header goes in once"
+    with scenarios {
+  gusts = "\"gusts from the north,\r\nthen hail on the roof of the hut,\r\n"
+    + "and the \"\"dead cat\"\" blew off the microphone\""
+  var input = "time,mic,status\r\n"
+  for row in 1..=120 {
+    input += "{time_of(row)},east,{if row == 59 { gusts } else { "calm" }}\r\n"
+  }
+
+  with_tool(() => {
+    write_trace(input, pausing(2157, 64, [(64, (300, 30)), (1024, (200, 20)), (1216, (400, 40))]))
+    expect combine("-b 64") == """
+      Extracts, each with the header
+        extract-1.csv    lines 60-68  219 B
+        extract-2.csv    lines 1-4     68 B
+        extract-3.csv    lines 53-62  236 B
+        extract-all.csv  20 lines     406 B
+      """
+
+    expect read_file("out/extract-all.csv")
+      == input[..17] + input[1003..1222] + input[17..68] + input[884..1003]
+    check_combined(406, "710630beee707bb1", "406 B, 20 lines")
+  })
+}
+
+test "the other options choose what's combined, and limit each part but not the whole"
+    with scenarios {
+  input = winds(255)[16..]
+  with_tool(() => {
+    write_file("in.log", input)
+    write_trace(input, pausing(4080, 128, [(768, (200, 0)), (1664, (100, 0)), (2560, (400, 0))]))
+    expect combine("-b 128 --by clock --top 2 --extract-size 64 --no-header", "log") == """
+      Extracts
+        extract-1.log    lines 153-156   64 B  (its costliest part)
+        extract-2.log    lines 41-44     64 B  (its costliest part)
+        extract-all.log  8 lines        128 B
+      """
+
+    expect read_file("out/extract-all.log") == input[2432..2496] + input[640..704]
+  })
+}
+
+test "a combined extract may be one line, with no ending" with scenarios {
+  input = "x".repeat(4096)
+  with_tool(() => {
+    write_trace(input, pausing(4096, 128, [(768, (200, 20)), (2560, (400, 40))]))
+    expect combine(each("-b 128", "-b 128 --no-header")).ends_with("all.csv  1 line     4.0 KiB")
+    expect read_file("out/extract-all.csv") == input
   })
 }

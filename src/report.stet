@@ -149,11 +149,21 @@ fn clue_table(analysis: Analysis) -> Text {
   title + unicode.format_table(rows, [:left, :right, :left, :right, :left, :left])
 }
 
-fn extract_table(input_name: Str, analysis: Analysis) -> Text {
+fn combined_row(input_name: Str, contents: [u8]) -> List<Text> {
+  line_count = contents.count(byte => byte == '\n') + if contents.ends_with("\n") { 0 } else { 1 }
+  [
+    "  {extracts.combined_file_name(input_name)}",
+    line_count.with_noun("line", "lines"),
+    size(contents.size),
+  ]
+}
+
+fn extract_table(input_name: Str, analysis: Analysis, combined: [u8]?) -> Text {
   claim before unicode.format_table(rows, _) {
-    rows.size == analysis.listings.size and every index, listing in analysis.listings {
-      rows[index].size > 1 and rows[index][1].bytes == "lines ".bytes + lines_due(listing.extract)
-    }
+    rows.size == analysis.listings.size + (if combined is none { 0 } else { 1 })
+      and every index, listing in analysis.listings {
+        rows[index].size > 1 and rows[index][1].bytes == "lines ".bytes + lines_due(listing.extract)
+      }
   }
 
   if analysis.listings.is_empty() { return "" }
@@ -167,6 +177,8 @@ fn extract_table(input_name: Str, analysis: Analysis) -> Text {
     ])
   }
 
+  if combined is some(contents) { rows.push(combined_row(input_name, contents)) }
+
   title = if analysis.header is none { "Extracts" } else { "Extracts, each with the header" }
   "{title}\n" + unicode.format_table(rows, [:left, :left, :right])
 }
@@ -176,7 +188,8 @@ fn note(caution: Str) -> Text {
   "Note: {wrapped.join("\n      ")}\n"
 }
 
-pub fn text(input_name: Str, analysis: Analysis) -> Text {
+// `combined` is the contents of the combined extract, if one was saved.
+pub fn text(input_name: Str, analysis: Analysis, combined: [u8]?) -> Text {
   claim result.contains(suspect_table(analysis))
 
   heading = "{input_name}: {size(analysis.profile.input_size)}, "
@@ -186,7 +199,7 @@ pub fn text(input_name: Str, analysis: Analysis) -> Text {
     analysis.chart().map(chart => chart.text()) else "",
     suspect_table(analysis),
     clue_table(analysis),
-    extract_table(input_name, analysis),
+    extract_table(input_name, analysis, combined),
     cautions.list(analysis).map(caution => note(caution)).join(""),
   ]
 
