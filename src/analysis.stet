@@ -41,6 +41,8 @@ pub data Analysis {
   survey: Survey,
   header: Span?,
   unclosed: Span?,
+  marked: Span?,
+  unended: Span?,
   line_count: Size,
   listings: List<Listing>,
   column_names: List<Text>,
@@ -113,6 +115,8 @@ pub fn Analysis.of(trace: Trace, input: Input, settings: Settings) -> Analysis {
     survey,
     header: index.header,
     unclosed: index.unclosed,
+    marked: index.marked,
+    unended: index.unended,
     line_count: index.line_count,
     listings,
     column_names,

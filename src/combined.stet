@@ -13,8 +13,16 @@ pub fn contents(input: Input, analysis: Analysis) -> List<u8> {
 
 // The ranges of the input that make it up, in order.
 fn pieces(analysis: Analysis) -> List<Range> {
-  header = analysis.header?.range else Range { from: 0, to: 0 }
-  without_repeats([header] + analysis.listings.map(listing => listing.extract.range))
+  extracts = analysis.listings.map(listing => listing.extract.range)
+
+  // A byte-order mark is only that at the start of a file. Elsewhere it would be part of a field.
+  marked = if extracts.any(extract => extract.from == 0) { analysis.marked } else { none }
+  first = (analysis.header else marked)?.range else Range { from: 0, to: 0 }
+
+  // Whatever followed an unended record would become part of it, so that's left until last.
+  end = analysis.unended?.range.from else analysis.profile.input_size
+  ended = extracts.map(extract => Range { from: min(extract.from, end), to: min(extract.to, end) })
+  without_repeats([first] + ended + extracts)
 }
 
 // The bytes of each range in turn, but for those that an earlier range has.

@@ -1,7 +1,7 @@
 // Turns byte ranges into whole records and line numbers, with one pass over the input.
 import ./input { Input }
 import ./range { Range }
-import ./records { Format, Span, line_at }
+import ./records { Format, Span, byte_order_mark, line_at }
 
 pub type Index {
   // The record that holds each of the offsets that were asked for.
@@ -10,6 +10,10 @@ pub type Index {
   pub readonly line_count: Size,
   // The last record, if a quote in it is never closed.
   pub readonly unclosed: Span?,
+  // The first record, if it begins with a byte-order mark.
+  pub readonly marked: Span?,
+  // The last record, if it has no line ending outside quotes.
+  pub readonly unended: Span?,
 }
 
 spec fn are_right(holders: Map<Int, Span>, contents: [u8], format: Format) -> Bool {
@@ -38,24 +42,25 @@ pub fn Index.of(input: Input, format: Format, ranges: [Range]) -> Index {
 
   wanted.sort()
 
-  var holders = Map<Int, Span>(), next = 0, header: Span? = none, last: Span? = none
+  var holders = Map<Int, Span>(), next = 0, first: Span? = none, last: Span? = none
   var splitter = input.splitter(format)
   while input.next_record(edit splitter) is some(span) {
     invariant splitter.format == format and splitter.end == input.size()
     invariant 0 <= next <= wanted.size and (next == wanted.size or wanted[next] >= splitter.start)
     invariant (last?.range.to else 0) == splitter.start
-    invariant if last is none { header is none }
+    invariant (first is none) == (last is none)
     invariant every contents: List<u8> {
       if input.holds(contents) {
         splitter.agrees_with(contents)
           and are_right(holders, contents, format)
-          and if last is some(latest) {
-            format.is_record(contents, latest) and format.is_header(contents, header)
+          and (if last is some(latest) { format.is_record(contents, latest) })
+          and if first is some(earliest) {
+            format.is_record(contents, earliest) and earliest.range.from == 0
           }
       }
     }
 
-    if last is none and format.has_header { header = span }
+    if first is none { first = span }
     last = span
     while next < wanted.size and wanted[next] < span.range.to {
       invariant 0 <= next <= wanted.size
@@ -69,12 +74,16 @@ pub fn Index.of(input: Input, format: Format, ranges: [Range]) -> Index {
     }
   }
 
+  head = input.read(Range { from: 0, to: min(byte_order_mark.size, input.size()) })
+  tail = input.read(Range { from: max(input.size() - 1, 0), to: input.size() })
   input.check_unchanged()
   Index {
     holders,
-    header,
+    header: if format.has_header { first } else { none },
     line_count: last?.last_line else 0,
     unclosed: if splitter.is_in_quotes() { last } else { none },
+    marked: if head.starts_with(byte_order_mark) { first } else { none },
+    unended: if splitter.is_in_quotes() or not tail.ends_with("\n") { last } else { none },
   }
 }
 

@@ -1331,3 +1331,93 @@ test "a combined extract may be one line, with no ending" with scenarios {
     expect read_file("out/extract-all.csv") == input
   })
 }
+
+test "a last record that would run into the next goes last, and nothing else moves" with scenarios {
+  (last, is_ended) = each(
+    ("04:15,east,calm\n", true),
+    ("04:15,east,\"\n\"\r\n", true),
+    ("04:15,east,stuck", false),
+    ("04:15,east,calm\r", false),
+    ("04:15,east,\"cal\n", false),
+  )
+
+  input = winds(254) + last
+  (costliest, other) = (input[3840..4080], input[512..768])
+  with_tool(() => {
+    write_trace(input, pausing(4096, 128, [(768, (200, 20)), (4096, (400, 40))]))
+    _ = combine("-b 128")
+    expect read_file("out/extract-1.csv") == input[..16] + costliest + last
+    expect read_file("out/extract-all.csv")
+      == input[..16] + costliest + if is_ended { last + other } else { other + last }
+  })
+}
+
+test "a first record with a byte-order mark goes first, even if it's no header" with scenarios {
+  (first, is_marked) = each(("\u{feff}\"00\n00\",west\n", true), ("\"00\n00\",west,ok\n", false))
+  input = first + winds(255)[16..]
+  (costliest, other) = (input[2304..2560], input[16..128])
+  with_tool(() => {
+    write_trace(input, pausing(4096, 128, [(128, (200, 20)), (2560, (400, 40))]))
+    _ = combine("-b 128 --no-header")
+    expect read_file("out/extract-2.csv") == first + other
+    expect read_file("out/extract-all.csv")
+      == (if is_marked { first + costliest } else { costliest + first }) + other
+  })
+}
+
+// The first and last line of each numbered extract.
+fn extract_lines(list: Str) -> List<(Int, Int)> {
+  list.lines().filter_map(row => {
+    (first, last) = (try row.cut_text("  lines ").1).cut('-')
+    (try first.to_int(), try (try last).cut(' ').0.to_int())
+  })
+}
+
+type LastRow = ended | no_ending | open_quote
+
+test "whatever the records and stalls, each record of the extracts is combined once" (
+  rows: [Row; 16],
+  last_row: LastRow,
+  stalls: [u8; 6],
+  has_mark: Bool,
+  has_header: Bool,
+  is_limited: Bool,
+) with scenarios {
+  var records = [concat([if has_mark { awkward_header } else { "a,b\n" }])] + rows.map(Row.bytes)
+  if last_row is :no_ending { records.push(concat(["no,ending"])) }
+  if last_row is :open_quote { records.push(concat(["never,\"closed\n"])) }
+  input = records.flat_map(record => record)
+
+  // It stalls at both ends, and for various times.
+  var pauses: List<(Size, (Int, Int))> = []
+  for index, stall in stalls {
+    offset = match index {
+      0 => 2
+      1 => input.size
+      else => Int(stall) % input.size / 2 * 2
+    }
+
+    pauses.push((offset, (0, 20 + Int(stall))))
+  }
+
+  header_option = if has_header { "" } else { "--no-header" }
+  size_option = if is_limited { "--extract-size 2" } else { "" }
+  with_tool(() => {
+    write_trace(input, pausing(input.size, 2, pauses))
+    listed = extract_lines(combine("-b 2 --separator , {header_option} {size_option}"))
+    expect listed.size > 0
+
+    var chosen: List<Int> = if has_header { [0] } else { [] }
+    for (first, last) in listed {
+      var line = 1
+      for index, record in records {
+        if first <= line <= last { chosen.push_unique(index) }
+        line += line_breaks(record)
+      }
+    }
+
+    if has_mark { chosen.sort_by(index => index != 0) }
+    if last_row is not :ended { chosen.sort_by(index => index == records.size - 1) }
+    expect read_file_bytes("out/extract-all.csv") == chosen.flat_map(index => records[index])
+  })
+}

@@ -4,7 +4,7 @@ part layout, proofs/records
 
 import ./range { Range }
 
-const byte_order_mark = "\u{feff}"
+pub const byte_order_mark = "\u{feff}"
 
 // With `has_quotes`, a field that begins with " runs to the next " that isn't doubled, and may hold
 // separators and line breaks. A quote anywhere else is an ordinary byte.
