@@ -25,22 +25,111 @@ fn pieces(analysis: Analysis) -> List<Range> {
   without_repeats([first] + ended + extracts)
 }
 
+spec fn covers(ranges: [Range], offset: Int) -> Bool {
+  any range in ranges { range.has(offset) }
+}
+
+spec fn is_an_end(ranges: [Range], offset: Int) -> Bool {
+  any range in ranges { offset == range.from or offset == range.to }
+}
+
+spec fn copies(pieces: [Range], offset: Int) -> Int { pieces.count(piece => piece.has(offset)) }
+
+// Which of the ranges is the first to have this byte.
+spec fn rank(ranges: [Range], offset: Int) -> Int {
+  ranges.find_where(range => range.has(offset)) else ranges.size
+}
+
+// Whether one byte is in an earlier range than another, or is earlier in the same range.
+spec fn precedes(ranges: [Range], one: Int, other: Int) -> Bool {
+  rank(ranges, one) < rank(ranges, other)
+    or (rank(ranges, one) == rank(ranges, other) and one < other)
+}
+
 // The bytes of each range in turn, but for those that an earlier range has.
 fn without_repeats(ranges: [Range]) -> List<Range> {
-  // The bytes from one cut to the next are all in the same ranges, so they're taken together.
-  var cuts = ranges.map(range => range.from) + ranges.map(range => range.to)
-  cuts.sort()
-  cuts.dedup()
+  claim every offset: Int {
+    copies(result, offset) == if covers(ranges, offset) { 1 } else { 0 }
+  }
 
+  claim every piece in result {
+    piece.from < piece.to and is_an_end(ranges, piece.from) and is_an_end(ranges, piece.to)
+  }
+
+  claim every piece in result {
+    every offset in piece.from..piece.to { rank(ranges, offset) == rank(ranges, piece.from) }
+  }
+
+  claim every later in 0..result.size {
+    every earlier in 0..later { precedes(ranges, result[earlier].from, result[later].from) }
+  }
+
+  // The bytes from one cut to the next are all in the same ranges, so they're taken together.
+  cuts = ends_of(ranges)
   var is_taken = List.filled(cuts.size, false), pieces = List<Range>()
-  for range in ranges {
+  for index, range in ranges {
+    invariant is_taken.size == cuts.size
+    invariant every cut in 0..cuts.size { is_taken[cut] == (rank(ranges, cuts[cut]) < index) }
+    invariant every offset: Int {
+      copies(pieces, offset) == if rank(ranges, offset) < index { 1 } else { 0 }
+    }
+
+    invariant every piece in pieces { is_between(cuts, piece) and rank(ranges, piece.from) < index }
+    invariant every later in 0..pieces.size {
+      every earlier in 0..later { precedes(ranges, pieces[earlier].from, pieces[later].from) }
+    }
+
     first = cuts.partition_point(cut => cut < range.from)
     end = cuts.partition_point(cut => cut < range.to)
+    prove first <= end < cuts.size and cuts[first] == range.from and cuts[end] == range.to
     for at in first..end {
+      invariant is_taken.size == cuts.size
+      invariant every cut in 0..cuts.size {
+        is_taken[cut] == is_done(ranges, index, cuts[at], cuts[cut])
+      }
+
+      invariant every offset: Int {
+        copies(pieces, offset) == if is_done(ranges, index, cuts[at], offset) { 1 } else { 0 }
+      }
+
+      invariant every piece in pieces {
+        is_between(cuts, piece) and is_done(ranges, index, cuts[at], piece.from)
+      }
+
+      invariant every later in 0..pieces.size {
+        every earlier in 0..later { precedes(ranges, pieces[earlier].from, pieces[later].from) }
+      }
+
+      prove every offset in cuts[at]..cuts[at + 1] {
+        rank(ranges, offset) == rank(ranges, cuts[at])
+      }
+
       if not is_taken[at] { pieces.push(Range { from: cuts[at], to: cuts[at + 1] }) }
       is_taken[at] = true
     }
   }
 
   pieces
+}
+
+spec fn is_done(ranges: [Range], index: Int, reached: Int, offset: Int) -> Bool {
+  rank(ranges, offset) < index or (rank(ranges, offset) == index and offset < reached)
+}
+
+spec fn is_between(cuts: [Size], piece: Range) -> Bool {
+  any at in 0..cuts.size - 1 { piece.from == cuts[at] and piece.to == cuts[at + 1] }
+}
+
+fn ends_of(ranges: [Range]) -> List<Size> {
+  claim every later in 0..result.size {
+    every earlier in 0..later { result[earlier] < result[later] }
+  }
+
+  claim every range in ranges { result.has(range.from) and result.has(range.to) }
+  claim every cut in result { is_an_end(ranges, cut) }
+
+  var cuts: List<Size> = ranges.map(range => range.from) + ranges.map(range => range.to)
+  cuts.sort()
+  cuts.dedup()
+  cuts
 }
