@@ -63,7 +63,10 @@ spec fn Listing.describes(self, source: [u8], settings: Settings) -> Bool {
 
 // Whether what it says of records and lines is true of this source.
 pub spec fn Analysis.describes(self, source: [u8]) -> Bool {
-  @settings.format.is_header(source, @header)
+  @profile.input_size == source.size
+    and @settings.format.is_header(source, @header)
+    and @settings.format.is_marked(source, @marked)
+    and @settings.format.is_unended(source, @unended)
     and @line_count == (if source.is_empty() { 0 } else { line_at(source, source.size - 1) })
     and every listing in @listings { listing.describes(source, @settings) }
 }

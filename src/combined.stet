@@ -1,18 +1,84 @@
 // One extract for all the suspects, which has each of their records once.
+part combination, proofs/combined
+
 import ./analysis { Analysis }
 import ./input { Input }
 import ./range { Range }
+import ./records { Format, Span }
 
 pub fn contents(input: Input, analysis: Analysis) -> List<u8> {
   claim never uses files except [files.read]
+  claim every source: List<u8> {
+    if succeeds and input.holds(source) and analysis.describes(source) {
+      is_combined(result, source, analysis)
+    }
+  }
 
+  pieces = pieces_of(analysis)
   var bytes = List<u8>()
-  for piece in pieces(analysis) { bytes.extend(input.read(piece)) }
+  bytes.reserve(pieces.sum(piece => piece.size()))
+  for done, piece in pieces {
+    invariant every source: List<u8> {
+      if input.holds(source) and analysis.describes(source) {
+        bytes == joined(pieces[..done], source)
+      }
+    }
+
+    bytes.extend(input.read(piece))
+  }
+
   bytes
 }
 
 // The ranges of the input that make it up, in order.
-fn pieces(analysis: Analysis) -> List<Range> {
+fn pieces_of(analysis: Analysis) -> List<Range> {
+  claim every source: List<u8> {
+    if analysis.describes(source) {
+      has_each_once(result, analysis)
+        and are_in_turn(result, analysis)
+        and are_whole(result, source, analysis.settings.format)
+    }
+  }
+
+  ranges = wanted(analysis)
+  pieces = without_repeats(ranges)
+  prove every piece in pieces {
+    every offset in piece.from..piece.to { covers(ranges, offset) }
+  }
+
+  prove every source: List<u8> {
+    if analysis.describes(source) {
+      are_in_turn(pieces, analysis) and are_records(pieces, source, analysis.settings.format)
+    }
+  }
+
+  prove every source: List<u8> {
+    if analysis.describes(source) { are_whole(pieces, source, analysis.settings.format) }
+  } by {
+    if analysis.describes(source) { only_the_last_is_unended(pieces, source, analysis) }
+  }
+
+  pieces
+}
+
+// The ranges that have to go in, in order, though they may overlap.
+fn wanted(analysis: Analysis) -> List<Range> {
+  claim every source: List<u8> {
+    if analysis.describes(source) { are_records(result, source, analysis.settings.format) }
+  }
+
+  claim every source: List<u8>, offset: Int {
+    if analysis.describes(source) { covers(result, offset) == is_wanted(analysis, offset) }
+  }
+
+  spec count = analysis.listings.size
+  claim every source: List<u8>, offset: Int {
+    if analysis.describes(source) and covers(result, offset) {
+      turn(analysis, offset)
+        == if rank(result, offset) > count { count + 1 } else { rank(result, offset) - 1 }
+    }
+  }
+
   extracts = analysis.listings.map(listing => listing.extract.range)
 
   // A byte-order mark is only that at the start of a file. Elsewhere it would be part of a field.
@@ -22,7 +88,27 @@ fn pieces(analysis: Analysis) -> List<Range> {
   // Whatever followed an unended record would become part of it, so that's left until last.
   end = analysis.unended?.range.from else analysis.profile.input_size
   ended = extracts.map(extract => Range { from: min(extract.from, end), to: min(extract.to, end) })
-  without_repeats([first] + ended + extracts)
+  spec listed = extracts
+  ranges = [first] + ended + extracts
+  prove every offset: Int {
+    if covers(listed, offset) and not first.has(offset) {
+      if offset < end {
+        rank(ranges, offset) == 1 + rank(listed, offset)
+      } else {
+        rank(ranges, offset) > count
+      }
+    }
+  } by {
+    prove every index in 0..count {
+      ranges[1 + index].has(offset) == (listed[index].has(offset) and offset < end)
+    }
+  }
+
+  prove every offset: Int {
+    covers(ranges, offset) == (first.has(offset) or covers(listed, offset))
+  }
+
+  ranges
 }
 
 spec fn covers(ranges: [Range], offset: Int) -> Bool {
@@ -112,6 +198,7 @@ fn without_repeats(ranges: [Range]) -> List<Range> {
   pieces
 }
 
+// Whether a byte has been taken, once the range at `index` has been followed as far as `reached`.
 spec fn is_done(ranges: [Range], index: Int, reached: Int, offset: Int) -> Bool {
   rank(ranges, offset) < index or (rank(ranges, offset) == index and offset < reached)
 }

@@ -23,6 +23,8 @@ spec fn are_right(holders: Map<Int, Span>, contents: [u8], format: Format) -> Bo
 pub spec fn Index.describes(self, contents: [u8], format: Format) -> Bool {
   are_right(@holders, contents, format)
     and format.is_header(contents, @header)
+    and format.is_marked(contents, @marked)
+    and format.is_unended(contents, @unended)
     and @line_count == if contents.is_empty() { 0 } else { line_at(contents, contents.size - 1) }
 }
 

@@ -66,3 +66,24 @@ pub spec fn Format.is_header(self, contents: [u8], header: Span?) -> Bool {
   span = header else return not @has_header or contents.is_empty()
   @has_header and span.range.from == 0 and @is_record(contents, span)
 }
+
+// Whether there's a line ending just before this offset, so that another record could start there.
+pub spec fn Format.is_ended_at(self, contents: [u8], offset: Int) -> Bool {
+  0 < offset <= contents.size
+    and contents[offset - 1] == '\n'
+    and @state_at(contents, offset) is not :quoted
+}
+
+// `marked` is the first record, if it begins with a byte-order mark.
+pub spec fn Format.is_marked(self, contents: [u8], marked: Span?) -> Bool {
+  span = marked else return mark_size(contents) == 0
+  mark_size(contents) > 0 and span.range.from == 0 and @is_record(contents, span)
+}
+
+// `unended` is the last record, if it has no line ending.
+pub spec fn Format.is_unended(self, contents: [u8], unended: Span?) -> Bool {
+  span = unended else return contents.is_empty() or @is_ended_at(contents, contents.size)
+  not @is_ended_at(contents, contents.size)
+    and span.range.to == contents.size
+    and @is_record(contents, span)
+}

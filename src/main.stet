@@ -108,6 +108,8 @@ fn keep(trace: Trace, input: Input, output: Output) {
     any recording: Recording { json.spells(saved, recording) and recording.trace == trace }
   }
 
+  claim before Output.save(_, _, _) { Input.check_unchanged returned _ and Input.read never called }
+
   output.save("samples.json", json.encode(Recording { input: input.fingerprint(), trace }))
 }
 
@@ -185,6 +187,26 @@ fn publish(trace: Trace, input: Input, output: Output, options: Options) {
               )
             }
           }
+      }
+  }
+
+  // The combined extract is next, if it's asked for and there's a suspect.
+  claim before Output.save(_, name, bytes) {
+    last Analysis.of(_, _, _) returned found
+      and if options.combine and Output.save.calls.size == found.listings.size > 0 {
+        name == extracts.combined_file_name(input.name()) and every source: List<u8> {
+          if input.holds(source) { combined.is_combined(bytes, source, found) }
+        }
+      }
+  }
+
+  claim before report.text(_, _, listed) {
+    last Analysis.of(_, _, _) returned found
+      and (listed is not none) == (options.combine and found.listings.size > 0)
+      and if listed is some(bytes) {
+        Output.save.calls.size > found.listings.size
+          and last combined.contents(_, _) returned made
+          and made == bytes
       }
   }
 
