@@ -98,10 +98,6 @@ fn wanted(analysis: Analysis) -> List<Range> {
         rank(ranges, offset) > count
       }
     }
-  } by {
-    prove every index in 0..count {
-      ranges[1 + index].has(offset) == (listed[index].has(offset) and offset < end)
-    }
   }
 
   prove every offset: Int {
@@ -154,13 +150,10 @@ fn without_repeats(ranges: [Range]) -> List<Range> {
   cuts = ends_of(ranges)
   var is_taken = List.filled(cuts.size, false), pieces = List<Range>()
   for index, range in ranges {
-    invariant is_taken.size == cuts.size
-    invariant every cut in 0..cuts.size { is_taken[cut] == (rank(ranges, cuts[cut]) < index) }
     invariant every offset: Int {
       copies(pieces, offset) == if rank(ranges, offset) < index { 1 } else { 0 }
     }
 
-    invariant every piece in pieces { is_between(cuts, piece) and rank(ranges, piece.from) < index }
     invariant every later in 0..pieces.size {
       every earlier in 0..later { precedes(ranges, pieces[earlier].from, pieces[later].from) }
     }
@@ -169,7 +162,6 @@ fn without_repeats(ranges: [Range]) -> List<Range> {
     end = cuts.partition_point(cut => cut < range.to)
     prove first <= end < cuts.size and cuts[first] == range.from and cuts[end] == range.to
     for at in first..end {
-      invariant is_taken.size == cuts.size
       invariant every cut in 0..cuts.size {
         is_taken[cut] == is_done(ranges, index, cuts[at], cuts[cut])
       }
@@ -180,10 +172,6 @@ fn without_repeats(ranges: [Range]) -> List<Range> {
 
       invariant every piece in pieces {
         is_between(cuts, piece) and is_done(ranges, index, cuts[at], piece.from)
-      }
-
-      invariant every later in 0..pieces.size {
-        every earlier in 0..later { precedes(ranges, pieces[earlier].from, pieces[later].from) }
       }
 
       prove every offset in cuts[at]..cuts[at + 1] {
