@@ -14,6 +14,11 @@ started=$(date +%s)
 "$PROGRAM" report year.csv first/samples.json -o second | cmp - first/report.txt
 echo "The report took $(($(date +%s) - started)) s."
 
+started=$(date +%s)
+"$PROGRAM" report year.csv first/samples.json -o all --top 100000 --extract-size 2G --combine |
+  grep '^  extract-all.csv'
+echo "The report with everything combined took $(($(date +%s) - started)) s."
+
 for measure in clock memory; do
   started=$(date +%s)
   "$PROGRAM" report year.csv first/samples.json -o $measure --by $measure | grep '^  measured'
