@@ -1,5 +1,6 @@
 import system { FakeDisk }
 import ./range { Range }
+import ./stretches { Criteria }
 import ./suspects { Suspect }
 
 with Fs, Disk, FileInfo, FileControl = FakeDisk.new()
@@ -36,7 +37,8 @@ fn named_in(parts: Parts) -> List<Int> {
   input = Input.open("in.csv")
   format = Format { separator: ',', has_quotes: true, has_header: true }
   index = Index.of(input, format, suspects.map(suspect => suspect.costly))
-  compare(input, format, index, Survey { covered, typical: 1.0, threshold: 3, suspects }).clues
+  criteria = Criteria { threshold: 3, minimum: 1, max_dip: 0 }
+  compare(input, format, index, Survey { covered, typical: 1.0, criteria, suspects }).clues
     .map(
       clue => clue.description.trim_prefix(`is "v`).trim_suffix(`"`).to_int()
         else panic("it's a value")

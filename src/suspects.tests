@@ -34,7 +34,7 @@ test "stretches stay apart unless widening would make them overlap" {
   trace = reader(steady(20) + [500, 2, 500] + steady(20))
   expect ranges(trace, 43_000) == [(19_000, 21_000), (21_000, 23_000)]
   near = [Range { from: 0, to: 10 }, Range { from: 1009, to: 1020 }]
-  expect join_near(near, buffer) == [Range { from: 0, to: 1020 }]
+  expect stretches.join_near(near, buffer) == [Range { from: 0, to: 1020 }]
 }
 
 test "the factor says how slow is slow" {
@@ -162,7 +162,7 @@ test "a very slow buffer is always in a suspect, and suspects never overlap" (
 }
 
 fn costly_runs(measure: Measure, tick: Int, ticks: [Int]) -> List<(Size, Size)> {
-  costly_bins(ticks.map(count => Cost(count * tick)), measure, 3 * tick)
+  stretches.costly_bins(ticks.map(count => Cost(count * tick)), criteria_for(measure, 3 * tick))
     .map(bins => (bins.from, bins.to))
 }
 
@@ -183,8 +183,9 @@ test "a stretch needs five ticks above the threshold, and goes on through a dip 
 
 test "a nanosecond or a byte short of that is too little" {
   (measure, tick) = each(ticks_by_measure)
-  expect costly_bins([5 * tick + 9], measure, 10).is_empty()
-  expect costly_bins([5 * tick + 10], measure, 10) == [Range { from: 0, to: 1 }]
+  criteria = criteria_for(measure, 10)
+  expect stretches.costly_bins([5 * tick + 9], criteria).is_empty()
+  expect stretches.costly_bins([5 * tick + 10], criteria) == [Range { from: 0, to: 1 }]
 }
 
 fn suspects_at(ranges: [(Size, Size)]) -> List<Suspect> {
