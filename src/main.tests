@@ -1421,3 +1421,131 @@ test "whatever the records and stalls, each record of the extracts is combined o
     expect read_file_bytes("out/extract-all.csv") == chosen.flat_map(index => records[index])
   })
 }
+
+// This many lines of 16 bytes, of which the first is the header. The chosen ones are flagged.
+fn levels(line_count: Int, is_flagged: fn(Int) -> Bool) -> Text {
+  var text = "site,level,flag\n"
+  for line in 2..=line_count {
+    reading = ["school,50.0", "church,52.5", "school,55.0", "church,57.5"][line % 4]
+    text += "{reading},{if is_flagged(line) { "cal" } else { "dry" }}\n"
+  }
+
+  text
+}
+
+// A program of 20 MiB that spends a tick on each 128 bytes, and these further ticks and MiB at
+// some.
+fn importing(input_size: Size, extras: [(Size, (Int, Int))]) -> Trace {
+  var steps: List<(Size, Ticks, Size, Position)> = [(1, 0, 20_480, :closed), (2, 0, 20_480, :at(0))]
+  var ms = 2, ticks = 0, kib = 20_480
+  for offset in 128..=input_size by 128 {
+    (ms, ticks) = (ms + 10, ticks + 1)
+    steps.push((ms, ticks, kib, :at(offset)))
+    if Map.of_pairs(extras).get(offset) is some((more_ticks, more_mib)) {
+      (ms, ticks, kib) = (ms + 10 * max(more_ticks, 1), ticks + more_ticks, kib + 1024 * more_mib)
+      steps.push((ms, ticks, kib, :at(offset)))
+    }
+  }
+
+  measured(steps)
+}
+
+fn levels_report(options: Str) -> Text {
+  result = run_command("report in.csv samples.json -b 128 {options}")
+  expect result.exit_code == 0
+  result.stdout
+}
+
+test "rises that each stand out are separate suspects, even one buffer apart" with scenarios {
+  input = levels(512, line => line is 129..=136 | 169..=176 | 185..=192)
+  with_tool(() => {
+    write_trace(input, importing(8192, [(2176, (0, 20)), (2816, (0, 12)), (3072, (0, 8))]))
+    expect levels_report("-o out --by memory") == """
+      in.csv: 8.0 KiB, 512 lines
+      The program exited with code 0 after 0.67 s.
+
+      Memory growth                 bytes
+        measured               41,943,040  40.0 MiB
+        placed in byte ranges  41,943,040  40.0 MiB
+        unplaced                        0       0 B
+
+      Memory growth for each 128 B of input
+        20.0 MiB ┤                █
+                 │                █
+                 │                █
+                 │                █    ▇
+                 │                █    █ ▂
+                 │                █    █ █
+                 │                █    █ █
+               0 ┤                █    █ █
+         suspect └───────────────11───2233────────────────────────────────────────
+      Resident memory
+        60.0 MiB ┤                     ▄▄█████████████████████████████████████████
+                 │                ▆▆▆▆▆███████████████████████████████████████████
+                 │▃▃▃▃▃▃▃▃▃▃▃▃▃▃▃▃████████████████████████████████████████████████
+               0 ┤████████████████████████████████████████████████████████████████
+             line 1             128             256             384             512
+
+      Suspects, each widened backward by the 128 B buffer
+           lines    bytes        growth  share  rate    memory       rise
+        1  121-136  1920-2175  20.0 MiB  50.0%  256x  40.0 MiB  +20.0 MiB
+        2  161-176  2560-2815  12.0 MiB  30.0%  154x  52.0 MiB  +12.0 MiB
+        3  177-192  2816-3071   8.0 MiB  20.0%  102x  60.0 MiB   +8.0 MiB
+
+      Fields of 24 records in costly stretches, against 463 elsewhere
+                       costly        elsewhere       stretches
+        flag is "cal"  100.0%  (24)       0.0%  (0)  3 of 3
+
+      Extracts, each with the header
+        extract-1.csv  lines 121-136  256 B
+        extract-2.csv  lines 161-176  256 B
+        extract-3.csv  lines 177-192  256 B
+
+      """
+  })
+}
+
+test "but smaller ones add up to one suspect" with scenarios {
+  input = levels(512, line => line is 129..=136 | 145..=152 | 161..=168 | 177..=184)
+  with_tool(() => {
+    write_trace(input, importing(8192, List.filled_by(4, index => (2176 + 256 * index, (0, 2)))))
+    expect levels_report("-o out --by memory") == """
+      in.csv: 8.0 KiB, 512 lines
+      The program exited with code 0 after 0.68 s.
+
+      Memory growth                bytes
+        measured               8,388,608  8.0 MiB
+        placed in byte ranges  8,388,608  8.0 MiB
+        unplaced                       0      0 B
+
+      Memory growth for each 128 B of input
+         2.0 MiB ┤                █ █ █ █
+                 │                █ █ █ █
+                 │                █ █ █ █
+                 │                █ █ █ █
+                 │                █ █ █ █
+                 │                █ █ █ █
+                 │                █ █ █ █
+               0 ┤                █ █ █ █
+         suspect └───────────────11111111─────────────────────────────────────────
+      Resident memory
+        28.0 MiB ┤                ▂▂▄▄▆▆██████████████████████████████████████████
+                 │▇▇▇▇▇▇▇▇▇▇▇▇▇▇▇▇████████████████████████████████████████████████
+                 │████████████████████████████████████████████████████████████████
+               0 ┤████████████████████████████████████████████████████████████████
+             line 1             128             256             384             512
+
+      Suspects, each widened backward by the 128 B buffer
+           lines    bytes       growth   share  rate    memory      rise
+        1  121-184  1920-2943  8.0 MiB  100.0%   15x  28.0 MiB  +8.0 MiB
+
+      Fields of 56 records in costly stretches, against 447 elsewhere
+                       costly        elsewhere       stretches
+        flag is "cal"   57.1%  (32)       0.0%  (0)  1 of 1
+
+      Extracts, each with the header
+        extract-1.csv  lines 121-184  1.0 KiB
+
+      """
+  })
+}
