@@ -26,6 +26,17 @@ pub spec fn is_costly(costs: [Cost], criteria: Criteria, from: Int, to: Int) -> 
     and costs[to - 1] > criteria.threshold
 }
 
+pub spec fn is_quiet(costs: [Cost], criteria: Criteria, from: Int, to: Int) -> Bool {
+  0 <= from <= to <= costs.size and every bin in from..to { costs[bin] <= criteria.threshold }
+}
+
+// Whether some run among these bins stands out.
+pub spec fn has_standout(costs: [Cost], criteria: Criteria, from: Int, to: Int) -> Bool {
+  any start: Int, end: Int {
+    from <= start and end <= to and stands_out(costs, criteria, start, end)
+  }
+}
+
 pub spec fn are_in_order(ranges: [Range], gap: Int) -> Bool {
   every next in 1..ranges.size { ranges[next - 1].to + gap <= ranges[next].from }
 }

@@ -2,7 +2,7 @@
 import ./measure { Measure }
 import ./profile { Cost, Profile }
 import ./range { BufferSize, Range }
-import ./stretches { Criteria, is_costly, is_within_any, stands_out }
+import ./stretches { Criteria, has_standout, is_costly, is_quiet, is_within_any, stands_out }
 import ./trace { Trace }
 
 // Processor time comes in whole ticks, so a stretch needs this much extra to be more than rounding.
@@ -69,6 +69,18 @@ pub fn survey(trace: Trace, profile: Profile, buffer: BufferSize, factor: Factor
     any from: Int, to: Int {
       is_costly(profile.costs, result.criteria, from, to)
         and suspect.costly.to == min(to * profile.bin_size, profile.input_size)
+    }
+  }
+
+  // Stretches that each stand out, with a quiet buffer between them, are separate suspects.
+  claim every suspect in result.suspects {
+    bins = profile.bins_of(suspect.costly)
+    every from: Int, to: Int {
+      if is_quiet(profile.costs, result.criteria, from, to)
+          and (to - from) * profile.bin_size >= buffer {
+        not has_standout(profile.costs, result.criteria, bins.from, from)
+          or not has_standout(profile.costs, result.criteria, to, bins.to)
+      }
     }
   }
 
