@@ -28,6 +28,7 @@
 9. One run's samples give all three reports, each just as the run would have given it.
 10. The combined extract has every record of the numbered extracts once, and no other.
 11. The numbered extracts are the same with and without `--combine`.
+12. Stretches that each stand out, with a quiet buffer between them, are separate suspects.
 
 ## Other rules that a user would notice
 **Measuring**
@@ -71,6 +72,9 @@
 - Only the measure that `--by` chooses makes a suspect. Wherever a rule or a note's limit counts ticks,
   10 ms or 1 MiB stands for a tick. Resident memory is plotted, and listed for each, under every measure.
 - Stretches that would overlap once they're widened are one suspect.
+- A stretch stands out if it's unbroken and reaches the minimum alone, and a buffer is quiet if no part of
+  it is costly. Cheaper stretches add up across any dip of up to two ticks. One that lies between two
+  that rule 12 separates goes with the earlier if it adds to that, and has a quiet buffer after it.
 - A program that exits with 0 is taken to have read everything, since skipping looks just like very
   quick reading. There's a note if that may be all that makes a suspect.
 - Unless the program is known to have exited with 0, which an attach can't tell, the input from four

@@ -45,24 +45,170 @@ pub spec fn is_within_any(from: Int, to: Int, ranges: [Range]) -> Bool {
   any range in ranges { range.from <= from and to <= range.to }
 }
 
-// Finds the runs of bins whose cost above the threshold adds up to more than noise.
-pub fn costly_bins(costs: [Cost], criteria: Criteria) -> List<Range> {
-  claim are_in_order(result, 0)
-  claim every bins in result { is_costly(costs, criteria, bins.from, bins.to) }
+// Whether `gap` quiet bins lie between two runs that stand out among these bins.
+pub spec fn is_divided(costs: [Cost], criteria: Criteria, gap: Int, from: Int, to: Int) -> Bool {
+  any at: Int {
+    is_quiet(costs, criteria, at, at + gap)
+      and has_standout(costs, criteria, from, at)
+      and has_standout(costs, criteria, at + gap, to)
+  }
+}
+
+// Whether these bins begin where a costly run does, and end where one does.
+pub spec fn has_costly_ends(costs: [Cost], criteria: Criteria, bins: Range) -> Bool {
+  bins.from < bins.to <= costs.size
+    and (any to: Int { is_costly(costs, criteria, bins.from, to) })
+    and any from: Int { is_costly(costs, criteria, from, bins.to) }
+}
+
+// The costly stretches, as ranges of bins. `gap` is how many bins it takes to hold a buffer.
+pub fn find(costs: [Cost], criteria: Criteria, gap: BufferSize) -> List<Range> {
+  claim are_in_order(result, gap)
+  claim every bins in result { has_costly_ends(costs, criteria, bins) }
+  claim every bins in result { not is_divided(costs, criteria, gap, bins.from, bins.to) }
   claim every from: Int, to: Int {
     if stands_out(costs, criteria, from, to) { is_within_any(from, to, result) }
   }
 
-  var found = List<Range>(), from: Size = 0
-  while from < costs.size {
+  var found = List<Range>()
+  wholes = joined_runs(costs, criteria, gap, Range { from: 0, to: costs.size })
+  for done, whole in wholes {
+    invariant are_in_order(found, gap)
+    invariant every bins in found { done > 0 and bins.to <= wholes[done - 1].to }
+    invariant every from: Int, to: Int {
+      if stands_out(costs, criteria, from, to) and is_within_any(from, to, wholes[..done]) {
+        is_within_any(from, to, found)
+      }
+    }
+
+    found.extend(divided(costs, criteria, gap, whole))
+  }
+
+  found
+}
+
+// Cuts a stretch wherever a quiet gap lies between two runs that stand out. A cheaper run between
+// them goes with the earlier if it adds to that, and otherwise may go with the later.
+fn divided(costs: [Cost], criteria: Criteria, gap: BufferSize, whole: Range) -> List<Range> {
+  require whole.to <= costs.size
+  claim are_in_order(result, gap)
+  claim every bins in result { whole.from <= bins.from and bins.to <= whole.to }
+  claim every bins in result { has_costly_ends(costs, criteria, bins) }
+  claim every bins in result { not is_divided(costs, criteria, gap, bins.from, bins.to) }
+  claim every from: Int, to: Int {
+    if whole.from <= from and to <= whole.to and stands_out(costs, criteria, from, to) {
+      is_within_any(from, to, result)
+    }
+  }
+
+  var found = List<Range>(), rest = whole
+  while first_divide(costs, criteria, gap, rest) is some(at) {
+    invariant whole.from <= rest.from and rest.to == whole.to
+    invariant are_in_order(found, gap)
+    invariant every bins in found { whole.from <= bins.from and bins.to + gap <= rest.from }
+    invariant every from: Int, to: Int {
+      if whole.from <= from < rest.from and stands_out(costs, criteria, from, to) {
+        is_within_any(from, to, found)
+      }
+    }
+
+    before = joined_runs(costs, criteria, gap, Range { ..rest, to: at })
+    last = before.last() else panic("a run before the gap stands out")
+    rest = Range { ..rest, from: last.to + gap }
+    found.extend(before)
+  }
+
+  found + joined_runs(costs, criteria, gap, rest)
+}
+
+// Finds the first two runs that stand out and have `gap` quiet bins between them. Returns where the
+// last such gap between them starts.
+fn first_divide(costs: [Cost], criteria: Criteria, gap: BufferSize, bins: Range) -> Size? {
+  require bins.to <= costs.size
+  claim not is_divided(costs, criteria, gap, bins.from, result else bins.to)
+  claim if result is some(at) {
+    bins.from <= at <= bins.to - gap and is_quiet(costs, criteria, at, at + gap)
+  }
+
+  // `excess` is that of the unbroken run that ends here, and `quiet` is the size of a quiet one.
+  var excess = 0, quiet = 0, has_stood_out = false, divide: Size? = none
+  for bin in bins.from..bins.to {
+    invariant excess >= 0 and 0 <= quiet <= bin - bins.from
+    invariant is_quiet(costs, criteria, bin - quiet, bin)
+    invariant bin - quiet == bins.from or costs[bin - quiet - 1] > criteria.threshold
+    invariant every start in bins.from..bin + 1 {
+      if every each in start..bin { costs[each] > criteria.threshold } {
+        excess_in(costs, criteria.threshold, start, bin) <= excess
+      }
+    }
+
+    invariant if has_standout(costs, criteria, bins.from, bin) { has_stood_out }
+    invariant if divide is some(at) {
+      bins.from <= at <= bin - gap and is_quiet(costs, criteria, at, at + gap)
+    } else {
+      every at in bins.from..bin - gap + 1 {
+        not (is_quiet(costs, criteria, at, at + gap)
+          and has_standout(costs, criteria, bins.from, at))
+      }
+    }
+
+    invariant not is_divided(costs, criteria, gap, bins.from, bin)
+
+    if costs[bin] > criteria.threshold {
+      (excess, quiet) = (excess + (costs[bin] - criteria.threshold), 0)
+      if excess >= criteria.minimum {
+        if divide is not none { return divide }
+        has_stood_out = true
+      }
+    } else {
+      (excess, quiet) = (0, quiet + 1)
+      if has_stood_out and quiet >= gap { divide = bin + 1 - gap }
+    }
+  }
+
+  none
+}
+
+// The costly runs among these bins, with those that are less than `gap` apart joined.
+fn joined_runs(costs: [Cost], criteria: Criteria, gap: BufferSize, within: Range) -> List<Range> {
+  require within.to <= costs.size
+  claim are_in_order(result, gap)
+  claim every bins in result { within.from <= bins.from and bins.to <= within.to }
+  claim every bins in result { has_costly_ends(costs, criteria, bins) }
+  claim every from: Int, to: Int {
+    if within.from <= from and to <= within.to and stands_out(costs, criteria, from, to) {
+      is_within_any(from, to, result)
+    }
+  }
+
+  join_near(costly_bins(costs, criteria, within), gap)
+}
+
+// Finds the runs of bins whose cost above the threshold adds up to more than noise.
+fn costly_bins(costs: [Cost], criteria: Criteria, within: Range) -> List<Range> {
+  require within.to <= costs.size
+  claim are_in_order(result, 0)
+  claim every bins in result { within.from <= bins.from and bins.to <= within.to }
+  claim every bins in result { is_costly(costs, criteria, bins.from, bins.to) }
+  claim every from: Int, to: Int {
+    if within.from <= from and to <= within.to and stands_out(costs, criteria, from, to) {
+      is_within_any(from, to, result)
+    }
+  }
+
+  var found = List<Range>(), from = within.from
+  while from < within.to {
+    invariant within.from <= from <= within.to
     invariant are_in_order(found, 0) and every bins in found { bins.to <= from }
     invariant every start: Int, end: Int {
-      if start < from and stands_out(costs, criteria, start, end) {
+      if within.from <= start < from
+          and end <= within.to
+          and stands_out(costs, criteria, start, end) {
         is_within_any(start, end, found)
       }
     }
 
-    (to, excess) = climb(costs, criteria, from)
+    (to, excess) = climb(costs, criteria, from, within.to)
     if excess >= criteria.minimum { found.push(Range { from, to }) }
     from = max(to, from + 1)
   }
@@ -70,11 +216,11 @@ pub fn costly_bins(costs: [Cost], criteria: Criteria) -> List<Range> {
   found
 }
 
-// Follows a run from this bin until its excess is used up or it dips too far. Returns where the
-// excess was greatest, and how great.
-fn climb(costs: [Cost], criteria: Criteria, from: Size) -> (Size, Cost) {
-  require from < costs.size
-  claim from <= result.0 <= costs.size
+// Follows a run from this bin until its excess is used up, it dips too far or it reaches `limit`.
+// Returns where the excess was greatest, and how great.
+fn climb(costs: [Cost], criteria: Criteria, from: Size, limit: Size) -> (Size, Cost) {
+  require from < limit <= costs.size
+  claim from <= result.0 <= limit
     and result.1 == excess_in(costs, criteria.threshold, from, result.0)
   claim if result.1 > 0 {
     costs[from] > criteria.threshold and costs[result.0 - 1] > criteria.threshold
@@ -83,14 +229,14 @@ fn climb(costs: [Cost], criteria: Criteria, from: Size) -> (Size, Cost) {
   // It doesn't stop partway through a run that stands out.
   claim every start in from..max(result.0, from + 1) {
     every end: Int {
-      if stands_out(costs, criteria, start, end) {
+      if end <= limit and stands_out(costs, criteria, start, end) {
         end <= result.0 and result.1 >= criteria.minimum
       }
     }
   }
 
   var to = from, excess = 0, best_excess: Cost = 0
-  for bin in from..costs.size {
+  for bin in from..limit {
     invariant from <= to <= bin and excess == excess_in(costs, criteria.threshold, from, bin)
     invariant best_excess == excess_in(costs, criteria.threshold, from, to)
     invariant if bin > from {
@@ -123,9 +269,9 @@ fn climb(costs: [Cost], criteria: Criteria, from: Size) -> (Size, Cost) {
 }
 
 // Joins the stretches that would overlap once they're widened.
-pub fn join_near(stretches: [Range], buffer: BufferSize) -> List<Range> {
+fn join_near(stretches: [Range], gap: BufferSize) -> List<Range> {
   proved require are_in_order(stretches, 0)
-  claim are_in_order(result, buffer)
+  claim are_in_order(result, gap)
   claim every stretch in stretches { is_within_any(stretch.from, stretch.to, result) }
   claim every range in result {
     any stretch in stretches { stretch.from == range.from and stretch.to <= range.to }
@@ -143,7 +289,7 @@ pub fn join_near(stretches: [Range], buffer: BufferSize) -> List<Range> {
       joined.size > 0 and joined[joined.size - 1].to == stretches[at - 1].to
     }
 
-    if edit joined.last() is some(last) and stretch.from - last.to < buffer {
+    if edit joined.last() is some(last) and stretch.from - last.to < gap {
       last.to = stretch.to
     } else {
       joined.push(stretch)

@@ -92,13 +92,33 @@ pub fn survey(trace: Trace, profile: Profile, buffer: BufferSize, factor: Factor
   covered = covered_range(trace, profile, buffer)
   typical = typical_cost(profile, covered, buffer)
   criteria = criteria_for(profile.measure, threshold_for(typical, factor))
-  runs = stretches.costly_bins(profile.costs, criteria)
-  ranges = runs.map(bins => profile.bytes_of(bins))
-  suspects = stretches.join_near(ranges, buffer).map(costly => Suspect {
+  gap = buffer.ceil_div(profile.bin_size)
+  runs = stretches.find(profile.costs, criteria, gap)
+  suspects = runs.map(bins => profile.bytes_of(bins)).map(costly => Suspect {
     costly,
     range: costly.widened_back(buffer),
     cost: profile.cost_in(profile.bins_of(costly)),
   })
+
+  prove gap * profile.bin_size >= buffer
+  prove every from: Int, to: Int {
+    if (to - from) * profile.bin_size >= buffer { to - from >= gap }
+  }
+
+  prove every bins in runs { profile.bins_of(profile.bytes_of(bins)) == bins }
+  prove every next in 1..runs.size {
+    runs[next - 1].to * profile.bin_size + buffer <= runs[next].from * profile.bin_size
+  }
+
+  prove every bins in runs {
+    every from: Int, to: Int {
+      if is_quiet(profile.costs, criteria, from, to) and to - from >= gap {
+        is_quiet(profile.costs, criteria, from, from + gap)
+          and (not has_standout(profile.costs, criteria, bins.from, from)
+            or not has_standout(profile.costs, criteria, to, bins.to))
+      }
+    }
+  }
 
   prove every bins in runs { is_in_a_suspect(bins.from, bins.to, profile, suspects) }
   prove every from: Int, to: Int {

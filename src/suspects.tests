@@ -33,8 +33,6 @@ test "the first and the last buffer can be suspects" {
 test "stretches stay apart unless widening would make them overlap" {
   trace = reader(steady(20) + [500, 2, 500] + steady(20))
   expect ranges(trace, 43_000) == [(19_000, 21_000), (21_000, 23_000)]
-  near = [Range { from: 0, to: 10 }, Range { from: 1009, to: 1020 }]
-  expect stretches.join_near(near, buffer) == [Range { from: 0, to: 1020 }]
 }
 
 test "the factor says how slow is slow" {
@@ -162,7 +160,7 @@ test "a very slow buffer is always in a suspect, and suspects never overlap" (
 }
 
 fn costly_runs(measure: Measure, tick: Int, ticks: [Int]) -> List<(Size, Size)> {
-  stretches.costly_bins(ticks.map(count => Cost(count * tick)), criteria_for(measure, 3 * tick))
+  stretches.find(ticks.map(count => Cost(count * tick)), criteria_for(measure, 3 * tick), 1)
     .map(bins => (bins.from, bins.to))
 }
 
@@ -177,15 +175,16 @@ test "a stretch needs five ticks above the threshold, and goes on through a dip 
   (measure, tick) = each(ticks_by_measure)
   expect costly_runs(measure, tick, [3, 5, 5, 3]) == []
   expect costly_runs(measure, tick, [3, 5, 6, 3]) == [(1, 3)]
-  expect costly_runs(measure, tick, [9, 2, 2, 9]) == [(0, 4)]
+  expect costly_runs(measure, tick, [9, 2, 2, 6]) == [(0, 4)]
+  expect costly_runs(measure, tick, [9, 2, 1, 7]) == [(0, 1)]
   expect costly_runs(measure, tick, [9, 2, 1, 9]) == [(0, 1), (3, 4)]
 }
 
 test "a nanosecond or a byte short of that is too little" {
   (measure, tick) = each(ticks_by_measure)
   criteria = criteria_for(measure, 10)
-  expect stretches.costly_bins([5 * tick + 9], criteria).is_empty()
-  expect stretches.costly_bins([5 * tick + 10], criteria) == [Range { from: 0, to: 1 }]
+  expect stretches.find([5 * tick + 9], criteria, 1).is_empty()
+  expect stretches.find([5 * tick + 10], criteria, 1) == [Range { from: 0, to: 1 }]
 }
 
 fn suspects_at(ranges: [(Size, Size)]) -> List<Suspect> {
