@@ -1549,3 +1549,110 @@ test "but smaller ones add up to one suspect" with scenarios {
       """
   })
 }
+
+// Writes a run that stalls for five ticks on every 24th line, this many times, or six at some.
+fn write_brief_stalls(count: Size, longer: [Size]) {
+  stalls: List<(Size, (Int, Int))> = List.filled_by(count, index => {
+    offset = 512 + 384 * index
+    (offset, (if longer.has(offset) { 6 } else { 5 }, 0))
+  })
+
+  write_trace(
+    levels(512, line => line % 24 == 5 and 1 <= line / 24 <= count),
+    importing(8192, stalls),
+  )
+}
+
+test "stalls that are each too brief are suspects, if together they cost much" with scenarios {
+  with_tool(() => {
+    write_brief_stalls(20, [2048, 4736, 6272])
+    expect levels_report("-o out --top 3") == """
+      in.csv: 8.0 KiB, 512 lines
+      The program exited with code 0 after 1.67 s.
+
+      Processor time           ticks
+        measured                 167  1.67 s
+        placed in byte ranges    167  1.67 s
+        unplaced                   0  0.00 s
+
+      Processor time for each 128 B of input
+          0.07 s ┤               █                    █           █
+                 │   ▇  ▇  ▇  ▇  █  ▇  ▇  ▇  ▇  ▇  ▇  █  ▇  ▇  ▇  █  ▇  ▇  ▇  ▇
+                 │   █  █  █  █  █  █  █  █  █  █  █  █  █  █  █  █  █  █  █  █
+                 │   █  █  █  █  █  █  █  █  █  █  █  █  █  █  █  █  █  █  █  █
+                 │   █  █  █  █  █  █  █  █  █  █  █  █  █  █  █  █  █  █  █  █
+                 │   █  █  █  █  █  █  █  █  █  █  █  █  █  █  █  █  █  █  █  █
+                 │▆▂▂█▂▂█▂▂█▂▂█▂▂█▂▂█▂▂█▂▂█▂▂█▂▂█▂▂█▂▂█▂▂█▂▂█▂▂█▂▂█▂▂█▂▂█▂▂█▂▂█▂▂
+               0 ┤███████████████████████████████████████████████████████████████▅
+         suspect └──────────────11───────────────────22──────────33───────────────
+      Resident memory
+        20.0 MiB ┤████████████████████████████████████████████████████████████████
+                 │████████████████████████████████████████████████████████████████
+                 │████████████████████████████████████████████████████████████████
+               0 ┤████████████████████████████████████████████████████████████████
+             line 1             128             256             384             512
+
+      Suspects, each widened backward by the 128 B buffer
+           lines    bytes        time  share  rate    memory  rise
+        1  113-128  1792-2047  0.07 s   4.2%    7x  20.0 MiB
+        2  281-296  4480-4735  0.07 s   4.2%    7x  20.0 MiB
+        3  377-392  6016-6271  0.07 s   4.2%    7x  20.0 MiB
+        and 17 more, which a larger --top lists
+
+      Fields of 160 records in costly stretches, against 191 elsewhere
+                       costly        elsewhere       stretches
+        flag is "cal"   12.5%  (20)       0.0%  (0)  20 of 20
+
+      Extracts, each with the header
+        extract-1.csv  lines 113-128  256 B
+        extract-2.csv  lines 281-296  256 B
+        extract-3.csv  lines 377-392  256 B
+
+      """
+  })
+}
+
+test "but not if they add up to under half a second" with scenarios {
+  with_tool(() => {
+    write_brief_stalls(12, [])
+    expect levels_report("-o out") == """
+      in.csv: 8.0 KiB, 512 lines
+      The program exited with code 0 after 1.24 s.
+
+      Processor time           ticks
+        measured                 124  1.24 s
+        placed in byte ranges    124  1.24 s
+        unplaced                   0  0.00 s
+
+      Processor time for each 128 B of input
+          0.06 s ┤   █  █  █  █  █  █  █  █  █  █  █  █
+                 │   █  █  █  █  █  █  █  █  █  █  █  █
+                 │   █  █  █  █  █  █  █  █  █  █  █  █
+                 │   █  █  █  █  █  █  █  █  █  █  █  █
+                 │   █  █  █  █  █  █  █  █  █  █  █  █
+                 │   █  █  █  █  █  █  █  █  █  █  █  █
+                 │█▃▃█▃▃█▃▃█▃▃█▃▃█▃▃█▃▃█▃▃█▃▃█▃▃█▃▃█▃▃█▃▃▃▃▃▃▃▃▃▃▃▃▃▃▃▃▃▃▃▃▃▃▃▃▃▃
+               0 ┤███████████████████████████████████████████████████████████████▆
+         suspect └────────────────────────────────────────────────────────────────
+      Resident memory
+        20.0 MiB ┤████████████████████████████████████████████████████████████████
+                 │████████████████████████████████████████████████████████████████
+                 │████████████████████████████████████████████████████████████████
+               0 ┤████████████████████████████████████████████████████████████████
+             line 1             128             256             384             512
+
+      No stretch was measured to cost over 3 times the typical rate.
+
+      """
+  })
+}
+
+test "brief waits are found by the clock, and counted by the note that names it" with scenarios {
+  waits: List<(Size, (Int, Int))> = List.filled_by(20, index => (512 + 384 * index, (50, 0)))
+  with_tool(() => {
+    write_trace(levels(512, _ => false), pausing(8192, 128, waits))
+    expect levels_report("-o clock --by clock").contains("  and 10 more, which")
+    expect notes_in(levels_report("-o cpu")).last()
+      == "Report again with --by clock to see 20 more stretches."
+  })
+}
