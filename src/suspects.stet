@@ -44,6 +44,18 @@ pub spec fn misses_nothing(survey: Survey, profile: Profile) -> Bool {
   }
 }
 
+// What the input outside these suspects' costly parts costs above the threshold, wherever it's
+// above.
+spec fn unexplained(profile: Profile, threshold: Int, suspects: [Suspect]) -> Int {
+  range_list(0, profile.costs.size).sum(bin => {
+    if is_in_a_suspect(bin, bin + 1, profile, suspects) {
+      0
+    } else {
+      max(profile.costs[bin] - threshold, 0)
+    }
+  })
+}
+
 pub fn survey(trace: Trace, profile: Profile, buffer: BufferSize, factor: Factor) -> Survey {
   claim every suspect in result.suspects {
     is_widened(suspect, buffer) and suspect.costly.from < suspect.costly.to <= profile.input_size
@@ -56,6 +68,13 @@ pub fn survey(trace: Trace, profile: Profile, buffer: BufferSize, factor: Factor
   claim misses_nothing(result, profile)
   claim result.criteria.threshold
     == threshold_for(typical_cost(profile, result.covered, buffer), factor)
+
+  // Much time is never left unexplained, unless it's in runs that pass the threshold by under 10
+  // ms.
+  claim if profile.measure is not :memory and result.criteria.minimum > 10_000_000 {
+    left = unexplained(profile, result.criteria.threshold, result.suspects)
+    left < 500_000_000 or 10 * left <= profile.costs.sum()
+  }
 
   // A suspect's costly part begins where a costly run does, and ends where one does.
   claim every suspect in result.suspects {
