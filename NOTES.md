@@ -69,6 +69,9 @@
   tick shares the next tick, but milliseconds and growth are never shared with earlier intervals.
 - A stretch is costly if it costs over `--factor` times the median rate, by at least five ticks in all.
   So if most of the file is slow, that counts as typical.
+- Under `cpu` and `clock`, that minimum is one tick if the input outside the costly stretches that five
+  would give passes the threshold by over a tenth of the placed time, and by at least half a second. Cheap
+  parts take nothing off that sum. The typical rate stays the same, and a note's count goes by this too.
 - Only the measure that `--by` chooses makes a suspect. Wherever a rule or a note's limit counts ticks,
   10 ms or 1 MiB stands for a tick. Resident memory is plotted, and listed for each, under every measure.
 - Stretches that would overlap once they're widened are one suspect.

@@ -298,3 +298,32 @@ fn join_near(stretches: [Range], gap: BufferSize) -> List<Range> {
 
   joined
 }
+
+// What the bins that are in none of these ranges cost above the threshold, wherever they're above
+// it.
+pub spec fn excess_outside_due(costs: [Cost], threshold: Int, ranges: [Range]) -> Int {
+  range_list(0, costs.size).sum(bin => {
+    if is_within_any(bin, bin + 1, ranges) { 0 } else { max(costs[bin] - threshold, 0) }
+  })
+}
+
+pub fn excess_outside(costs: [Cost], threshold: Cost, ranges: [Range]) -> Cost {
+  require every bins in ranges { bins.to <= costs.size }
+  claim result == excess_outside_due(costs, threshold, ranges)
+
+  var excesses: List<Cost> = costs.map(cost => max(cost - threshold, 0))
+  for done, bins in ranges {
+    invariant excesses.size == costs.size and every bin, excess in excesses {
+      excess
+        == if is_within_any(bin, bin + 1, ranges[..done]) {
+          0
+        } else {
+          max(costs[bin] - threshold, 0)
+        }
+    }
+
+    excesses[bins.from..bins.to].fill(0)
+  }
+
+  excesses.sum()
+}

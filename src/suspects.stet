@@ -2,7 +2,9 @@
 import ./measure { Measure }
 import ./profile { Cost, Profile }
 import ./range { BufferSize, Range }
-import ./stretches { Criteria, has_standout, is_costly, is_quiet, is_within_any, stands_out }
+import ./stretches {
+  Criteria, excess_outside_due, has_standout, is_costly, is_quiet, is_within_any, stands_out,
+}
 import ./trace { Trace }
 
 // Processor time comes in whole ticks, so a stretch needs this much extra to be more than rounding.
@@ -12,6 +14,9 @@ fn min_excess(measure: Measure) -> Cost { 5 * measure.tick }
 fn criteria_for(measure: Measure, threshold: Cost) -> Criteria {
   Criteria { threshold, minimum: min_excess(measure), max_dip: 2 * measure.tick }
 }
+
+// Stalls that are each too brief for that have to add up to half a second.
+const min_brief_stalls = 500_000_000
 
 // How many times the typical cost a byte has to cost.
 pub type Factor = F64 where 1.0 < it < F64.infinity()
@@ -110,9 +115,14 @@ pub fn survey(trace: Trace, profile: Profile, buffer: BufferSize, factor: Factor
 
   covered = covered_range(trace, profile, buffer)
   typical = typical_cost(profile, covered, buffer)
-  criteria = criteria_for(profile.measure, threshold_for(typical, factor))
   gap = buffer.ceil_div(profile.bin_size)
-  runs = stretches.find(profile.costs, criteria, gap)
+  var criteria = criteria_for(profile.measure, threshold_for(typical, factor))
+  var runs = stretches.find(profile.costs, criteria, gap)
+  if has_brief_stalls(profile, criteria.threshold, runs) {
+    criteria.minimum = profile.measure.tick
+    runs = stretches.find(profile.costs, criteria, gap)
+  }
+
   suspects = runs.map(bins => profile.bytes_of(bins)).map(costly => Suspect {
     costly,
     range: costly.widened_back(buffer),
@@ -144,7 +154,22 @@ pub fn survey(trace: Trace, profile: Profile, buffer: BufferSize, factor: Factor
     if is_within_any(from, to, runs) { is_in_a_suspect(from, to, profile, suspects) }
   }
 
+  prove unexplained(profile, criteria.threshold, suspects)
+      <= excess_outside_due(profile.costs, criteria.threshold, runs) by {
+    prove every bin in 0..profile.costs.size {
+      if is_within_any(bin, bin + 1, runs) { is_in_a_suspect(bin, bin + 1, profile, suspects) }
+    }
+  }
+
   Survey { covered, typical, criteria, suspects }
+}
+
+// Whether the time above the threshold that these runs of bins leave out is too much to be
+// rounding.
+fn has_brief_stalls(profile: Profile, threshold: Cost, runs: [Range]) -> Bool {
+  if profile.measure is :memory { return false }
+  left = stretches.excess_outside(profile.costs, threshold, runs)
+  left >= min_brief_stalls and left > profile.costs.sum() / 10
 }
 
 // How many of the others have a widened range that shares no byte with any of these suspects'.

@@ -187,6 +187,46 @@ test "a nanosecond or a byte short of that is too little" {
   expect stretches.find([5 * tick + 10], criteria, 1) == [Range { from: 0, to: 1 }]
 }
 
+// Which of these costs begin a suspect, if they're two bins apart among 200 that cost `typical`.
+// Each bin is a buffer.
+fn costly_among(measure: Measure, typical: Cost, others: [Cost]) -> List<Size> {
+  var costs = List.filled(200, typical)
+  for index, cost in others { costs.insert(3 * index, cost) }
+  memory: List<Size?> = List.filled(costs.size, none)
+  profile = Profile { measure, input_size: costs.size, bin_size: 1, costs, memory }
+  found = survey(trace_of([(0, 0)]), profile, 1, 3.0)
+  expect found.typical == F64(typical)
+  found.suspects.map(suspect => suspect.costly.from / 3)
+}
+
+const ms = 1_000_000
+
+// The threshold is 30 ms, and no stretch goes on through two typical bins.
+test "brief stalls are found if they pass the threshold by half a second in all" {
+  measure = each(Measure.cpu, Measure.clock)
+  stalls = List.filled(12, Cost(70 * ms))
+  expect costly_among(measure, 10 * ms, stalls + [50 * ms]).size == 13
+  expect costly_among(measure, 10 * ms, stalls + [50 * ms - 1]) == []
+
+  // A stall that's a suspect already doesn't count, and one that's under a tick does.
+  expect costly_among(measure, 10 * ms, stalls + [50 * ms - 1, 80 * ms]) == [13]
+  expect costly_among(measure, 10 * ms, stalls + [40 * ms, 40 * ms - 1, 30 * ms + 1]).size == 13
+}
+
+test "and by over a tenth of the placed time" {
+  measure = each(Measure.cpu, Measure.clock)
+
+  // They pass it by 0.8 s. With the typical bins and the long stall, the time is 8 s.
+  stalls = List.filled(20, Cost(70 * ms))
+  expect costly_among(measure, 10 * ms, stalls + [4600 * ms]) == [20]
+  expect costly_among(measure, 10 * ms, stalls + [4600 * ms - 1]).size == 21
+}
+
+test "but small rises in memory never are" {
+  rises = List.filled(100, Cost((11 << 20) - 1))
+  expect costly_among(:memory, 2 << 20, rises) == []
+}
+
 fn suspects_at(ranges: [(Size, Size)]) -> List<Suspect> {
   ranges.map(((from, to)) => Suspect {
     costly: Range { from: to - 1, to },
