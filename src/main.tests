@@ -1656,3 +1656,57 @@ test "brief waits are found by the clock, and counted by the note that names it"
       == "Report again with --by clock to see 20 more stretches."
   })
 }
+
+test "suspects that share a record each have all of it, and it's compared once" with scenarios {
+  input = levels(256, line => line == 20).replace("cal", `"dr`)
+  with_tool(() => {
+    write_trace(input, importing(4096, [(1024, (40, 0)), (2560, (20, 0))]))
+    expect levels_report("-o out") == """
+      in.csv: 4.0 KiB, 256 lines
+      The program exited with code 0 after 0.92 s.
+
+      Processor time           ticks
+        measured                  92  0.92 s
+        placed in byte ranges     92  0.92 s
+        unplaced                   0  0.00 s
+
+      Processor time for each 64 B of input
+          0.20 s ┤              ██
+                 │              ██
+                 │              ██
+                 │              ██                      ▁▁
+                 │              ██                      ██
+                 │              ██                      ██
+                 │              ██                      ██
+               0 ┤▃▃▂▂▂▂▂▂▂▂▂▂▂▂██▂▂▂▂▂▂▂▂▂▂▂▂▂▂▂▂▂▂▂▂▂▂██▂▂▂▂▂▂▂▂▂▂▂▂▂▂▂▂▂▂▂▂▂▂▁▁
+         suspect └────────────1111────────────────────2222────────────────────────
+      Resident memory
+        20.0 MiB ┤████████████████████████████████████████████████████████████████
+                 │████████████████████████████████████████████████████████████████
+                 │████████████████████████████████████████████████████████████████
+               0 ┤████████████████████████████████████████████████████████████████
+             line 1             20              20              20              20
+
+      Suspects, each widened backward by the 128 B buffer
+           lines   bytes       time  share  rate    memory  rise
+        1  20-256  304-4095  0.41 s  44.6%   41x  20.0 MiB
+        2  20-256  304-4095  0.21 s  22.8%   21x  20.0 MiB
+
+      Fields of 1 record in costly stretches, against 18 elsewhere
+                                                               costly       elsewhere       stretches
+        flag is ""dr\u{fffd}church,52.5,dry\u{fffd}school,55.0,dry\u{fffd}chur..."  100.0%  (1)       0.0%  (0)  1 of 1
+
+      Extracts, each with the header
+        extract-1.csv  lines 20-256  3.7 KiB
+        extract-2.csv  lines 20-256  3.7 KiB
+
+      Note: A quote is never closed, so everything from line 20 on counts as one
+            record. If each line is a record, report again with --no-quotes.
+
+      """
+
+    for rank in 1..=2 {
+      expect read_file("out/extract-{rank}.csv") == input[..16] + input[304..]
+    }
+  })
+}
