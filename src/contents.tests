@@ -17,6 +17,11 @@ data Parts {
 
 fn spelled(value: Int) -> Text { "v{value.zero_pad(5)}" }
 
+fn survey_of(covered: Range, suspects: [Suspect]) -> Survey {
+  criteria = Criteria { threshold: 3, minimum: 1, max_dip: 0 }
+  Survey { covered, typical: 1.0, criteria, suspects }
+}
+
 // The values that are named as clues, lowest first.
 fn named_in(parts: Parts) -> List<Int> {
   var text = "header\n", ranges = List<Range>()
@@ -37,8 +42,7 @@ fn named_in(parts: Parts) -> List<Int> {
   input = Input.open("in.csv")
   format = Format { separator: ',', has_quotes: true, has_header: true }
   index = Index.of(input, format, suspects.map(suspect => suspect.costly))
-  criteria = Criteria { threshold: 3, minimum: 1, max_dip: 0 }
-  compare(input, format, index, Survey { covered, typical: 1.0, criteria, suspects }).clues
+  compare(input, format, index, survey_of(covered, suspects)).clues
     .map(
       clue => clue.description.trim_prefix(`is "v`).trim_suffix(`"`).to_int()
         else panic("it's a value")
@@ -101,4 +105,29 @@ test "or if it's scattered among its own stretch's ids, in the smallest share th
   for at in 0..twos { first[500 + at * 10] = 2 }
   expect named_in(Parts { elsewhere: times(10_000, 0), first })
     == if twos == 250 { [1] } else { [] }
+}
+
+fn bytes_read() -> Int {
+  Disk.read_at.calls.sum(call => if call.result is :ok(count) { count } else { 0 })
+}
+
+// Each record has this many lines of two bytes, and every other line is a suspect.
+test "however suspects share records, each is read at most twice and counted once" (
+  line_counts: [u8; 4],
+  has_header: Bool,
+) {
+  text = line_counts.map(count => "\"\n{"a\n".repeat(Int(count))}\"\n").join("")
+  suspects = List.filled_by(text.size / 4, index => {
+    costly = Range { from: 4 * index + 2, to: 4 * index + 4 }
+    Suspect { costly, range: costly.widened_back(2), cost: 1 }
+  })
+
+  Fs.write_file("in.csv", text)
+  input = Input.open("in.csv")
+  format = Format { separator: ',', has_quotes: true, has_header }
+  index = Index.of(input, format, suspects.map(suspect => suspect.costly))
+  before = bytes_read()
+  found = compare(input, format, index, survey_of(Range { from: 0, to: text.size }, suspects))
+  expect text.size <= bytes_read() - before <= 2 * text.size
+  expect found.costly == if has_header { 3 } else { 4 }
 }

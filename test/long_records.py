@@ -60,3 +60,22 @@ with open(f"{out}/report.txt") as file:
     assert "  and 96 more, " in file.read()
 for name in ["1", "2", "all"]:
     assert filecmp.cmp(f"{out}/extract-{name}.csv", "in.csv", shallow=False), name
+
+# The same goes for a long record of any kind, whether no suspect has it, or one, or many.
+LONG_RECORDS = {
+    "a quote that's never closed": (HEADER + b'church,52.5,"dry\n', ROWS),
+    "a quote that's closed far on": (HEADER + b'church,52.5,"dry\n', ROWS, b'"\n' + ROWS),
+    "a quote in the header": (b'site,level,"flag\n', ROWS),
+    "a line that never ends": (HEADER, b"x" * 16384),
+    "a long number": (HEADER, b"7" * 16384, b"\n" + ROWS),
+    "many long fields": (HEADER, b"x" * 16383 + b",", b"\n" + ROWS),
+}
+failures = []
+for kind, pieces in LONG_RECORDS.items():
+    write(*pieces)
+    for stall_count in [0, 1, 50]:
+        write_samples(stall_count)
+        _, peak = report("--separator", ",")
+        if peak - usual >= 4 * SIZE:
+            failures.append(f"{kind}, {stall_count} suspects: {peak >> 20} MiB")
+assert not failures, "\n".join(failures)
