@@ -95,7 +95,9 @@
 - Fields are compared by value, by a number's first digit and size, by shape (9 for digits, a for
   letters, ? for other than printable ASCII) and by length. Records are also compared by their number
   of fields, and those after the first 16,384 are only counted. The margin that a suspect was widened by
-  counts on neither side.
+  counts on neither side. A record that several stretches share counts in the first.
+- Values of over 256 bytes are told apart by those bytes and a 64-bit hash of the whole.
+- A long record takes no more memory than a few times its size, however many suspects share it.
 - In a column with over 32 different values, a value that stands out in only one stretch is a clue only
   if it's at least twice as common there as each other value. The 32 are counted in the whole input
   under the header, margins and unread parts included. This is only for values: a size, a shape or a

@@ -123,7 +123,9 @@ pub fn Counts.add(edit self, record: Record, group: Group) {
 // A record that counts on neither side still shows how many values its columns have.
 pub fn Counts.leave_out(edit self, record: Record) {
   record.each_field(@format, (column, field) => {
-    if column < @values.size { note_value(edit @values[column], field) }
+    if column < @values.size {
+      features.abridge(field, value => note_value(edit @values[column], value))
+    }
   })
 }
 

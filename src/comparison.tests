@@ -118,3 +118,15 @@ test "or however many are left, after any number of thinnings" {
 
 expect compare([]).clues.is_empty()
 expect compare([("a", :stretch(0)), ("a", :stretch(0))]).clues.is_empty()
+
+test "long values are told apart by any byte, and one that's left out is still the same value" {
+  start = "x".repeat(each(254, 255, 256, 1000))
+  found = clues(100, (_, is_costly) => start + if is_costly { "ab" } else { "ac" })
+  expect found == ["0 is \"{start[..40]}...\": 200, 0, 2"]
+
+  var nominees = Nominees.new(format)
+  nominees.add(record(start + "ab"), 0)
+  var counts = Counts.of(nominees)
+  for end in ["ab", "ac"] { counts.leave_out(record(start + end)) }
+  expect counts.values[0].size == 2
+}

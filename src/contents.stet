@@ -3,7 +3,8 @@ import ./comparison { Comparison, Counts, Nominees }
 import ./features
 import ./index { Index }
 import ./input { Input }
-import ./records { Format, Record }
+import ./range { Range }
+import ./records { Format, Record, Span }
 import ./suspects { Survey }
 
 // `index` has to cover each suspect's costly range. A record is left out if it may be on either
@@ -13,10 +14,13 @@ pub fn compare(input: Input, format: Format, index: Index, survey: Survey) -> Co
   suspects = survey.suspects
   var nominees = Nominees.new(format)
   if suspects.is_empty() { return Counts.of(nominees).compare() }
+
+  // A record that several stretches share is only counted in the first, so the others pass over it.
+  var done = index.header
   for number, suspect in suspects {
-    input.each_record(format, index.span_of(suspect.costly), record => {
-      if record.span != index.header { nominees.add(record, number) }
-    })
+    span = after(done, index.span_of(suspect.costly)) else continue
+    input.each_record(format, span, record => nominees.add(record, number))
+    done = span
   }
 
   var counts = Counts.of(nominees), next = 0
@@ -34,6 +38,18 @@ pub fn compare(input: Input, format: Format, index: Index, survey: Survey) -> Co
   })
 
   counts.compare()
+}
+
+// The records of `span` that come after those of `done`, if there are any.
+fn after(done: Span?, span: Span) -> Span? {
+  earlier = done else return span
+  if earlier.range.to <= span.range.from { return span }
+  if earlier.range.to >= span.range.to { return none }
+  Span {
+    ..span,
+    range: Range { ..span.range, from: earlier.range.to },
+    first_line: earlier.last_line + 1,
+  }
 }
 
 pub fn column_names(input: Input, format: Format, index: Index) -> List<Text> {

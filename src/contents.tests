@@ -1,5 +1,4 @@
 import system { FakeDisk }
-import ./range { Range }
 import ./stretches { Criteria }
 import ./suspects { Suspect }
 

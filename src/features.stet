@@ -1,5 +1,6 @@
 // The things about a record that are compared. What slows a program is often not one value, but
 // large numbers, another format or long text.
+import xxh
 import ./records { Format, Record }
 
 // Earlier kinds are the more exact.
@@ -36,7 +37,16 @@ pub fn Question.at(index: Size) -> Question {
 const max_shape_bytes = 24
 const max_shown_bytes = 40
 
-// `scratch` holds each answer in turn, so that nothing is allocated.
+// An answer is kept in several tables, and a field may be most of the input.
+const max_kept_bytes = 256
+
+// Passes on what stands for these bytes as an answer. For long ones, that's their start and a hash.
+pub fn abridge(bytes: [u8], visit: fn([u8])) {
+  if bytes.size <= max_kept_bytes { return visit(bytes) }
+  visit(concat([bytes[..max_kept_bytes], xxh.xxh64(bytes).le_bytes()]))
+}
+
+// `scratch` holds each answer in turn, so that nothing is allocated for a short field.
 pub fn each_feature(
   record: Record,
   format: Format,
@@ -47,8 +57,11 @@ pub fn each_feature(
   record.each_field(format, (column, field) => {
     count += 1
     if column >= max_columns { return }
-    visit(:field(column, :value), field)
-    if write_magnitude(field, edit scratch) { visit(:field(column, :magnitude), scratch) }
+    abridge(field, answer => visit(:field(column, :value), answer))
+    if write_magnitude(field, edit scratch) {
+      abridge(scratch, answer => visit(:field(column, :magnitude), answer))
+    }
+
     write_shape(field, edit scratch)
     visit(:field(column, :shape), scratch)
     visit(:field(column, :length), [length_class(field.size)])
