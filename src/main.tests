@@ -374,6 +374,15 @@ fn notes_in(report: Str) -> List<Text> {
     .map(note => copy note)
 }
 
+fn saved_notes() -> List<Text> {
+  notes_in(read_file("out/report.txt") else panic("it was saved"))
+}
+
+fn partial_note(size: Int) -> Text {
+  "An extract that is only part of its suspect may leave out the costly records. Report again with "
+    + "--extract-size {size} to get them all."
+}
+
 // The steps of a program that spends ten ticks on each 100 bytes of this range, and reads no
 // others.
 fn steady_over(from: Size, to: Size) -> List<(Int, Size)> {
@@ -1320,6 +1329,7 @@ test "the other options choose what's combined, and limit each part but not the 
       """
 
     expect read_file("out/extract-all.log") == input[2432..2496] + input[640..704]
+    expect saved_notes() == [partial_note(256)]
   })
 }
 
@@ -1708,5 +1718,64 @@ test "suspects that share a record each have all of it, and it's compared once" 
     for rank in 1..=2 {
       expect read_file("out/extract-{rank}.csv") == input[..16] + input[304..]
     }
+  })
+}
+
+test "an extract that's only part of its suspect has a note, which gives the size for all of it"
+    with scenarios {
+  // The program passes 1,024 bytes between two samples, and grows on the last of them.
+  var trace = importing(7296, [])
+  for edit sample in trace.samples {
+    if sample.position is :at(offset) and offset > 4096 {
+      sample = Sample { ..sample, position: :at(offset + 896), memory: 56 << 20 }
+    }
+  }
+
+  with_tool(() => {
+    write_trace(levels(512, line => line == 320), trace)
+    partial = levels_report("-o out --by memory --extract-size 256")
+    expect partial == """
+      in.csv: 8.0 KiB, 512 lines
+      The program exited with code 0 after 0.57 s.
+
+      Memory growth                 bytes
+        measured               37,748,736  36.0 MiB
+        placed in byte ranges  37,748,736  36.0 MiB
+        unplaced                        0       0 B
+
+      Memory growth for each 128 B of input
+         4.0 MiB ┤                               █████████
+                 │                               █████████
+                 │                               █████████
+                 │                               █████████
+                 │                               █████████
+                 │                               █████████
+                 │                               █████████
+               0 ┤                               █████████
+         suspect └──────────────────────────────1111111111────────────────────────
+      Resident memory
+        56.0 MiB ┤                               █████████████████████████████████
+                 │                               █████████████████████████████████
+                 │▄▄▄▄▄▄▄▄▄▄▄▄▄▄▄▄▄▄▄▄▄▄▄▄▄▄▄▄▄▄▄█████████████████████████████████
+               0 ┤████████████████████████████████████████████████████████████████
+             line 1             128             256             384             512
+
+      Suspects, each widened backward by the 128 B buffer
+           lines    bytes        growth   share  rate    memory       rise
+        1  241-320  3840-5119  36.0 MiB  100.0%   51x  56.0 MiB  +36.0 MiB
+
+      Fields of 72 records in costly stretches, against 431 elsewhere
+        Nothing stands out.
+
+      Extracts, each with the header
+        extract-1.csv  lines 249-264  256 B  (its costliest part)
+
+      Note: An extract that is only part of its suspect may leave out the costly
+            records. Report again with --extract-size 1280 to get them all.
+
+      """
+
+    expect levels_report("-o again --by memory --extract-size 1280")
+      == partial.cut_text("lines 249-264").0 + "lines 241-320  1.3 KiB\n"
   })
 }
