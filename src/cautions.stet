@@ -34,7 +34,20 @@ fn did_not_grow(analysis: Analysis) -> Bool {
   Ledger.of(analysis.trace.samples, :clock, buffer, input_size).placed_total() > 0
 }
 
+fn partial_extract_caution(whole_size: Size) -> Text {
+  "An extract that is only part of its suspect may leave out the costly records. Report again with "
+    + "--extract-size {whole_size} to get them all."
+}
+
 pub fn list(analysis: Analysis) -> List<Text> {
+  // The user is told whenever an extract is only part of its suspect, and of a size that holds any.
+  claim if analysis.listings.any(listing => listing.extract != listing.span) {
+    any whole_size: Size {
+      result.has(partial_extract_caution(whole_size))
+        and every listing in analysis.listings { listing.span.range.size() <= whole_size }
+    }
+  }
+
   input_size = analysis.profile.input_size
   buffer = analysis.settings.buffer
   covered = analysis.survey.covered

@@ -1779,3 +1779,47 @@ test "an extract that's only part of its suspect has a note, which gives the siz
       == partial.cut_text("lines 249-264").0 + "lines 241-320  1.3 KiB\n"
   })
 }
+
+// Writes a run that stalls for various times, on records of various sizes.
+fn write_drawn_run(rows: [Row], stalls: [u8]) {
+  input = rows.flat_map(row => row.bytes())
+  pauses: List<(Size, (Int, Int))> = stalls.map(stall => {
+    (Size(min(Int(stall) % input.size / 2 * 2 + 2, input.size)), (0, 20 + Int(stall)))
+  })
+
+  write_trace(input, pausing(input.size, 2, pauses))
+}
+
+// The first and last byte in each row of the table of suspects.
+fn suspect_bytes(report: Str) -> List<(Int, Int)> {
+  table = report.cut_text(" rise\n").1 else return []
+  table.cut_text("\n\n").0.lines().filter_map(row => {
+    (first, last) = (try row.words().get(2)).cut('-')
+    (try first.to_int(), try (try last).to_int())
+  })
+}
+
+test "whatever the records and stalls, there's one note just if an extract is partial, and it works" (
+  rows: [Row; 16],
+  stalls: [u8; 4],
+  extract_size: u8,
+  top: u8,
+) with scenarios {
+  command = "report in.csv samples.json -b 2 --separator , --top {top % 4 + 1}"
+  with_tool(() => {
+    write_drawn_run(rows, stalls)
+    report = run_command("{command} -o out --extract-size {extract_size % 8 + 1}").stdout
+    found = notes_in(report).filter(note => note.contains("--extract-size"))
+    if not report.contains("(its costliest part)") {
+      expect found == []
+      return
+    }
+
+    largest = suspect_bytes(report).map(((first, last)) => last + 1 - first).max()
+      else panic("there's a suspect")
+    expect found == [partial_note(largest)]
+    again = run_command("{command} -o again --extract-size {largest}").stdout
+    expect suspect_bytes(again) == suspect_bytes(report)
+    expect not again.contains("(its costliest part)") and not again.contains("--extract-size")
+  })
+}

@@ -191,6 +191,7 @@ fn note(caution: Str) -> Text {
 // `combined` is the contents of the combined extract, if one was saved.
 pub fn text(input_name: Str, analysis: Analysis, combined: [u8]?) -> Text {
   claim result.contains(suspect_table(analysis))
+  claim every caution in cautions.list(analysis) { result.contains(note(caution)) }
 
   heading = "{input_name}: {size(analysis.profile.input_size)}, "
     + "{analysis.line_count.with_noun("line", "lines")}\n"
