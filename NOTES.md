@@ -29,6 +29,7 @@
 10. The combined extract has every record of the numbered extracts once, and no other.
 11. The numbered extracts are the same with and without `--combine`.
 12. Stretches that each stand out, with a quiet buffer between them, are separate suspects.
+13. I'm told whenever an extract is only part of its suspect.
 
 ## Other rules that a user would notice
 **Measuring**
@@ -114,7 +115,8 @@
   widened ranges share no byte with any of its own. Unlisted suspects count on both sides.
 - The folder for `--out` has to be new or empty. One with no report.txt is incomplete.
 - A suspect that's larger than `--extract-size` has its costliest part extracted. That's rounded out to
-  whole records, so an extract can be larger.
+  whole records, so an extract can be larger. If any is then only a part, one note gives the size in bytes
+  of the largest listed suspect, by its row's range.
 - `--combine` saves extract-all, if there's a suspect: the header once, and then the numbered extracts'
   records in the table's order. A record that's in several goes with the costliest. Records are told apart
   by where they are in the input, so two with the same bytes both go in.

@@ -32,6 +32,8 @@ pub data Listing {
   memory_rise: Int?,
 }
 
+pub fn Listing.is_partial(self) -> Bool { @extract != @span }
+
 // `listings` has the costliest suspects, costliest first.
 pub data Analysis {
   settings: Settings,

@@ -104,6 +104,12 @@ pub fn list(analysis: Analysis) -> List<Text> {
     )
   }
 
+  if analysis.listings.any(listing => listing.is_partial()) {
+    largest = analysis.listings.map(listing => listing.span.range.size()).max()
+      else panic("there's a listing")
+    cautions.push(partial_extract_caution(largest))
+  }
+
   if analysis.listings.find_where(listing => listing.suspect.costly.to == input_size)
       is some(index) {
     cautions.push(

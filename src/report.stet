@@ -173,7 +173,7 @@ fn extract_table(input_name: Str, analysis: Analysis, combined: [u8]?) -> Text {
       "  {extracts.file_name(index + 1, input_name)}",
       "lines {lines(listing.extract)}",
       size(listing.extract.range.size()),
-      if listing.extract == listing.span { "" } else { "(its costliest part)" },
+      if listing.is_partial() { "(its costliest part)" } else { "" },
     ])
   }
 
