@@ -383,6 +383,11 @@ fn partial_note(size: Int) -> Text {
     + "--extract-size {size} to get them all."
 }
 
+fn start_note(rank: Int, noun: Str) -> Text {
+  "Suspect {rank} reaches the start of the input, so its {noun} may be start-up work, or work on "
+    + "bytes read by mmap or pread."
+}
+
 // The steps of a program that spends ten ticks on each 100 bytes of this range, and reads no
 // others.
 fn steady_over(from: Size, to: Size) -> List<(Int, Size)> {
@@ -1311,6 +1316,7 @@ test "a record that's in two extracts goes with the costlier, and the header goe
 
     expect read_file("out/extract-all.csv")
       == input[..17] + input[1003..1222] + input[17..68] + input[884..1003]
+    expect saved_notes() == [start_note(2, "time")]
     check_combined(406, "710630beee707bb1", "406 B, 20 lines")
   })
 }
@@ -1821,5 +1827,60 @@ test "whatever the records and stalls, there's one note just if an extract is pa
     again = run_command("{command} -o again --extract-size {largest}").stdout
     expect suspect_bytes(again) == suspect_bytes(report)
     expect not again.contains("(its costliest part)") and not again.contains("--extract-size")
+  })
+}
+
+test "a suspect at the start of the input has a note, as after a header and then mmap"
+    with scenarios {
+  trace = measured([
+    (1, 0, 20_480, :closed),
+    (11, 1, 20_480, :at(128)),
+    (1011, 101, 20_480, :at(128)),
+    (1021, 102, 20_480, :closed),
+  ])
+
+  with_tool(() => {
+    write_trace(levels(256, line => line is 200..=209), trace)
+    expect levels_report("-o out") == """
+      in.csv: 4.0 KiB, 256 lines
+      The program exited with code 0 after 1.02 s.
+
+      Processor time             ticks
+        measured                   102  1.02 s
+        placed in byte ranges      100  1.00 s
+        unplaced                     2  0.02 s
+          the input wasn't open      2  0.02 s
+
+      Processor time for each 64 B of input
+          0.50 s ┤██
+                 │██
+                 │██
+                 │██
+                 │██
+                 │██
+                 │██
+               0 ┤██
+         suspect └11──────────────────────────────────────────────────────────────
+      Resident memory
+        20.0 MiB ┤██
+                 │██
+                 │██
+               0 ┤██
+             line 1             64              128             192             256
+
+      Suspects, each widened backward by the 128 B buffer
+           lines  bytes    time  share  rate    memory  rise
+        1  1-8    0-127  1.00 s  98.0%  640x  20.0 MiB
+
+      Fields of 7 records in costly stretches, against 248 elsewhere
+        Nothing stands out.
+
+      Extracts, each with the header
+        extract-1.csv  lines 1-8  128 B
+
+      Note: Suspect 1 reaches the start of the input, so its time may be start-up
+            work, or work on bytes read by mmap or pread.
+
+      """
   })
 }
