@@ -39,12 +39,24 @@ fn partial_extract_caution(whole_size: Size) -> Text {
     + "--extract-size {whole_size} to get them all."
 }
 
+fn start_caution(rank: Int, measure: Measure) -> Text {
+  "Suspect {rank} reaches the start of the input, so its {measure.noun} may be start-up work, or "
+    + "work on bytes read by mmap or pread."
+}
+
 pub fn list(analysis: Analysis) -> List<Text> {
   // The user is told whenever an extract is only part of its suspect, and of a size that holds any.
   claim if analysis.listings.any(listing => listing.extract != listing.span) {
     any whole_size: Size {
       result.has(partial_extract_caution(whole_size))
         and every listing in analysis.listings { listing.span.range.size() <= whole_size }
+    }
+  }
+
+  // The first bytes are never blamed without a warning.
+  claim every index, listing in analysis.listings {
+    if listing.suspect.range.has(0) {
+      result.has(start_caution(index + 1, analysis.settings.measure))
     }
   }
 

@@ -1884,3 +1884,41 @@ test "a suspect at the start of the input has a note, as after a header and then
       """
   })
 }
+
+type FirstRead = Size where it <= 400
+
+test "a program that rests after its first read has that note, just if that's within two buffers" (
+  first_read: FirstRead,
+  measure: Measure,
+) with scenarios {
+  with_tool(() => {
+    trace = measured([(0, 0, 0, :at(first_read)), (1000, 100, 100 * 1024, :at(first_read))])
+    write_trace(levels(256, _ => false), trace)
+    found = notes_in(levels_report("-o out --by {measure.name}"))
+    if first_read == 0 {
+      expect found.size == 1 and found[0].contains("as mmap and pread do")
+    } else {
+      // A costly stretch starts on a bin, which is 16 bytes.
+      noun = if measure is :memory { "growth" } else { "time" }
+      expect found == if first_read < 2 * 128 + 16 { [start_note(1, noun)] } else { [] }
+    }
+  })
+}
+
+test "that goes by the widened range of a listed suspect, and comes between two other notes"
+    with scenarios {
+  end_note = "Suspect 1 reaches the end of the input, so its time may be work that came after the "
+    + "reading, such as sorting or saving."
+  (stall, options, expected) = each(
+    (256, "--extract-size 16", [partial_note(512), start_note(2, "time"), end_note].join(" ")),
+    (256, "--top 1", end_note),
+    (384, "", end_note),
+  )
+
+  // The header is long, so the early stall's row starts at byte 0 wherever that is.
+  input = "x".repeat(496) + levels(225, _ => false)
+  with_tool(() => {
+    write_trace(input, importing(4096, [(stall, (20, 0)), (4096, (40, 0))]))
+    expect notes_in(levels_report("-o out {options}")).join(" ") == expected
+  })
+}
