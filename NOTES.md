@@ -111,6 +111,8 @@
   measure is left out under `memory`, where the others speak of growth and sizes.
 - Under `memory`, if no growth is placed but `clock` would place some time, the note says that memory
   didn't grow while the offset could be followed, and not that the program may use mmap or pread.
+- The note about a partial extract, the one about a suspect at the input's start and the one about a suspect
+  at its end come together, in that order. The second goes by the widened range, and not by the row's.
 - A `cpu` report ends with a note for each other measure, `clock` first, that would find suspects whose
   widened ranges share no byte with any of its own. Unlisted suspects count on both sides.
 - The folder for `--out` has to be new or empty. One with no report.txt is incomplete.

@@ -122,6 +122,10 @@ pub fn list(analysis: Analysis) -> List<Text> {
     cautions.push(partial_extract_caution(largest))
   }
 
+  for index, listing in analysis.listings {
+    if listing.suspect.range.from == 0 { cautions.push(start_caution(index + 1, measure)) }
+  }
+
   if analysis.listings.find_where(listing => listing.suspect.costly.to == input_size)
       is some(index) {
     cautions.push(

@@ -419,7 +419,11 @@ test "a note says when the report might mislead" with scenarios {
         (notes(readings(), [(90, 0), (92, 20_000)]), "Most of the time has no place")
       :long_reads => (notes(readings(), steady), "with --buffer 1000.")
       :open_quote => (notes("{readings()}\"a\nb\n", steady, "-b 1000"), "from line 1,001 on")
-      :stopped_early => (notes(readings(), steady_over(0, 6000)), "skipped it or stopped early")
+      :stopped_early => {
+        var all = notes(readings(), steady_over(0, 6000))
+        expect all.pop() == start_note(1, "time")
+        (all, "skipped it or stopped early")
+      }
     }
 
     expect found.size == if expected == "" { 0 } else { 1 }
