@@ -1,13 +1,7 @@
 # Notes
 
 ## Open questions about the spec
-- `--combine` is to put the costliest suspect's records first, but two records would stop being the same
-  whole records if they were moved, which rules 4 and 10 forbid. So each keeps its end of the file, and the
-  rest of its suspect stays in order. Is that right, or should their bytes be changed to keep the order?
-  - The input's last record goes last if it has no line ending, or a quote that's never closed. Whatever
-    came after it would become part of it.
-  - Under `--no-header`, the input's first record goes first if it begins with a byte-order mark. Anywhere
-    else, the mark would become part of its first field, and a quote after it wouldn't count.
+None.
 
 ## Rules that must always hold
 1. Every processor tick that was measured is assigned to a byte range or to an unplaced total. None
@@ -122,4 +116,10 @@
 - `--combine` saves extract-all, if there's a suspect: the header once, and then the numbered extracts'
   records in the table's order. A record that's in several goes with the costliest. Records are told apart
   by where they are in the input, so two with the same bytes both go in.
+- Two records would stop being the same whole records if they were moved, so each keeps its end of that
+  file, and the rest of its suspect stays in order.
+  - The input's last record goes last if it has no line ending, or a quote that's never closed. Whatever
+    came after it would become part of it.
+  - Under `--no-header`, the input's first record goes first if it begins with a byte-order mark. Anywhere
+    else, the mark would become part of its first field, and a quote after it wouldn't count.
 - Its row in the report counts lines, not records, and unlike the other rows it includes the header.
