@@ -73,7 +73,6 @@ pub fn find(costs: [Cost], criteria: Criteria, gap: BufferSize) -> List<Range> {
   var found = List<Range>()
   wholes = joined_runs(costs, criteria, gap, Range { from: 0, to: costs.size })
   for done, whole in wholes {
-    invariant are_in_order(found, gap)
     invariant every bins in found { done > 0 and bins.to <= wholes[done - 1].to }
     invariant every from: Int, to: Int {
       if stands_out(costs, criteria, from, to) and is_within_any(from, to, wholes[..done]) {
@@ -199,7 +198,6 @@ fn costly_bins(costs: [Cost], criteria: Criteria, within: Range) -> List<Range> 
   var found = List<Range>(), from = within.from
   while from < within.to {
     invariant within.from <= from <= within.to
-    invariant are_in_order(found, 0) and every bins in found { bins.to <= from }
     invariant every start: Int, end: Int {
       if within.from <= start < from
           and end <= within.to

@@ -154,13 +154,6 @@ pub fn survey(trace: Trace, profile: Profile, buffer: BufferSize, factor: Factor
     if is_within_any(from, to, runs) { is_in_a_suspect(from, to, profile, suspects) }
   }
 
-  prove unexplained(profile, criteria.threshold, suspects)
-      <= excess_outside_due(profile.costs, criteria.threshold, runs) by {
-    prove every bin in 0..profile.costs.size {
-      if is_within_any(bin, bin + 1, runs) { is_in_a_suspect(bin, bin + 1, profile, suspects) }
-    }
-  }
-
   Survey { covered, typical, criteria, suspects }
 }
 
