@@ -71,6 +71,8 @@ pub fn find(costs: [Cost], criteria: Criteria, gap: BufferSize) -> List<Range> {
   }
 
   var found = List<Range>()
+
+  // Runs are joined before any is divided, so that a stretch that needs no dividing is left alone.
   wholes = joined_runs(costs, criteria, gap, Range { from: 0, to: costs.size })
   for done, whole in wholes {
     invariant every bins in found { done > 0 and bins.to <= wholes[done - 1].to }

@@ -15,8 +15,8 @@ fn criteria_for(measure: Measure, threshold: Cost) -> Criteria {
   Criteria { threshold, minimum: min_excess(measure), max_dip: 2 * measure.tick }
 }
 
-// Stalls that are each too brief for that have to add up to half a second.
-const min_brief_stalls = 500_000_000
+// Stalls that are each under the minimum have to add up to half a second.
+const min_brief_total = 500_000_000
 
 // How many times the typical cost a byte has to cost.
 pub type Factor = F64 where 1.0 < it < F64.infinity()
@@ -49,8 +49,7 @@ pub spec fn misses_nothing(survey: Survey, profile: Profile) -> Bool {
   }
 }
 
-// What the input outside these suspects' costly parts costs above the threshold, wherever it's
-// above.
+// What the bins outside these suspects' costly parts cost above the threshold, where they do.
 spec fn unexplained(profile: Profile, threshold: Int, suspects: [Suspect]) -> Int {
   range_list(0, profile.costs.size).sum(bin => {
     if is_in_a_suspect(bin, bin + 1, profile, suspects) {
@@ -74,8 +73,10 @@ pub fn survey(trace: Trace, profile: Profile, buffer: BufferSize, factor: Factor
   claim result.criteria.threshold
     == threshold_for(typical_cost(profile, result.covered, buffer), factor)
 
-  // Much time is never left unexplained, unless it's in runs that pass the threshold by under 10
-  // ms.
+  claim result.criteria.minimum == min_excess(profile.measure)
+    or (profile.measure is not :memory and result.criteria.minimum == profile.measure.tick)
+
+  // Much time is only left unexplained if it's in runs whose excess is under 10 ms.
   claim if profile.measure is not :memory and result.criteria.minimum > 10_000_000 {
     left = unexplained(profile, result.criteria.threshold, result.suspects)
     left < 500_000_000 or 10 * left <= profile.costs.sum()
@@ -129,6 +130,7 @@ pub fn survey(trace: Trace, profile: Profile, buffer: BufferSize, factor: Factor
     cost: profile.cost_in(profile.bins_of(costly)),
   })
 
+  // What's known of the runs in bins holds of the suspects in bytes.
   prove gap * profile.bin_size >= buffer
   prove every from: Int, to: Int {
     if (to - from) * profile.bin_size >= buffer { to - from >= gap }
@@ -157,12 +159,11 @@ pub fn survey(trace: Trace, profile: Profile, buffer: BufferSize, factor: Factor
   Survey { covered, typical, criteria, suspects }
 }
 
-// Whether the time above the threshold that these runs of bins leave out is too much to be
-// rounding.
+// Whether these runs of bins leave out too much time above the threshold for it to be rounding.
 fn has_brief_stalls(profile: Profile, threshold: Cost, runs: [Range]) -> Bool {
   if profile.measure is :memory { return false }
   left = stretches.excess_outside(profile.costs, threshold, runs)
-  left >= min_brief_stalls and left > profile.costs.sum() / 10
+  left >= min_brief_total and left > profile.costs.sum() / 10
 }
 
 // How many of the others have a widened range that shares no byte with any of these suspects'.
