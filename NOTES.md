@@ -1,7 +1,9 @@
 # Notes
 
 ## Open questions about the spec
-None.
+- Cheaper stretches add up across any dip of two ticks, however long it is. So stalls or rises that each miss
+  the minimum, and that recur all through a quick import, can still make one suspect of most of the input.
+  That leaves no time outside it, so the one-tick minimum isn't tried. Should it be, for such a suspect?
 
 ## Rules that must always hold
 1. Every processor tick that was measured is assigned to a byte range or to an unplaced total. None
