@@ -3,6 +3,7 @@
 import filecmp
 import json
 import os
+import shutil
 import subprocess
 import sys
 
@@ -75,7 +76,8 @@ for kind, pieces in LONG_RECORDS.items():
     write(*pieces)
     for stall_count in [0, 1, 50]:
         write_samples(stall_count)
-        _, peak = report("--separator", ",")
+        out, peak = report("--separator", ",")
+        shutil.rmtree(out)
         if peak - usual >= 4 * SIZE:
             failures.append(f"{kind}, {stall_count} suspects: {peak >> 20} MiB")
 assert not failures, "\n".join(failures)
