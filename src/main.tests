@@ -68,7 +68,8 @@ test "an input in UTF-16, a compressed one and one with CR alone are refused" wi
 test "but letters like a mark's, and CRs beside LFs, are data" with scenarios {
   contents = "PK,BZh,note\r\r\n" + "b,y,one\rtwo\r\r\n".repeat(255)
   with_tool(() => {
-    write_run(contents, stalling_at(1792, 448, 3584))
+    stalls = [busy(at: 1792, ticks: 49)]
+    write_trace(contents, steady_run(3584, buffer: 448, stalls, ticks_per_buffer: 2))
     report = run_command("report in.csv samples.json -o out -b 448").stdout
     expect report.starts_with("in.csv: 3.5 KiB, 256 lines\n")
     expect report.contains("1  65-128  896-1791  0.51 s  78.5%   26x")
@@ -191,17 +192,36 @@ test "the faulty monitor is named, and the margins count on neither side" with s
   })
 }
 
-// The steps of a program that spends two ticks on each buffer, and stalls at the end of one.
-fn stalling_at(stall: Size, buffer: Int, input_size: Size) -> List<(Int, Size)> {
-  var steps: List<(Int, Size)> = [(0, 0)], ticks = 0
-  for offset in buffer..=input_size by buffer {
-    steps.push((ticks + 1, offset))
-    ticks += if offset == stall { 51 } else { 2 }
-    steps.push((ticks, offset))
+// What a program spends while its offset rests at `at`.
+data Stall { at: Size, ms: Int = 0, ticks: Int = 0, mib: Int = 0 }
+
+// A successful run of a program of 20 MiB, which reads a buffer at a time and spends the same on
+// each, apart from its stalls. With `closes`, a last sample shows that it has let go of everything.
+fn steady_run(
+  input_size: Size,
+  buffer: Int,
+  stalls: [Stall] = [],
+  ticks_per_buffer: Int = 1,
+  closes: Bool = false,
+) -> Trace {
+  var ms = 2, ticks = 0, kib = 20_480
+  var steps: List<(Size, Ticks, Size, Position)> = [(1, 0, kib, :closed), (ms, 0, kib, :at(0))]
+  for start in 0..input_size by buffer {
+    offset: Size = min(start + buffer, input_size)
+    (ms, ticks) = (ms + 10 * ticks_per_buffer, ticks + ticks_per_buffer)
+    steps.push((ms, ticks, kib, :at(offset)))
+    if stalls.last_where(stall => stall.at == offset) is some(stall) {
+      (ms, ticks, kib) = (ms + stall.ms, ticks + stall.ticks, kib + 1024 * stall.mib)
+      steps.push((ms, ticks, kib, :at(offset)))
+    }
   }
 
-  steps
+  if closes { steps.push((ms + 10, ticks, 0, :closed)) }
+  measured(steps)
 }
+
+// A stall that's spent on the processor.
+fn busy(at: Size, ticks: Int) -> Stall { Stall { at, ms: 10 * ticks, ticks } }
 
 // A header and 511 rows of 16 bytes, in which each time is shared by `per_time` rows.
 fn flights(per_time: Int, flight: fn(Int) -> Int) -> Text {
@@ -217,7 +237,8 @@ fn flights(per_time: Int, flight: fn(Int) -> Int) -> Text {
 
 // The rows of the table of clues, with single spaces, if rows 256 to 287 are costly.
 fn clues_in(contents: Str, options: Str = "") -> List<Text> {
-  write_run(contents, stalling_at(4608, 512, 8192))
+  stalls = [busy(at: 4608, ticks: 49)]
+  write_trace(contents, steady_run(8192, buffer: 512, stalls, ticks_per_buffer: 2))
   report = run_command("report in.csv samples.json -o out -b 512 {options}").stdout
   expect report.contains("1  225-288  3584-4607  0.51 s  63.0%   26x")
   rest = report.cut_text(" elsewhere\n").1 else panic("fields are compared")
@@ -964,26 +985,8 @@ fn winds(rows: Int) -> Text {
 
 fn time_of(row: Int) -> Text { "{(row / 60).zero_pad(2)}:{(row % 60).zero_pad(2)}" }
 
-// A program of 20 MiB that spends a tick on each buffer, and these further ms and ticks at some.
-fn pausing(input_size: Size, buffer: Int, pauses: [(Size, (Int, Int))]) -> Trace {
-  var steps: List<(Size, Ticks, Size, Position)> = [(1, 0, 20_480, :closed), (2, 0, 20_480, :at(0))]
-  var ms = 2, ticks = 0
-  for start in 0..input_size by buffer {
-    offset: Size = min(start + buffer, input_size)
-    (ms, ticks) = (ms + 10, ticks + 1)
-    steps.push((ms, ticks, 20_480, :at(offset)))
-    if Map.of_pairs(pauses).get(offset) is some((more_ms, more_ticks)) {
-      (ms, ticks) = (ms + more_ms, ticks + more_ticks)
-      steps.push((ms, ticks, 20_480, :at(offset)))
-    }
-  }
-
-  steps.push((ms + 10, ticks, 0, :closed))
-  measured(steps)
-}
-
 test "a program that only grows before it reads is said not to have grown" with scenarios {
-  var trace = pausing(1024, 128, [])
+  var trace = steady_run(1024, buffer: 128, closes: true)
   trace.samples[0].memory = 2 << 20
   with_tool(() => {
     write_trace(winds(63), trace)
@@ -1085,14 +1088,14 @@ test "a wait or a rise beside an idle reader is unplaced, and nothing else chang
   with_tool(() => {
     write_trace(statuses(), alone)
     placed = report_with("-o placed --by {measure}")
-    busy = report_with("-o busy")
+    by_ticks = report_with("-o busy")
 
     write_trace(statuses(), beside)
     strict = report_with("-o strict --by {measure}")
     expect amount_in(strict, "several readers were moving, or the offset was hidden") == unclear
-    expect resident_memory(strict) == resident_memory(busy)
+    expect resident_memory(strict) == resident_memory(by_ticks)
     expect report_with("-o trusting --by {measure} --one-reader") == placed
-    expect report_with("-o ticks").cut_text("\nNote: ").0 == busy.cut_text("\nNote: ").0
+    expect report_with("-o ticks").cut_text("\nNote: ").0 == by_ticks.cut_text("\nNote: ").0
   })
 }
 
@@ -1196,29 +1199,17 @@ test "a report on processor time says what the other measures would add" with sc
   })
 }
 
-// A program that spends a little on each 512 bytes, and these further ms, ticks and KiB at some.
-fn spending(extras: [(Size, (Int, Int, Int))]) -> Trace {
-  var steps: List<(Size, Ticks, Size, Position)> = [(0, 0, 0, :at(0))], ms = 0, ticks = 0, kib = 0
-  for offset in 512..=8192 by 512 {
-    steps.push((ms, ticks, kib, :at(offset)))
-    (more_ms, more_ticks, more_kib) = Map.of_pairs(extras).get(offset) else (0, 0, 0)
-    (ms, ticks, kib) = (ms + 20 + more_ms, ticks + 2 + more_ticks, kib + more_kib)
-    steps.push((ms, ticks, kib, :at(offset)))
-  }
-
-  measured(steps)
-}
-
 test "those notes count unlisted suspects on both sides, and go by the same options"
     with scenarios {
-  var trace = spending([
-    (1024, (900, 90, 0)),
-    (2560, (500, 50, 20_000)),
-    (4096, (100, 0, 0)),
-    (5632, (300, 0, 0)),
-    (7168, (300, 0, 20_000)),
-  ])
+  stalls = [
+    busy(at: 1024, ticks: 90),
+    Stall { at: 2560, ms: 500, ticks: 50, mib: 20 },
+    Stall { at: 4096, ms: 100 },
+    Stall { at: 5632, ms: 300 },
+    Stall { at: 7168, ms: 300, mib: 20 },
+  ]
 
+  var trace = steady_run(8192, buffer: 512, stalls, ticks_per_buffer: 2)
   for edit sample in trace.samples {
     if sample.position is :at(7168) { sample.waiting_position = :presumed(7168) }
   }
@@ -1267,7 +1258,8 @@ fn check_combined(size: Size, xxh64: Str, heading: Str) {
 }
 
 fn write_windy_run() {
-  write_trace(winds(255), pausing(4096, 128, [(768, (200, 20)), (2560, (400, 40))]))
+  stalls = [busy(at: 768, ticks: 20), busy(at: 2560, ticks: 40)]
+  write_trace(winds(255), steady_run(4096, buffer: 128, stalls, closes: true))
 }
 
 test "--combine saves the header and every extract's records, costliest first" with scenarios {
@@ -1309,7 +1301,8 @@ test "a record that's in two extracts goes with the costlier, and the header goe
   }
 
   with_tool(() => {
-    write_trace(input, pausing(2157, 64, [(64, (300, 30)), (1024, (200, 20)), (1216, (400, 40))]))
+    stalls = [busy(at: 64, ticks: 30), busy(at: 1024, ticks: 20), busy(at: 1216, ticks: 40)]
+    write_trace(input, steady_run(2157, buffer: 64, stalls, closes: true))
     expect combine("-b 64") == """
       Extracts, each with the header
         extract-1.csv    lines 60-68  219 B
@@ -1330,7 +1323,8 @@ test "the other options choose what's combined, and limit each part but not the 
   input = winds(255)[16..]
   with_tool(() => {
     write_file("in.log", input)
-    write_trace(input, pausing(4080, 128, [(768, (200, 0)), (1664, (100, 0)), (2560, (400, 0))]))
+    stalls = [Stall { at: 768, ms: 200 }, Stall { at: 1664, ms: 100 }, Stall { at: 2560, ms: 400 }]
+    write_trace(input, steady_run(4080, buffer: 128, stalls, closes: true))
     expect combine("-b 128 --by clock --top 2 --extract-size 64 --no-header", "log") == """
       Extracts
         extract-1.log    lines 153-156   64 B  (its costliest part)
@@ -1346,7 +1340,8 @@ test "the other options choose what's combined, and limit each part but not the 
 test "a combined extract may be one line, with no ending" with scenarios {
   input = "x".repeat(4096)
   with_tool(() => {
-    write_trace(input, pausing(4096, 128, [(768, (200, 20)), (2560, (400, 40))]))
+    stalls = [busy(at: 768, ticks: 20), busy(at: 2560, ticks: 40)]
+    write_trace(input, steady_run(4096, buffer: 128, stalls, closes: true))
     expect combine(each("-b 128", "-b 128 --no-header")).ends_with("all.csv  1 line     4.0 KiB")
     expect read_file("out/extract-all.csv") == input
   })
@@ -1364,7 +1359,8 @@ test "a last record that would run into the next goes last, and nothing else mov
   input = winds(254) + last
   (costliest, other) = (input[3840..4080], input[512..768])
   with_tool(() => {
-    write_trace(input, pausing(4096, 128, [(768, (200, 20)), (4096, (400, 40))]))
+    stalls = [busy(at: 768, ticks: 20), busy(at: 4096, ticks: 40)]
+    write_trace(input, steady_run(4096, buffer: 128, stalls, closes: true))
     _ = combine("-b 128")
     expect read_file("out/extract-1.csv") == input[..16] + costliest + last
     expect read_file("out/extract-all.csv")
@@ -1377,7 +1373,8 @@ test "a first record with a byte-order mark goes first, even if it's no header" 
   input = first + winds(255)[16..]
   (costliest, other) = (input[2304..2560], input[16..128])
   with_tool(() => {
-    write_trace(input, pausing(4096, 128, [(128, (200, 20)), (2560, (400, 40))]))
+    stalls = [busy(at: 128, ticks: 20), busy(at: 2560, ticks: 40)]
+    write_trace(input, steady_run(4096, buffer: 128, stalls, closes: true))
     _ = combine("-b 128 --no-header")
     expect read_file("out/extract-2.csv") == first + other
     expect read_file("out/extract-all.csv")
@@ -1409,7 +1406,7 @@ test "whatever the records and stalls, each record of the extracts is combined o
   input = records.flat_map(record => record)
 
   // It stalls at both ends, and for various times.
-  var pauses: List<(Size, (Int, Int))> = []
+  var pauses = List<Stall>()
   for index, stall in stalls {
     offset = match index {
       0 => 2
@@ -1417,13 +1414,13 @@ test "whatever the records and stalls, each record of the extracts is combined o
       else => Int(stall) % input.size / 2 * 2
     }
 
-    pauses.push((offset, (0, 20 + Int(stall))))
+    pauses.push(Stall { at: offset, ticks: 20 + Int(stall) })
   }
 
   header_option = if has_header { "" } else { "--no-header" }
   size_option = if is_limited { "--extract-size 2" } else { "" }
   with_tool(() => {
-    write_trace(input, pausing(input.size, 2, pauses))
+    write_trace(input, steady_run(input.size, buffer: 2, stalls: pauses, closes: true))
     listed = extract_lines(combine("-b 2 --separator , {header_option} {size_option}"))
     expect listed.size > 0
 
@@ -1453,23 +1450,6 @@ fn levels(line_count: Int, is_flagged: fn(Int) -> Bool) -> Text {
   text
 }
 
-// A program of 20 MiB that spends a tick on each 128 bytes, and these further ticks and MiB at
-// some.
-fn importing(input_size: Size, extras: [(Size, (Int, Int))]) -> Trace {
-  var steps: List<(Size, Ticks, Size, Position)> = [(1, 0, 20_480, :closed), (2, 0, 20_480, :at(0))]
-  var ms = 2, ticks = 0, kib = 20_480
-  for offset in 128..=input_size by 128 {
-    (ms, ticks) = (ms + 10, ticks + 1)
-    steps.push((ms, ticks, kib, :at(offset)))
-    if Map.of_pairs(extras).get(offset) is some((more_ticks, more_mib)) {
-      (ms, ticks, kib) = (ms + 10 * max(more_ticks, 1), ticks + more_ticks, kib + 1024 * more_mib)
-      steps.push((ms, ticks, kib, :at(offset)))
-    }
-  }
-
-  measured(steps)
-}
-
 fn levels_report(options: Str) -> Text {
   result = run_command("report in.csv samples.json -b 128 {options}")
   expect result.exit_code == 0
@@ -1478,8 +1458,14 @@ fn levels_report(options: Str) -> Text {
 
 test "rises that each stand out are separate suspects, even one buffer apart" with scenarios {
   input = levels(512, line => line is 129..=136 | 169..=176 | 185..=192)
+  rises = [
+    Stall { at: 2176, ms: 10, mib: 20 },
+    Stall { at: 2816, ms: 10, mib: 12 },
+    Stall { at: 3072, ms: 10, mib: 8 },
+  ]
+
   with_tool(() => {
-    write_trace(input, importing(8192, [(2176, (0, 20)), (2816, (0, 12)), (3072, (0, 8))]))
+    write_trace(input, steady_run(8192, buffer: 128, stalls: rises))
     expect levels_report("-o out --by memory") == """
       in.csv: 8.0 KiB, 512 lines
       The program exited with code 0 after 0.67 s.
@@ -1527,8 +1513,9 @@ test "rises that each stand out are separate suspects, even one buffer apart" wi
 
 test "but smaller ones add up to one suspect" with scenarios {
   input = levels(512, line => line is 129..=136 | 145..=152 | 161..=168 | 177..=184)
+  rises = List.filled_by(4, index => Stall { at: 2176 + 256 * index, ms: 10, mib: 2 })
   with_tool(() => {
-    write_trace(input, importing(8192, List.filled_by(4, index => (2176 + 256 * index, (0, 2)))))
+    write_trace(input, steady_run(8192, buffer: 128, stalls: rises))
     expect levels_report("-o out --by memory") == """
       in.csv: 8.0 KiB, 512 lines
       The program exited with code 0 after 0.68 s.
@@ -1572,14 +1559,14 @@ test "but smaller ones add up to one suspect" with scenarios {
 
 // Writes a run that stalls for five ticks on every 24th line, this many times, or six at some.
 fn write_brief_stalls(count: Size, longer: [Size]) {
-  stalls: List<(Size, (Int, Int))> = List.filled_by(count, index => {
+  stalls = List.filled_by(count, index => {
     offset = 512 + 384 * index
-    (offset, (if longer.has(offset) { 6 } else { 5 }, 0))
+    busy(at: offset, ticks: if longer.has(offset) { 6 } else { 5 })
   })
 
   write_trace(
     levels(512, line => line % 24 == 5 and 1 <= line / 24 <= count),
-    importing(8192, stalls),
+    steady_run(8192, buffer: 128, stalls),
   )
 }
 
@@ -1668,9 +1655,9 @@ test "but not if they add up to under half a second" with scenarios {
 }
 
 test "brief waits are found by the clock, and counted by the note that names it" with scenarios {
-  waits: List<(Size, (Int, Int))> = List.filled_by(20, index => (512 + 384 * index, (50, 0)))
+  waits = List.filled_by(20, index => Stall { at: 512 + 384 * index, ms: 50 })
   with_tool(() => {
-    write_trace(levels(512, _ => false), pausing(8192, 128, waits))
+    write_trace(levels(512, _ => false), steady_run(8192, buffer: 128, stalls: waits, closes: true))
     expect levels_report("-o clock --by clock").contains("  and 10 more, which")
     expect notes_in(levels_report("-o cpu")).last()
       == "Report again with --by clock to see 20 more stretches."
@@ -1680,7 +1667,8 @@ test "brief waits are found by the clock, and counted by the note that names it"
 test "suspects that share a record each have all of it, and it's compared once" with scenarios {
   input = levels(256, line => line == 20).replace("cal", `"dr`)
   with_tool(() => {
-    write_trace(input, importing(4096, [(1024, (40, 0)), (2560, (20, 0))]))
+    stalls = [busy(at: 1024, ticks: 40), busy(at: 2560, ticks: 20)]
+    write_trace(input, steady_run(4096, buffer: 128, stalls))
     expect levels_report("-o out") == """
       in.csv: 4.0 KiB, 256 lines
       The program exited with code 0 after 0.92 s.
@@ -1734,7 +1722,7 @@ test "suspects that share a record each have all of it, and it's compared once" 
 test "an extract that's only part of its suspect has a note, which gives the size for all of it"
     with scenarios {
   // The program passes 1,024 bytes between two samples, and grows on the last of them.
-  var trace = importing(7296, [])
+  var trace = steady_run(7296, buffer: 128)
   for edit sample in trace.samples {
     if sample.position is :at(offset) and offset > 4096 {
       sample = Sample { ..sample, position: :at(offset + 896), memory: 56 << 20 }
@@ -1793,11 +1781,11 @@ test "an extract that's only part of its suspect has a note, which gives the siz
 // Writes a run that stalls for various times, on records of various sizes.
 fn write_drawn_run(rows: [Row], stalls: [u8]) {
   input = rows.flat_map(row => row.bytes())
-  pauses: List<(Size, (Int, Int))> = stalls.map(stall => {
-    (Size(min(Int(stall) % input.size / 2 * 2 + 2, input.size)), (0, 20 + Int(stall)))
+  pauses = stalls.map(stall => {
+    Stall { at: min(Int(stall) % input.size / 2 * 2 + 2, input.size), ticks: 20 + Int(stall) }
   })
 
-  write_trace(input, pausing(input.size, 2, pauses))
+  write_trace(input, steady_run(input.size, buffer: 2, stalls: pauses, closes: true))
 }
 
 // The first and last byte in each row of the table of suspects.
@@ -1922,7 +1910,8 @@ test "that goes by the widened range of a listed suspect, and comes between two 
   // The header is long, so the early stall's row starts at byte 0 wherever that is.
   input = "x".repeat(496) + levels(225, _ => false)
   with_tool(() => {
-    write_trace(input, importing(4096, [(stall, (20, 0)), (4096, (40, 0))]))
+    stalls = [busy(at: stall, ticks: 20), busy(at: 4096, ticks: 40)]
+    write_trace(input, steady_run(4096, buffer: 128, stalls))
     expect notes_in(levels_report("-o out {options}")).join(" ") == expected
   })
 }
