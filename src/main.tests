@@ -16,10 +16,8 @@ fn refusal(message: Str) -> CommandResult {
   CommandResult { exit_code: 2, stderr: "slowpart: {message}\n" }
 }
 
-// Writes in.csv, and the samples of a program that read it to each of these offsets by that tick.
-fn write_run(contents: [u8], steps: [(Int, Size)]) { write_trace(contents, trace_of(steps)) }
-
-fn write_trace(contents: [u8], trace: Trace) {
+// Writes in.csv, and samples.json for a run on it.
+fn write_run(contents: [u8], trace: Trace) {
   input = Fingerprint { size: contents.size, xxh64: codec.hex(xxh.xxh64(contents).be_bytes()) }
   write_file("in.csv", contents)
   write_file("samples.json", json.encode(Recording { input, trace }))
@@ -38,7 +36,7 @@ test "nothing is started for an input that's missing, or a folder that's in use"
 // nothing.
 fn check_refused(contents: [u8], word: Str) {
   with_tool(() => {
-    write_run(contents, [(0, 0), (50, contents.size)])
+    write_run(contents, trace_of([(0, 0), (50, contents.size)]))
     for command in [
       "run in.csv -o out -- echo started",
       "attach in.csv 7 -o out",
@@ -69,8 +67,8 @@ test "but letters like a mark's, and CRs beside LFs, are data" with scenarios {
   contents = "PK,BZh,note\r\r\n" + "b,y,one\rtwo\r\r\n".repeat(255)
   with_tool(() => {
     stalls = [busy(at: 1792, ticks: 49)]
-    write_trace(contents, steady_run(3584, buffer: 448, stalls, ticks_per_buffer: 2))
-    report = run_command("report in.csv samples.json -o out -b 448").stdout
+    write_run(contents, steady_run(3584, buffer: 448, stalls, ticks_per_buffer: 2))
+    report = report_with("-o out -b 448")
     expect report.starts_with("in.csv: 3.5 KiB, 256 lines\n")
     expect report.contains("1  65-128  896-1791  0.51 s  78.5%   26x")
     expect read_file("out/extract-1.csv") == contents[..14] + contents[896..1792]
@@ -92,7 +90,7 @@ test "options are checked" with scenarios {
 
 test "a report is printed and saved, and never replaced" with scenarios {
   with_tool(() => {
-    write_run("a\nb\n", [(1, 0), (4, 4)])
+    write_run("a\nb\n", trace_of([(1, 0), (4, 4)]))
     first = run_command("report in.csv samples.json -o out")
     expect first.exit_code == 0
     expect read_file("out/report.txt") == first.stdout
@@ -103,7 +101,7 @@ test "a report is printed and saved, and never replaced" with scenarios {
 
 test "samples are refused for other contents, or if they're damaged" with scenarios {
   with_tool(() => {
-    write_run("a\nb\n", [(1, 0), (4, 4)])
+    write_run("a\nb\n", trace_of([(1, 0), (4, 4)]))
     saved = read_file("samples.json") else panic("it was just written")
     write_file("in.csv", "a\nc\n")
     expect run_command("report in.csv samples.json -o out")
@@ -124,20 +122,20 @@ test "samples are refused if their clock goes backward, but not if it stands sti
   late = each(1..4)
   with_tool(() => {
     trace.samples[late].elapsed_ms = trace.samples[late - 1].elapsed_ms - 1
-    write_trace("a\nb\n", trace)
+    write_run("a\nb\n", trace)
     expect run_command("report in.csv samples.json -o out {each("", "--by clock", "--by memory")}")
       == refusal(`"samples.json" isn't a file of samples: its clock goes backward`)
     main_host().edit_disk(disk => { expect not disk.is_folder("out") })
 
     trace.samples[late].elapsed_ms += 1
-    write_trace("a\nb\n", trace)
+    write_run("a\nb\n", trace)
     expect run_command("report in.csv samples.json -o out").exit_code == 0
   })
 }
 
 test "a full disk is reported" with scenarios {
   with_tool(() => {
-    write_run("a\nb\n", [(1, 0), (4, 4)])
+    write_run("a\nb\n", trace_of([(1, 0), (4, 4)]))
     set_disk_fault(:full)
     result = run_command("report in.csv samples.json -o out")
     expect result.exit_code == 2
@@ -159,36 +157,38 @@ fn readings() -> Text {
 
 // With a buffer of 100 bytes, the program stalls on those two stretches.
 fn write_slow_run() {
-  write_run(readings(), [(2, 0), (8, 6100), (58, 6100), (66, 14_100), (166, 14_100), (172, 20_000)])
+  write_run(
+    readings(),
+    trace_of([(2, 0), (8, 6100), (58, 6100), (66, 14_100), (166, 14_100), (172, 20_000)]),
+  )
 }
 
 test "suspects are listed by line, costliest first" with scenarios {
   with_tool(() => {
     write_slow_run()
-    report = run_command("report in.csv samples.json -o out -b 100").stdout
+    report = report_with("-o out -b 100")
     expect report.contains("""
       Suspects, each widened backward by the 100 B buffer
            lines    bytes          time  share  rate     memory        rise
         1  695-705  13880-14099  1.00 s  58.3%  940x  172.0 KiB  +106.0 KiB
         2  296-306  5900-6119    0.50 s  29.2%  471x   66.0 KiB   +58.0 KiB
       """)
-    expect run_command("report in.csv samples.json -o top -b 100 --top 1").stdout
-      .contains("and 1 more")
+    expect report_with("-o top -b 100 --top 1").contains("and 1 more")
   })
 }
 
 test "the faulty monitor is named, and the margins count on neither side" with scenarios {
   with_tool(() => {
     write_slow_run()
-    expect run_command("report in.csv samples.json -o out -b 100").stdout.contains("""
+    expect report_with("-o out -b 100").contains("""
       Fields of 12 records in costly stretches, against 977 elsewhere
                                          costly        elsewhere        stretches
         monitor is "west"                 83.3%  (10)       0.0%  (0)   2 of 2
         serial is from 300 to under 400   50.0%  (6)        9.5%  (93)  1 of 2
         serial is from 700 to under 800   50.0%  (6)        9.6%  (94)  1 of 2
       """)
-    unnamed = run_command("report in.csv samples.json -o bare -b 100 --no-header")
-    expect unnamed.stdout.contains(`field 2 is "west"`)
+    unnamed = report_with("-o bare -b 100 --no-header")
+    expect unnamed.contains(`field 2 is "west"`)
   })
 }
 
@@ -238,8 +238,8 @@ fn flights(per_time: Int, flight: fn(Int) -> Int) -> Text {
 // The rows of the table of clues, with single spaces, if rows 256 to 287 are costly.
 fn clues_in(contents: Str, options: Str = "") -> List<Text> {
   stalls = [busy(at: 4608, ticks: 49)]
-  write_trace(contents, steady_run(8192, buffer: 512, stalls, ticks_per_buffer: 2))
-  report = run_command("report in.csv samples.json -o out -b 512 {options}").stdout
+  write_run(contents, steady_run(8192, buffer: 512, stalls, ticks_per_buffer: 2))
+  report = report_with("-o out -b 512 {options}")
   expect report.contains("1  225-288  3584-4607  0.51 s  63.0%   26x")
   rest = report.cut_text(" elsewhere\n").1 else panic("fields are compared")
   rest.cut_text("\n\n").0
@@ -273,8 +273,8 @@ test "and so are the times, if there are only 32 under the header" with scenario
 test "the separator is guessed, and a field can't act on the terminal" with scenarios {
   with_tool(() => {
     contents = readings().replace(",", each(";", "\t")).replace("west", "\u{1b}[2J")
-    write_run(contents, [(0, 0), (6, 6100), (56, 6100), (70, 20_000)])
-    report = run_command("report in.csv samples.json -o out -b 100").stdout
+    write_run(contents, trace_of([(0, 0), (6, 6100), (56, 6100), (70, 20_000)]))
+    report = report_with("-o out -b 100")
     expect report.contains("monitor is \"\u{fffd}[2J\"")
   })
 }
@@ -284,7 +284,7 @@ test "if the disk fails, each file is whole or absent, and a report means that a
   with_tool(() => {
     write_slow_run()
     options = each("-b 100", "-b 100 --combine")
-    _ = run_command("report in.csv samples.json -o good {options}")
+    _ = report_with("-o good {options}")
     set_disk_fault(:error_after(each(0..40)), optional: true)
     result = run_command("report in.csv samples.json -o out {options}")
     has_report = read_file("out/report.txt") is not none
@@ -302,16 +302,16 @@ test "an extract is the header and the suspect's lines, or the costliest of them
   with_tool(() => {
     write_slow_run()
     header = reading_lines(1, 1)
-    _ = run_command("report in.csv samples.json -o out -b 100")
+    _ = report_with("-o out -b 100")
     expect read_file("out/extract-1.csv") == header + reading_lines(695, 705)
     expect read_file("out/extract-2.csv") == header + reading_lines(296, 306)
     expect read_file("out/extract-3.csv") is none
 
-    small = run_command("report in.csv samples.json -o small -b 100 --extract-size 108")
-    expect small.stdout.contains("extract-1.csv  lines 700-705  120 B  (its costliest part)")
+    small = report_with("-o small -b 100 --extract-size 108")
+    expect small.contains("extract-1.csv  lines 700-705  120 B  (its costliest part)")
     expect read_file("small/extract-1.csv") == header + reading_lines(700, 705)
 
-    _ = run_command("report in.csv samples.json -o bare -b 100 --no-header")
+    _ = report_with("-o bare -b 100 --no-header")
     expect read_file("bare/extract-1.csv") == reading_lines(695, 705)
   })
 }
@@ -353,12 +353,11 @@ fn check_stall(records: [List<u8>], offset: Size, buffer: Int) {
   (first, last) = (1 + line_breaks(contents[..from]), 1 + line_breaks(contents[..to - 1]))
   lines = "{first.with_commas()}-{last.with_commas()}"
   with_tool(() => {
-    write_run(contents, [(0, offset), (100, offset)])
-    result = run_command("report in.csv samples.json -o out -b {buffer} --separator ,")
-    expect result.exit_code == 0
+    write_run(contents, trace_of([(0, offset), (100, offset)]))
+    report = report_with("-o out -b {buffer} --separator ,")
     expect read_file_bytes("out/extract-1.csv") == expected
-    expect result.stdout.words().list().join(" ").contains(" rise 1 {lines} {from}-{to - 1} ")
-    expect result.stdout.contains("extract-1.csv  lines {lines} ")
+    expect report.words().list().join(" ").contains(" rise 1 {lines} {from}-{to - 1} ")
+    expect report.contains("extract-1.csv  lines {lines} ")
   })
 }
 
@@ -381,13 +380,6 @@ test "even if a record is longer than the chunks that the input is read in" with
 }
 
 // The notes at the end of a report, each on one line.
-fn notes(contents: Str, steps: [(Int, Size)], options: Str = "-b 100") -> List<Text> {
-  write_run(contents, steps)
-  result = run_command("report in.csv samples.json -o out {options}")
-  expect result.exit_code == 0
-  notes_in(result.stdout)
-}
-
 fn notes_in(report: Str) -> List<Text> {
   report.replace("\n      ", " ")
     .lines()
@@ -428,25 +420,24 @@ type Situation =
 
 test "a note says when the report might mislead" with scenarios {
   steady: List<(Int, Size)> = List.filled_by(20, index => (index, index * 1000))
-  with_tool(() => {
-    (found, expected) = match each(Situation.all) {
-      :ordinary => (notes(readings(), steady, "-b 1000"), "")
-      :empty => (notes("", [(0, 0), (9, 0)]), "No time could be placed")
-      :unread => (notes(readings(), []), "No time could be placed")
-      :tiny => (notes("a\nb\n", [(0, 4), (90, 4)]), "under two buffers long")
-      :stalled_at_end =>
-        (notes(readings(), [(0, 20_000), (90, 20_000)]), "Suspect 1 reaches the end")
-      :mostly_unplaced =>
-        (notes(readings(), [(90, 0), (92, 20_000)]), "Most of the time has no place")
-      :long_reads => (notes(readings(), steady), "with --buffer 1000.")
-      :open_quote => (notes("{readings()}\"a\nb\n", steady, "-b 1000"), "from line 1,001 on")
-      :stopped_early => {
-        var all = notes(readings(), steady_over(0, 6000))
-        expect all.pop() == start_note(1, "time")
-        (all, "skipped it or stopped early")
-      }
-    }
+  situation = each(Situation.all)
+  case: (Text, List<(Int, Size)>, Int, Str) = match situation {
+    :ordinary => (readings(), steady, 1000, "")
+    :empty => ("", [(0, 0), (9, 0)], 100, "No time could be placed")
+    :unread => (readings(), [], 100, "No time could be placed")
+    :tiny => ("a\nb\n", [(0, 4), (90, 4)], 100, "under two buffers long")
+    :stalled_at_end => (readings(), [(0, 20_000), (90, 20_000)], 100, "Suspect 1 reaches the end")
+    :mostly_unplaced => (readings(), [(90, 0), (92, 20_000)], 100, "Most of the time has no place")
+    :long_reads => (readings(), steady, 100, "with --buffer 1000.")
+    :open_quote => ("{readings()}\"a\nb\n", steady, 1000, "from line 1,001 on")
+    :stopped_early => (readings(), steady_over(0, 6000), 100, "skipped it or stopped early")
+  }
 
+  (contents, steps, buffer, expected) = case
+  with_tool(() => {
+    write_run(contents, trace_of(steps))
+    var found = notes_in(report_with("-o out -b {buffer}"))
+    if situation is :stopped_early { expect found.pop() == start_note(1, "time") }
     expect found.size == if expected == "" { 0 } else { 1 }
     expect found.all(note => note.contains(expected))
   })
@@ -457,8 +448,8 @@ test "a note says how long the position was unclear, unless that was only a mome
   var trace = trace_of([(0, 0), (20, 20_000)])
   trace.samples.push(Sample { elapsed_ms: 250, ticks: 20 + ticks, position: :unclear, memory: 0 })
   with_tool(() => {
-    write_trace(readings(), trace)
-    report = run_command("report in.csv samples.json -o out -b 100").stdout
+    write_run(readings(), trace)
+    report = report_with("-o out -b 100")
     expect report.contains("Note: For 0.0{ticks} s, several readers") == (ticks == 5)
   })
 }
@@ -469,9 +460,9 @@ fn trace_at(steps: [(Int, Position)]) -> Trace {
   Trace { ..trace_of([]), samples }
 }
 
-// The report on the samples that were written last.
+// The report on the run that was written last, which has to succeed.
 fn report_with(options: Str) -> Text {
-  result = run_command("report in.csv samples.json -b 100 {options}")
+  result = run_command("report in.csv samples.json {options}")
   expect result.exit_code == 0
   result.stdout
 }
@@ -480,13 +471,13 @@ test "a note names --one-reader if that would place five more ticks" with scenar
   ticks = each(4, 5)
   with_tool(() => {
     // It wouldn't place the ticks of the step backward.
-    write_trace(
+    write_run(
       readings(),
       trace_at([(0, :at(900)), (50, :presumed(800)), (50 + ticks, :presumed(800))]),
     )
 
-    expect report_with("-o strict").contains("--one-reader") == (ticks == 5)
-    expect not report_with("-o trusting --one-reader").contains("--one-reader")
+    expect report_with("-o strict -b 100").contains("--one-reader") == (ticks == 5)
+    expect not report_with("-o trusting -b 100 --one-reader").contains("--one-reader")
   })
 }
 
@@ -512,20 +503,20 @@ test "presumed offsets count as unclear, or with --one-reader as certain, and no
   }
 
   with_tool(() => {
-    write_trace(readings(), trace_at(saved))
-    strict = report_with("-o strict")
-    trusting = report_with("-o trusting --one-reader")
+    write_run(readings(), trace_at(saved))
+    strict = report_with("-o strict -b 100")
+    trusting = report_with("-o trusting -b 100 --one-reader")
     for report in [strict, trusting] {
       expect amount_in(report, "placed in byte ranges") + amount_in(report, "unplaced") == ticks
     }
 
-    write_trace(readings(), trace_at(certain))
-    expect report_with("-o certain") == trusting
+    write_run(readings(), trace_at(certain))
+    expect report_with("-o certain -b 100") == trusting
 
     // These are like samples that were saved before offsets could be presumed.
-    write_trace(readings(), trace_at(unclear))
-    earlier = report_with("-o earlier")
-    expect report_with("-o earlier-trusting --one-reader") == earlier
+    write_run(readings(), trace_at(unclear))
+    earlier = report_with("-o earlier -b 100")
+    expect report_with("-o earlier-trusting -b 100 --one-reader") == earlier
     expect earlier.cut_text("\nNote: ").0 == strict.cut_text("\nNote: ").0
   })
 }
@@ -537,7 +528,8 @@ test "a steady program has no suspects without a warning, whichever part of the 
   from = Int(start) % 197 * 100
   to = min(from + 300 + Int(length) * 100, 20_000)
   with_tool(() => {
-    found = notes(readings(), steady_over(from, to))
+    write_run(readings(), trace_of(steady_over(from, to)))
+    found = notes_in(report_with("-o out -b 100"))
     expect found.any(note => note.contains("skipped it or stopped early"))
       == (read_file("out/extract-1.csv") is not none)
   })
@@ -549,7 +541,10 @@ test "any samples that can be loaded give a report" (
   extract_size: BufferSize,
 ) with scenarios {
   with_tool(() => {
-    write_run(readings(), steps.sorted().map(((ticks, offset)) => (Int(ticks), Size(offset))))
+    write_run(
+      readings(),
+      trace_of(steps.sorted().map(((ticks, offset)) => (Int(ticks), Size(offset)))),
+    )
     options = "-b {buffer} --extract-size {extract_size}"
     expect run_command("report in.csv samples.json -o out {options}").exit_code == 0
   })
@@ -557,7 +552,7 @@ test "any samples that can be loaded give a report" (
 
 test "so do the most ticks that there can be" with scenarios {
   with_tool(() => {
-    write_run(readings(), [(0, 500), (900_000_000_000, 500)])
+    write_run(readings(), trace_of([(0, 500), (900_000_000_000, 500)]))
     expect run_command("report in.csv samples.json -o out -b 1").exit_code == 0
   })
 }
@@ -598,13 +593,6 @@ fn measured(steps: [(Size, Ticks, Size, Position)]) -> Trace {
   Trace { ..trace_of([]), samples }
 }
 
-fn statuses_report(trace: Trace, options: Str) -> Text {
-  write_trace(statuses(), trace)
-  result = run_command("report in.csv samples.json -o out -b 512 {options}")
-  expect result.exit_code == 0
-  result.stdout
-}
-
 // It waits on the wind, works on the gusts, and grows on the clipped readings.
 fn waiting_and_growing() -> Trace {
   measured([
@@ -637,7 +625,8 @@ fn waiting_and_growing() -> Trace {
 
 test "by the clock, a wait is a suspect, and so is work" with scenarios {
   with_tool(() => {
-    expect statuses_report(waiting_and_growing(), "--by clock") == """
+    write_run(statuses(), waiting_and_growing())
+    expect report_with("-o out -b 512 --by clock") == """
       in.csv: 8.0 KiB, 512 lines
       The program exited with code 0 after 3.91 s.
 
@@ -686,7 +675,8 @@ test "by the clock, a wait is a suspect, and so is work" with scenarios {
 
 test "by memory, a rise is a suspect, even one that follows a fall" with scenarios {
   with_tool(() => {
-    expect statuses_report(waiting_and_growing(), "--by memory") == """
+    write_run(statuses(), waiting_and_growing())
+    expect report_with("-o out -b 512 --by memory") == """
       in.csv: 8.0 KiB, 512 lines
       The program exited with code 0 after 3.91 s.
 
@@ -737,7 +727,8 @@ test "the picture and the costliest part of an extract follow the measure" with 
   )
 
   with_tool(() => {
-    report = statuses_report(waiting_and_growing(), "--by {measure} --extract-size 512")
+    write_run(statuses(), waiting_and_growing())
+    report = report_with("-o out -b 512 --by {measure} --extract-size 512")
     expect report.contains("extract-1.csv  lines {lines} ")
     picture = read_file("out/plot.svg") else panic("cost was placed")
     expect picture.contains(">{title} for each 64 B of in.csv<") and picture.contains(">{peak}<")
@@ -770,7 +761,8 @@ test "steady growth has no suspect, whatever was held at first" with scenarios {
   ])
 
   with_tool(() => {
-    expect statuses_report(trace, "--by memory") == """
+    write_run(statuses(), trace)
+    expect report_with("-o out -b 512 --by memory") == """
       in.csv: 8.0 KiB, 512 lines
       The program exited with code 0 after 3.38 s.
 
@@ -831,7 +823,8 @@ fn waiting_beside_another_reader() -> Trace {
 
 test "a wait at a presumed offset is unplaced, and the notes say how long it was" with scenarios {
   with_tool(() => {
-    expect statuses_report(waiting_beside_another_reader(), "--by clock") == """
+    write_run(statuses(), waiting_beside_another_reader())
+    expect report_with("-o out -b 512 --by clock") == """
       in.csv: 8.0 KiB, 512 lines
       The program exited with code 0 after 4.38 s.
 
@@ -884,48 +877,48 @@ test "a wait at a presumed offset is unplaced, and the notes say how long it was
 
 test "but --one-reader places it" with scenarios {
   with_tool(() => {
-    expect statuses_report(waiting_beside_another_reader(), "--by clock --one-reader --top 1")
-      == """
-        in.csv: 8.0 KiB, 512 lines
-        The program exited with code 0 after 4.38 s.
+    write_run(statuses(), waiting_beside_another_reader())
+    expect report_with("-o out -b 512 --by clock --one-reader --top 1") == """
+      in.csv: 8.0 KiB, 512 lines
+      The program exited with code 0 after 4.38 s.
 
-        Clock time                    ms
-          measured                 4,380  4.38 s
-          placed in byte ranges    4,320  4.32 s
-          unplaced                    60  0.06 s
-            the input wasn't open     60  0.06 s
+      Clock time                    ms
+        measured                 4,380  4.38 s
+        placed in byte ranges    4,320  4.32 s
+        unplaced                    60  0.06 s
+          the input wasn't open     60  0.06 s
 
-        Clock time for each 128 B of input
-            0.76 s ┤            ████
-                   │            ████
-                   │            ████
-                   │            ████
-                   │            ████
-                   │            ████                        ▆▆▆▆
-                   │            ████                        ████
-                 0 ┤▁▁▁▁▁▁▁▁▁▁▁▁████▁▁▁▁▁▁▁▁▁▁▁▁▁▁▁▁▁▁▁▁▁▁▁▁████▁▁▁▁▁▁▁▁▁▁▁▁▁▁▁▁▁▁▁▁
-           suspect └────────11111111────────────────────────────────────────────────
-        Resident memory
-          10.0 MiB ┤████████████████████████████████████████████████████████████████
-                   │████████████████████████████████████████████████████████████████
-                   │████████████████████████████████████████████████████████████████
-                 0 ┤████████████████████████████████████████████████████████████████
-               line 1             128             256             384             512
+      Clock time for each 128 B of input
+          0.76 s ┤            ████
+                 │            ████
+                 │            ████
+                 │            ████
+                 │            ████
+                 │            ████                        ▆▆▆▆
+                 │            ████                        ████
+               0 ┤▁▁▁▁▁▁▁▁▁▁▁▁████▁▁▁▁▁▁▁▁▁▁▁▁▁▁▁▁▁▁▁▁▁▁▁▁████▁▁▁▁▁▁▁▁▁▁▁▁▁▁▁▁▁▁▁▁
+         suspect └────────11111111────────────────────────────────────────────────
+      Resident memory
+        10.0 MiB ┤████████████████████████████████████████████████████████████████
+                 │████████████████████████████████████████████████████████████████
+                 │████████████████████████████████████████████████████████████████
+               0 ┤████████████████████████████████████████████████████████████████
+             line 1             128             256             384             512
 
-        Suspects, each widened backward by the 512 B buffer
-             lines   bytes        time  share  rate    memory  rise
-          1  65-128  1024-2047  3.02 s  68.9%  151x  10.0 MiB
-          and 1 more, which a larger --top lists
+      Suspects, each widened backward by the 512 B buffer
+           lines   bytes        time  share  rate    memory  rise
+        1  65-128  1024-2047  3.02 s  68.9%  151x  10.0 MiB
+        and 1 more, which a larger --top lists
 
-        Fields of 64 records in costly stretches, against 383 elsewhere
-                            costly        elsewhere        stretches
-          status is "wind"   25.0%  (16)       0.0%  (0)   1 of 2
-          status is "clip"   25.0%  (16)       4.2%  (16)  1 of 2
+      Fields of 64 records in costly stretches, against 383 elsewhere
+                          costly        elsewhere        stretches
+        status is "wind"   25.0%  (16)       0.0%  (0)   1 of 2
+        status is "clip"   25.0%  (16)       4.2%  (16)  1 of 2
 
-        Extracts, each with the header
-          extract-1.csv  lines 65-128  1.0 KiB
+      Extracts, each with the header
+        extract-1.csv  lines 65-128  1.0 KiB
 
-        """
+      """
   })
 }
 
@@ -939,7 +932,8 @@ test "the notes about several readers need 50 ms or 5 MiB" with scenarios {
 
   trace = measured([(0, 0, 0, :at(512)), (ms, 90, kib, :presumed(1024))])
   with_tool(() => {
-    report = statuses_report(trace, "--by {measure}")
+    write_run(statuses(), trace)
+    report = report_with("-o out -b 512 --by {measure}")
     expect report.contains("several readers were at work") == is_noted
     expect report.contains("--one-reader") == is_noted
   })
@@ -950,7 +944,8 @@ test "by memory, the notes speak of growth and sizes" with scenarios {
     measured([(0, 0, 0, :presumed(512)), (10, 0, 30_720, :at(8192)), (20, 0, 40_960, :at(8192))])
 
   with_tool(() => {
-    expect notes_in(statuses_report(trace, "--by memory")) == [
+    write_run(statuses(), trace)
+    expect notes_in(report_with("-o out -b 512 --by memory")) == [
       "Most of the growth has no place in the input. If the program reads everything before it "
         + "handles any of it, the plot shows only the reading.",
       "For 30.0 MiB of growth, several readers were at work or the offset was hidden. A growing "
@@ -968,7 +963,8 @@ const no_growth = "Memory didn't grow while the program's offset could be follow
 test "memory that never rises has nothing to place" with scenarios {
   trace = measured([(0, 0, 900, :at(0)), (900, 90, 800, :at(8192))])
   with_tool(() => {
-    expect notes_in(statuses_report(trace, "--by memory")) == [no_growth]
+    write_run(statuses(), trace)
+    expect notes_in(report_with("-o out -b 512 --by memory")) == [no_growth]
   })
 }
 
@@ -989,9 +985,9 @@ test "a program that only grows before it reads is said not to have grown" with 
   var trace = steady_run(1024, buffer: 128, closes: true)
   trace.samples[0].memory = 2 << 20
   with_tool(() => {
-    write_trace(winds(63), trace)
+    write_run(winds(63), trace)
     options = each("--by memory", "--by memory --combine")
-    expect run_command("report in.csv samples.json -o out -b 128 {options}").stdout == """
+    expect report_with("-o out -b 128 {options}") == """
       in.csv: 1.0 KiB, 64 lines
       The program exited with code 0 after 0.09 s.
 
@@ -1020,8 +1016,8 @@ test "but not if its offset never moved" with scenarios {
   ])
 
   with_tool(() => {
-    write_trace(winds(63), trace)
-    expect run_command("report in.csv samples.json -o out -b 128 --by memory").stdout == """
+    write_run(winds(63), trace)
+    expect report_with("-o out -b 128 --by memory") == """
       in.csv: 1.0 KiB, 64 lines
       The program exited with code 0 after 0.41 s.
 
@@ -1054,7 +1050,8 @@ test "that goes by the clock and the options, and is only said under memory" wit
   var trace = measured([(0, 0, 900, :at(0)), (ms, ticks, 900, :at(8192))])
   trace.samples[1].waiting_position = waiting_position
   with_tool(() => {
-    found = notes_in(statuses_report(trace, options))
+    write_run(statuses(), trace)
+    found = notes_in(report_with("-o out -b 512 {options}"))
     expect found.size == 1 and found[0].starts_with(expected)
   })
 }
@@ -1063,7 +1060,8 @@ test "only time can be too little to measure" with scenarios {
   measure = each("cpu", "clock", "memory")
   trace = measured([(0, 0, 0, :at(0)), (900, 90, 90 * 1024, :at(2048))])
   with_tool(() => {
-    report = statuses_report(trace, "--by {measure}")
+    write_run(statuses(), trace)
+    report = report_with("-o out -b 512 --by {measure}")
     expect report.contains("  1  1-128  0-2047  ")
     expect report.contains("too little") == (measure != "memory")
   })
@@ -1086,16 +1084,16 @@ test "a wait or a rise beside an idle reader is unplaced, and nothing else chang
 
   (measure, unclear) = each(("clock", 3090), ("memory", 20 << 20))
   with_tool(() => {
-    write_trace(statuses(), alone)
-    placed = report_with("-o placed --by {measure}")
-    by_ticks = report_with("-o busy")
+    write_run(statuses(), alone)
+    placed = report_with("-o placed -b 100 --by {measure}")
+    by_ticks = report_with("-o busy -b 100")
 
-    write_trace(statuses(), beside)
-    strict = report_with("-o strict --by {measure}")
+    write_run(statuses(), beside)
+    strict = report_with("-o strict -b 100 --by {measure}")
     expect amount_in(strict, "several readers were moving, or the offset was hidden") == unclear
     expect resident_memory(strict) == resident_memory(by_ticks)
-    expect report_with("-o trusting --by {measure} --one-reader") == placed
-    expect report_with("-o ticks").cut_text("\nNote: ").0 == by_ticks.cut_text("\nNote: ").0
+    expect report_with("-o trusting -b 100 --by {measure} --one-reader") == placed
+    expect report_with("-o ticks -b 100").cut_text("\nNote: ").0 == by_ticks.cut_text("\nNote: ").0
   })
 }
 
@@ -1109,7 +1107,7 @@ test "a cost that's too great to count is refused, but only under its own measur
 
   steps.push((most + excess, 0, 0, :at(512)))
   with_tool(() => {
-    write_trace(statuses(), measured(steps))
+    write_run(statuses(), measured(steps))
     for chosen in Measure.all {
       result = run_command("report in.csv samples.json -o {chosen.name} --by {chosen.name} -b 1")
       is_refused = excess > 0 and chosen.name == measure
@@ -1142,9 +1140,9 @@ test "under every measure, the accounts have all that was measured, once" (gains
   }
 
   with_tool(() => {
-    write_trace(statuses(), trace)
+    write_run(statuses(), trace)
     for (measure, total) in [("cpu", ticks), ("clock", elapsed_ms), ("memory", growth)] {
-      report = report_with("-o {measure} --by {measure}")
+      report = report_with("-o {measure} -b 100 --by {measure}")
       expect amount_in(report, "measured") == total
       expect amount_in(report, "placed in byte ranges") + amount_in(report, "unplaced") == total
     }
@@ -1153,7 +1151,8 @@ test "under every measure, the accounts have all that was measured, once" (gains
 
 test "a report on processor time says what the other measures would add" with scenarios {
   with_tool(() => {
-    expect statuses_report(waiting_and_growing(), each("", "--by cpu")) == """
+    write_run(statuses(), waiting_and_growing())
+    expect report_with("-o out -b 512 {each("", "--by cpu")}") == """
       in.csv: 8.0 KiB, 512 lines
       The program exited with code 0 after 3.91 s.
 
@@ -1223,7 +1222,8 @@ test "those notes count unlisted suspects on both sides, and go by the same opti
   )
 
   with_tool(() => {
-    found = notes_in(statuses_report(trace, options))
+    write_run(statuses(), trace)
+    found = notes_in(report_with("-o out -b 512 {options}"))
     expect found.filter_map(note => note.strip_prefix("Report again with --by ")).join(" ")
       == expected
   })
@@ -1259,7 +1259,7 @@ fn check_combined(size: Size, xxh64: Str, heading: Str) {
 
 fn write_windy_run() {
   stalls = [busy(at: 768, ticks: 20), busy(at: 2560, ticks: 40)]
-  write_trace(winds(255), steady_run(4096, buffer: 128, stalls, closes: true))
+  write_run(winds(255), steady_run(4096, buffer: 128, stalls, closes: true))
 }
 
 test "--combine saves the header and every extract's records, costliest first" with scenarios {
@@ -1302,7 +1302,7 @@ test "a record that's in two extracts goes with the costlier, and the header goe
 
   with_tool(() => {
     stalls = [busy(at: 64, ticks: 30), busy(at: 1024, ticks: 20), busy(at: 1216, ticks: 40)]
-    write_trace(input, steady_run(2157, buffer: 64, stalls, closes: true))
+    write_run(input, steady_run(2157, buffer: 64, stalls, closes: true))
     expect combine("-b 64") == """
       Extracts, each with the header
         extract-1.csv    lines 60-68  219 B
@@ -1324,7 +1324,7 @@ test "the other options choose what's combined, and limit each part but not the 
   with_tool(() => {
     write_file("in.log", input)
     stalls = [Stall { at: 768, ms: 200 }, Stall { at: 1664, ms: 100 }, Stall { at: 2560, ms: 400 }]
-    write_trace(input, steady_run(4080, buffer: 128, stalls, closes: true))
+    write_run(input, steady_run(4080, buffer: 128, stalls, closes: true))
     expect combine("-b 128 --by clock --top 2 --extract-size 64 --no-header", "log") == """
       Extracts
         extract-1.log    lines 153-156   64 B  (its costliest part)
@@ -1341,7 +1341,7 @@ test "a combined extract may be one line, with no ending" with scenarios {
   input = "x".repeat(4096)
   with_tool(() => {
     stalls = [busy(at: 768, ticks: 20), busy(at: 2560, ticks: 40)]
-    write_trace(input, steady_run(4096, buffer: 128, stalls, closes: true))
+    write_run(input, steady_run(4096, buffer: 128, stalls, closes: true))
     expect combine(each("-b 128", "-b 128 --no-header")).ends_with("all.csv  1 line     4.0 KiB")
     expect read_file("out/extract-all.csv") == input
   })
@@ -1360,7 +1360,7 @@ test "a last record that would run into the next goes last, and nothing else mov
   (costliest, other) = (input[3840..4080], input[512..768])
   with_tool(() => {
     stalls = [busy(at: 768, ticks: 20), busy(at: 4096, ticks: 40)]
-    write_trace(input, steady_run(4096, buffer: 128, stalls, closes: true))
+    write_run(input, steady_run(4096, buffer: 128, stalls, closes: true))
     _ = combine("-b 128")
     expect read_file("out/extract-1.csv") == input[..16] + costliest + last
     expect read_file("out/extract-all.csv")
@@ -1374,7 +1374,7 @@ test "a first record with a byte-order mark goes first, even if it's no header" 
   (costliest, other) = (input[2304..2560], input[16..128])
   with_tool(() => {
     stalls = [busy(at: 128, ticks: 20), busy(at: 2560, ticks: 40)]
-    write_trace(input, steady_run(4096, buffer: 128, stalls, closes: true))
+    write_run(input, steady_run(4096, buffer: 128, stalls, closes: true))
     _ = combine("-b 128 --no-header")
     expect read_file("out/extract-2.csv") == first + other
     expect read_file("out/extract-all.csv")
@@ -1420,7 +1420,7 @@ test "whatever the records and stalls, each record of the extracts is combined o
   header_option = if has_header { "" } else { "--no-header" }
   size_option = if is_limited { "--extract-size 2" } else { "" }
   with_tool(() => {
-    write_trace(input, steady_run(input.size, buffer: 2, stalls: pauses, closes: true))
+    write_run(input, steady_run(input.size, buffer: 2, stalls: pauses, closes: true))
     listed = extract_lines(combine("-b 2 --separator , {header_option} {size_option}"))
     expect listed.size > 0
 
@@ -1450,12 +1450,6 @@ fn levels(line_count: Int, is_flagged: fn(Int) -> Bool) -> Text {
   text
 }
 
-fn levels_report(options: Str) -> Text {
-  result = run_command("report in.csv samples.json -b 128 {options}")
-  expect result.exit_code == 0
-  result.stdout
-}
-
 test "rises that each stand out are separate suspects, even one buffer apart" with scenarios {
   input = levels(512, line => line is 129..=136 | 169..=176 | 185..=192)
   rises = [
@@ -1465,8 +1459,8 @@ test "rises that each stand out are separate suspects, even one buffer apart" wi
   ]
 
   with_tool(() => {
-    write_trace(input, steady_run(8192, buffer: 128, stalls: rises))
-    expect levels_report("-o out --by memory") == """
+    write_run(input, steady_run(8192, buffer: 128, stalls: rises))
+    expect report_with("-o out -b 128 --by memory") == """
       in.csv: 8.0 KiB, 512 lines
       The program exited with code 0 after 0.67 s.
 
@@ -1515,8 +1509,8 @@ test "but smaller ones add up to one suspect" with scenarios {
   input = levels(512, line => line is 129..=136 | 145..=152 | 161..=168 | 177..=184)
   rises = List.filled_by(4, index => Stall { at: 2176 + 256 * index, ms: 10, mib: 2 })
   with_tool(() => {
-    write_trace(input, steady_run(8192, buffer: 128, stalls: rises))
-    expect levels_report("-o out --by memory") == """
+    write_run(input, steady_run(8192, buffer: 128, stalls: rises))
+    expect report_with("-o out -b 128 --by memory") == """
       in.csv: 8.0 KiB, 512 lines
       The program exited with code 0 after 0.68 s.
 
@@ -1564,7 +1558,7 @@ fn write_brief_stalls(count: Size, longer: [Size]) {
     busy(at: offset, ticks: if longer.has(offset) { 6 } else { 5 })
   })
 
-  write_trace(
+  write_run(
     levels(512, line => line % 24 == 5 and 1 <= line / 24 <= count),
     steady_run(8192, buffer: 128, stalls),
   )
@@ -1573,7 +1567,7 @@ fn write_brief_stalls(count: Size, longer: [Size]) {
 test "stalls that are each too brief are suspects, if together they cost much" with scenarios {
   with_tool(() => {
     write_brief_stalls(20, [2048, 4736, 6272])
-    expect levels_report("-o out --top 3") == """
+    expect report_with("-o out -b 128 --top 3") == """
       in.csv: 8.0 KiB, 512 lines
       The program exited with code 0 after 1.67 s.
 
@@ -1622,7 +1616,7 @@ test "stalls that are each too brief are suspects, if together they cost much" w
 test "but not if they add up to under half a second" with scenarios {
   with_tool(() => {
     write_brief_stalls(12, [])
-    expect levels_report("-o out") == """
+    expect report_with("-o out -b 128") == """
       in.csv: 8.0 KiB, 512 lines
       The program exited with code 0 after 1.24 s.
 
@@ -1657,9 +1651,9 @@ test "but not if they add up to under half a second" with scenarios {
 test "brief waits are found by the clock, and counted by the note that names it" with scenarios {
   waits = List.filled_by(20, index => Stall { at: 512 + 384 * index, ms: 50 })
   with_tool(() => {
-    write_trace(levels(512, _ => false), steady_run(8192, buffer: 128, stalls: waits, closes: true))
-    expect levels_report("-o clock --by clock").contains("  and 10 more, which")
-    expect notes_in(levels_report("-o cpu")).last()
+    write_run(levels(512, _ => false), steady_run(8192, buffer: 128, stalls: waits, closes: true))
+    expect report_with("-o clock -b 128 --by clock").contains("  and 10 more, which")
+    expect notes_in(report_with("-o cpu -b 128")).last()
       == "Report again with --by clock to see 20 more stretches."
   })
 }
@@ -1668,8 +1662,8 @@ test "suspects that share a record each have all of it, and it's compared once" 
   input = levels(256, line => line == 20).replace("cal", `"dr`)
   with_tool(() => {
     stalls = [busy(at: 1024, ticks: 40), busy(at: 2560, ticks: 20)]
-    write_trace(input, steady_run(4096, buffer: 128, stalls))
-    expect levels_report("-o out") == """
+    write_run(input, steady_run(4096, buffer: 128, stalls))
+    expect report_with("-o out -b 128") == """
       in.csv: 4.0 KiB, 256 lines
       The program exited with code 0 after 0.92 s.
 
@@ -1730,8 +1724,8 @@ test "an extract that's only part of its suspect has a note, which gives the siz
   }
 
   with_tool(() => {
-    write_trace(levels(512, line => line == 320), trace)
-    partial = levels_report("-o out --by memory --extract-size 256")
+    write_run(levels(512, line => line == 320), trace)
+    partial = report_with("-o out -b 128 --by memory --extract-size 256")
     expect partial == """
       in.csv: 8.0 KiB, 512 lines
       The program exited with code 0 after 0.57 s.
@@ -1773,7 +1767,7 @@ test "an extract that's only part of its suspect has a note, which gives the siz
 
       """
 
-    expect levels_report("-o again --by memory --extract-size 1280")
+    expect report_with("-o again -b 128 --by memory --extract-size 1280")
       == partial.cut_text("lines 249-264").0 + "lines 241-320  1.3 KiB\n"
   })
 }
@@ -1785,7 +1779,7 @@ fn write_drawn_run(rows: [Row], stalls: [u8]) {
     Stall { at: min(Int(stall) % input.size / 2 * 2 + 2, input.size), ticks: 20 + Int(stall) }
   })
 
-  write_trace(input, steady_run(input.size, buffer: 2, stalls: pauses, closes: true))
+  write_run(input, steady_run(input.size, buffer: 2, stalls: pauses, closes: true))
 }
 
 // The first and last byte in each row of the table of suspects.
@@ -1803,10 +1797,10 @@ test "whatever the records and stalls, there's one note just if an extract is pa
   extract_size: u8,
   top: u8,
 ) with scenarios {
-  command = "report in.csv samples.json -b 2 --separator , --top {top % 4 + 1}"
+  options = "-b 2 --separator , --top {top % 4 + 1}"
   with_tool(() => {
     write_drawn_run(rows, stalls)
-    report = run_command("{command} -o out --extract-size {extract_size % 8 + 1}").stdout
+    report = report_with("-o out {options} --extract-size {extract_size % 8 + 1}")
     found = notes_in(report).filter(note => note.contains("--extract-size"))
     if not report.contains("(its costliest part)") {
       expect found == []
@@ -1816,7 +1810,7 @@ test "whatever the records and stalls, there's one note just if an extract is pa
     largest = suspect_bytes(report).map(((first, last)) => last + 1 - first).max()
       else panic("there's a suspect")
     expect found == [partial_note(largest)]
-    again = run_command("{command} -o again --extract-size {largest}").stdout
+    again = report_with("-o again {options} --extract-size {largest}")
     expect suspect_bytes(again) == suspect_bytes(report)
     expect not again.contains("(its costliest part)") and not again.contains("--extract-size")
   })
@@ -1832,8 +1826,8 @@ test "a suspect at the start of the input has a note, as after a header and then
   ])
 
   with_tool(() => {
-    write_trace(levels(256, line => line is 200..=209), trace)
-    expect levels_report("-o out") == """
+    write_run(levels(256, line => line is 200..=209), trace)
+    expect report_with("-o out -b 128") == """
       in.csv: 4.0 KiB, 256 lines
       The program exited with code 0 after 1.02 s.
 
@@ -1885,8 +1879,8 @@ test "a program that rests after its first read has that note, just if that's wi
 ) with scenarios {
   with_tool(() => {
     trace = measured([(0, 0, 0, :at(first_read)), (1000, 100, 100 * 1024, :at(first_read))])
-    write_trace(levels(256, _ => false), trace)
-    found = notes_in(levels_report("-o out --by {measure.name}"))
+    write_run(levels(256, _ => false), trace)
+    found = notes_in(report_with("-o out -b 128 --by {measure.name}"))
     if first_read == 0 {
       expect found.size == 1 and found[0].contains("as mmap and pread do")
     } else {
@@ -1911,7 +1905,7 @@ test "that goes by the widened range of a listed suspect, and comes between two 
   input = "x".repeat(496) + levels(225, _ => false)
   with_tool(() => {
     stalls = [busy(at: stall, ticks: 20), busy(at: 4096, ticks: 40)]
-    write_trace(input, steady_run(4096, buffer: 128, stalls))
-    expect notes_in(levels_report("-o out {options}")).join(" ") == expected
+    write_run(input, steady_run(4096, buffer: 128, stalls))
+    expect notes_in(report_with("-o out -b 128 {options}")).join(" ") == expected
   })
 }
