@@ -52,7 +52,7 @@ test "one odd record in each stretch is found by its length, and ids are no clue
   expect found == ["1 is 2048 to 4095 bytes long: 2, 0, 2"]
 }
 
-test "large numbers, another format and missing fields" {
+test "large numbers, another format and missing fields are clues" {
   expect clues(100, (n, is_costly) => "{if is_costly { 900 + n % 100 } else { 100 + n % 800 }}")
     == ["0 is from 900 to under 1000: 200, 0, 2"]
   expect clues(100, (n, is_costly) => "{n % 28}{if is_costly { "/" } else { "-" }}{n % 12}")
@@ -111,7 +111,7 @@ test "ids are no clue, even if only a few are left when the nominees have been t
   expect clues_from_ids(max_nominees + 3) == []
 }
 
-test "or however many are left, after any number of thinnings" {
+test "ids are no clue, however many are left after any number of thinnings" {
   left = each(0, 1, 2, max_categories, max_categories + 1, max_nominees)
   expect clues_from_ids(each(1, 2) * (max_nominees + 1) + left) == []
 }

@@ -97,7 +97,7 @@ test "a rival is counted exactly, even if another stretch's ids would crowd it o
   expect named_in(parts) == if twos == 6 { [1] } else { [] }
 }
 
-test "or if it's scattered among its own stretch's ids, in the smallest share that can matter" {
+test "a rival is counted exactly among its own stretch's ids, in the smallest share that matters" {
   twos = each(250, 251)
   var first = ids(10_000)
   for at in 0..500 { first[at] = 1 }

@@ -11,7 +11,7 @@ expect part([0, 1, 1, 9, 9, 1], 5, 60, 25) == Range { from: 30, to: 50 }
 expect part([0, 0, 0, 9, 0, 0], 0, 60, 30) == Range { from: 10, to: 40 }
 expect part([9, 1, 1], 5, 30, 1) == Range { from: 5, to: 10 }
 
-test "no part of that size costs more" (drawn: List<u8>, limit: u8) {
+test "no other part of its size costs more than the costliest part" (drawn: List<u8>, limit: u8) {
   costs: List<Cost> = [0, 0, 0] + drawn.map(cost => Cost(cost))
   width = Int(limit % 3) + 1
   chosen = part(costs, 0, costs.size * 10, width * 10)

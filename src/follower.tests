@@ -24,7 +24,7 @@ test "a descriptor that was left at the end gives way to one that moves, which i
     == [:at(99), :unclear, :presumed(8), :presumed(16)]
 }
 
-test "one that's still at 0 is no second reader, and nor is one that has been closed" {
+test "a descriptor that's still at 0, or has been closed, is no second reader" {
   expect positions([[(3, 0), (4, 8)], [(3, 0), (4, 16)]]) == [:at(8), :at(16)]
   expect positions([[(3, 99)], [(3, 99), (4, 8)], [(3, 99), (4, 16)], [(4, 24)]]).last() == :at(24)
 }
@@ -41,7 +41,7 @@ test "an idle process's descriptors don't cast doubt on a busy one's" {
   expect seen == [:unclear, :at(200), :at(300)]
 }
 
-test "but they do on a wait, until they're closed" {
+test "an idle process's descriptors cast doubt on a wait, until they're closed" {
   (idle, reader) = (descriptor_of(0), descriptor_of(1))
   var offsets: Offsets = Map.of_pairs([(idle, Size(100)), (reader, Size(100))])
   var follower = Follower.new()
@@ -59,7 +59,7 @@ test "but they do on a wait, until they're closed" {
   }
 }
 
-test "and one that's still at 0 never does" {
+test "a descriptor that's still at 0 casts no doubt on a wait" {
   var follower = Follower.new()
   offsets: Offsets = Map.of([0, 1], worker => (descriptor_of(worker), 100 * worker))
   expect follower.update(offsets, Set()) == :at(100) and follower.waiting_position() is none

@@ -43,7 +43,7 @@ test "a mark that's cut short, has a wrong byte or comes later is ordinary data"
 // `padding` brings the next piece to the end of a chunk, or to the start of the next.
 type Piece = cr | lf | letter | padding
 
-test "any other is refused just if it has a CR and no LF, however far in they are" (
+test "an unmarked input is refused just if it has a CR and no LF, however far in they are" (
   pieces: List<Piece>,
 ) {
   var contents = ""

@@ -63,7 +63,8 @@ test "an input in UTF-16, a compressed one and one with CR alone are refused" wi
   }
 }
 
-test "but letters like a mark's, and CRs beside LFs, are data" with scenarios {
+test "an input is accepted with letters like a compressed file's mark, or CRs beside LFs"
+    with scenarios {
   contents = "PK,BZh,note\r\r\n" + "b,y,one\rtwo\r\r\n".repeat(255)
   with_tool(() => {
     stalls = [busy(at: 1792, ticks: 49)]
@@ -75,7 +76,7 @@ test "but letters like a mark's, and CRs beside LFs, are data" with scenarios {
   })
 }
 
-test "options are checked" with scenarios {
+test "an option with a bad value is refused by name" with scenarios {
   with_tool(() => {
     for option in [
       "--buffer 0", "--buffer lots", "--buffer 99999P", "--interval 0s", "--factor 1", "--top 0",
@@ -254,14 +255,15 @@ test "the times that a stretch happens to cover are no clue" with scenarios {
   })
 }
 
-test "but one flight that's far commoner there than any other is" with scenarios {
+test "one flight that's far commoner in a stretch than any other is a clue" with scenarios {
   contents = flights(8, row => if 256 <= row < 288 and row % 4 == 0 { 77_777 } else { row })
   with_tool(() => {
     expect clues_in(contents) == [`flight is "XQ77777" 25.0% (8) 0.0% (0) 1 of 1`]
   })
 }
 
-test "and so are the times, if there are only 32 under the header" with scenarios {
+test "the times that a stretch covers are clues, if there are only 32 under the header"
+    with scenarios {
   with_tool(() => {
     expect clues_in(flights(16, row => row), "--one-reader") == [
       `time is "06:16" 50.0% (16) 0.0% (0) 1 of 1`,
@@ -373,7 +375,8 @@ test "an extract is the header and every record within two buffers of a stall" (
   check_stall(records, Int(stall) % size + 1, Int(buffer_choice % 7) + 1)
 }
 
-test "even if a record is longer than the chunks that the input is read in" with scenarios {
+test "an extract has whole records, even one that's longer than a chunk of the input"
+    with scenarios {
   long = concat(["\"", "a,\"\"\n".repeat(30_000), "\",1\n"])
   records = [Row.crlf.bytes(), long] + Row.all.map(row => row.bytes())
   check_stall(records, each(70_000, awkward_header.size + long.size + 30), 7)
@@ -550,7 +553,7 @@ test "any samples that can be loaded give a report" (
   })
 }
 
-test "so do the most ticks that there can be" with scenarios {
+test "samples with the most ticks that there can be give a report" with scenarios {
   with_tool(() => {
     write_run(readings(), trace_of([(0, 500), (900_000_000_000, 500)]))
     expect run_command("report in.csv samples.json -o out -b 1").exit_code == 0
@@ -875,7 +878,7 @@ test "a wait at a presumed offset is unplaced, and the notes say how long it was
   })
 }
 
-test "but --one-reader places it" with scenarios {
+test "--one-reader places a wait at a presumed offset" with scenarios {
   with_tool(() => {
     write_run(statuses(), waiting_beside_another_reader())
     expect report_with("-o out -b 512 --by clock --one-reader --top 1") == """
@@ -960,7 +963,7 @@ test "by memory, the notes speak of growth and sizes" with scenarios {
 
 const no_growth = "Memory didn't grow while the program's offset could be followed."
 
-test "memory that never rises has nothing to place" with scenarios {
+test "memory that never rises gets only the note that it didn't grow" with scenarios {
   trace = measured([(0, 0, 900, :at(0)), (900, 90, 800, :at(8192))])
   with_tool(() => {
     write_run(statuses(), trace)
@@ -1007,7 +1010,7 @@ test "a program that only grows before it reads is said not to have grown" with 
   })
 }
 
-test "but not if its offset never moved" with scenarios {
+test "a program whose offset never moved isn't said not to have grown" with scenarios {
   trace = measured([
     (1, 0, 2048, :closed),
     (20, 2, 20_480, :at(0)),
@@ -1037,7 +1040,8 @@ test "but not if its offset never moved" with scenarios {
   })
 }
 
-test "that goes by the clock and the options, and is only said under memory" with scenarios {
+test "the note that memory didn't grow goes by the clock and options, and is only for memory"
+    with scenarios {
   (ms, ticks, waiting_position, options, expected) = each(
     (1, 0, Position.at(8192), "--by memory", no_growth),
     (1 << 50, 0, Position.at(8192), "--by memory", no_growth),
@@ -1056,7 +1060,7 @@ test "that goes by the clock and the options, and is only said under memory" wit
   })
 }
 
-test "only time can be too little to measure" with scenarios {
+test "the note about too little to measure is only for time" with scenarios {
   measure = each("cpu", "clock", "memory")
   trace = measured([(0, 0, 0, :at(0)), (900, 90, 90 * 1024, :at(2048))])
   with_tool(() => {
@@ -1198,7 +1202,7 @@ test "a report on processor time says what the other measures would add" with sc
   })
 }
 
-test "those notes count unlisted suspects on both sides, and go by the same options"
+test "the notes that name other measures count unlisted suspects, and go by the same options"
     with scenarios {
   stalls = [
     busy(at: 1024, ticks: 90),
@@ -1278,7 +1282,7 @@ test "--combine saves the header and every extract's records, costliest first" w
   })
 }
 
-test "with one suspect, that's a copy of the first extract" with scenarios {
+test "with one suspect, the combined extract is a copy of the first" with scenarios {
   with_tool(() => {
     write_windy_run()
     expect combine("-b 128 --top 1") == """
@@ -1505,7 +1509,7 @@ test "rises that each stand out are separate suspects, even one buffer apart" wi
   })
 }
 
-test "but smaller ones add up to one suspect" with scenarios {
+test "rises that are each too small to stand out add up to one suspect" with scenarios {
   input = levels(512, line => line is 129..=136 | 145..=152 | 161..=168 | 177..=184)
   rises = List.filled_by(4, index => Stall { at: 2176 + 256 * index, ms: 10, mib: 2 })
   with_tool(() => {
@@ -1613,7 +1617,7 @@ test "stalls that are each too brief are suspects, if together they cost much" w
   })
 }
 
-test "but not if they add up to under half a second" with scenarios {
+test "brief stalls that add up to under half a second aren't suspects" with scenarios {
   with_tool(() => {
     write_brief_stalls(12, [])
     expect report_with("-o out -b 128") == """
@@ -1873,7 +1877,7 @@ test "a suspect at the start of the input has a note, as after a header and then
 
 type FirstRead = Size where it <= 400
 
-test "a program that rests after its first read has that note, just if that's within two buffers" (
+test "resting after the first read gets the note about the start, just if it's within two buffers" (
   first_read: FirstRead,
   measure: Measure,
 ) with scenarios {
@@ -1891,7 +1895,7 @@ test "a program that rests after its first read has that note, just if that's wi
   })
 }
 
-test "that goes by the widened range of a listed suspect, and comes between two other notes"
+test "the note about the start goes by a listed suspect's widened range, between two other notes"
     with scenarios {
   end_note = "Suspect 1 reaches the end of the input, so its time may be work that came after the "
     + "reading, such as sorting or saving."

@@ -22,7 +22,7 @@ test "a child isn't counted again when it's reaped" {
   expect totals([[usage(1, 2), usage(2, 10)], [usage(1, 3, 14)]]) == [12, 17]
 }
 
-test "nor if it was reaped between the readings of its parent and itself" {
+test "a child isn't counted again if it's reaped between the readings of its parent and itself" {
   expect totals([[usage(1, 2), usage(2, 10)], [usage(1, 2)], [usage(1, 2, 14)]]) == [12, 12, 16]
 }
 
@@ -34,12 +34,12 @@ test "an orphan's ticks stay counted after it ends" {
   expect totals([[usage(1, 1), usage(2, 30)], [usage(1, 4)]]) == [31, 34]
 }
 
-test "and they don't hide those of children that were never seen" {
+test "an orphan's ticks don't hide those of children that were never seen" {
   expect totals([[usage(1, 0), usage(2, 30, parent: 0)], [usage(1, 0, 5)], [usage(1, 0, 9)]])
     == [30, 35, 39]
 }
 
-test "nor for long do those of a child that nobody waited for, even while others come and go" {
+test "a child that nobody waited for hides no ticks for long, even while others come and go" {
   expect totals([
     [usage(1, 0), usage(2, 30)],
     [usage(1, 0), usage(3, 0)],

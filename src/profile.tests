@@ -7,7 +7,7 @@ test "an interval's cost is shared by the bytes that it read and the buffer behi
   expect profile.memory == [none, none, 5120, 5120, 5120, 5120, 5120, none]
 }
 
-test "so is its clock time and its growth, and resident memory is the same under each" {
+test "clock time and growth are shared as ticks are, and resident memory is the same under each" {
   trace = trace_of([(0, 4), (5, 7)])
   (measure, share) = each((Measure.clock, 10_000_000), (Measure.memory, 1024))
   profile = profile_of(trace, 2, 8, measure)

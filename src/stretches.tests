@@ -17,7 +17,7 @@ test "runs that each stand out are kept apart by a whole quiet buffer, and by no
   expect join_near(near, 1000) == [Range { from: 0, to: 1020 }]
 }
 
-test "cheaper runs add up across it, with each other or with one that stands out" {
+test "cheaper runs add up across a quiet buffer, with each other or with one that stands out" {
   expect found_in([13, 10, 10, 13, 10, 10, 13]) == [(0, 7)]
   expect found_in([15, 10, 10, 14]) == [(0, 4)]
   expect found_in([14, 10, 10, 15]) == [(0, 4)]
@@ -45,7 +45,9 @@ fn needs_dividing(costs: [Cost]) -> Bool {
   }
 }
 
-test "a stretch is changed just if it has two such runs" (drawn: [NearThreshold; 16]) {
+test "a stretch is divided just if a quiet buffer lies between two runs that stand out" (
+  drawn: [NearThreshold; 16],
+) {
   costs: List<Cost> = drawn.map(cost => Cost(cost))
   found = find(costs, criteria, 2)
   for whole in joined_runs(costs, criteria, 2, Range { from: 0, to: costs.size }) {

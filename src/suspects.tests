@@ -57,7 +57,7 @@ test "what a stopped program never read doesn't make the rest look slow" {
   expect ranges(stopped, 1_000_000) == []
 }
 
-test "nor does what an attached program never read, though it isn't known how it ended" {
+test "what an attached program never read doesn't make the rest look slow" {
   killed = Trace { ..reader(steady(40) + [50]), was_attached: true, ending: :gone }
   expect ranges(killed, 1_000_000) == [(39_000, 41_000)]
 }
@@ -67,12 +67,12 @@ fn after_counting(trace: Trace, input_size: Size) -> Trace {
   Trace { ..trace, samples: trace_of([(0, 0), (0, input_size)]).samples + trace.samples }
 }
 
-test "nor what a stopped program only skimmed" {
+test "what a stopped program only skimmed doesn't make the rest look slow" {
   stopped = Trace { ..reader(steady(40) + [50]), ending: :interrupted }
   expect ranges(after_counting(stopped, 1_000_000), 1_000_000) == [(39_000, 41_000)]
 }
 
-test "but a program that failed just after going back is judged by all that it had read" {
+test "a program that failed just after going back is judged by all that it had read" {
   read = reader(steady(40) + steady(10, 8) + steady(40))
   rewound = Trace {
     ..read,
@@ -95,7 +95,7 @@ fn blinded(trace: Trace, from: Size, to: Size) -> Trace {
   Trace { ..trace, samples }
 }
 
-test "nor what was read while the position was unclear" {
+test "what was read while the position was unclear doesn't make the rest look slow" {
   trace = blinded(reader(steady(80) + [50] + steady(19)), 0, 70_000)
   expect ranges(trace, 100_000) == [(79_000, 81_000)]
 }
@@ -125,7 +125,7 @@ test "a program that hung where it was first seen has a suspect there" {
   expect ranges(hung_at(50_000), 1_000_000) == [(48_000, 50_000)]
 }
 
-test "even if that's the end of the input" {
+test "a program that was first seen hung at the end of the input has a suspect there" {
   expect ranges(hung_at(1_000_000), 1_000_000) == [(998_000, 1_000_000)]
 }
 
@@ -139,7 +139,9 @@ test "a hang is a suspect wherever it is, in an input of any size" {
   expect found[0].0 <= max(offset - 2 * buffer, 0) and offset <= found[0].1
 }
 
-test "and however long other workers had been reading elsewhere" (unclear_ticks: u32) {
+test "a hang is a suspect, however long other workers had been reading elsewhere" (
+  unclear_ticks: u32,
+) {
   offset = each(buffer, 50_000, 1_000_000)
   start = Int(unclear_ticks)
   seen = trace_of([(start, 0), (start, offset), (start + 100, offset)])
@@ -180,7 +182,7 @@ test "a stretch needs five ticks above the threshold, and goes on through a dip 
   expect costly_runs(measure, tick, [9, 2, 1, 9]) == [(0, 1), (3, 4)]
 }
 
-test "a nanosecond or a byte short of that is too little" {
+test "a stretch that's a nanosecond or a byte short of five ticks is too cheap" {
   (measure, tick) = each(ticks_by_measure)
   criteria = criteria_for(measure, 10)
   expect stretches.find([5 * tick + 9], criteria, 1).is_empty()
@@ -213,7 +215,7 @@ test "brief stalls are found if they pass the threshold by half a second in all"
   expect costly_among(measure, 10 * ms, stalls + [40 * ms, 40 * ms - 1, 30 * ms + 1]).size == 13
 }
 
-test "and by over a tenth of the placed time" {
+test "brief stalls are found only if they pass the threshold by over a tenth of the placed time" {
   measure = each(Measure.cpu, Measure.clock)
 
   // They pass it by 0.8 s. With the typical bins and the long stall, the time is 8 s.
@@ -222,7 +224,7 @@ test "and by over a tenth of the placed time" {
   expect costly_among(measure, 10 * ms, stalls + [4600 * ms - 1]).size == 21
 }
 
-test "but small rises in memory never are" {
+test "small rises in memory get no second look" {
   rises = List.filled(100, Cost((11 << 20) - 1))
   expect costly_among(:memory, 2 << 20, rises) == []
 }
