@@ -1,26 +1,24 @@
 // These tests run the real main on a simulated machine. The scripts in test/ watch real programs.
-import codec
 import json
-import xxh
 import server/scenarios {
   CommandResult, main_host, read_file, read_file_bytes, run_command, set_disk_fault, write_file,
 }
 import ./fixtures { trace_of }
+import ./scenes/inputs {
+  Row, awkward_header, levels, line_breaks, readings, statuses, time_of, winds,
+}
+import ./scenes/reports { amount_in, notes_in, partial_note, report_with, start_note }
+import ./scenes/runs {
+  Stall, busy, measured, steady_run, trace_at, waiting_and_growing, write_run, write_slow_run,
+}
 import ./trace { Fingerprint, Position, Sample, Ticks }
 
-fn with_tool(scene: fn()) {
+pub fn with_tool(scene: fn()) {
   scenarios.run(main, autostart: false, files: [("in.csv", "a\nb\n")], scene)
 }
 
 fn refusal(message: Str) -> CommandResult {
   CommandResult { exit_code: 2, stderr: "slowpart: {message}\n" }
-}
-
-// Writes in.csv, and samples.json for a run on it.
-fn write_run(contents: [u8], trace: Trace) {
-  input = Fingerprint { size: contents.size, xxh64: codec.hex(xxh.xxh64(contents).be_bytes()) }
-  write_file("in.csv", contents)
-  write_file("samples.json", json.encode(Recording { input, trace }))
 }
 
 test "nothing is started for an input that's missing, or a folder that's in use" with scenarios {
@@ -144,26 +142,6 @@ test "a full disk is reported" with scenarios {
   })
 }
 
-// A header and 999 readings, each of 20 bytes, so line N starts at offset 20 * (N - 1). Lines 301
-// to 305 and 701 to 705 are from a faulty monitor.
-fn readings() -> Text {
-  var text = "serial,monitor,dBA \n"
-  for line in 2..=1000 {
-    monitor = if (line - 1) % 400 is 300..=304 { "west" } else { ["east", "gate"][line % 2] }
-    text += "{line.zero_pad(9)},{monitor},5{line % 7}.{line % 3}\n"
-  }
-
-  text
-}
-
-// With a buffer of 100 bytes, the program stalls on those two stretches.
-fn write_slow_run() {
-  write_run(
-    readings(),
-    trace_of([(2, 0), (8, 6100), (58, 6100), (66, 14_100), (166, 14_100), (172, 20_000)]),
-  )
-}
-
 test "suspects are listed by line, costliest first" with scenarios {
   with_tool(() => {
     write_slow_run()
@@ -192,37 +170,6 @@ test "the faulty monitor is named, and the margins count on neither side" with s
     expect unnamed.contains(`field 2 is "west"`)
   })
 }
-
-// What a program spends while its offset rests at `at`.
-data Stall { at: Size, ms: Int = 0, ticks: Int = 0, mib: Int = 0 }
-
-// A successful run of a program of 20 MiB, which reads a buffer at a time and spends the same on
-// each, apart from its stalls. With `closes`, a last sample shows that it has let go of everything.
-fn steady_run(
-  input_size: Size,
-  buffer: Int,
-  stalls: [Stall] = [],
-  ticks_per_buffer: Int = 1,
-  closes: Bool = false,
-) -> Trace {
-  var ms = 2, ticks = 0, kib = 20_480
-  var steps: List<(Size, Ticks, Size, Position)> = [(1, 0, kib, :closed), (ms, 0, kib, :at(0))]
-  for start in 0..input_size by buffer {
-    offset: Size = min(start + buffer, input_size)
-    (ms, ticks) = (ms + 10 * ticks_per_buffer, ticks + ticks_per_buffer)
-    steps.push((ms, ticks, kib, :at(offset)))
-    if stalls.last_where(stall => stall.at == offset) is some(stall) {
-      (ms, ticks, kib) = (ms + stall.ms, ticks + stall.ticks, kib + 1024 * stall.mib)
-      steps.push((ms, ticks, kib, :at(offset)))
-    }
-  }
-
-  if closes { steps.push((ms + 10, ticks, 0, :closed)) }
-  measured(steps)
-}
-
-// A stall that's spent on the processor.
-fn busy(at: Size, ticks: Int) -> Stall { Stall { at, ms: 10 * ticks, ticks } }
 
 // A header and 511 rows of 16 bytes, in which each time is shared by `per_time` rows.
 fn flights(per_time: Int, flight: fn(Int) -> Int) -> Text {
@@ -318,24 +265,6 @@ test "an extract is the header and the suspect's lines, or the costliest of them
   })
 }
 
-// Whole records that are awkward to find or to copy.
-type Row = plain | blank | crlf | two_lines | stray_quote | not_utf8
-
-fn Row.bytes(self) -> List<u8> {
-  match self {
-    :plain => concat(["1,2\n"])
-    :blank => concat(["\n"])
-    :crlf => concat(["3,4\r\n"])
-    :two_lines => concat(["5,\"a\"\"\nb,\r\n\"\n"])
-    :stray_quote => concat(["6\" disk,7\n"])
-    :not_utf8 => [0xff, 0, ',', 0xe9, '\n']
-  }
-}
-
-const awkward_header = "\u{feff}\"two\nlines\",b\r\n"
-
-fn line_breaks(bytes: [u8]) -> Int { bytes.count(byte => byte == '\n') }
-
 // Checks the extract, and the lines and bytes in the report, for a program that stalled at
 // `offset`.
 fn check_stall(records: [List<u8>], offset: Size, buffer: Int) {
@@ -382,26 +311,8 @@ test "an extract has whole records, even one that's longer than a chunk of the i
   check_stall(records, each(70_000, awkward_header.size + long.size + 30), 7)
 }
 
-// The notes at the end of a report, each on one line.
-fn notes_in(report: Str) -> List<Text> {
-  report.replace("\n      ", " ")
-    .lines()
-    .filter_map(line => line.strip_prefix("Note: "))
-    .map(note => copy note)
-}
-
 fn saved_notes() -> List<Text> {
   notes_in(read_file("out/report.txt") else panic("it was saved"))
-}
-
-fn partial_note(size: Int) -> Text {
-  "An extract that is only part of its suspect may leave out the costly records. Report again with "
-    + "--extract-size {size} to get them all."
-}
-
-fn start_note(rank: Int, noun: Str) -> Text {
-  "Suspect {rank} reaches the start of the input, so its {noun} may be start-up work, or work on "
-    + "bytes read by mmap or pread."
 }
 
 // The steps of a program that spends ten ticks on each 100 bytes of this range, and reads no
@@ -457,19 +368,6 @@ test "a note says how long the position was unclear, unless that was only a mome
   })
 }
 
-// A successful run that was at each position by that tick.
-fn trace_at(steps: [(Int, Position)]) -> Trace {
-  samples = steps.map(((ticks, position)) => Sample { elapsed_ms: 0, ticks, position, memory: 0 })
-  Trace { ..trace_of([]), samples }
-}
-
-// The report on the run that was written last, which has to succeed.
-fn report_with(options: Str) -> Text {
-  result = run_command("report in.csv samples.json {options}")
-  expect result.exit_code == 0
-  result.stdout
-}
-
 test "a note names --one-reader if that would place five more ticks" with scenarios {
   ticks = each(4, 5)
   with_tool(() => {
@@ -482,13 +380,6 @@ test "a note names --one-reader if that would place five more ticks" with scenar
     expect report_with("-o strict -b 100").contains("--one-reader") == (ticks == 5)
     expect not report_with("-o trusting -b 100 --one-reader").contains("--one-reader")
   })
-}
-
-// The amount in a row of a report's accounts.
-fn amount_in(report: Str, label: Str) -> Int {
-  row = report.lines().first_where(line => line.trim().starts_with(label)) else return 0
-  row.trim().trim_prefix(label).words().first()?.replace(",", "").to_int()
-    else panic("it's a count")
 }
 
 data Step { ticks: u8, offset: u16, is_presumed: Bool }
@@ -568,62 +459,6 @@ test "a measure that isn't one of the three is refused, and they're listed" with
     expect ["cpu", "clock", "memory"].all(word => result.stderr.contains(word))
     main_host().edit_disk(disk => { expect not disk.is_folder("out") })
   })
-}
-
-// A header and 511 rows of 16 bytes, with four stretches of 16 rows that aren't calm.
-fn statuses() -> Text {
-  var text = "time,mic,status\n"
-  for row in 1..512 {
-    status = match row {
-      104..=119 => "wind"
-      232..=247 => "gust"
-      328..=343 | 456..=471 => "clip"
-      else => "calm"
-    }
-
-    text += "{time_of(row)},{["west", "east"][row % 2]},{status}\n"
-  }
-
-  text
-}
-
-// A successful run. Each step is the clock, the ticks, the memory in KiB and the position.
-fn measured(steps: [(Size, Ticks, Size, Position)]) -> Trace {
-  samples = steps.map(((elapsed_ms, ticks, kib, position)) => {
-    Sample { elapsed_ms, ticks, position, memory: kib * 1024 }
-  })
-
-  Trace { ..trace_of([]), samples }
-}
-
-// It waits on the wind, works on the gusts, and grows on the clipped readings.
-fn waiting_and_growing() -> Trace {
-  measured([
-    (1, 0, 2048, :closed),
-    (41, 3, 10240, :at(0)),
-    (61, 5, 10240, :at(512)),
-    (81, 7, 10240, :at(1024)),
-    (91, 8, 15872, :at(1024)),
-    (111, 10, 15872, :at(1536)),
-    (131, 12, 15872, :at(2048)),
-    (3131, 12, 15872, :at(2048)),
-    (3151, 14, 15872, :at(2560)),
-    (3171, 16, 15872, :at(3072)),
-    (3191, 18, 15872, :at(3584)),
-    (3211, 20, 15872, :at(4096)),
-    (3711, 70, 15872, :at(4096)),
-    (3731, 72, 15872, :at(4608)),
-    (3751, 74, 15872, :at(5120)),
-    (3771, 76, 15872, :at(5632)),
-    (3781, 77, 36352, :at(5632)),
-    (3801, 79, 20992, :at(6144)),
-    (3821, 81, 20992, :at(6656)),
-    (3841, 83, 20992, :at(7168)),
-    (3861, 85, 20992, :at(7680)),
-    (3871, 86, 27136, :at(7680)),
-    (3891, 88, 27136, :at(8192)),
-    (3910, 89, 0, :closed),
-  ])
 }
 
 test "by the clock, a wait is a suspect, and so is work" with scenarios {
@@ -970,19 +805,6 @@ test "memory that never rises gets only the note that it didn't grow" with scena
     expect notes_in(report_with("-o out -b 512 --by memory")) == [no_growth]
   })
 }
-
-// A header and this many rows of 16 bytes, of which rows 40 to 47 and 152 to 159 are windy.
-fn winds(rows: Int) -> Text {
-  var text = "time,mic,status\n"
-  for row in 1..=rows {
-    status = if row is 40..=47 | 152..=159 { "wind" } else { "calm" }
-    text += "{time_of(row)},{["west", "east"][row % 2]},{status}\n"
-  }
-
-  text
-}
-
-fn time_of(row: Int) -> Text { "{(row / 60).zero_pad(2)}:{(row % 60).zero_pad(2)}" }
 
 test "a program that only grows before it reads is said not to have grown" with scenarios {
   var trace = steady_run(1024, buffer: 128, closes: true)
@@ -1441,17 +1263,6 @@ test "whatever the records and stalls, each record of the extracts is combined o
     if last_row is not :ended { chosen.sort_by(index => index == records.size - 1) }
     expect read_file_bytes("out/extract-all.csv") == chosen.flat_map(index => records[index])
   })
-}
-
-// This many lines of 16 bytes, of which the first is the header. The chosen ones are flagged.
-fn levels(line_count: Int, is_flagged: fn(Int) -> Bool) -> Text {
-  var text = "site,level,flag\n"
-  for line in 2..=line_count {
-    reading = ["school,50.0", "church,52.5", "school,55.0", "church,57.5"][line % 4]
-    text += "{reading},{if is_flagged(line) { "cal" } else { "dry" }}\n"
-  }
-
-  text
 }
 
 test "rises that each stand out are separate suspects, even one buffer apart" with scenarios {
