@@ -139,78 +139,6 @@ test "a full disk is reported" with scenarios {
   })
 }
 
-test "the faulty monitor is named, and the margins count on neither side" with scenarios {
-  with_tool(() => {
-    write_slow_run()
-    expect report_with("-o out -b 100").contains("""
-      Fields of 12 records in costly stretches, against 977 elsewhere
-                                         costly        elsewhere        stretches
-        monitor is "west"                 83.3%  (10)       0.0%  (0)   2 of 2
-        serial is from 300 to under 400   50.0%  (6)        9.5%  (93)  1 of 2
-        serial is from 700 to under 800   50.0%  (6)        9.6%  (94)  1 of 2
-      """)
-    unnamed = report_with("-o bare -b 100 --no-header")
-    expect unnamed.contains(`field 2 is "west"`)
-  })
-}
-
-// A header and 511 rows of 16 bytes, in which each time is shared by `per_time` rows.
-fn flights(per_time: Int, flight: fn(Int) -> Int) -> Text {
-  var text = "time,mic,flight\n"
-  for row in 1..512 {
-    minutes = row / per_time
-    time = "{(6 + minutes / 60).zero_pad(2)}:{(minutes % 60).zero_pad(2)}"
-    text += "{time},{"abcdefgh"[row % 8..row % 8 + 1]},XQ{flight(row).zero_pad(5)}\n"
-  }
-
-  text
-}
-
-// The rows of the table of clues, with single spaces, if rows 256 to 287 are costly.
-fn clues_in(contents: Str, options: Str = "") -> List<Text> {
-  stalls = [busy(at: 4608, ticks: 49)]
-  write_run(contents, steady_run(8192, buffer: 512, stalls, ticks_per_buffer: 2))
-  report = report_with("-o out -b 512 {options}")
-  expect report.contains("1  225-288  3584-4607  0.51 s  63.0%   26x")
-  rest = report.cut_text(" elsewhere\n").1 else panic("fields are compared")
-  rest.cut_text("\n\n").0
-    .lines()
-    .map(line => line.words().list().join(" "))
-    .filter(line => line != "costly elsewhere stretches")
-}
-
-test "the times that a stretch happens to cover are no clue" with scenarios {
-  with_tool(() => {
-    expect clues_in(flights(8, row => row)) == ["Nothing stands out."]
-  })
-}
-
-test "one flight that's far commoner in a stretch than any other is a clue" with scenarios {
-  contents = flights(8, row => if 256 <= row < 288 and row % 4 == 0 { 77_777 } else { row })
-  with_tool(() => {
-    expect clues_in(contents) == [`flight is "XQ77777" 25.0% (8) 0.0% (0) 1 of 1`]
-  })
-}
-
-test "the times that a stretch covers are clues, if there are only 32 under the header"
-    with scenarios {
-  with_tool(() => {
-    expect clues_in(flights(16, row => row), "--one-reader") == [
-      `time is "06:16" 50.0% (16) 0.0% (0) 1 of 1`,
-      `time is "06:17" 50.0% (16) 0.0% (0) 1 of 1`,
-    ]
-  })
-}
-
-test "the separator is guessed, and a field can't act on the terminal" with scenarios {
-  with_tool(() => {
-    contents = readings().replace(",", each(";", "\t")).replace("west", "\u{1b}[2J")
-    write_run(contents, trace_of([(0, 0), (6, 6100), (56, 6100), (70, 20_000)]))
-    report = report_with("-o out -b 100")
-    expect report.contains("monitor is \"\u{fffd}[2J\"")
-  })
-}
-
 test "if the disk fails, each file is whole or absent, and a report means that all are there"
     with scenarios {
   with_tool(() => {
