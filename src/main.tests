@@ -1,9 +1,10 @@
-// These tests run the real main on a simulated machine. The scripts in test/ watch real programs.
+// These tests run the real main on a simulated machine, to see what it accepts, refuses and saves.
+// Those in scenes/ do the same for each part of a report. The scripts in test/ watch real programs.
 import server/scenarios {
   CommandResult, main_host, read_file, run_command, set_disk_fault, write_file,
 }
 import ./fixtures { trace_of }
-import ./scenes/inputs { readings, statuses }
+import ./scenes/inputs { levels, readings, statuses }
 import ./scenes/reports { report_with }
 import ./scenes/runs { busy, measured, steady_run, write_run, write_slow_run }
 import ./trace { Position, Ticks }
@@ -22,6 +23,16 @@ test "nothing is started for an input that's missing, or a folder that's in use"
       == refusal(`"./x.csv": no such file or folder`)
     expect run_command("run in.csv -o . -- importer")
       == refusal(`"." isn't empty, so choose another folder for --out`)
+  })
+}
+
+test "a run starts nothing in a folder with an earlier report, and leaves that as it was"
+    with scenarios {
+  with_tool(() => {
+    write_file("out/report.txt", "An earlier report.\n")
+    expect run_command("run in.csv -o out -- echo started")
+      == refusal(`"out" isn't empty, so choose another folder for --out`)
+    expect read_file("out/report.txt") == "An earlier report.\n"
   })
 }
 
@@ -108,6 +119,16 @@ test "samples are refused for other contents, or if they're damaged" with scenar
       expect result.exit_code == 2
       expect result.stderr.contains("isn't a file of samples")
     }
+  })
+}
+
+test "samples are refused if one digit of the input has changed" with scenarios {
+  input = levels(16, _ => false)
+  with_tool(() => {
+    write_run(input, steady_run(256, buffer: 128))
+    write_file("in.csv", input[..74] + "6" + input[75..])
+    expect run_command("report in.csv samples.json -o out")
+      == refusal(`"samples.json" was measured on other contents than those of in.csv`)
   })
 }
 

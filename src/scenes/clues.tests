@@ -77,3 +77,53 @@ test "the separator is guessed, and a field can't act on the terminal" with scen
     expect report.contains("monitor is \"\u{fffd}[2J\"")
   })
 }
+
+test "with --separator, numbers that have a decimal comma are compared by size" with scenarios {
+  var input = "site;level;flag\n"
+  for line in 2..=256 {
+    tenths = line % 100 + if line is 153..=160 { 900 } else { 500 }
+    input += "school;{tenths / 10},{tenths % 10};dry\n"
+  }
+
+  with_tool(() => {
+    write_run(input, steady_run(4096, buffer: 128, stalls: [busy(at: 2560, ticks: 30)]))
+    expect report_with("-o out -b 128 --separator ';'") == """
+      in.csv: 4.0 KiB, 256 lines
+      The program exited with code 0 after 0.62 s.
+
+      Processor time           ticks
+        measured                  62  0.62 s
+        placed in byte ranges     62  0.62 s
+        unplaced                   0  0.00 s
+
+      Processor time for each 64 B of input
+          0.15 s ┤                                      ██
+                 │                                      ██
+                 │                                      ██
+                 │                                      ██
+                 │                                      ██
+                 │                                      ██
+                 │                                      ██
+               0 ┤▄▄▃▃▃▃▃▃▃▃▃▃▃▃▃▃▃▃▃▃▃▃▃▃▃▃▃▃▃▃▃▃▃▃▃▃▃▃██▃▃▃▃▃▃▃▃▃▃▃▃▃▃▃▃▃▃▃▃▃▃▂▂
+         suspect └────────────────────────────────────1111────────────────────────
+      Resident memory
+        20.0 MiB ┤████████████████████████████████████████████████████████████████
+                 │████████████████████████████████████████████████████████████████
+                 │████████████████████████████████████████████████████████████████
+               0 ┤████████████████████████████████████████████████████████████████
+             line 1             64              128             192             256
+
+      Suspects, each widened backward by the 128 B buffer
+           lines    bytes        time  share  rate    memory  rise
+        1  145-160  2304-2559  0.31 s  50.0%   31x  20.0 MiB
+
+      Fields of 8 records in costly stretches, against 239 elsewhere
+                                       costly       elsewhere       stretches
+        level is from 90 to under 100  100.0%  (8)       0.0%  (0)  1 of 1
+
+      Extracts, each with the header
+        extract-1.csv  lines 145-160  256 B
+
+      """
+  })
+}

@@ -126,3 +126,52 @@ test "suspects that share a record each have all of it, and it's compared once" 
     }
   })
 }
+
+test "with --no-quotes, a stray quote joins no lines" with scenarios {
+  flagged = levels(256, line => line is 57..=64 | 153..=160)
+  input = flagged[..316] + `"dr` + flagged[319..]
+  stalls = [busy(at: 1024, ticks: 40), busy(at: 2560, ticks: 20)]
+  with_tool(() => {
+    write_run(input, steady_run(4096, buffer: 128, stalls))
+    expect report_with("-o out -b 128 --no-quotes") == """
+      in.csv: 4.0 KiB, 256 lines
+      The program exited with code 0 after 0.92 s.
+
+      Processor time           ticks
+        measured                  92  0.92 s
+        placed in byte ranges     92  0.92 s
+        unplaced                   0  0.00 s
+
+      Processor time for each 64 B of input
+          0.20 s ┤              ██
+                 │              ██
+                 │              ██
+                 │              ██                      ▁▁
+                 │              ██                      ██
+                 │              ██                      ██
+                 │              ██                      ██
+               0 ┤▃▃▂▂▂▂▂▂▂▂▂▂▂▂██▂▂▂▂▂▂▂▂▂▂▂▂▂▂▂▂▂▂▂▂▂▂██▂▂▂▂▂▂▂▂▂▂▂▂▂▂▂▂▂▂▂▂▂▂▁▁
+         suspect └────────────1111────────────────────2222────────────────────────
+      Resident memory
+        20.0 MiB ┤████████████████████████████████████████████████████████████████
+                 │████████████████████████████████████████████████████████████████
+                 │████████████████████████████████████████████████████████████████
+               0 ┤████████████████████████████████████████████████████████████████
+             line 1             64              128             192             256
+
+      Suspects, each widened backward by the 128 B buffer
+           lines    bytes        time  share  rate    memory  rise
+        1  49-64    768-1023   0.41 s  44.6%   41x  20.0 MiB
+        2  145-160  2304-2559  0.21 s  22.8%   21x  20.0 MiB
+
+      Fields of 16 records in costly stretches, against 223 elsewhere
+                       costly        elsewhere       stretches
+        flag is "cal"  100.0%  (16)       0.0%  (0)  2 of 2
+
+      Extracts, each with the header
+        extract-1.csv  lines 49-64    256 B
+        extract-2.csv  lines 145-160  256 B
+
+      """
+  })
+}

@@ -1,9 +1,9 @@
-// The notes that end a report, in the order in which it gives them.
+// The notes that end a report.
 import server/scenarios { read_file }
 import /src/fixtures { trace_of }
 import /src/main { with_tool }
 import /src/measure { Measure }
-import /src/trace { Position, Sample }
+import /src/trace { Position, Sample, Ticks, Trace }
 import ./inputs { Row, levels, readings, statuses, winds }
 import ./reports { notes_in, partial_note, report_with, start_note }
 import ./runs { Stall, busy, measured, steady_run, trace_at, waiting_and_growing, write_run }
@@ -133,6 +133,112 @@ test "the note that memory didn't grow goes by the clock and options, and is onl
     write_run(statuses(), trace)
     found = notes_in(report_with("-o out -b 512 {options}"))
     expect found.size == 1 and found[0].starts_with(expected)
+  })
+}
+
+test "a note says that what a killed program never read wasn't compared" with scenarios {
+  input = levels(512, line => line is 121..=128 | 401..=512)
+  trace = steady_run(2048, buffer: 128, stalls: [busy(at: 2048, ticks: 50)])
+  with_tool(() => {
+    write_run(input, Trace { ..trace, ending: :killed(9) })
+    expect report_with("-o out -b 128") == """
+      in.csv: 8.0 KiB, 512 lines
+      The program was killed by signal 9 after 0.66 s.
+
+      Processor time           ticks
+        measured                  66  0.66 s
+        placed in byte ranges     66  0.66 s
+        unplaced                   0  0.00 s
+
+      Processor time for each 128 B of input
+          0.51 s ┤               █
+                 │               █
+                 │               █
+                 │               █
+                 │               █
+                 │               █
+                 │               █
+               0 ┤▂▂▂▂▂▂▂▂▂▂▂▂▂▂▂█
+         suspect └──────────────11────────────────────────────────────────────────
+      Resident memory
+        20.0 MiB ┤████████████████
+                 │████████████████
+                 │████████████████
+               0 ┤████████████████
+             line 1             128             256             384             512
+
+      Suspects, each widened backward by the 128 B buffer
+           lines    bytes        time  share  rate    memory  rise
+        1  113-128  1792-2047  0.51 s  76.5%   51x  20.0 MiB
+
+      Fields of 8 records in costly stretches, against 143 elsewhere
+                       costly       elsewhere       stretches
+        flag is "cal"  100.0%  (8)       0.0%  (0)  1 of 1
+
+      Extracts, each with the header
+        extract-1.csv  lines 113-128  256 B
+
+      Note: The run didn't cover the whole input. Only bytes 0-2559 were compared.
+
+      """
+  })
+}
+
+test "a note says that what was read before an attach wasn't compared" with scenarios {
+  input = levels(512, line => line is 2..=99 | 377..=384)
+  var steps = List<(Size, Ticks, Size, Position)>(), ticks = 0
+  for offset in 4096..=8192 by 128 {
+    steps.push((10 * ticks, ticks, 20_480, :at(offset)))
+    if offset == 6144 {
+      ticks += 40
+      steps.push((10 * ticks, ticks, 20_480, :at(offset)))
+    }
+
+    ticks += 1
+  }
+
+  with_tool(() => {
+    write_run(input, Trace { ..measured(steps), was_attached: true, ending: :gone })
+    expect report_with("-o out -b 128") == """
+      in.csv: 8.0 KiB, 512 lines
+      The program ended after 0.72 s.
+
+      Processor time           ticks
+        measured                  72  0.72 s
+        placed in byte ranges     72  0.72 s
+        unplaced                   0  0.00 s
+
+      Processor time for each 128 B of input
+          0.41 s ┤                                               █
+                 │                                               █
+                 │                                               █
+                 │                                               █
+                 │                                               █
+                 │                                               █
+                 │                                               █
+               0 ┤                               ▁▂▂▂▂▂▂▂▂▂▂▂▂▂▂▂█▂▂▂▂▂▂▂▂▂▂▂▂▂▂▂▁
+         suspect └──────────────────────────────────────────────11────────────────
+      Resident memory
+        20.0 MiB ┤                               █████████████████████████████████
+                 │                               █████████████████████████████████
+                 │                               █████████████████████████████████
+               0 ┤                               █████████████████████████████████
+             line 1             128             256             384             512
+
+      Suspects, each widened backward by the 128 B buffer
+           lines    bytes        time  share  rate    memory  rise
+        1  369-384  5888-6143  0.41 s  56.9%   41x  20.0 MiB
+
+      Fields of 8 records in costly stretches, against 248 elsewhere
+                       costly       elsewhere       stretches
+        flag is "cal"  100.0%  (8)       0.0%  (0)  1 of 1
+
+      Extracts, each with the header
+        extract-1.csv  lines 369-384  256 B
+
+      Note: The run didn't cover the whole input. Only bytes 3968-8191 were compared.
+
+      """
   })
 }
 
@@ -496,5 +602,61 @@ test "the notes that name other measures count unlisted suspects, and go by the 
     found = notes_in(report_with("-o out -b 512 {options}"))
     expect found.filter_map(note => note.strip_prefix("Report again with --by ")).join(" ")
       == expected
+  })
+}
+
+test "the notes on the end, the buffer, a quote, waiting and --by come in that order"
+    with scenarios {
+  input = levels(512, line => line == 512).replace("cal", `"dr`)
+  stalls = [Stall { at: 4096, ms: 3000 }, busy(at: 8192, ticks: 40)]
+  with_tool(() => {
+    write_run(input, steady_run(8192, buffer: 256, stalls, ticks_per_buffer: 2))
+    expect report_with("-o out -b 128") == """
+      in.csv: 8.0 KiB, 512 lines
+      The program exited with code 0 after 4.04 s.
+
+      Processor time           ticks
+        measured                 104  1.04 s
+        placed in byte ranges    104  1.04 s
+        unplaced                   0  0.00 s
+
+      Processor time for each 128 B of input
+          0.41 s ┤                                                               █
+                 │                                                               █
+                 │                                                               █
+                 │                                                               █
+                 │                                                               █
+                 │                                                               █
+                 │                                                               █
+               0 ┤▂▃▂▃▂▃▂▃▂▃▂▃▂▃▂▃▂▃▂▃▂▃▂▃▂▃▂▃▂▃▂▃▂▃▂▃▂▃▂▃▂▃▂▃▂▃▂▃▂▃▂▃▂▃▂▃▂▃▂▃▂▃▂█
+         suspect └──────────────────────────────────────────────────────────────11
+      Resident memory
+        20.0 MiB ┤████████████████████████████████████████████████████████████████
+                 │████████████████████████████████████████████████████████████████
+                 │████████████████████████████████████████████████████████████████
+               0 ┤████████████████████████████████████████████████████████████████
+             line 1             128             256             384             512
+
+      Suspects, each widened backward by the 128 B buffer
+           lines    bytes        time  share  rate    memory  rise
+        1  497-512  7936-8191  0.41 s  39.1%   41x  20.0 MiB
+
+      Fields of 8 records in costly stretches, against 495 elsewhere
+                       costly       elsewhere       stretches
+        flag is ""dr"   12.5%  (1)       0.0%  (0)  1 of 1
+
+      Extracts, each with the header
+        extract-1.csv  lines 497-512  256 B
+
+      Note: Suspect 1 reaches the end of the input, so its time may be work that came
+            after the reading, such as sorting or saving.
+      Note: The program seems to read 256 B at a time, so the suspects may start too
+            late. Report again with --buffer 256.
+      Note: A quote is never closed, so everything from line 512 on counts as one
+            record. If each line is a record, report again with --no-quotes.
+      Note: The program waited for over half of the run, and waiting isn't plotted.
+      Note: Report again with --by clock to see 1 more stretch.
+
+      """
   })
 }

@@ -1,9 +1,10 @@
 // Which stretches a report lists as suspects.
 import server/scenarios
 import /src/main { with_tool }
+import /src/trace { Sample, Trace }
 import ./inputs { levels }
 import ./reports { notes_in, report_with }
-import ./runs { Stall, busy, steady_run, write_run, write_slow_run }
+import ./runs { Stall, busy, measured, steady_run, write_run, write_slow_run }
 
 test "suspects are listed by line, costliest first" with scenarios {
   with_tool(() => {
@@ -224,5 +225,60 @@ test "brief waits are found by the clock, and counted by the note that names it"
     expect report_with("-o clock -b 128 --by clock").contains("  and 10 more, which")
     expect notes_in(report_with("-o cpu -b 128")).last()
       == "Report again with --by clock to see 20 more stretches."
+  })
+}
+
+test "--factor 2 finds a stretch that's a little slow, after a pass to count the lines"
+    with scenarios {
+  var input = "site,flight,mic\n"
+  for line in 2..=256 {
+    input += "school,{if line is 129..=160 { "X-" } else { "XQ" }}{line.zero_pad(3)},m1\n"
+  }
+
+  stalls = List.filled_by(4, index => busy(at: 2176 + 128 * index, ticks: 14))
+  importing = steady_run(4096, buffer: 128, stalls, ticks_per_buffer: 10).samples[1..]
+    .map(sample => Sample { ..sample, elapsed_ms: sample.elapsed_ms + 21, ticks: sample.ticks + 2 })
+  counting = measured([(1, 0, 20_480, :closed), (2, 0, 20_480, :at(0)), (3, 0, 20_480, :at(4096))])
+  with_tool(() => {
+    write_run(input, Trace { ..counting, samples: counting.samples + importing })
+    expect report_with("-o out -b 128 --factor 2") == """
+      in.csv: 4.0 KiB, 256 lines
+      The program exited with code 0 after 3.78 s.
+
+      Processor time                                ticks
+        measured                                      378  3.78 s
+        placed in byte ranges                         376  3.76 s
+        unplaced                                        2  0.02 s
+          the offset went backward or past the end      2  0.02 s
+
+      Processor time for each 64 B of input
+          0.12 s ┤                                ████████
+                 │                                ████████
+                 │                                ████████
+                 │██                              ████████
+                 │██▃▃▃▃▃▃▃▃▃▃▃▃▃▃▃▃▃▃▃▃▃▃▃▃▃▃▃▃▃▃████████▃▃▃▃▃▃▃▃▃▃▃▃▃▃▃▃▃▃▃▃▃▃
+                 │██████████████████████████████████████████████████████████████
+                 │██████████████████████████████████████████████████████████████▆▆
+               0 ┤████████████████████████████████████████████████████████████████
+         suspect └──────────────────────────────1111111111────────────────────────
+      Resident memory
+        20.0 MiB ┤████████████████████████████████████████████████████████████████
+                 │████████████████████████████████████████████████████████████████
+                 │████████████████████████████████████████████████████████████████
+               0 ┤████████████████████████████████████████████████████████████████
+             line 1             64              128             192             256
+
+      Suspects, each widened backward by the 128 B buffer
+           lines    bytes        time  share  rate    memory  rise
+        1  121-160  1920-2559  0.96 s  25.4%    2x  20.0 MiB
+
+      Fields of 32 records in costly stretches, against 215 elsewhere
+                                     costly        elsewhere       stretches
+        flight is shaped like "a-9"  100.0%  (32)       0.0%  (0)  1 of 1
+
+      Extracts, each with the header
+        extract-1.csv  lines 121-160  640 B
+
+      """
   })
 }
