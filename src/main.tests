@@ -17,6 +17,29 @@ fn refusal(message: Str) -> CommandResult {
   CommandResult { exit_code: 2, stderr: "slowpart: {message}\n" }
 }
 
+test "an option with a bad value is refused by name" with scenarios {
+  with_tool(() => {
+    for option in [
+      "--buffer 0", "--buffer lots", "--buffer 99999P", "--interval 0s", "--factor 1", "--top 0",
+      "--separator ab",
+    ] {
+      result = run_command("run in.csv -o out {option} -- importer")
+      expect result.exit_code == 2
+      expect result.stderr.contains("{option.cut(' ').0}")
+    }
+  })
+}
+
+test "a measure that isn't one of the three is refused, and they're listed" with scenarios {
+  command = each("run in.csv -- echo started", "attach in.csv 7", "report in.csv samples.json")
+  with_tool(() => {
+    result = run_command("-o out --by disk {command}")
+    expect (result.exit_code, result.stdout) == (2, "")
+    expect ["cpu", "clock", "memory"].all(word => result.stderr.contains(word))
+    main_host().edit_disk(disk => { expect not disk.is_folder("out") })
+  })
+}
+
 test "nothing is started for an input that's missing, or a folder that's in use" with scenarios {
   with_tool(() => {
     expect run_command("run x.csv -o out -- importer")
@@ -80,30 +103,6 @@ test "an input is accepted with letters like a compressed file's mark, or CRs be
   })
 }
 
-test "an option with a bad value is refused by name" with scenarios {
-  with_tool(() => {
-    for option in [
-      "--buffer 0", "--buffer lots", "--buffer 99999P", "--interval 0s", "--factor 1", "--top 0",
-      "--separator ab",
-    ] {
-      result = run_command("run in.csv -o out {option} -- importer")
-      expect result.exit_code == 2
-      expect result.stderr.contains("{option.cut(' ').0}")
-    }
-  })
-}
-
-test "a report is printed and saved, and never replaced" with scenarios {
-  with_tool(() => {
-    write_run("a\nb\n", trace_of([(1, 0), (4, 4)]))
-    first = run_command("report in.csv samples.json -o out")
-    expect first.exit_code == 0
-    expect read_file("out/report.txt") == first.stdout
-    expect run_command("report in.csv samples.json -o out -b 1").exit_code == 2
-    expect read_file("out/report.txt") == first.stdout
-  })
-}
-
 test "samples are refused for other contents, or if they're damaged" with scenarios {
   with_tool(() => {
     write_run("a\nb\n", trace_of([(1, 0), (4, 4)]))
@@ -148,29 +147,22 @@ test "samples are refused if their clock goes backward, but not if it stands sti
   })
 }
 
-test "a full disk is reported" with scenarios {
-  with_tool(() => {
-    write_run("a\nb\n", trace_of([(1, 0), (4, 4)]))
-    set_disk_fault(:full)
-    result = run_command("report in.csv samples.json -o out")
-    expect result.exit_code == 2
-    expect result.stdout == ""
-  })
-}
+test "a cost that's too great to count is refused, but only under its own measure" with scenarios {
+  (measure, most, swings) = each(("clock", 9_223_372_036_854, 0), ("memory", 0, 127))
+  excess = each(0, 1)
+  var steps: List<(Size, Ticks, Size, Position)> = [(0, 0, 0, :at(512))]
+  for _ in 0..swings + excess {
+    steps.extend([(most + excess, 0, 1 << 46, :at(512)), (most + excess, 0, 0, :at(512))])
+  }
 
-test "if the disk fails, each file is whole or absent, and a report means that all are there"
-    with scenarios {
+  steps.push((most + excess, 0, 0, :at(512)))
   with_tool(() => {
-    write_slow_run()
-    options = each("-b 100", "-b 100 --combine")
-    _ = report_with("-o good {options}")
-    set_disk_fault(:error_after(each(0..40)), optional: true)
-    result = run_command("report in.csv samples.json -o out {options}")
-    has_report = read_file("out/report.txt") is not none
-    expect result.exit_code == 2 or (result.exit_code == 0 and has_report)
-    for name in ["extract-1.csv", "extract-2.csv", "extract-all.csv", "plot.svg", "report.txt"] {
-      saved = read_file("out/{name}")
-      expect saved == read_file("good/{name}") or (saved is none and not has_report)
+    write_run(statuses(), measured(steps))
+    for chosen in Measure.all {
+      result = run_command("report in.csv samples.json -o {chosen.name} --by {chosen.name} -b 1")
+      is_refused = excess > 0 and chosen.name == measure
+      expect result.exit_code == if is_refused { 2 } else { 0 }
+      expect result.stderr.contains("too great to count") == is_refused
     }
   })
 }
@@ -197,32 +189,40 @@ test "samples with the most ticks that there can be give a report" with scenario
   })
 }
 
-test "a measure that isn't one of the three is refused, and they're listed" with scenarios {
-  command = each("run in.csv -- echo started", "attach in.csv 7", "report in.csv samples.json")
+test "a report is printed and saved, and never replaced" with scenarios {
   with_tool(() => {
-    result = run_command("-o out --by disk {command}")
-    expect (result.exit_code, result.stdout) == (2, "")
-    expect ["cpu", "clock", "memory"].all(word => result.stderr.contains(word))
-    main_host().edit_disk(disk => { expect not disk.is_folder("out") })
+    write_run("a\nb\n", trace_of([(1, 0), (4, 4)]))
+    first = run_command("report in.csv samples.json -o out")
+    expect first.exit_code == 0
+    expect read_file("out/report.txt") == first.stdout
+    expect run_command("report in.csv samples.json -o out -b 1").exit_code == 2
+    expect read_file("out/report.txt") == first.stdout
   })
 }
 
-test "a cost that's too great to count is refused, but only under its own measure" with scenarios {
-  (measure, most, swings) = each(("clock", 9_223_372_036_854, 0), ("memory", 0, 127))
-  excess = each(0, 1)
-  var steps: List<(Size, Ticks, Size, Position)> = [(0, 0, 0, :at(512))]
-  for _ in 0..swings + excess {
-    steps.extend([(most + excess, 0, 1 << 46, :at(512)), (most + excess, 0, 0, :at(512))])
-  }
-
-  steps.push((most + excess, 0, 0, :at(512)))
+test "a full disk is reported" with scenarios {
   with_tool(() => {
-    write_run(statuses(), measured(steps))
-    for chosen in Measure.all {
-      result = run_command("report in.csv samples.json -o {chosen.name} --by {chosen.name} -b 1")
-      is_refused = excess > 0 and chosen.name == measure
-      expect result.exit_code == if is_refused { 2 } else { 0 }
-      expect result.stderr.contains("too great to count") == is_refused
+    write_run("a\nb\n", trace_of([(1, 0), (4, 4)]))
+    set_disk_fault(:full)
+    result = run_command("report in.csv samples.json -o out")
+    expect result.exit_code == 2
+    expect result.stdout == ""
+  })
+}
+
+test "if the disk fails, each file is whole or absent, and a report means that all are there"
+    with scenarios {
+  with_tool(() => {
+    write_slow_run()
+    options = each("-b 100", "-b 100 --combine")
+    _ = report_with("-o good {options}")
+    set_disk_fault(:error_after(each(0..40)), optional: true)
+    result = run_command("report in.csv samples.json -o out {options}")
+    has_report = read_file("out/report.txt") is not none
+    expect result.exit_code == 2 or (result.exit_code == 0 and has_report)
+    for name in ["extract-1.csv", "extract-2.csv", "extract-all.csv", "plot.svg", "report.txt"] {
+      saved = read_file("out/{name}")
+      expect saved == read_file("good/{name}") or (saved is none and not has_report)
     }
   })
 }
