@@ -1,12 +1,12 @@
 #!/usr/bin/env python3
 """Combines the extracts of real importers' runs, and of a run with a great many suspects."""
 import csv
-import json
+import os
 import subprocess
 import sys
 
 sys.dont_write_bytecode = True
-from helpers import new_folder, python, slowpart, suspects
+from helpers import make_up_samples, new_folder, python, slowpart, suspects
 
 
 def rows(path):
@@ -58,18 +58,12 @@ with subprocess.Popen([*IMPORTER, "in.csv"], stdout=subprocess.DEVNULL) as impor
     check(attached, slowpart("attach", "in.csv", str(importer.pid), "-o", attached, *OPTIONS))
 
 # A made-up run that spends ten ticks on every 1,000 bytes, and then stalls.
-with open(f"{out}/samples.json") as file:
-    recording = json.load(file)
-samples, ticks = [], 0
-for offset in range(1000, recording["input"]["size"], 1000):
-    for spent in [10, 50 + offset * 7 % 997]:
-        ticks += spent
-        samples.append({"elapsed_ms": ticks * 10, "ticks": ticks, "memory": 0, "position": {"at": offset}})
-recording["trace"]["samples"] = samples
-with open("many.json", "w") as file:
-    json.dump(recording, file)
+make_up_samples(
+    (offset, spent)
+    for offset in range(1000, os.path.getsize("in.csv"), 1000)
+    for spent in [10, 50 + offset * 7 % 997])
 
 many = new_folder()
-report = slowpart("report", "in.csv", "many.json", "-o", many, "-b", "100", "--top", "500", "--combine")
+report = slowpart("report", "in.csv", "samples.json", "-o", many, "-b", "100", "--top", "500", "--combine")
 assert len(suspects(report)) == 500, report
 check(many, report)

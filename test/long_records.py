@@ -1,14 +1,13 @@
 #!/usr/bin/env python3
 """Measures the memory that a report takes, when many suspects share one long record."""
 import filecmp
-import json
 import os
 import shutil
 import subprocess
 import sys
 
 sys.dont_write_bytecode = True
-from helpers import PROGRAM, new_folder, slowpart
+from helpers import PROGRAM, make_up_samples, new_folder
 
 HEADER = b"site,level,flag\n"
 ROWS = b"school,55.0,dry\n" * 1024
@@ -26,19 +25,11 @@ def write(start, filler, end=b""):
 
 def write_samples(stall_count):
     """Makes up a run that spends a tick on each 32 KiB, and stalls at even steps."""
-    out = new_folder()
-    slowpart("run", "in.csv", "-o", out, "--", "true")
-    with open(f"{out}/samples.json") as file:
-        recording = json.load(file)
     stalls = {512 * (stall + 1) // (stall_count + 1) for stall in range(stall_count)}
-    samples, ticks = [], 0
-    for step in range(513):
-        for spent in [1, 20] if step in stalls else [1]:
-            ticks += spent
-            samples.append({"elapsed_ms": ticks * 10, "ticks": ticks, "memory": 0, "position": {"at": step << 15}})
-    recording["trace"]["samples"] = samples
-    with open("samples.json", "w") as file:
-        json.dump(recording, file)
+    make_up_samples(
+        (step << 15, spent)
+        for step in range(513)
+        for spent in ([1, 20] if step in stalls else [1]))
 
 
 def report(*options):

@@ -5,14 +5,11 @@ import subprocess
 import sys
 
 sys.dont_write_bytecode = True
-from helpers import amount, new_folder, python, slowpart, suspects
+from helpers import UNCLEAR, amount, check_first_suspect, new_folder, python, slowpart, suspects, write_numbered_lines
 
-UNCLEAR = "several readers were moving, or the offset was hidden"
 MEASURES = ["cpu", "clock", "memory"]
 
-# Each line has ten bytes, so line N starts at offset 10 * (N - 1).
-with open("in.csv", "w") as file:
-    file.write("".join(f"{line:09}\n" for line in range(1, 400_001)))
+write_numbered_lines()
 
 
 def watch(command, measure, source):
@@ -32,10 +29,6 @@ def watch(command, measure, source):
     return again
 
 
-def is_first(line, report):
-    return any(first <= line <= last for first, last in suspects(report)[:1])
-
-
 # It works on one line, waits on another, and grows on a third.
 IMPORTER = """
 time.sleep(0.5)
@@ -53,7 +46,7 @@ for command, measure in [("run", "cpu"), ("run", "clock"), ("attach", "memory")]
     reports = {by: again("--by", by) for by in MEASURES}
     for by, line in zip(MEASURES, [100_000, 200_000, 300_000]):
         report = reports[by]
-        assert is_first(line, report), report
+        check_first_suspect(report, line)
         assert amount(report, "measured") == amount(report, "placed in byte ranges") + amount(report, "unplaced"), report
     assert re.search(r"--by clock to see .*\nNote: .*--by memory to see .*\n\Z", reports["cpu"]), reports["cpu"]
     elapsed = float(re.search(r"after ([\d.]+) s", reports["clock"])[1])
@@ -90,6 +83,6 @@ time.sleep(2)
 """)
 report = again("--by", "clock")
 assert amount(report, UNCLEAR) >= 900 and amount(report, "placed in byte ranges") >= 1500, report
-assert is_first(1200, report), report
+check_first_suspect(report, 1200)
 trusting = again("--by", "clock", "--one-reader")
 assert amount(trusting, "placed in byte ranges") >= amount(report, "placed in byte ranges") + 900, trusting

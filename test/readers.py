@@ -5,14 +5,9 @@ import subprocess
 import sys
 
 sys.dont_write_bytecode = True
-from helpers import amount, new_folder, python, slowpart, suspects
+from helpers import UNCLEAR, amount, check_first_suspect, new_folder, python, slowpart, suspects, write_numbered_lines
 
-UNCLEAR = "several readers were moving, or the offset was hidden"
-
-# Each line has ten bytes, so line N starts at offset 10 * (N - 1).
-with open("in.csv", "w") as file:
-    file.write("".join(f"{line:09}\n" for line in range(1, 400_001)))
-
+write_numbered_lines()
 
 # Python source that defines work(start, end), which imports those bytes and stalls on line 50,000.
 WORK = """
@@ -26,10 +21,6 @@ def work(start, end):
 
 def run(source):
     return slowpart("run", "in.csv", "-o", new_folder(), "-b", "4000", "--", *python(WORK + source))
-
-
-def check_found(report):
-    assert any(first <= 50_000 <= last for first, last in suspects(report)[:1]), report
 
 
 # A quick reader's idle workers have inherited its descriptor, as those of a pool do.
@@ -46,13 +37,14 @@ while os.read(file, 10): burn(0.000001)
 assert amount(report, UNCLEAR) <= amount(report, "measured") / 10, report
 
 # Two workers have half of the file each. One stalls, while the other reads on and then waits for it.
-check_found(run("""
+report = run("""
 if os.fork() == 0:
     work(0, 2_000_000)
     os._exit(0)
 work(2_000_000, 4_000_000)
 os.wait()
-"""))
+""")
+check_first_suspect(report, 50_000)
 
 # One thread stalls, while another reads the end and leaves its descriptor open.
 report = run("""
@@ -84,7 +76,7 @@ for command, options in [("run", []), ("run", ["--one-reader"]), ("attach", ["--
     trusting = slowpart(*again, "-o", new_folder(), "--one-reader")
     assert watched.startswith(trusting if options else strict), watched
     assert amount(strict, UNCLEAR) >= 90 and "--one-reader" in strict, strict
-    check_found(trusting)
+    check_first_suspect(trusting, 50_000)
 
 # Whichever thread does the work, and whatever the first one does, the stall and the memory are seen.
 START = "threading.Thread(target=job).start()"
@@ -105,5 +97,5 @@ def job():
     os._exit(0)
 {threads}
 """)
-    check_found(report)
+    check_first_suspect(report, 50_000)
     assert float(re.search(r"^  1  .*x +([\d.]+) MiB", report, re.M)[1]) >= 100, report
