@@ -130,6 +130,11 @@ pub fn Analysis.of(trace: Trace, input: Input, settings: Settings) -> Analysis {
   }
 }
 
+// The accounts for another trace or measure, with the same input and buffer.
+pub fn Analysis.ledger_for(self, trace: Trace, measure: Measure) -> Ledger {
+  Ledger.of(trace.samples, measure, @settings.buffer, @profile.input_size)
+}
+
 // How many suspects another measure would find that share no byte with any of these.
 pub fn Analysis.count_missed(self, measure: Measure) -> Size {
   // They're found from the same samples and options, and none is left out for being unlisted.
@@ -147,10 +152,8 @@ pub fn Analysis.count_missed(self, measure: Measure) -> Size {
       not @survey.suspects.any(own => own.range.overlaps(other.range))
     })
 
-  (buffer, input_size) = (@settings.buffer, @profile.input_size)
-  ledger = Ledger.of(@trace.samples, measure, buffer, input_size)
-  profile = Profile.of(@trace, ledger, buffer, input_size)
-  survey = suspects.survey(@trace, profile, buffer, @settings.factor)
+  profile = Profile.of(@trace, @ledger_for(@trace, measure), @settings.buffer, @profile.input_size)
+  survey = suspects.survey(@trace, profile, @settings.buffer, @settings.factor)
   suspects.count_apart(survey.suspects, @survey.suspects)
 }
 

@@ -1,6 +1,5 @@
 // Notices the ways in which a report might mislead its reader.
 import ./analysis { Analysis }
-import ./ledger { Ledger }
 import ./measure { Measure }
 import ./plot { cost_text, size }
 import ./range { BufferSize }
@@ -30,8 +29,7 @@ fn did_not_grow(analysis: Analysis) -> Bool {
     return false
   }
 
-  (buffer, input_size) = (analysis.settings.buffer, analysis.profile.input_size)
-  Ledger.of(analysis.trace.samples, :clock, buffer, input_size).placed_total() > 0
+  analysis.ledger_for(analysis.trace, :clock).placed_total() > 0
 }
 
 fn partial_extract_caution(whole_size: Size) -> Text {
@@ -96,7 +94,7 @@ pub fn list(analysis: Analysis) -> List<Text> {
     )
   }
 
-  trusting = Ledger.of(analysis.trace.with_one_reader().samples, measure, buffer, input_size)
+  trusting = analysis.ledger_for(analysis.trace.with_one_reader(), measure)
   further = (trusting.placed_total() - analysis.ledger.placed_total()) * measure.cost_per_unit
   if further >= min_unclear_ticks * measure.tick {
     cautions.push(
