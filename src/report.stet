@@ -2,7 +2,7 @@
 import unicode
 import unicode/wrapping
 import ./analysis { Analysis, Listing }
-import ./cautions
+import ./cautions { Caution }
 import ./comparison { Clue }
 import ./extracts
 import ./ledger { Ledger, Reason }
@@ -183,15 +183,17 @@ fn extract_table(input_name: Str, analysis: Analysis, combined: [u8]?) -> Text {
   "{title}\n" + unicode.format_table(rows, [:left, :left, :right])
 }
 
-fn note(caution: Str) -> Text {
-  wrapped = wrapping.at_spaces(caution, 74.0, words => F64(words.size))
+fn note(caution: Caution, measure: Measure) -> Text {
+  wrapped = wrapping.at_spaces(caution.text(measure), 74.0, words => F64(words.size))
   "Note: {wrapped.join("\n      ")}\n"
 }
 
 // `combined` is the contents of the combined extract, if one was saved.
 pub fn text(input_name: Str, analysis: Analysis, combined: [u8]?) -> Text {
   claim result.contains(suspect_table(analysis))
-  claim every caution in cautions.list(analysis) { result.contains(note(caution)) }
+  claim every caution in cautions.list(analysis) {
+    result.contains(note(caution, analysis.settings.measure))
+  }
 
   heading = "{input_name}: {size(analysis.profile.input_size)}, "
     + "{analysis.line_count.with_noun("line", "lines")}\n"
@@ -201,7 +203,7 @@ pub fn text(input_name: Str, analysis: Analysis, combined: [u8]?) -> Text {
     suspect_table(analysis),
     clue_table(analysis),
     extract_table(input_name, analysis, combined),
-    cautions.list(analysis).map(caution => note(caution)).join(""),
+    cautions.list(analysis).map(caution => note(caution, analysis.settings.measure)).join(""),
   ]
 
   sections.filter(section => not section.is_empty()).join("\n")
