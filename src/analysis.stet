@@ -7,7 +7,7 @@ import ./input { Input }
 import ./ledger { Ledger }
 import ./measure { Measure }
 import ./plot { Chart, Mark }
-import ./profile { Profile }
+import ./profile { Bins, Profile }
 import ./range { BufferSize, Range }
 import ./records { Format, Span, line_at }
 import ./suspects { Factor, Survey, Suspect, is_widened }
@@ -197,13 +197,13 @@ fn listing(
 
   bins = profile.bins_of(suspect.costly)
   peak_memory = profile.peak_memory_in(bins)
-  lead_in = Range { from: profile.bins_of(suspect.range).from, to: bins.from }
+  lead_in = Bins { from: profile.bins_of(suspect.range).from, to: bins.from }
   before = profile.memory[lead_in.from..lead_in.to].filter_map(peak => peak).min()
   Listing {
     suspect,
     span: index.span_of(suspect.range),
     extract: index.span_of(extract),
-    times_typical: F64(suspect.cost) / F64(bins.size()) / survey.typical,
+    times_typical: F64(suspect.cost) / F64(bins.count()) / survey.typical,
     peak_memory,
     memory_rise: if peak_memory is some(peak) and before is some(low) { peak - low } else { none },
   }

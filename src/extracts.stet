@@ -1,6 +1,6 @@
 // Small files for reproducing a slowdown: the header, and whole records from one suspect.
 import ./input { Input }
-import ./profile { Profile }
+import ./profile { Bins, Profile }
 import ./range { Range }
 import ./records { Format, Span }
 
@@ -15,7 +15,7 @@ pub fn costliest_part(profile: Profile, range: Range, limit: Int) -> Range {
   width = max(limit / profile.bin_size, 1)
 
   // A tie goes to the earlier part, which keeps what leads up to the cost.
-  var cost = profile.cost_in(Range { from: bins.from, to: bins.from + width })
+  var cost = profile.cost_in(Bins { from: bins.from, to: bins.from + width })
   var best_cost = cost, best_start = bins.from
   for start in bins.from + 1..bins.to - width + 1 {
     cost += profile.costs[start + width - 1] - profile.costs[start - 1]
@@ -25,7 +25,7 @@ pub fn costliest_part(profile: Profile, range: Range, limit: Int) -> Range {
     }
   }
 
-  best = profile.bytes_of(Range { from: best_start, to: best_start + width })
+  best = profile.bytes_of(Bins { from: best_start, to: best_start + width })
   Range { from: max(best.from, range.from), to: min(best.to, range.to) }
 }
 

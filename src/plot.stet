@@ -1,7 +1,7 @@
 // Draws cost and memory against position in the input.
 import printf
 import ./measure { Measure }
-import ./profile { Cost, Profile }
+import ./profile { Bins, Cost, Profile }
 import ./range { Range }
 
 // An equal slice of the input, and what it cost.
@@ -14,7 +14,7 @@ pub fn columns(profile: Profile, count: Int) -> List<Column> {
   bin_count = profile.costs.size
   width = max(bin_count.ceil_div(count), 1)
   List.filled_by(bin_count.ceil_div(width), index => {
-    bins = Range { from: index * width, to: min((index + 1) * width, bin_count) }
+    bins = Bins { from: index * width, to: min((index + 1) * width, bin_count) }
     Column {
       bytes: profile.bytes_of(bins),
       cost: profile.cost_in(bins),

@@ -12,7 +12,16 @@ const max_bins = 1 << 20
 // Nanoseconds of time, or bytes of growth.
 pub type Cost = Int where it >= 0
 
+// How many bytes are in a bin.
 pub type BinSize = Size where it >= 1
+
+// The bins from number `from` up to, but not including, number `to`. `Profile.bins_of` and
+// `Profile.bytes_of` convert between these and a Range of bytes.
+pub data Bins { from: Size, to: Size } where from <= to
+
+pub fn Bins.count(self) -> Size { @to - @from }
+
+pub fn Bins.has(self, bin: Int) -> Bool { @from <= bin < @to }
 
 pub data Profile {
   measure: Measure,
@@ -97,22 +106,22 @@ pub fn Profile.of(trace: Trace, accounts: Ledger, buffer: BufferSize, input_size
   Profile { measure, input_size, bin_size, costs, memory, unclear_cost }
 }
 
-fn bins_touching(bytes: Range, bin_size: BinSize) -> Range {
-  Range { from: bytes.from / bin_size, to: bytes.to.ceil_div(bin_size) }
+fn bins_touching(bytes: Range, bin_size: BinSize) -> Bins {
+  Bins { from: bytes.from / bin_size, to: bytes.to.ceil_div(bin_size) }
 }
 
 // Shares the amount equally, and gives what's left over to the first bins.
-fn spread(edit costs: List<Cost>, bins: Range, amount: Cost) {
+fn spread(edit costs: List<Cost>, bins: Bins, amount: Cost) {
   require bins.from < bins.to <= costs.size
   claim costs.size == (old costs).size
   claim costs.sum() == (old costs).sum() + amount
   claim every bin in 0..costs.size { bins.has(bin) or costs[bin] == (old costs)[bin] }
   claim every bin in bins.from..bins.to {
-    amount / bins.size() <= costs[bin] - (old costs)[bin] <= amount.ceil_div(bins.size())
+    amount / bins.count() <= costs[bin] - (old costs)[bin] <= amount.ceil_div(bins.count())
   }
 
-  spec low = amount / bins.size()
-  spec high = amount.ceil_div(bins.size())
+  spec low = amount / bins.count()
+  spec high = amount.ceil_div(bins.count())
   var left = amount
   for bin in bins.from..bins.to {
     invariant low * (bins.to - bin) <= left <= high * (bins.to - bin)
@@ -123,14 +132,14 @@ fn spread(edit costs: List<Cost>, bins: Range, amount: Cost) {
   }
 }
 
-pub fn Profile.bins_of(self, bytes: Range) -> Range { bins_touching(bytes, @bin_size) }
+pub fn Profile.bins_of(self, bytes: Range) -> Bins { bins_touching(bytes, @bin_size) }
 
-pub fn Profile.bytes_of(self, bins: Range) -> Range {
+pub fn Profile.bytes_of(self, bins: Bins) -> Range {
   Range { from: min(bins.from * @bin_size, @input_size), to: min(bins.to * @bin_size, @input_size) }
 }
 
-pub fn Profile.cost_in(self, bins: Range) -> Int { @costs[bins.from..bins.to].sum() }
+pub fn Profile.cost_in(self, bins: Bins) -> Int { @costs[bins.from..bins.to].sum() }
 
-pub fn Profile.peak_memory_in(self, bins: Range) -> Size? {
+pub fn Profile.peak_memory_in(self, bins: Bins) -> Size? {
   @memory[bins.from..bins.to].filter_map(peak => peak).max()
 }

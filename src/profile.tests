@@ -18,7 +18,7 @@ test "clock time and growth are shared as ticks are, and resident memory is the 
 test "a huge input gets larger bins, and the last one ends with the file" {
   size = (1 << 40) + 5
   profile = profile_of(trace_of([(0, 0), (3, size)]), 4096, size)
-  all = Range { from: 0, to: profile.costs.size }
+  all = Bins { from: 0, to: profile.costs.size }
   expect profile.costs.size <= max_bins
   expect profile.bytes_of(all) == Range { from: 0, to: size }
   expect profile.cost_in(all) == 3 * nanos_per_tick
@@ -26,7 +26,7 @@ test "a huge input gets larger bins, and the last one ends with the file" {
 
 test "shares differ by at most a nanosecond" (count_less_one: u8, amount: u32) {
   var costs = List.filled(Int(count_less_one) + 1, Cost(0))
-  spread(edit costs, Range { from: 0, to: costs.size }, Int(amount))
+  spread(edit costs, Bins { from: 0, to: costs.size }, Int(amount))
   expect costs.all(share => 0 <= share - Int(amount) / costs.size <= 1)
 }
 

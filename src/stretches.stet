@@ -1,6 +1,8 @@
 // Finds the runs of bins that cost more than a threshold.
-import ./profile { Cost }
-import ./range { BufferSize, Range }
+import ./profile { Bins, Cost }
+
+// How many bins it takes to hold a buffer.
+pub type Gap = Size where it >= 1
 
 // A bin is dear if it costs more than `threshold`. A run of bins has to pass that by `minimum` in
 // all, and goes on through a dip that's no deeper than `max_dip`.
@@ -37,12 +39,12 @@ pub spec fn has_standout(costs: [Cost], criteria: Criteria, from: Int, to: Int) 
   }
 }
 
-pub spec fn are_in_order(ranges: [Range], gap: Int) -> Bool {
-  every next in 1..ranges.size { ranges[next - 1].to + gap <= ranges[next].from }
+pub spec fn are_in_order(runs: [Bins], gap: Int) -> Bool {
+  every next in 1..runs.size { runs[next - 1].to + gap <= runs[next].from }
 }
 
-pub spec fn is_within_any(from: Int, to: Int, ranges: [Range]) -> Bool {
-  any range in ranges { range.from <= from and to <= range.to }
+pub spec fn is_within_any(from: Int, to: Int, runs: [Bins]) -> Bool {
+  any bins in runs { bins.from <= from and to <= bins.to }
 }
 
 // Whether `gap` quiet bins lie between two runs that stand out among these bins.
@@ -55,14 +57,14 @@ pub spec fn is_divided(costs: [Cost], criteria: Criteria, gap: Int, from: Int, t
 }
 
 // Whether these bins begin where a costly run does, and end where one does.
-pub spec fn has_costly_ends(costs: [Cost], criteria: Criteria, bins: Range) -> Bool {
+pub spec fn has_costly_ends(costs: [Cost], criteria: Criteria, bins: Bins) -> Bool {
   bins.from < bins.to <= costs.size
     and (any to: Int { is_costly(costs, criteria, bins.from, to) })
     and any from: Int { is_costly(costs, criteria, from, bins.to) }
 }
 
-// The costly stretches, as ranges of bins. `gap` is how many bins it takes to hold a buffer.
-pub fn find(costs: [Cost], criteria: Criteria, gap: BufferSize) -> List<Range> {
+// The costly stretches, in order.
+pub fn find(costs: [Cost], criteria: Criteria, gap: Gap) -> List<Bins> {
   claim are_in_order(result, gap)
   claim every bins in result { has_costly_ends(costs, criteria, bins) }
   claim every bins in result { not is_divided(costs, criteria, gap, bins.from, bins.to) }
@@ -70,10 +72,10 @@ pub fn find(costs: [Cost], criteria: Criteria, gap: BufferSize) -> List<Range> {
     if stands_out(costs, criteria, from, to) { is_within_any(from, to, result) }
   }
 
-  var found = List<Range>()
+  var found = List<Bins>()
 
   // Runs are joined before any is divided, so that a stretch that needs no dividing is left alone.
-  wholes = joined_runs(costs, criteria, gap, Range { from: 0, to: costs.size })
+  wholes = joined_runs(costs, criteria, gap, Bins { from: 0, to: costs.size })
   for done, whole in wholes {
     invariant every bins in found { done > 0 and bins.to <= wholes[done - 1].to }
     invariant every from: Int, to: Int {
@@ -90,7 +92,7 @@ pub fn find(costs: [Cost], criteria: Criteria, gap: BufferSize) -> List<Range> {
 
 // Cuts a stretch wherever a quiet gap lies between two runs that stand out. A cheaper run between
 // them goes with the earlier if it adds to that, and otherwise may go with the later.
-fn divided(costs: [Cost], criteria: Criteria, gap: BufferSize, whole: Range) -> List<Range> {
+fn divided(costs: [Cost], criteria: Criteria, gap: Gap, whole: Bins) -> List<Bins> {
   require whole.to <= costs.size
   claim are_in_order(result, gap)
   claim every bins in result { whole.from <= bins.from and bins.to <= whole.to }
@@ -102,7 +104,7 @@ fn divided(costs: [Cost], criteria: Criteria, gap: BufferSize, whole: Range) -> 
     }
   }
 
-  var found = List<Range>(), rest = whole
+  var found = List<Bins>(), rest = whole
   while first_divide(costs, criteria, gap, rest) is some(at) {
     invariant whole.from <= rest.from and rest.to == whole.to
     invariant are_in_order(found, gap)
@@ -113,9 +115,9 @@ fn divided(costs: [Cost], criteria: Criteria, gap: BufferSize, whole: Range) -> 
       }
     }
 
-    before = joined_runs(costs, criteria, gap, Range { ..rest, to: at })
+    before = joined_runs(costs, criteria, gap, Bins { ..rest, to: at })
     last = before.last() else panic("a run before the gap stands out")
-    rest = Range { ..rest, from: last.to + gap }
+    rest = Bins { ..rest, from: last.to + gap }
     found.extend(before)
   }
 
@@ -124,7 +126,7 @@ fn divided(costs: [Cost], criteria: Criteria, gap: BufferSize, whole: Range) -> 
 
 // Finds the first two runs that stand out and have `gap` quiet bins between them. Returns where the
 // last such gap between them starts.
-fn first_divide(costs: [Cost], criteria: Criteria, gap: BufferSize, bins: Range) -> Size? {
+fn first_divide(costs: [Cost], criteria: Criteria, gap: Gap, bins: Bins) -> Size? {
   require bins.to <= costs.size
   claim not is_divided(costs, criteria, gap, bins.from, result else bins.to)
   claim if result is some(at) {
@@ -171,7 +173,7 @@ fn first_divide(costs: [Cost], criteria: Criteria, gap: BufferSize, bins: Range)
 }
 
 // The costly runs among these bins, with those that are less than `gap` apart joined.
-fn joined_runs(costs: [Cost], criteria: Criteria, gap: BufferSize, within: Range) -> List<Range> {
+fn joined_runs(costs: [Cost], criteria: Criteria, gap: Gap, within: Bins) -> List<Bins> {
   require within.to <= costs.size
   claim are_in_order(result, gap)
   claim every bins in result { within.from <= bins.from and bins.to <= within.to }
@@ -186,7 +188,7 @@ fn joined_runs(costs: [Cost], criteria: Criteria, gap: BufferSize, within: Range
 }
 
 // Finds the runs of bins whose cost above the threshold adds up to more than noise.
-fn costly_bins(costs: [Cost], criteria: Criteria, within: Range) -> List<Range> {
+fn costly_bins(costs: [Cost], criteria: Criteria, within: Bins) -> List<Bins> {
   require within.to <= costs.size
   claim are_in_order(result, 0)
   claim every bins in result { within.from <= bins.from and bins.to <= within.to }
@@ -197,7 +199,7 @@ fn costly_bins(costs: [Cost], criteria: Criteria, within: Range) -> List<Range> 
     }
   }
 
-  var found = List<Range>(), from = within.from
+  var found = List<Bins>(), from = within.from
   while from < within.to {
     invariant within.from <= from <= within.to
     invariant every start: Int, end: Int {
@@ -209,7 +211,7 @@ fn costly_bins(costs: [Cost], criteria: Criteria, within: Range) -> List<Range> 
     }
 
     (to, excess) = climb(costs, criteria, from, within.to)
-    if excess >= criteria.minimum { found.push(Range { from, to }) }
+    if excess >= criteria.minimum { found.push(Bins { from, to }) }
     from = max(to, from + 1)
   }
 
@@ -269,19 +271,19 @@ fn climb(costs: [Cost], criteria: Criteria, from: Size, limit: Size) -> (Size, C
 }
 
 // Joins the stretches that would overlap once they're widened.
-fn join_near(stretches: [Range], gap: BufferSize) -> List<Range> {
+fn join_near(stretches: [Bins], gap: Gap) -> List<Bins> {
   proved require are_in_order(stretches, 0)
   claim are_in_order(result, gap)
   claim every stretch in stretches { is_within_any(stretch.from, stretch.to, result) }
-  claim every range in result {
-    any stretch in stretches { stretch.from == range.from and stretch.to <= range.to }
+  claim every bins in result {
+    any stretch in stretches { stretch.from == bins.from and stretch.to <= bins.to }
   }
 
-  claim every range in result {
-    any stretch in stretches { stretch.to == range.to }
+  claim every bins in result {
+    any stretch in stretches { stretch.to == bins.to }
   }
 
-  var joined = List<Range>()
+  var joined = List<Bins>()
   for at, stretch in stretches {
     invariant if at == 0 {
       joined.is_empty()
@@ -299,23 +301,23 @@ fn join_near(stretches: [Range], gap: BufferSize) -> List<Range> {
   joined
 }
 
-// What the bins that are in none of these ranges cost above the threshold, wherever they're above
+// What the bins that are in none of these runs cost above the threshold, wherever they're above
 // it.
-pub spec fn excess_outside_due(costs: [Cost], threshold: Int, ranges: [Range]) -> Int {
+pub spec fn excess_outside_due(costs: [Cost], threshold: Int, runs: [Bins]) -> Int {
   range_list(0, costs.size).sum(bin => {
-    if is_within_any(bin, bin + 1, ranges) { 0 } else { max(costs[bin] - threshold, 0) }
+    if is_within_any(bin, bin + 1, runs) { 0 } else { max(costs[bin] - threshold, 0) }
   })
 }
 
-pub fn excess_outside(costs: [Cost], threshold: Cost, ranges: [Range]) -> Cost {
-  require every bins in ranges { bins.to <= costs.size }
-  claim result == excess_outside_due(costs, threshold, ranges)
+pub fn excess_outside(costs: [Cost], threshold: Cost, runs: [Bins]) -> Cost {
+  require every bins in runs { bins.to <= costs.size }
+  claim result == excess_outside_due(costs, threshold, runs)
 
   var excesses: List<Cost> = costs.map(cost => max(cost - threshold, 0))
-  for done, bins in ranges {
+  for done, bins in runs {
     invariant excesses.size == costs.size and every bin, excess in excesses {
       excess
-        == if is_within_any(bin, bin + 1, ranges[..done]) {
+        == if is_within_any(bin, bin + 1, runs[..done]) {
           0
         } else {
           max(costs[bin] - threshold, 0)

@@ -13,8 +13,8 @@ test "runs that each stand out are kept apart by a whole quiet buffer, and by no
   expect found_in([15, 10, 15]) == [(0, 3)]
   expect found_in([15, 10, 11, 10, 15]) == [(0, 5)]
 
-  near = [Range { from: 0, to: 10 }, Range { from: 1009, to: 1020 }]
-  expect join_near(near, 1000) == [Range { from: 0, to: 1020 }]
+  near = [Bins { from: 0, to: 10 }, Bins { from: 1009, to: 1020 }]
+  expect join_near(near, 1000) == [Bins { from: 0, to: 1020 }]
 }
 
 test "cheaper runs add up across a quiet buffer, with each other or with one that stands out" {
@@ -50,7 +50,7 @@ test "a stretch is divided just if a quiet buffer lies between two runs that sta
 ) {
   costs: List<Cost> = drawn.map(cost => Cost(cost))
   found = find(costs, criteria, 2)
-  for whole in joined_runs(costs, criteria, 2, Range { from: 0, to: costs.size }) {
+  for whole in joined_runs(costs, criteria, 2, Bins { from: 0, to: costs.size }) {
     expect found.has(whole) == not needs_dividing(costs[whole.from..whole.to])
   }
 }

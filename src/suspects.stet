@@ -1,6 +1,6 @@
 // Picks out the stretches of the input that cost far more than the rest.
 import ./measure { Measure }
-import ./profile { Cost, Profile }
+import ./profile { Bins, Cost, Profile }
 import ./range { BufferSize, Range }
 import ./stretches {
   Criteria, excess_outside_due, has_standout, is_costly, is_quiet, is_within_any, stands_out,
@@ -160,7 +160,7 @@ pub fn survey(trace: Trace, profile: Profile, buffer: BufferSize, factor: Factor
 }
 
 // Whether these runs of bins leave out too much time above the threshold for it to be rounding.
-fn has_brief_stalls(profile: Profile, threshold: Cost, runs: [Range]) -> Bool {
+fn has_brief_stalls(profile: Profile, threshold: Cost, runs: [Bins]) -> Bool {
   if profile.measure is :memory { return false }
   left = stretches.excess_outside(profile.costs, threshold, runs)
   left >= min_brief_total and left > profile.costs.sum() / 10
@@ -238,7 +238,7 @@ fn typical_cost(profile: Profile, covered: Range, buffer: BufferSize) -> F64 {
 
 // Whether most of the covered input was too cheap to measure, so that its typical cost is a guess.
 pub fn Survey.is_typical_a_guess(self, profile: Profile) -> Bool {
-  @typical <= least_typical_cost(profile.measure, profile.bins_of(@covered).size())
+  @typical <= least_typical_cost(profile.measure, profile.bins_of(@covered).count())
 }
 
 fn least_typical_cost(measure: Measure, bin_count: Size) -> F64 {

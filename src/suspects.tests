@@ -186,7 +186,7 @@ test "a stretch that's a nanosecond or a byte short of five ticks is too cheap" 
   (measure, tick) = each(ticks_by_measure)
   criteria = criteria_for(measure, 10)
   expect stretches.find([5 * tick + 9], criteria, 1).is_empty()
-  expect stretches.find([5 * tick + 10], criteria, 1) == [Range { from: 0, to: 1 }]
+  expect stretches.find([5 * tick + 10], criteria, 1) == [Bins { from: 0, to: 1 }]
 }
 
 // Which of these costs begin a suspect, if they're two bins apart among 200 that cost `typical`.
