@@ -1,11 +1,19 @@
-// Finds the runs of bins that cost more than a threshold.
+// Finds the stretches of bins that cost more than a threshold. Nothing here is counted in bytes.
+//
+// A bin is costly if it costs more than the threshold, and is otherwise quiet. A run is some bins
+// in a row, and its excess is what they cost above the threshold, less what its quiet bins fall
+// short by. `find` makes the stretches in three steps:
+// 1. `qualifying_runs` finds the runs whose excess reaches the minimum. It follows each by `climb`.
+// 2. `join_near` joins those that are less than a buffer apart. `joined_runs` is these two steps.
+// 3. `divided` cuts the result wherever `first_divide` finds a quiet buffer between two runs that
+//    each stand out, and takes the first two steps again on each side of the cut.
 import ./profile { Bins, Cost }
 
 // How many bins it takes to hold a buffer.
 pub type Gap = Size where it >= 1
 
-// A bin is dear if it costs more than `threshold`. A run of bins has to pass that by `minimum` in
-// all, and goes on through a dip that's no deeper than `max_dip`.
+// A run's excess has to reach `minimum`. It goes on through quiet bins, so long as they take no
+// more than `max_dip` off its excess.
 pub data Criteria { threshold: Cost, minimum: Cost, max_dip: Cost } where minimum > 0
 
 // How much the bins from `from` up to `to` cost above the threshold.
@@ -13,15 +21,15 @@ spec fn excess_in(costs: [Cost], threshold: Int, from: Int, to: Int) -> Int {
   if 0 <= from <= to <= costs.size { costs[from..to].sum() - threshold * (to - from) } else { 0 }
 }
 
-// A run of bins that has to be reported: each is dear, and together they're more than rounding.
+// A run of bins that has to be reported: each is costly, and together they're more than rounding.
 pub spec fn stands_out(costs: [Cost], criteria: Criteria, from: Int, to: Int) -> Bool {
   0 <= from < to <= costs.size
     and excess_in(costs, criteria.threshold, from, to) >= criteria.minimum
     and every bin in from..to { costs[bin] > criteria.threshold }
 }
 
-// A run of bins that may be reported: it's more than rounding, and both of its ends are dear.
-pub spec fn is_costly(costs: [Cost], criteria: Criteria, from: Int, to: Int) -> Bool {
+// A run of bins that may be reported: it's more than rounding, and both of its ends are costly.
+pub spec fn qualifies(costs: [Cost], criteria: Criteria, from: Int, to: Int) -> Bool {
   0 <= from < to <= costs.size
     and excess_in(costs, criteria.threshold, from, to) >= criteria.minimum
     and costs[from] > criteria.threshold
@@ -56,17 +64,17 @@ pub spec fn is_divided(costs: [Cost], criteria: Criteria, gap: Int, from: Int, t
   }
 }
 
-// Whether these bins begin where a costly run does, and end where one does.
-pub spec fn has_costly_ends(costs: [Cost], criteria: Criteria, bins: Bins) -> Bool {
+// Whether these bins begin where a qualifying run does, and end where one does.
+pub spec fn has_qualifying_ends(costs: [Cost], criteria: Criteria, bins: Bins) -> Bool {
   bins.from < bins.to <= costs.size
-    and (any to: Int { is_costly(costs, criteria, bins.from, to) })
-    and any from: Int { is_costly(costs, criteria, from, bins.to) }
+    and (any to: Int { qualifies(costs, criteria, bins.from, to) })
+    and any from: Int { qualifies(costs, criteria, from, bins.to) }
 }
 
 // The costly stretches, in order.
 pub fn find(costs: [Cost], criteria: Criteria, gap: Gap) -> List<Bins> {
   claim are_in_order(result, gap)
-  claim every bins in result { has_costly_ends(costs, criteria, bins) }
+  claim every bins in result { has_qualifying_ends(costs, criteria, bins) }
   claim every bins in result { not is_divided(costs, criteria, gap, bins.from, bins.to) }
   claim every from: Int, to: Int {
     if stands_out(costs, criteria, from, to) { is_within_any(from, to, result) }
@@ -96,7 +104,7 @@ fn divided(costs: [Cost], criteria: Criteria, gap: Gap, whole: Bins) -> List<Bin
   require whole.to <= costs.size
   claim are_in_order(result, gap)
   claim every bins in result { whole.from <= bins.from and bins.to <= whole.to }
-  claim every bins in result { has_costly_ends(costs, criteria, bins) }
+  claim every bins in result { has_qualifying_ends(costs, criteria, bins) }
   claim every bins in result { not is_divided(costs, criteria, gap, bins.from, bins.to) }
   claim every from: Int, to: Int {
     if whole.from <= from and to <= whole.to and stands_out(costs, criteria, from, to) {
@@ -172,27 +180,27 @@ fn first_divide(costs: [Cost], criteria: Criteria, gap: Gap, bins: Bins) -> Size
   none
 }
 
-// The costly runs among these bins, with those that are less than `gap` apart joined.
+// The qualifying runs among these bins, with those that are less than `gap` apart joined.
 fn joined_runs(costs: [Cost], criteria: Criteria, gap: Gap, within: Bins) -> List<Bins> {
   require within.to <= costs.size
   claim are_in_order(result, gap)
   claim every bins in result { within.from <= bins.from and bins.to <= within.to }
-  claim every bins in result { has_costly_ends(costs, criteria, bins) }
+  claim every bins in result { has_qualifying_ends(costs, criteria, bins) }
   claim every from: Int, to: Int {
     if within.from <= from and to <= within.to and stands_out(costs, criteria, from, to) {
       is_within_any(from, to, result)
     }
   }
 
-  join_near(costly_bins(costs, criteria, within), gap)
+  join_near(qualifying_runs(costs, criteria, within), gap)
 }
 
-// Finds the runs of bins whose cost above the threshold adds up to more than noise.
-fn costly_bins(costs: [Cost], criteria: Criteria, within: Bins) -> List<Bins> {
+// Finds the runs among these bins whose excess reaches the minimum.
+fn qualifying_runs(costs: [Cost], criteria: Criteria, within: Bins) -> List<Bins> {
   require within.to <= costs.size
   claim are_in_order(result, 0)
   claim every bins in result { within.from <= bins.from and bins.to <= within.to }
-  claim every bins in result { is_costly(costs, criteria, bins.from, bins.to) }
+  claim every bins in result { qualifies(costs, criteria, bins.from, bins.to) }
   claim every from: Int, to: Int {
     if within.from <= from and to <= within.to and stands_out(costs, criteria, from, to) {
       is_within_any(from, to, result)
@@ -270,31 +278,31 @@ fn climb(costs: [Cost], criteria: Criteria, from: Size, limit: Size) -> (Size, C
   (to, best_excess)
 }
 
-// Joins the stretches that would overlap once they're widened.
-fn join_near(stretches: [Bins], gap: Gap) -> List<Bins> {
-  proved require are_in_order(stretches, 0)
+// Joins the runs that would overlap once they're widened.
+fn join_near(runs: [Bins], gap: Gap) -> List<Bins> {
+  proved require are_in_order(runs, 0)
   claim are_in_order(result, gap)
-  claim every stretch in stretches { is_within_any(stretch.from, stretch.to, result) }
+  claim every run in runs { is_within_any(run.from, run.to, result) }
   claim every bins in result {
-    any stretch in stretches { stretch.from == bins.from and stretch.to <= bins.to }
+    any run in runs { run.from == bins.from and run.to <= bins.to }
   }
 
   claim every bins in result {
-    any stretch in stretches { stretch.to == bins.to }
+    any run in runs { run.to == bins.to }
   }
 
   var joined = List<Bins>()
-  for at, stretch in stretches {
+  for at, run in runs {
     invariant if at == 0 {
       joined.is_empty()
     } else {
-      joined.size > 0 and joined[joined.size - 1].to == stretches[at - 1].to
+      joined.size > 0 and joined[joined.size - 1].to == runs[at - 1].to
     }
 
-    if edit joined.last() is some(last) and stretch.from - last.to < gap {
-      last.to = stretch.to
+    if edit joined.last() is some(last) and run.from - last.to < gap {
+      last.to = run.to
     } else {
-      joined.push(stretch)
+      joined.push(run)
     }
   }
 

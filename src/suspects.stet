@@ -3,7 +3,7 @@ import ./measure { Measure }
 import ./profile { Bins, Cost, Profile }
 import ./range { BufferSize, Range }
 import ./stretches {
-  Criteria, excess_outside_due, has_standout, is_costly, is_quiet, is_within_any, stands_out,
+  Criteria, excess_outside_due, has_standout, is_quiet, is_within_any, qualifies, stands_out,
 }
 import ./trace { Trace }
 
@@ -82,17 +82,17 @@ pub fn survey(trace: Trace, profile: Profile, buffer: BufferSize, factor: Factor
     left < 500_000_000 or 10 * left <= profile.costs.sum()
   }
 
-  // A suspect's costly part begins where a costly run does, and ends where one does.
+  // A suspect's costly part begins where a qualifying run does, and ends where one does.
   claim every suspect in result.suspects {
     any from: Int, to: Int {
-      is_costly(profile.costs, result.criteria, from, to)
+      qualifies(profile.costs, result.criteria, from, to)
         and suspect.costly.from == from * profile.bin_size
     }
   }
 
   claim every suspect in result.suspects {
     any from: Int, to: Int {
-      is_costly(profile.costs, result.criteria, from, to)
+      qualifies(profile.costs, result.criteria, from, to)
         and suspect.costly.to == min(to * profile.bin_size, profile.input_size)
     }
   }
