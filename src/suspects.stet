@@ -3,29 +3,35 @@ import ./measure { Measure }
 import ./profile { Bins, Cost, Profile }
 import ./range { BufferSize, Range }
 import ./stretches {
-  Criteria, excess_outside_due, has_standout, is_quiet, is_within_any, qualifies, stands_out,
+  Criteria, Gap, excess_outside_due, has_standout, is_quiet, is_within_any, qualifies, stands_out,
 }
 import ./trace { Trace }
 
-// Processor time comes in whole ticks, so a stretch needs this much extra to be more than rounding.
-fn min_excess(measure: Measure) -> Cost { 5 * measure.tick }
-
-// For the same reason, a stretch goes on through a dip of two ticks.
-fn criteria_for(measure: Measure, threshold: Cost) -> Criteria {
-  Criteria { threshold, minimum: min_excess(measure), max_dip: 2 * measure.tick }
+// Processor time comes in whole ticks, so at the first look a stretch needs an excess of five to be
+// more than rounding. If that leaves out many brief stalls, a second look accepts one.
+table Look | min_ticks: Int {
+  first    | 5
+  second   | 1
 }
 
-// Stalls that are each under the minimum have to add up to half a second.
+fn min_excess(measure: Measure, look: Look) -> Cost { look.min_ticks * measure.tick }
+
+// Rounding can also make a dip, so a stretch goes on through one of two ticks.
+fn criteria_for(measure: Measure, threshold: Cost, look: Look) -> Criteria {
+  Criteria { threshold, minimum: min_excess(measure, look), max_dip: 2 * measure.tick }
+}
+
+// Brief stalls only get a second look if they add up to half a second.
 const min_brief_total = 500_000_000
 
 // How many times the typical cost a byte has to cost.
 pub type Factor = F64 where 1.0 < it < F64.infinity()
 
-// `costly` is where the cost was charged, and `range` is what's reported.
+// `costly` is the bytes of a stretch, where the cost was charged, and `range` is what's reported.
 pub data Suspect { costly: Range, range: Range, cost: Cost }
 
 // `covered` is the part of the input that the run has anything to say about. `typical` is the cost
-// of one bin of it. `suspects` are in the input's order.
+// of one bin of it. `criteria` are those of the last look. `suspects` are in the input's order.
 pub data Survey { covered: Range, typical: F64, criteria: Criteria, suspects: List<Suspect> }
 
 pub spec fn is_widened(suspect: Suspect, buffer: Int) -> Bool {
@@ -73,7 +79,7 @@ pub fn survey(trace: Trace, profile: Profile, buffer: BufferSize, factor: Factor
   claim result.criteria.threshold
     == threshold_for(typical_cost(profile, result.covered, buffer), factor)
 
-  claim result.criteria.minimum == min_excess(profile.measure)
+  claim result.criteria.minimum == 5 * profile.measure.tick
     or (profile.measure is not :memory and result.criteria.minimum == profile.measure.tick)
 
   // Much time is only left unexplained if it's in runs whose excess is under 10 ms.
@@ -117,13 +123,7 @@ pub fn survey(trace: Trace, profile: Profile, buffer: BufferSize, factor: Factor
   covered = covered_range(trace, profile, buffer)
   typical = typical_cost(profile, covered, buffer)
   gap = buffer.ceil_div(profile.bin_size)
-  var criteria = criteria_for(profile.measure, threshold_for(typical, factor))
-  var runs = stretches.find(profile.costs, criteria, gap)
-  if has_brief_stalls(profile, criteria.threshold, runs) {
-    criteria.minimum = profile.measure.tick
-    runs = stretches.find(profile.costs, criteria, gap)
-  }
-
+  (criteria, runs) = find_stretches(profile, threshold_for(typical, factor), gap)
   suspects = runs.map(bins => profile.bytes_of(bins)).map(costly => Suspect {
     costly,
     range: costly.widened_back(buffer),
@@ -157,6 +157,16 @@ pub fn survey(trace: Trace, profile: Profile, buffer: BufferSize, factor: Factor
   }
 
   Survey { covered, typical, criteria, suspects }
+}
+
+// The stretches of the first look, or of the second if that's called for, and that look's criteria.
+fn find_stretches(profile: Profile, threshold: Cost, gap: Gap) -> (Criteria, List<Bins>) {
+  first = criteria_for(profile.measure, threshold, :first)
+  runs = stretches.find(profile.costs, first, gap)
+  if not has_brief_stalls(profile, threshold, runs) { return (first, runs) }
+
+  second = criteria_for(profile.measure, threshold, :second)
+  (second, stretches.find(profile.costs, second, gap))
 }
 
 // Whether these runs of bins leave out too much time above the threshold for it to be rounding.
@@ -242,7 +252,7 @@ pub fn Survey.is_typical_a_guess(self, profile: Profile) -> Bool {
 }
 
 fn least_typical_cost(measure: Measure, bin_count: Size) -> F64 {
-  F64(min_excess(measure)) / F64(max(bin_count, 1))
+  F64(min_excess(measure, :first)) / F64(max(bin_count, 1))
 }
 
 fn median(costs: [Cost]) -> Cost {

@@ -162,7 +162,7 @@ test "a very slow buffer is always in a suspect, and suspects never overlap" (
 }
 
 fn costly_runs(measure: Measure, tick: Int, ticks: [Int]) -> List<(Size, Size)> {
-  stretches.find(ticks.map(count => Cost(count * tick)), criteria_for(measure, 3 * tick), 1)
+  stretches.find(ticks.map(count => Cost(count * tick)), criteria_for(measure, 3 * tick, :first), 1)
     .map(bins => (bins.from, bins.to))
 }
 
@@ -184,7 +184,7 @@ test "a stretch needs five ticks above the threshold, and goes on through a dip 
 
 test "a stretch that's a nanosecond or a byte short of five ticks is too cheap" {
   (measure, tick) = each(ticks_by_measure)
-  criteria = criteria_for(measure, 10)
+  criteria = criteria_for(measure, 10, :first)
   expect stretches.find([5 * tick + 9], criteria, 1).is_empty()
   expect stretches.find([5 * tick + 10], criteria, 1) == [Bins { from: 0, to: 1 }]
 }
