@@ -73,42 +73,75 @@ fn Tally.add(edit self, group: Group) {
 
 fn Tally.costly(self) -> Int { @by_stretch.values().sum() }
 
+// What's known of the answers to one question.
+type Answers {
+  // Which records give each answer that was nominated.
+  tallies: Map<List<u8>, Tally>,
+  // How many different answers the costly records give, as far as `max_nominees`.
+  costly_count: Size,
+  // The different answers in the whole input, until there are more than `max_categories`. It starts
+  // with the nominees. It's only kept for a column's values, as no rule needs it for the rest.
+  seen: Set<List<u8>>,
+}
+
+fn Answers.of(question: Question, nominated: [List<u8>], was_thinned: Bool) -> Answers {
+  is_value = question is :field(_, :value)
+  Answers {
+    tallies: Map.of(nominated, answer => (answer, Tally {})),
+    costly_count: if was_thinned { max_nominees } else { nominated.size },
+    seen: if is_value { Set.of(nominated.first_items(max_categories + 1)) } else { Set() },
+  }
+}
+
+// Which records' answers are meant.
+type Scope = costly_records | whole_input
+
+// Whether there are too many different answers for them to be categories.
+fn Answers.are_many(self, scope: Scope) -> Bool {
+  count = match scope {
+    :costly_records => @costly_count
+    :whole_input => @seen.size
+  }
+
+  count > max_categories
+}
+
+fn Answers.see(edit self, value: [u8]) {
+  if not @are_many(:whole_input) and not @seen.has(value) { @seen.add(value) }
+}
+
 pub type Counts {
   format: Format,
-  tallies: List<Map<List<u8>, Tally>>,
-  thinned: Set<Int>,
+  // By the question's index. It ends with the last question that a costly record answers.
+  answers: List<Answers>,
   // How many of a stretch's records have each of the column's commonest values there.
   rivals: Map<(Size, Column), Map<List<u8>, Int>>,
-  // Each column's values in the whole input, until there are more than `max_categories`.
-  values: List<Set<List<u8>>> = [],
   records: Tally = Tally {},
   scratch: List<u8> = [],
 }
 
 pub fn Counts.of(nominees: Nominees) -> Counts {
-  tallies = nominees.votes.map(votes => Map.of(votes.keys(), answer => (answer, Tally {})))
-  var rivals = copy nominees.rivals, values = List<Set<List<u8>>>()
+  answers = List.filled_by(nominees.votes.size, index => {
+    Answers.of(Question.at(index), nominees.votes[index].keys(), nominees.thinned.has(index))
+  })
+
+  var rivals = copy nominees.rivals
   for _, edit votes in rivals {
     for _, edit count in votes { count = 0 }
   }
 
-  for index, votes in nominees.votes {
-    if Question.at(index) is :field(_, :value) {
-      values.push(Set.of(votes.keys().first_items(max_categories + 1)))
-    }
-  }
-
-  Counts { format: nominees.format, tallies, thinned: nominees.thinned, rivals, values }
+  Counts { format: nominees.format, answers, rivals }
 }
 
 pub fn Counts.add(edit self, record: Record, group: Group) {
   @records.add(group)
   features.each_feature(record, @format, edit @scratch, (question, answer) => {
-    if question.index() >= @tallies.size { return }
-    if edit @tallies[question.index()].get(answer) is some(tally) {
+    edit answers = @answers.get(question.index()) else return
+    if edit answers.tallies.get(answer) is some(tally) {
       tally.add(group)
-    } else if question is :field(column, :value) {
-      note_value(edit @values[column], answer)
+    } else if question is :field(_, :value) {
+      // `seen` began with the nominees, so only this kind of value can be new to it.
+      answers.see(answer)
     }
 
     if group is :stretch(number)
@@ -122,15 +155,11 @@ pub fn Counts.add(edit self, record: Record, group: Group) {
 
 // A record that counts on neither side still shows how many values its columns have.
 pub fn Counts.leave_out(edit self, record: Record) {
-  record.each_field(@format, (column, field) => {
-    if column < @values.size {
-      features.abridge(field, value => note_value(edit @values[column], value))
-    }
+  record.each_field(@format, (position, field) => {
+    column = Column.of(position) else return
+    edit answers = @answers.get(Question.field(column, :value).index()) else return
+    features.abridge(field, value => answers.see(value))
   })
-}
-
-fn note_value(edit values: Set<List<u8>>, value: [u8]) {
-  if values.size <= max_categories and not values.has(value) { values.add(value) }
 }
 
 // A feature that's commoner in costly records. `costly` and `elsewhere` count the records that have
@@ -149,10 +178,9 @@ pub data Comparison { costly: Int, elsewhere: Int, stretches: Int, clues: List<C
 
 pub fn Counts.compare(self) -> Comparison {
   var clues = List<Clue>()
-  for index, tallies in @tallies {
-    answer_count = if @thinned.has(index) { max_nominees } else { tallies.size }
-    for answer, tally in tallies {
-      if @clue(Question.at(index), answer, tally, answer_count) is some(clue) { clues.push(clue) }
+  for index, answers in @answers {
+    for answer, tally in answers.tallies {
+      if @clue(Question.at(index), answer, tally) is some(clue) { clues.push(clue) }
     }
   }
 
@@ -166,7 +194,7 @@ pub fn Counts.compare(self) -> Comparison {
   }
 }
 
-fn Counts.clue(self, question: Question, answer: [u8], tally: Tally, answer_count: Size) -> Clue? {
+fn Counts.clue(self, question: Question, answer: [u8], tally: Tally) -> Clue? {
   if @records.elsewhere == 0 { return none }
   usual_share = F64(tally.elsewhere) / F64(@records.elsewhere)
   var stretches = List<Size>(), highest_share = 0.0
@@ -177,21 +205,15 @@ fn Counts.clue(self, question: Question, answer: [u8], tally: Tally, answer_coun
   }
 
   if stretches.is_empty() { return none }
-  if stretches is [only] {
-    // Every id is found in just one place, and that says nothing.
-    if answer_count > max_categories and highest_share < min_share { return none }
-
-    // Nor does a time that a few neighbors share, as the times around it are just as common.
-    if question is :field(column, :value)
-        and @values[column].size > max_categories
-        and not is_far_ahead(answer, tally.by_stretch[only], @rivals[(only, column)]) {
-      return none
-    }
+  answers = @answers[question.index()]
+  if stretches is [only]
+      and (is_like_an_id(answers, highest_share) or @is_like_a_time(question, answer, only)) {
+    return none
   }
 
   // The more answers were tried, the more of them stand out by chance.
   evidence = g_statistic(tally.costly(), @records.costly(), tally.elsewhere, @records.elsewhere)
-  if evidence < min_evidence + 2.0 * F64(answer_count).ln() { return none }
+  if evidence < min_evidence + 2.0 * F64(answers.costly_count).ln() { return none }
   Clue {
     question,
     description: features.describe(question, answer),
@@ -200,6 +222,22 @@ fn Counts.clue(self, question: Question, answer: [u8], tally: Tally, answer_coun
     stretches: stretches.size,
     evidence,
   }
+}
+
+// Every id is found in just one place, and that says nothing. `share` is the most of any stretch
+// that gives the answer.
+fn is_like_an_id(answers: Answers, share: F64) -> Bool {
+  answers.are_many(:costly_records) and share < min_share
+}
+
+// A time that a few neighbors share says nothing, as the times around it are just as common. One
+// stretch may cover only a few, so it takes the whole input to show that the column has many.
+fn Counts.is_like_a_time(self, question: Question, answer: [u8], stretch: Size) -> Bool {
+  :field(column, :value) = question else return false
+  answers = @answers[question.index()]
+  if not answers.are_many(:whole_input) { return false }
+  count = answers.tallies[answer].by_stretch[stretch]
+  not is_far_ahead(answer, count, @rivals[(stretch, column)])
 }
 
 // Whether a value's count is at least twice that of each other.

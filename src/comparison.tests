@@ -100,8 +100,8 @@ fn clues_from_ids(count: Int) -> List<Text> {
   for id in ids { counts.add(record(id), :stretch(0)) }
   counts.add(record("id99999"), :elsewhere)
   counts.records.elsewhere *= 1_000_000
-  for edit tallies in counts.tallies {
-    for _, edit tally in tallies { tally.elsewhere *= 1_000_000 }
+  for edit answers in counts.answers {
+    for _, edit tally in answers.tallies { tally.elsewhere *= 1_000_000 }
   }
 
   counts.compare().clues.map(clue => clue.description)
@@ -128,5 +128,5 @@ test "long values are told apart by any byte, and one that's left out is still t
   nominees.add(record(start + "ab"), 0)
   var counts = Counts.of(nominees)
   for end in ["ab", "ac"] { counts.leave_out(record(start + end)) }
-  expect counts.values[0].size == 2
+  expect counts.answers[Question.field(0, :value).index()].seen.size == 2
 }
