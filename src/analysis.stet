@@ -9,7 +9,7 @@ import ./measure { Measure }
 import ./plot { Chart, Mark }
 import ./profile { Bins, Profile }
 import ./range { BufferSize, Range }
-import ./records { Format, Span, line_at }
+import ./records { Format, Span }
 import ./suspects { Factor, Survey, Suspect, is_widened }
 import ./trace { Trace }
 
@@ -41,15 +41,11 @@ pub data Analysis {
   ledger: Ledger,
   profile: Profile,
   survey: Survey,
-  header: Span?,
-  unclosed: Span?,
-  marked: Span?,
-  unended: Span?,
-  line_count: Size,
+  index: Index,
   listings: List<Listing>,
   column_names: List<Text>,
   comparison: Comparison,
-  marks: List<Mark>,
+  axis_marks: List<Mark>,
 }
 
 // Its lines are those of every record that touches the widened range. Its extract is whole records
@@ -66,10 +62,7 @@ spec fn Listing.describes(self, source: [u8], settings: Settings) -> Bool {
 // Whether what it says of records and lines is true of this source.
 pub spec fn Analysis.describes(self, source: [u8]) -> Bool {
   @profile.input_size == source.size
-    and @settings.format.is_header(source, @header)
-    and @settings.format.is_marked(source, @marked)
-    and @settings.format.is_unended(source, @unended)
-    and @line_count == (if source.is_empty() { 0 } else { line_at(source, source.size - 1) })
+    and @index.describes(source, @settings.format)
     and every listing in @listings { listing.describes(source, @settings) }
 }
 
@@ -104,9 +97,10 @@ pub fn Analysis.of(trace: Trace, input: Input, settings: Settings) -> Analysis {
     listed.map(suspect => extracts.costliest_part(profile, suspect.range, settings.extract_size))
 
   ranges = listed.map(suspect => suspect.range) + survey.suspects.map(suspect => suspect.costly)
-  marked = plot.mark_offsets(input.size()).map(offset => Range { from: offset, to: offset + 1 })
-  index = Index.of(input, settings.format, ranges + parts + marked)
-  marks = marked.map(byte => Mark { offset: byte.from, line: index.span_of(byte).first_line })
+  axis_bytes = plot.mark_offsets(input.size()).map(offset => Range { from: offset, to: offset + 1 })
+  index = Index.of(input, settings.format, ranges + parts + axis_bytes)
+  axis_marks =
+    axis_bytes.map(byte => Mark { offset: byte.from, line: index.span_of(byte).first_line })
   column_names = contents.column_names(input, settings.format, index)
   comparison = contents.compare(input, settings.format, index, survey)
   input.check_unchanged()
@@ -118,15 +112,11 @@ pub fn Analysis.of(trace: Trace, input: Input, settings: Settings) -> Analysis {
     ledger,
     profile,
     survey,
-    header: index.header,
-    unclosed: index.unclosed,
-    marked: index.marked,
-    unended: index.unended,
-    line_count: index.line_count,
+    index,
     listings,
     column_names,
     comparison,
-    marks,
+    axis_marks,
   }
 }
 
@@ -175,7 +165,11 @@ fn costliest(all: [Suspect], top: Int) -> List<Suspect> {
 // There's nothing to draw unless some cost was placed.
 pub fn Analysis.chart(self) -> Chart? {
   if @ledger.charges.is_empty() { return none }
-  Chart { profile: @profile, marks: @marks, suspects: @listings.map(each => each.suspect.range) }
+  Chart {
+    profile: @profile,
+    marks: @axis_marks,
+    suspects: @listings.map(each => each.suspect.range),
+  }
 }
 
 fn listing(

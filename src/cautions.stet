@@ -154,7 +154,7 @@ fn long_reads(analysis: Analysis) -> Caution? {
 }
 
 fn unclosed_quote(analysis: Analysis) -> Caution? {
-  record = try analysis.unclosed
+  record = try analysis.index.unclosed
   :unclosed_quote(record.first_line)
 }
 

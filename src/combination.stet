@@ -8,13 +8,13 @@ spec fn is_in(span: Span?, offset: Int) -> Bool {
 // A byte's place in the order. The header or a marked record is first, and an unended one is last.
 // Any other goes with the first extract that has it.
 spec fn turn(analysis: Analysis, offset: Int) -> Int {
-  if is_in(analysis.header, offset) or is_in(analysis.marked, offset) { return -1 }
-  if is_in(analysis.unended, offset) { return analysis.listings.size + 1 }
+  if is_in(analysis.index.header, offset) or is_in(analysis.index.marked, offset) { return -1 }
+  if is_in(analysis.index.unended, offset) { return analysis.listings.size + 1 }
   rank(analysis.listings.map(listing => listing.extract.range), offset)
 }
 
 spec fn is_wanted(analysis: Analysis, offset: Int) -> Bool {
-  is_in(analysis.header, offset)
+  is_in(analysis.index.header, offset)
     or any listing in analysis.listings { listing.extract.range.has(offset) }
 }
 

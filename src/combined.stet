@@ -82,11 +82,11 @@ fn wanted(analysis: Analysis) -> List<Range> {
   extracts = analysis.listings.map(listing => listing.extract.range)
 
   // A byte-order mark is only that at the start of a file. Elsewhere it would be part of a field.
-  marked = if extracts.any(extract => extract.from == 0) { analysis.marked } else { none }
-  first = (analysis.header else marked)?.range else Range { from: 0, to: 0 }
+  marked = if extracts.any(extract => extract.from == 0) { analysis.index.marked } else { none }
+  first = (analysis.index.header else marked)?.range else Range { from: 0, to: 0 }
 
   // Whatever followed an unended record would become part of it, so that's left until last.
-  end = analysis.unended?.range.from else analysis.profile.input_size
+  end = analysis.index.unended?.range.from else analysis.profile.input_size
   ended = extracts.map(extract => Range { from: min(extract.from, end), to: min(extract.to, end) })
   spec listed = extracts
   ranges = [first] + ended + extracts

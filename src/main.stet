@@ -183,7 +183,7 @@ fn publish(trace: Trace, input: Input, output: Output, options: Options) {
           and every source: List<u8> {
             if input.holds(source) {
               extracts.is_extract(
-                bytes, source, found.settings.format, found.header, listing.extract,
+                bytes, source, found.settings.format, found.index.header, listing.extract,
               )
             }
           }
@@ -232,7 +232,7 @@ fn publish(trace: Trace, input: Input, output: Output, options: Options) {
   for index, listing in found.listings {
     invariant Output.save.calls.size == index
 
-    contents = extracts.contents(input, found.header, listing.extract)
+    contents = extracts.contents(input, found.index.header, listing.extract)
     input.check_unchanged()
     output.save(extracts.file_name(index + 1, input.name()), contents)
   }

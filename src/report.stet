@@ -179,7 +179,7 @@ fn extract_table(input_name: Str, analysis: Analysis, combined: [u8]?) -> Text {
 
   if combined is some(contents) { rows.push(combined_row(input_name, contents)) }
 
-  title = if analysis.header is none { "Extracts" } else { "Extracts, each with the header" }
+  title = if analysis.index.header is none { "Extracts" } else { "Extracts, each with the header" }
   "{title}\n" + unicode.format_table(rows, [:left, :left, :right])
 }
 
@@ -196,7 +196,7 @@ pub fn text(input_name: Str, analysis: Analysis, combined: [u8]?) -> Text {
   }
 
   heading = "{input_name}: {size(analysis.profile.input_size)}, "
-    + "{analysis.line_count.with_noun("line", "lines")}\n"
+    + "{analysis.index.line_count.with_noun("line", "lines")}\n"
   sections = [
     heading + accounts(analysis.trace, analysis.ledger),
     analysis.chart().map(chart => chart.text()) else "",

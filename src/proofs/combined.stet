@@ -7,7 +7,7 @@ proof fn only_the_last_is_unended(pieces: [Range], source: [u8], analysis: Analy
   claim are_whole(pieces, source, analysis.settings.format)
 
   // An unended record has the last turn, and being one record, it's all in one piece.
-  if analysis.unended is not none {
+  if analysis.index.unended is not none {
     prove every index in 0..pieces.size - 1 { pieces[index].to < source.size }
   }
 }
