@@ -1,5 +1,6 @@
-// One extract for all the suspects, which has each of their records once.
-part combination, proofs/combined
+// Makes one extract for all the suspects, which has each of their records once. combined_spec.stet
+// is its specification.
+part combined_spec, proofs/combined
 
 import ./analysis { Analysis }
 import ./input { Input }
@@ -113,13 +114,6 @@ spec fn covers(ranges: [Range], offset: Int) -> Bool {
 
 spec fn is_an_end(ranges: [Range], offset: Int) -> Bool {
   any range in ranges { offset == range.from or offset == range.to }
-}
-
-spec fn copies(pieces: [Range], offset: Int) -> Int { pieces.count(piece => piece.has(offset)) }
-
-// Which of the ranges is the first to have this byte.
-spec fn rank(ranges: [Range], offset: Int) -> Int {
-  ranges.find_where(range => range.has(offset)) else ranges.size
 }
 
 // Whether one byte is in an earlier range than another, or is earlier in the same range.

@@ -5,6 +5,13 @@ spec fn is_in(span: Span?, offset: Int) -> Bool {
   span is some(records) and records.range.has(offset)
 }
 
+spec fn copies(pieces: [Range], offset: Int) -> Int { pieces.count(piece => piece.has(offset)) }
+
+// Which of the ranges is the first to have this byte.
+spec fn rank(ranges: [Range], offset: Int) -> Int {
+  ranges.find_where(range => range.has(offset)) else ranges.size
+}
+
 // A byte's place in the order. The header or a marked record is first, and an unended one is last.
 // Any other goes with the first extract that has it.
 spec fn turn(analysis: Analysis, offset: Int) -> Int {
