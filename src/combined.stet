@@ -86,11 +86,15 @@ fn wanted(analysis: Analysis) -> List<Range> {
   marked = if extracts.any(extract => extract.from == 0) { analysis.index.marked } else { none }
   first = (analysis.index.header else marked)?.range else Range { from: 0, to: 0 }
 
-  // Whatever followed an unended record would become part of it, so that's left until last.
-  end = analysis.index.unended?.range.from else analysis.profile.input_size
+  // Whatever followed an unended record would become part of it. So it's cut off each extract, and
+  // goes last if any had it.
+  input_size = analysis.profile.input_size
+  end = analysis.index.unended?.range.from else input_size
   ended = extracts.map(extract => Range { from: min(extract.from, end), to: min(extract.to, end) })
+  has_unended = extracts.any(extract => extract.to > end)
+  last = Range { from: end, to: if has_unended { input_size } else { end } }
   spec listed = extracts
-  ranges = [first] + ended + extracts
+  ranges = [first] + ended + [last]
   prove every offset: Int {
     if covers(listed, offset) and not first.has(offset) {
       if offset < end {
@@ -101,8 +105,10 @@ fn wanted(analysis: Analysis) -> List<Range> {
     }
   }
 
-  prove every offset: Int {
-    covers(ranges, offset) == (first.has(offset) or covers(listed, offset))
+  prove every source: List<u8>, offset: Int {
+    if analysis.describes(source) {
+      covers(ranges, offset) == (first.has(offset) or covers(listed, offset))
+    }
   }
 
   ranges
