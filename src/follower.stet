@@ -87,48 +87,72 @@ fn closers(earlier: Offsets, later: Offsets) -> Set<ProcessId> {
   Set.of(earlier.keys().filter(at => not later.has(at)).map(at => at.process))
 }
 
-// Follows the descriptor that last moved, unless the work is being done by another process. Those
-// that are at the same offset count as one, as after a fork or a dup.
+// Chooses the descriptor to follow from now on, and says whether its offset is the position.
+// `earlier` has the offsets at the last sample, and `offsets` those at this one.
 fn Follower.follow(
   edit self,
   earlier: Offsets,
   offsets: Offsets,
   busy: Set<ProcessId>,
 ) -> Position {
-  former = @followed.take()
-  all = offsets.map((descriptor, offset) => (descriptor, offset))
-  moved = all.filter(((descriptor, offset)) => offset != (earlier.get(descriptor) else 0))
-  working = all.filter(((descriptor, offset)) => offset > 0 and busy.has(descriptor.process))
-  current = offset_of(former, offsets)
-  if moved.is_empty() and current is some(offset) and are_all_at(offset, working) {
-    @followed = former
-    return :at(offset)
-  }
+  old_reader = @followed.take()
+  working = descriptors_where(offsets, (at, offset) => offset > 0 and busy.has(at.process))
+  readers = candidates(old_reader, earlier, offsets, working)
+  (new_reader, offset) = readers.first() else return :closed
 
-  readers = if not moved.is_empty() {
-    moved
-  } else if not working.is_empty() {
-    working
-  } else {
-    all
-  }
-
-  (reader, offset) = readers.first() else return :closed
+  // Descriptors at one offset count as one, as after a fork or a dup. But if they differ, there's
+  // no telling which to follow.
   if readers.any(((_, other)) => other != offset) { return :unclear }
-  @followed = reader
+  @followed = new_reader
+
+  // A busy process that has no descriptor at this offset did its work somewhere else.
   if not are_all_at(offset, working) { return :unclear }
 
   // A change of reader mustn't look like reading from one's offset to the other's.
-  (left, taken_up) = if earlier.get(reader) is some(before) {
-    (offset_of(former, earlier), before)
-  } else {
-    (current, offset)
-  }
-
-  if left is none or left == taken_up { :at(offset) } else { :unclear }
+  if is_jump(old_reader, new_reader, earlier, offsets) { return :unclear }
+  :at(offset)
 }
 
-fn offset_of(descriptor: Descriptor?, offsets: Offsets) -> Size? { offsets.get(try descriptor) }
+// The descriptors that might be followed, with their offsets. `working` has those of busy processes
+// that are above 0.
+fn candidates(
+  old_reader: Descriptor?,
+  earlier: Offsets,
+  offsets: Offsets,
+  working: [(Descriptor, Size)],
+) -> List<(Descriptor, Size)> {
+  moved = descriptors_where(offsets, (at, offset) => offset != (earlier.get(at) else 0))
+  if not moved.is_empty() { return moved }
+
+  // The one that last moved is kept, unless the work is being done by another process.
+  if old_reader is some(reader)
+      and offsets.get(reader) is some(offset)
+      and are_all_at(offset, working) {
+    return [(reader, offset)]
+  }
+
+  if working.is_empty() { offsets.map((at, offset) => (at, offset)) } else { working }
+}
+
+// Whether the new reader took over at another offset than the old one's. They're compared at the
+// last sample, or at this one if the new reader has been opened since.
+fn is_jump(
+  old_reader: Descriptor?,
+  new_reader: Descriptor,
+  earlier: Offsets,
+  offsets: Offsets,
+) -> Bool {
+  reader = old_reader else return false
+  compared = if earlier.has(new_reader) { earlier } else { offsets }
+  compared.get(reader) is some(old_offset) and old_offset != compared[new_reader]
+}
+
+fn descriptors_where(
+  offsets: Offsets,
+  is_wanted: fn(Descriptor, Size) -> Bool,
+) -> List<(Descriptor, Size)> {
+  offsets.filter_map((at, offset) => if is_wanted(at, offset) { (at, offset) } else { none })
+}
 
 // Whether each of these descriptors' processes has one at the offset.
 fn are_all_at(offset: Size, descriptors: [(Descriptor, Size)]) -> Bool {
