@@ -23,12 +23,7 @@
 
 ## Other rules that a user would notice
 **Measuring**
-- Time and memory are those of the program and all its descendants. Memory that they share is counted
-  for each. A process that's orphaned between two samples is missed.
-- A process that no other in the family waits for, such as an orphan, loses its time since the last
-  sample. If its parent ignores SIGCHLD, children too brief to be sampled may be missed for two samples.
-- The watch ends when the program itself does, even if its descendants run on. So an importer that's
-  started in the background and left there isn't measured. Attach to the importer.
+- Time and memory are those of the program and all its descendants.
 - A started program shares the tool's standard streams. At SIGINT, SIGTERM or SIGHUP it gets a second
   to exit, then SIGTERM, and ten seconds later SIGKILL. Its descendants aren't signaled. If the tool is
   killed outright, so is the program.
@@ -44,7 +39,6 @@
 - Samples that were saved before there was a `--one-reader` or a `--by` still load. Each has one position,
   which serves for every measure, and the oldest are placed as if `--one-reader` were given.
 - A rise in memory after a fall counts in full.
-- A seek forward can't be told from reading. A file that's read twice is charged for both readings.
 - The input may be moved or removed during a run. If it's changed, even by an append, there's no report.
 - While the offset rests at the end of an open input, time goes to the last buffer, and a note warns
   of a suspect there. Once the input is closed, time is unplaced.
