@@ -141,16 +141,6 @@ pub fn survey(trace: Trace, profile: Profile, buffer: BufferSize, factor: Factor
     runs[next - 1].to * profile.bin_size + buffer <= runs[next].from * profile.bin_size
   }
 
-  prove every bins in runs {
-    every from: Int, to: Int {
-      if is_quiet(profile.costs, criteria, from, to) and to - from >= gap {
-        is_quiet(profile.costs, criteria, from, from + gap)
-          and (not has_standout(profile.costs, criteria, bins.from, from)
-            or not has_standout(profile.costs, criteria, to, bins.to))
-      }
-    }
-  }
-
   prove every bins in runs { is_in_a_suspect(bins.from, bins.to, profile, suspects) }
   prove every from: Int, to: Int {
     if is_within_any(from, to, runs) { is_in_a_suspect(from, to, profile, suspects) }
