@@ -106,7 +106,8 @@ fn Answers.are_many(self, scope: Scope) -> Bool {
   count > max_categories
 }
 
-fn Answers.see(edit self, value: [u8]) {
+// This may be called for every field of the input, so the cost of a call would show.
+inline fn Answers.see(edit self, value: [u8]) {
   if not @are_many(:whole_input) and not @seen.has(value) { @seen.add(value) }
 }
 
@@ -155,9 +156,8 @@ pub fn Counts.add(edit self, record: Record, group: Group) {
 
 // A record that counts on neither side still shows how many values its columns have.
 pub fn Counts.leave_out(edit self, record: Record) {
-  record.each_field(@format, (position, field) => {
-    column = Column.of(position) else return
-    edit answers = @answers.get(Question.field(column, :value).index()) else return
+  record.each_field(@format, (column, field) => {
+    edit answers = @answers.get(features.field_index(column, :value)) else return
     features.abridge(field, value => answers.see(value))
   })
 }

@@ -23,9 +23,12 @@ pub fn Question.column(self) -> Size? {
 pub fn Question.index(self) -> Size {
   match self {
     :field_count => 0
-    :field(column, kind) => 1 + column * Kind.all.size + Int(kind)
+    :field(column, kind) => field_index(column, kind)
   }
 }
+
+// The index of a question about a field. Past `max_columns`, no question has it.
+pub fn field_index(column: Size, kind: Kind) -> Int { 1 + column * Kind.all.size + Int(kind) }
 
 pub fn Question.at(index: Size) -> Question {
   claim result.index() == index
